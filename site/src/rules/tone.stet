@@ -1,0 +1,57 @@
+// Access tones, which a transmitter sends under the voice and a receiver may require.
+import json { Json }
+
+// A CTCSS tone's pitch in tenths of a hertz. The standard ones run from 67.0 Hz to 254.1 Hz.
+pub type Pitch = Int where 600 <= it <= 2600
+
+// A DCS code, which is written as three octal digits.
+pub type Code = Int where 0 <= it < 512
+
+pub type Tone = off | ctcss(Pitch) | dcs(Code) | inverted_dcs(Code)
+pub Tone is Json
+
+type Hertz = Decimal(1)
+
+const words_for_off: List<Text> = ["", "none", "csq", "carrier", "off", "n/a", "-", "0", "0.0"]
+
+// A spreadsheet drops the ".0" from these. Any other bare number might be a DCS code.
+const whole_pitches: List<Text> = ["67", "77", "100", "123", "150"]
+
+// Reads "110.9", "PL 110.9", "D023", "D023I", or a word for no tone. Returns none for anything
+// else.
+pub fn read(text: Str) -> Tone? {
+  word = text.lower_ascii().replace(" ", "")
+  if words_for_off.has(word) { return Tone.off }
+
+  code = word.strip_prefix("dcs")
+    else word.strip_prefix("dpl")
+    else word.strip_prefix("d")
+    else return read_pitch(word)
+  if code.strip_suffix("i") is some(digits) { return Tone.inverted_dcs(try read_code(digits)) }
+  Tone.dcs(try read_code(code.strip_suffix("n") else code))
+}
+
+fn read_pitch(word: Str) -> Tone? {
+  unlabeled = word.strip_prefix("pl") else word
+  digits = unlabeled.strip_suffix("hz") else unlabeled
+  if not digits.contains(".") and not whole_pitches.has(digits) { return none }
+  Tone.ctcss(try Pitch.of((try Hertz.read(digits)).units))
+}
+
+fn read_code(digits: Str) -> Code? { Code.of(try digits.parse_digits(8)) }
+
+pub fn Tone.show(self) -> Text {
+  match self {
+    :off => "none"
+    :ctcss(pitch) => "{pitch / 10}.{pitch % 10}"
+    :dcs(code) => "D{octal(code)}N"
+    :inverted_dcs(code) => "D{octal(code)}I"
+  }
+}
+
+// The tone as a sentence names it: "no tone" or "tone 110.9".
+pub fn Tone.phrase(self) -> Text {
+  if self == :off { "no tone" } else { "tone {@show()}" }
+}
+
+fn octal(code: Code) -> Text { "{code / 64}{code / 8 % 8}{code % 8}" }
