@@ -1,0 +1,34 @@
+import json { Json }
+import unicode
+import ./air { Tuning }
+import ./frequency
+
+// `purpose` is what the channel is used for. A locked channel is one for emergencies.
+pub data Channel is Json { name: Text, tuning: Tuning, purpose: Text = "", is_locked: Bool = false }
+
+// A channel and its number in a list, which in the visitors' list is its slot in the radio.
+pub data Listed { number: Int, channel: Channel }
+
+// Names that sound alike over the air, such as "Tac-2" and "TAC 2", have the same key.
+pub fn name_key(name: Str) -> Text {
+  var key = unicode.name_key(name)
+  for mark in [" ", "\u{a0}", "-", "_", ".", "/", "#"] { key = key.replace(mark, "") }
+
+  key
+}
+
+pub fn Channel.is_named_like(self, other: Channel) -> Bool {
+  name_key(@name) == name_key(other.name)
+}
+
+// The four settings that a technician enters, as they're shown and printed.
+pub data Settings { rx: Text, rx_tone: Text, tx: Text, tx_tone: Text }
+
+pub fn settings_of(tuning: Tuning) -> Settings {
+  Settings {
+    rx: frequency.show(tuning.rx.frequency),
+    rx_tone: tuning.rx.tone.show(),
+    tx: tuning.tx.map(sent => frequency.show(sent.frequency)) else "none",
+    tx_tone: tuning.tx.map(sent => sent.tone.show()) else "none",
+  }
+}

@@ -1,0 +1,167 @@
+// Reads a pasted list. A line that can't be read exactly is reported, and is never guessed at.
+import csv
+import unicode
+import ./air { Receiver, Repeater, Signal, Tuning }
+import ./channel { Channel, Listed, Settings }
+import ./columns { Column, Unreadable }
+import ./frequency { Frequency }
+import ./tone { Tone }
+
+pub data Problem { line: Size, reason: Text }
+
+pub data Listing {
+  channels: List<Listed> = [],
+  repeaters: List<Repeater> = [],
+  problems: List<Problem> = [],
+  ignored_headings: List<Text> = [],
+}
+
+type Kind = channel | locked | repeater
+
+// A line's cells, and what each of them holds.
+type Row { cells: [Text], layout: [Column] }
+
+pub fn read(text: Str) -> Listing {
+  separator = if text.contains("\t") { '\t' } else { csv.guess_separator(text) }
+  leniency = csv.Leniency { quotes: :allow_bare, trim_around_quotes: true }
+  repaired = csv.repair(text, separator, leniency)
+  var reader = csv.reader(repaired, separator), listing = Listing {}, layout = columns.usual
+  loop {
+    has_row = reader.next() catch e {
+      listing.problems.push(Problem {
+        line: e.line,
+        reason: "Check the quotation marks from here on.",
+      })
+
+      break
+    }
+
+    if not has_row { break }
+
+    cells = reader.row.map(cell => "{unicode.trim(csv.unescape_formula(cell))}")
+    listing.add_line(cells, edit layout) catch e {
+      listing.problems.push(Problem { line: reader.line, reason: e.reason })
+
+      // Without its headings, nothing below can be trusted.
+      if columns.is_heading_row(cells) { break }
+    }
+  }
+
+  listing
+}
+
+fn Listing.add_line(edit self, cells: [Text], edit layout: List<Column>) {
+  if not columns.is_heading_row(cells) { return @add_row(Row { cells, layout }) }
+
+  layout = columns.read(cells)
+  for at, heading in cells {
+    if layout[at] == :ignored and not heading.is_empty() { @ignored_headings.push(heading) }
+  }
+}
+
+fn Listing.add_row(edit self, row: Row) {
+  if row.is_vacant() { return }
+  if row.cells.size > row.layout.size and row.cells[row.layout.size..].any(cell => cell != "") {
+    fail Unreadable { reason: "This line has more cells than there are columns." }
+  }
+
+  (name, kind) = (row.cell(:name), row.kind())
+  row.require_analog()
+  tuning = read_tuning(Settings {
+    rx: row.cell(:rx),
+    rx_tone: row.cell(:rx_tone),
+    tx: row.cell(:tx),
+    tx_tone: row.cell(:tx_tone),
+  })
+
+  if name.is_empty() { fail Unreadable { reason: "This line needs a name." } }
+
+  if kind == :repeater {
+    output = tuning.tx else fail Unreadable { reason: "A repeater needs a TX frequency." }
+    @repeaters.push(Repeater { name, input: tuning.rx, output })
+    return
+  }
+
+  number = row.number(after: @channels.last()?.number else 0)
+  if @channels.first_where(listed => listed.number == number) is some(earlier) {
+    fail Unreadable { reason: "Number {number} already belongs to {earlier.channel.name}." }
+  }
+
+  channel = Channel { name, tuning, purpose: row.cell(:purpose), is_locked: kind == :locked }
+  @channels.push(Listed { number, channel })
+}
+
+// Reads a channel's settings, from a list or from a form. A blank TX means that it only receives.
+pub fn read_tuning(settings: Settings) -> Tuning {
+  rx = Receiver {
+    frequency: read_frequency(settings.rx, "RX"),
+    tone: read_tone(settings.rx_tone, "RX"),
+  }
+
+  tone = read_tone(settings.tx_tone, "TX")
+  if settings.tx.trim().lower_ascii() is "" | "none" | "-" | "n/a" | "rx only" {
+    return Tuning { rx, tx: none }
+  }
+
+  Tuning { rx, tx: Signal { frequency: read_frequency(settings.tx, "TX"), tone } }
+}
+
+fn read_frequency(text: Str, direction: Str) -> Frequency {
+  if text.is_blank() {
+    fail Unreadable { reason: "The {direction} frequency is missing." }
+  }
+
+  frequency.read(text) else fail Unreadable {
+    reason: "{direction} “{text}” isn't a frequency in MHz, such as 168.0500.",
+  }
+}
+
+fn read_tone(text: Str, direction: Str) -> Tone {
+  tone.read(text)
+    else fail Unreadable { reason: "{direction} tone “{text}” isn't a tone such as 110.9 or D023." }
+}
+
+// The row's text for a column. Several columns can describe a channel's purpose, so they're joined.
+fn Row.cell(self, column: Column) -> Text {
+  var parts = List<Text>()
+  for at, cell in @cells {
+    if @layout.get(at) == column and not cell.is_empty() { parts.push(cell) }
+  }
+
+  parts.join(" · ")
+}
+
+// A spreadsheet has a row for an empty slot, with nothing in it but its number.
+fn Row.is_vacant(self) -> Bool {
+  @cells.count(cell => cell != "") == (if @cell(:number).to_int() is none { 0 } else { 1 })
+}
+
+fn Row.number(self, after: Int) -> Int {
+  text = @cell(:number)
+  if text.is_empty() { return after + 1 }
+  if u32.of(text.to_int() else 0) is some(number) and number >= 1 { return number }
+  fail Unreadable { reason: "“{text}” isn't a slot number." }
+}
+
+fn Row.kind(self) -> Kind {
+  is_ticked = match @cell(:locked).lower_ascii()[..] {
+    "" | "no" | "n" | "false" | "0" => false
+    "yes" | "y" | "x" | "true" | "1" | "locked" => true
+    else => fail Unreadable { reason: "Under “Locked”, write “yes” or leave a blank." }
+  }
+
+  match @cell(:kind).lower_ascii()[..] {
+    "repeater" => :repeater
+    "locked" | "emergency" => :locked
+    "" | "channel" => if is_ticked { :locked } else { :channel }
+    else => fail Unreadable {
+      reason: "“{@cell(:kind)}” isn't a kind. Write “locked” or “repeater”, or leave a blank.",
+    }
+  }
+}
+
+fn Row.require_analog(self) {
+  if @cell(:mode).lower_ascii() is not "" | "a" | "analog" | "fm" | "nfm" | "n" | "w" {
+    fail Unreadable { reason: "Only analog FM can be traced, and this mode is “{@cell(:mode)}”." }
+  }
+}

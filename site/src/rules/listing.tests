@@ -1,0 +1,107 @@
+import ./channel { settings_of }
+
+fn summary(text: Str) -> List<Text> {
+  listing = read(text)
+  expect listing.problems == []
+  listing.channels.map(listed => {
+    it = settings_of(listed.channel.tuning)
+    lock = if listed.channel.is_locked { " locked" } else { "" }
+    "{listed.number} {listed.channel.name} {it.rx}/{it.rx_tone} {it.tx}/{it.tx_tone}{lock}"
+  })
+}
+
+fn reasons(text: Str) -> List<Text> {
+  read(text).problems.map(problem => "{problem.line}: {problem.reason}")
+}
+
+test "a list with no headings is read in the usual order" {
+  expect summary("CMD, 170.975, , 168.7, 110.9\n\nWX, 162.55\nGUARD, 168.625, , 168.625, , locked")
+    == [
+      "1 CMD 170.9750/none 168.7000/110.9",
+      "2 WX 162.5500/none none/none",
+      "3 GUARD 168.6250/none 168.6250/none locked",
+    ]
+}
+
+test "headings can put TX before RX, and slots can be left empty" {
+  text = "Slot;Name;TXFreq;TX tone;RX;RX PL;Locked\n2;CMD;168.7;110.9;170.975;D023;\n3\n16;SOS;155.34;;155.34;;x"
+  expect summary(text)
+    == ["2 CMD 170.9750/D023N 168.7000/110.9", "16 SOS 155.3400/none 155.3400/none locked"]
+}
+
+test "form ICS 205 can be pasted from a spreadsheet" {
+  headings = "Zone Grp.\tCh #\tFunction\tChannel Name/Trunked Radio System Talkgroup\tAssignment\t"
+    + "\"RX Freq\nN or W\"\tRX Tone/NAC\tTX Freq N or W\tTX Tone/NAC\tMode (A, D, or M)\tTX power"
+  text =
+    "{headings}\r\n1\t4\tTactical\tTAC 1\tDiv A, B\t168.0500 N\tCSQ\t168.0500 N\t123\tA\tHigh\r\n"
+  expect summary(text) == ["4 TAC 1 168.0500/none 168.0500/123.0"]
+  expect read(text).channels[0].channel.purpose == "Tactical · Div A, B"
+  expect read(text).ignored_headings == ["Zone Grp.", "TX power"]
+}
+
+test "a repeater listens on its RX, sends on its TX, and takes no slot" {
+  text = "Peak, 168.7, 110.9, 170.975, , repeater\nCMD, 170.975, , 168.7, 110.9, , Peak repeater"
+  expect summary(text) == ["1 CMD 170.9750/none 168.7000/110.9"]
+  expect read(text).repeaters == [
+    Repeater {
+      name: "Peak",
+      input: Receiver { frequency: 168_700_000, tone: :ctcss(1109) },
+      output: Signal { frequency: 170_975_000 },
+    },
+  ]
+}
+
+test "each bad line is reported by its number, and the others are still read" {
+  text = """
+    A, 168.O5, , 168.05
+    B, 168.05, 1109, 168.05
+
+    C, 168.05, , 168.05, , lokced
+    D, 168.05, , , , repeater
+    , 168.05
+    E, 168.05, , 168.05, , , Div A, Div B
+    F
+    G, 168.05, , 168.05
+    """
+  expect reasons(text) == [
+    "1: RX “168.O5” isn't a frequency in MHz, such as 168.0500.",
+    "2: RX tone “1109” isn't a tone such as 110.9 or D023.",
+    "4: “lokced” isn't a kind. Write “locked” or “repeater”, or leave a blank.",
+    "5: A repeater needs a TX frequency.",
+    "6: This line needs a name.",
+    "7: This line has more cells than there are columns.",
+    "8: The RX frequency is missing.",
+  ]
+  expect read(text).channels.map(listed => listed.channel.name) == ["G"]
+}
+
+test "headings that could hide a tone or a frequency are refused" {
+  row = "\nA,168.05,168.05,110.9"
+  expect reasons("Name,RX,TX,Tone{row}")
+    == ["1: Call the “Tone” column either “RX tone” or “TX tone”."]
+  expect reasons("Name,RX,Offset,Use{row}")
+    == ["1: The headings need to include “Name”, “RX” and “TX”."]
+  expect reasons("Name,RX,TX,TX MHz{row}")
+    == ["1: The “TX MHz” column repeats an earlier one. Keep one of them."]
+}
+
+test "a shared or impossible slot, a digital mode and an open quote are refused" {
+  expect reasons(
+    "#,Name,RX,TX,Mode\n1,A,155,155\n1,B,156,156\n0,C,157,157\n4,D,158,158,P25\n5,\"E,159"
+  )
+    == [
+      "3: Number 1 already belongs to A.",
+      "4: “0” isn't a slot number.",
+      "5: Only analog FM can be traced, and this mode is “P25”.",
+      "6: Check the quotation marks from here on.",
+    ]
+}
+
+test "a channel that's named like a heading is still a channel" {
+  expect summary("RX, 162.55\nRX 2, 162.4")
+    == ["1 RX 162.5500/none none/none", "2 RX 2 162.4000/none none/none"]
+}
+
+test "any text can be pasted" (text: Text) {
+  expect read(text).channels.all(listed => listed.number >= 1)
+}
