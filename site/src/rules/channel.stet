@@ -1,3 +1,4 @@
+import fields
 import json { Json }
 import unicode
 import ./air { Tuning }
@@ -23,6 +24,7 @@ pub fn Channel.is_named_like(self, other: Channel) -> Bool {
 
 // The four settings that a technician enters, as they're shown and printed.
 pub data Settings { rx: Text, rx_tone: Text, tx: Text, tx_tone: Text }
+pub Settings is fields.Fields
 
 pub fn settings_of(tuning: Tuning) -> Settings {
   Settings {

@@ -1,0 +1,36 @@
+// The page's state: the saved job, what follows from it, and the ways to change it.
+import storage
+import ./rules/job { Job, Side, SlotCount }
+import ./rules/listing { Listing }
+
+live saved = storage.slot("fire-radio-job", job.sample)
+
+pub live current = @saved.value
+
+// Each list is read again only when its own text changes.
+live visitor_text = @current.visitors.list
+live host_text = @current.host.list
+live locked_names = @current.locked_names
+pub live visitor_listing = listing.read(@visitor_text)
+pub live host_listing = listing.read(@host_text)
+
+pub live visitors = job.with_locks(@visitor_listing.channels, @locked_names)
+pub live hosts = @host_listing.channels
+
+pub fn listing_of(side: Side) -> Listing {
+  if side == :host { @host_listing } else { @visitor_listing }
+}
+
+pub fn start_over(fresh: Job) { @saved.set(fresh) }
+
+pub fn set_incident(name: Str) { @saved.change(it => it.incident = name) }
+
+pub fn set_name(side: Side, name: Str) { @saved.change(it => it.agency(side).name = name) }
+
+pub fn set_list(side: Side, text: Str) { @saved.change(it => it.agency(side).list = text) }
+
+pub fn set_slot_count(count: SlotCount) { @saved.change(it => it.slot_count = count) }
+
+pub fn set_locked(name: Str, is_locked: Bool) {
+  @saved.change(it => it.set_locked(name, is_locked))
+}

@@ -1,0 +1,65 @@
+// Everything that the technician has entered. The rest of the page is worked out from this.
+import json { Json }
+import ./channel { Channel, Listed, name_key }
+import ./example
+
+// Far more than any zone of a fire radio, and few enough to draw.
+pub type SlotCount = Int where 1 <= it <= 999, "Enter a number from 1 to 999."
+
+pub table Side | title: Str      | fallback_name: Str {
+  visitors     | "Visiting crew" | "Visitors"
+  host         | "Host agency"   | "Host"
+}
+
+// `list` is the text as it was pasted.
+pub data Agency is Json { name: Text = "", list: Text = "" }
+
+pub data Job is Json {
+  incident: Text = "",
+  visitors: Agency = Agency {},
+  host: Agency = Agency {},
+  slot_count: SlotCount = 16,
+  // The name keys of the visitors' channels that were locked on the page, and not in their list.
+  locked_names: List<Text> = [],
+}
+
+pub const sample = Job {
+  incident: example.incident,
+  visitors: Agency { name: example.visitor_name, list: example.visitor_list },
+  host: Agency { name: example.host_name, list: example.host_list },
+}
+
+pub fn Job.agency(self, side: Side) -> edit Agency {
+  if side == :host { @host } else { @visitors }
+}
+
+pub fn Job.name_of(self, side: Side) -> Text {
+  name = @agency(side).name.trim()
+  if name.is_empty() { side.fallback_name } else { name }
+}
+
+pub fn Job.has_example_list(self) -> Bool {
+  @host.list == example.host_list or @visitors.list == example.visitor_list
+}
+
+pub fn Job.set_locked(edit self, name: Str, is_locked: Bool) {
+  key = name_key(name)
+  @locked_names.retain(other => other != key)
+  if is_locked { @locked_names.push(key) }
+}
+
+// Adds the locks that were set on the page. A lock in the list itself can't be taken off there.
+pub fn with_locks(channels: [Listed], locked_names: [Text]) -> List<Listed> {
+  claim result.size == channels.size
+  claim every at, listed in channels {
+    result[at].number == listed.number
+      and result[at].channel.tuning == listed.channel.tuning
+      and (if listed.channel.is_locked { result[at] == listed })
+      and (if locked_names.has(name_key(listed.channel.name)) { result[at].channel.is_locked })
+  }
+
+  channels.map(listed => {
+    is_locked = listed.channel.is_locked or locked_names.has(name_key(listed.channel.name))
+    Listed { ..listed, channel: Channel { ..listed.channel, is_locked } }
+  })
+}
