@@ -54,3 +54,26 @@ main {
 
 .dense :is(th, td) { height: auto; padding: 0.35rem 0.55rem }
 .preview { max-height: 36rem }
+
+/* So does each state of a link. */
+.two-way { --link: light-dark(#15803d, #4ade80) }
+.one-way { --link: light-dark(#a15c07, #fbbf24) }
+.no-link { --link: light-dark(#c81e1e, #f87171) }
+
+.step { display: grid; grid-template-columns: minmax(0, 1fr); gap: 1rem; margin: 0; padding: 0 }
+.card h2 { margin: 0; font-size: 1.05rem }
+
+.masthead [role="tablist"] { gap: 1.5rem; margin: 0; border: 0; box-shadow: none; counter-reset: step }
+.masthead [role="tab"] { gap: 0.45rem; counter-increment: step }
+
+.masthead [role="tab"]::before {
+  content: counter(step) / "";
+  width: 1.3rem;
+  border-radius: 50%;
+  background: #ffffff1f;
+  font-size: 0.75rem;
+  line-height: 1.3rem;
+  text-align: center;
+}
+
+.masthead [role="tab"][aria-selected="true"]::before { background: var(--ember); color: var(--night) }

@@ -1,19 +1,27 @@
 import icons { Icon }
 import site
 import widgets/dialog
+import widgets/tabs
 import widgets/toasts
 import ./desk
 import ./rules/job { Job }
+import ./steps { Step }
+import ./views/compare { Compare }
 import ./views/lists { Lists }
 
 const config = site.Config { base: "./" }
 
 view Page() {
-  <div>
+  <div id="top">
     <Masthead/>
     <main>
       <ExampleNotice/>
-      <Lists/>
+      <tabs.Panel id="steps" class="step">
+        match steps.current {
+          :lists => <Lists/>
+          :compare => <Compare/>
+        }
+      </tabs.Panel>
     </main>
     <dialog.ConfirmDialog/>
     <toasts.ToastList/>
@@ -23,6 +31,15 @@ view Page() {
 view Masthead() {
   <header class="masthead dark">
     <h1><Icon name={icons.radio_tower}/>"Fire Radio Lists Compared"</h1>
+    <tabs.Tabs
+      id="steps"
+      aria-label="Steps"
+      items={Step.all}
+      selected={steps.current}
+      on.select={steps.go_to(value)}
+    >
+      view label(step) { {step.label} }
+    </tabs.Tabs>
     <div class="row">
       <button class="ghost small" on.click={start_over(job.sample)}>"Load the example"</button>
       <button class="ghost small" on.click={start_over(Job {})}>"Start a new job"</button>
@@ -54,4 +71,5 @@ action start_over(fresh: Job) {
   }
 
   desk.start_over(fresh)
+  steps.go_to(if fresh.has_example_list() { :compare } else { :lists })
 }

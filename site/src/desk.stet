@@ -1,7 +1,9 @@
 // The page's state: the saved job, what follows from it, and the ways to change it.
 import storage
+import ./rules/air { Repeater }
 import ./rules/job { Job, Side, SlotCount }
 import ./rules/listing { Listing }
+import ./rules/pairing
 
 live saved = storage.slot("fire-radio-job", job.sample)
 
@@ -16,6 +18,15 @@ pub live host_listing = listing.read(@host_text)
 
 pub live visitors = job.with_locks(@visitor_listing.channels, @locked_names)
 pub live hosts = @host_listing.channels
+
+pub live problem_count = @visitor_listing.problems.size + @host_listing.problems.size
+
+// A repeater that's in both lists is one repeater.
+pub live repeaters = Set.of(@host_listing.repeaters + @visitor_listing.repeaters).keys()
+live off_air = @current.off_air
+pub live on_air = @repeaters.filter(repeater => not @off_air.has(repeater))
+
+pub live pairs_on_arrival = pairing.compare(@visitors, @hosts, @on_air)
 
 pub fn listing_of(side: Side) -> Listing {
   if side == :host { @host_listing } else { @visitor_listing }
@@ -33,4 +44,8 @@ pub fn set_slot_count(count: SlotCount) { @saved.change(it => it.slot_count = co
 
 pub fn set_locked(name: Str, is_locked: Bool) {
   @saved.change(it => it.set_locked(name, is_locked))
+}
+
+pub fn set_on_air(repeater: Repeater, is_on: Bool) {
+  @saved.change(it => it.set_on_air(repeater, is_on))
 }

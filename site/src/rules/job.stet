@@ -1,5 +1,6 @@
 // Everything that the technician has entered. The rest of the page is worked out from this.
 import json { Json }
+import ./air { Repeater }
 import ./channel { Channel, Listed, name_key }
 import ./example
 
@@ -21,6 +22,7 @@ pub data Job is Json {
   slot_count: SlotCount = 16,
   // The name keys of the visitors' channels that were locked on the page, and not in their list.
   locked_names: List<Text> = [],
+  off_air: List<Repeater> = [],
 }
 
 pub const sample = Job {
@@ -46,6 +48,11 @@ pub fn Job.set_locked(edit self, name: Str, is_locked: Bool) {
   key = name_key(name)
   @locked_names.retain(other => other != key)
   if is_locked { @locked_names.push(key) }
+}
+
+pub fn Job.set_on_air(edit self, repeater: Repeater, is_on: Bool) {
+  @off_air.retain(other => other != repeater)
+  if not is_on { @off_air.push(repeater) }
 }
 
 // Adds the locks that were set on the page. A lock in the list itself can't be taken off there.

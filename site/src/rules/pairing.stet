@@ -1,6 +1,7 @@
 // Pairs the visitors' channels with the host's, by who hears whom.
 import ./air { Repeater, can_reach, reaches }
 import ./channel { Listed, name_key }
+import ./job { Side }
 
 pub data Pair {
   visitor: Listed,
@@ -44,6 +45,10 @@ table verdict_for(
   false | true  | _     | _     => :host_cannot_hear
   false | false | true  | _     => :false_match
   false | false | false | _     => :near_miss
+}
+
+pub fn Pair.on(self, side: Side) -> read Listed {
+  if side == :host { @host } else { @visitor }
 }
 
 pub fn Pair.is_two_way(self) -> Bool { @host_hears and @visitor_hears }

@@ -7,6 +7,7 @@ import widgets/toasts
 import ../desk
 import ../rules/job { Side }
 import ../rules/listing { Listing }
+import ../steps { NextStep }
 import ./list_preview { ListPreview }
 
 const placeholder = "Name, RX, RX tone, TX, TX tone, Kind, Use\nTAC 1, 168.0500, , 168.0500, 110.9"
@@ -30,6 +31,7 @@ pub view Lists() {
   <div class="sides">
     for side in Side.all { <ListCard side={side}/> }
   </div>
+  <NextStep to={:compare}>"Compare the lists"</NextStep>
 }
 
 view ListCard(side: Side) {

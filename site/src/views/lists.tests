@@ -1,15 +1,17 @@
-import test_tabs { css, open_tab }
+import test_tabs { css }
+import ./helpers { open_at }
 
 with test_tabs
 
 const visitors_list = "Visiting crew's list"
 
 test "a pasted list is shown as it was understood, and is there after a reload" {
-  tab = open_tab("/")
+  tab = open_at("Lists")
   tab.click("Paste my own lists")
   expect tab.value(visitors_list) == ""
   tab.type(visitors_list, "CMD, 170.975, D023, 168.7, 110.9\nPeak, 168.7, , 170.975, , repeater")
   tab.reload()
+  tab.click("Lists")
   expect tab.texts(css(".side-visitors td"))
     == ["1", "CMD", "170.9750", "D023N", "168.7000", "110.9", ""]
   expect tab.texts(css(".count"))
@@ -17,7 +19,7 @@ test "a pasted list is shown as it was understood, and is there after a reload" 
 }
 
 test "a bad line is pointed out until it's mended" {
-  tab = open_tab("/")
+  tab = open_at("Lists")
   tab.type(visitors_list, "A, 155, , 155\nB, 155, 1109, 155")
   expect tab.texts(css(".problems li"))
     == ["Line 2: RX tone “1109” isn't a tone such as 110.9 or D023."]
@@ -26,7 +28,7 @@ test "a bad line is pointed out until it's mended" {
 }
 
 test "a lock that's ticked stays on its channel when the lines move" {
-  tab = open_tab("/")
+  tab = open_at("Lists")
   tab.type(visitors_list, "A, 155, , 155\nB, 156, , 156")
   tab.click("Lock B")
   tab.type(visitors_list, "B, 156, 100, 156\nA, 155, , 155")
@@ -34,7 +36,7 @@ test "a lock that's ticked stays on its channel when the lines move" {
 }
 
 test "a file replaces a list only after a yes" {
-  tab = open_tab("/")
+  tab = open_at("Lists")
   tab.add_file("crew.csv", "text/csv", "A,155,,155".bytes)
   tab.type(css(".side-visitors input[type=file]"), "crew.csv")
   tab.click("Cancel")
@@ -45,18 +47,19 @@ test "a file replaces a list only after a yes" {
 }
 
 test "work is erased only after a yes" {
-  tab = open_tab("/")
+  tab = open_at("Lists")
   tab.type(visitors_list, "A, 155, , 155")
   tab.click("Load the example")
   tab.click("Cancel")
   expect tab.value(visitors_list) == "A, 155, , 155"
   tab.click("Load the example")
   tab.click("Erase")
+  tab.click("Lists")
   expect tab.value(visitors_list).contains("COAST DISP")
 }
 
 test "two tabs each edit a list, and neither loses the other's" {
-  (first, second) = (open_tab("/"), open_tab("/"))
+  (first, second) = (open_at("Lists"), open_at("Lists"))
   first.type(visitors_list, "A, 155, , 155")
   second.type("Host agency's list", "B, 156, , 156")
   first.type(visitors_list, "C, 157, , 157")
@@ -65,7 +68,7 @@ test "two tabs each edit a list, and neither loses the other's" {
 }
 
 test "a list is still read when the browser has no room to save it" {
-  tab = open_tab("/")
+  tab = open_at("Lists")
   tab.set_storage_full(true)
   tab.type(visitors_list, "A, 155, , 155")
   expect tab.texts(css(".side-visitors .count")) == ["Read as 1 channel and 0 repeaters"]

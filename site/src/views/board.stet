@@ -1,0 +1,84 @@
+// The two lists side by side, with a wire between each pair.
+import icons { Icon }
+import ../desk
+import ../rules/channel { Listed }
+import ../rules/frequency
+import ../rules/job { Side }
+import ../rules/pairing { Pair }
+
+// The wires' drawing is in these units, and is stretched to fit between the two columns.
+const row_height = 40
+const width = 200
+
+pub view Board(visitors: [Listed], hosts: [Listed], pairs: [Pair]) {
+  live height = max(visitors.size, hosts.size) * row_height
+
+  <section class="board dark" aria-label="Who hears whom">
+    <h2 class="side-visitors">{desk.current.name_of(:visitors)}</h2>
+    <h2 class="side-host">{desk.current.name_of(:host)}</h2>
+    <Jacks side={:visitors} channels={visitors} pairs={pairs}/>
+    <svg
+      class="wires"
+      viewBox="0 0 {width} {@height}"
+      preserveAspectRatio="none"
+      aria-hidden="true"
+    >
+      for pair in pairs key (pair.visitor.number, pair.host.number) {
+        <Wire
+          pair={pair}
+          left={middle_of(pair.visitor, visitors)}
+          right={middle_of(pair.host, hosts)}
+        />
+      }
+    </svg>
+    <Jacks side={:host} channels={hosts} pairs={pairs}/>
+    <ul class="legend">
+      <li class="two-way">"Both ways"</li>
+      <li class="one-way">"One way, toward the side that hears"</li>
+      <li class="no-link">"Looks alike, but no link"</li>
+    </ul>
+  </section>
+}
+
+fn middle_of(listed: Listed, channels: [Listed]) -> Int {
+  row = channels.find_where(other => other.number == listed.number)
+    else panic("a pair's channels are listed")
+  row * row_height + row_height / 2
+}
+
+// The class that colors a link, wherever it's drawn.
+pub fn link_class(pair: Pair) -> Literal {
+  if pair.is_two_way() { "two-way" } else if pair.is_one_way() { "one-way" } else { "no-link" }
+}
+
+// A channel takes the color of its best link.
+fn best_class(pairs: [Pair]) -> Literal {
+  best = pairs.max_by(pair => (pair.is_two_way(), pair.is_one_way())) else return "unpaired"
+  link_class(best)
+}
+
+view Jacks(side: Side, channels: [Listed], pairs: [Pair]) {
+  <ol class="jacks side-{side.name}">
+    for listed in channels key listed.number {
+      own_pairs = pairs.filter(pair => pair.on(side).number == listed.number)
+      <li class={best_class(own_pairs)}>
+        <span class="jack">
+          <span class="slot">"{listed.number}"</span>
+          <span class="name">{listed.channel.name}</span>
+          if listed.channel.is_locked { <Icon name={icons.lock} aria-label="locked"/> }
+          <span class="figure">{frequency.show(listed.channel.tuning.rx.frequency)}</span>
+        </span>
+      </li>
+    }
+  </ol>
+}
+
+// `left` and `right` are the heights of the wire's ends. An arrowhead points at each side that
+// hears.
+view Wire(pair: Pair, left: Int, right: Int) {
+  <g class="wire {link_class(pair)}" class.leftward={not pair.host_hears}>
+    <path class="line" d="M 0 {left} H 12 C 100 {left} 100 {right} {width - 12} {right} H {width}"/>
+    if pair.visitor_hears { <path class="arrow" d="M 0 {left} l 12 -6 v 12 z"/> }
+    if pair.host_hears { <path class="arrow" d="M {width} {right} l -12 -6 v 12 z"/> }
+  </g>
+}

@@ -1,0 +1,46 @@
+// The second step, which shows who can hear whom.
+import ../desk
+import ../rules/pairing { Tally }
+import ../steps { BackToLists }
+import ./board { Board }
+import ./repeaters { Repeaters }
+
+pub view Compare() {
+  live visitors = desk.visitors
+  live pairs = desk.pairs_on_arrival
+
+  if desk.visitors.is_empty() or desk.hosts.is_empty() {
+    <BackToLists>
+      "Paste both agencies' channels, and this will show who can hear whom."
+    </BackToLists>
+    return
+  }
+
+  if desk.problem_count > 0 {
+    <p class="alert danger">
+      "This leaves out {desk.problem_count.with_noun("line", "lines")} that couldn't be read. "
+      <button class="link" on.click={steps.go_to(:lists)}>"Mend the lists"</button>
+    </p>
+  }
+  <Totals tally={pairing.tally(desk.hosts, @pairs)}/>
+  <div class="comparison">
+    <Board visitors={@visitors} hosts={desk.hosts} pairs={@pairs}/>
+    <aside class="stack"><Repeaters/></aside>
+  </div>
+}
+
+view Totals(tally: Tally) {
+  <ul class="totals">
+    <li class="two-way">
+      <strong>"{tally.linked} of {tally.talkable}"</strong> " host channels work both ways"
+    </li>
+    <li class.one-way={tally.one_way > 0}>
+      <strong>"{tally.one_way}"</strong>
+      if tally.one_way == 1 { " link works only one way" } else { " links work only one way" }
+    </li>
+    <li class.no-link={tally.misleading > 0}>
+      <strong>"{tally.misleading}"</strong>
+      if tally.misleading == 1 { " matching name can't talk" } else { " matching names can't talk" }
+    </li>
+  </ul>
+}

@@ -1,0 +1,44 @@
+import test_tabs { css, open_tab }
+import ./helpers { open_job }
+
+with test_tabs
+
+test "the example opens on its totals" {
+  expect open_tab("/").texts(css(".totals li")) == [
+    "4 of 11 host channels work both ways",
+    "3 links work only one way",
+    "3 matching names can't talk",
+  ]
+}
+
+test "a wire joins its own two rows, and points only at the side that hears" {
+  visitors = "Slot, Name, RX, TX\n4, A, 151, 151\n9, B, 155, 155"
+  tab = open_job("Compare", visitors, "A, 152, , 152\nY, 153, , 153\nZ, 155, 100, 155")
+  expect tab.count(css(".wire")) == 2
+  expect tab.attribute(css(".wire.no-link .line"), "d")
+    == "M 0 20 H 12 C 100 20 100 20 188 20 H 200"
+  expect tab.attribute(css(".wire.one-way .line"), "d")
+    == "M 0 60 H 12 C 100 60 100 100 188 100 H 200"
+  expect tab.attribute(css(".wire .arrow"), "d") == "M 0 60 l 12 -6 v 12 z"
+  expect tab.texts(css(".jacks .one-way .name")) == ["B", "Z"]
+}
+
+test "a repeater that's switched off takes its links with it" {
+  tab = open_tab("/")
+  tab.click("Bald Peak is on the air")
+  expect tab.texts(css(".totals strong")) == ["3 of 11", "3", "3"]
+  tab.click("Owl Ridge is on the air")
+  tab.click("Bald Peak is on the air")
+  expect tab.texts(css(".totals strong")) == ["4 of 11", "2", "3"]
+}
+
+test "a comparison says what it leaves out" {
+  tab = open_job("Compare", "A, 155, , 155\nB, oops", "A, 155, , 155")
+  expect tab.has_text(css(".alert"), "This leaves out 1 line that couldn't be read.")
+}
+
+test "with a list missing, it asks for one" {
+  tab = open_job("Compare", "A, 155, , 155", "")
+  tab.click("Go to the lists")
+  expect tab.is_visible("Host agency's list")
+}

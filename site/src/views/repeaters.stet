@@ -1,0 +1,34 @@
+import ../desk
+import ../rules/frequency
+
+pub view Repeaters() {
+  <section class="card stack repeaters" aria-label="Repeaters">
+    <hgroup>
+      <h2>"Repeaters"</h2>
+      if desk.repeaters.is_empty() {
+        <p>"Neither list has one, so only radio-to-radio links are traced."</p>
+      } else {
+        <p>"Switch off any that's down, out of range or back at the visitors' home."</p>
+      }
+    </hgroup>
+    for at, repeater in desk.repeaters key at {
+      (input, output) = (repeater.input, repeater.output)
+      <label class="repeater">
+        <input
+          type="checkbox"
+          role="switch"
+          aria-label="{repeater.name} is on the air"
+          checked={desk.on_air.has(repeater)}
+          on.change={desk.set_on_air(repeater, checked)}
+        />
+        <span>
+          <strong>{repeater.name}</strong>
+          <small>
+            "{frequency.show(input.frequency)}, {input.tone.phrase()} → "
+            "{frequency.show(output.frequency)}, {output.tone.phrase()}"
+          </small>
+        </span>
+      </label>
+    }
+  </section>
+}
