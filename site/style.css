@@ -9,6 +9,9 @@
   --paper: light-dark(#f5f2ed, #141210);
   --night: #1b1816;
   --ember: #fb923c;
+  --good: light-dark(#15803d, #4ade80);
+  --partial: light-dark(#a15c07, #fbbf24);
+  --bad: light-dark(#c81e1e, #f87171);
 }
 
 body { background: var(--paper) }
@@ -56,9 +59,9 @@ main {
 .preview { max-height: 36rem }
 
 /* So does each state of a link. */
-.two-way { --link: light-dark(#15803d, #4ade80) }
-.one-way { --link: light-dark(#a15c07, #fbbf24) }
-.no-link { --link: light-dark(#c81e1e, #f87171) }
+.two-way { --link: var(--good) }
+.one-way { --link: var(--partial) }
+.no-link { --link: var(--bad) }
 
 .step { display: grid; grid-template-columns: minmax(0, 1fr); gap: 1rem; margin: 0; padding: 0 }
 .card h2 { margin: 0; font-size: 1.05rem }

@@ -28,6 +28,8 @@ h2.side-host { grid-column: 3; text-align: end }
   background: #2b2724;
 }
 
+.jack:hover { background: #3a3531 }
+.jack[aria-pressed="true"] { background: #4a433e; box-shadow: 0 0 0 1.5px var(--side) }
 .side-visitors .jack { border-right-width: 4px }
 .side-host .jack { border-left-width: 4px }
 .unpaired .jack { color: var(--muted-foreground) }
@@ -39,6 +41,9 @@ h2.side-host { grid-column: 3; text-align: end }
 /* The drawing takes the rows' height, and adds none of its own. */
 .wires { grid-area: 2 / 2; width: 100%; height: 0; min-height: 100% }
 .line { fill: none; stroke: var(--link); stroke-width: 2.5; vector-effect: non-scaling-stroke }
+.halo { fill: none; stroke: var(--link); stroke-opacity: 0; stroke-width: 14; vector-effect: non-scaling-stroke; cursor: pointer }
+.wire:hover .halo, .focused .halo { stroke-opacity: 0.25 }
+.line, .arrow { pointer-events: none }
 .arrow { fill: var(--link) }
 .one-way .line { stroke-dasharray: 9 5 }
 .no-link .line { stroke-dasharray: 0.1 6; stroke-linecap: round }
@@ -62,6 +67,7 @@ h2.side-host { grid-column: 3; text-align: end }
   font-size: 0.8rem;
 }
 
+.hint { grid-column: 1 / -1; margin: 0.25rem 0 0; color: var(--muted-foreground); font-size: 0.8rem; text-align: center }
 .legend li { display: flex; align-items: center; gap: 0.5rem; margin: 0 }
 .legend li::before { content: ""; width: 1.6rem; border-top: 3px solid var(--link) }
 .legend .one-way::before { border-top-style: dashed }

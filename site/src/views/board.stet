@@ -5,18 +5,25 @@ import ../rules/channel { Listed }
 import ../rules/frequency
 import ../rules/job { Side }
 import ../rules/pairing { Pair }
+import ./focus { Focus }
 
 // The wires' drawing is in these units, and is stretched to fit between the two columns.
 const row_height = 40
 const width = 200
 
-pub view Board(visitors: [Listed], hosts: [Listed], pairs: [Pair]) {
+pub view Board(visitors: [Listed], hosts: [Listed], pairs: [Pair], focused: Focus, on.pick: Focus) {
   live height = max(visitors.size, hosts.size) * row_height
 
   <section class="board dark" aria-label="Who hears whom">
     <h2 class="side-visitors">{desk.current.name_of(:visitors)}</h2>
     <h2 class="side-host">{desk.current.name_of(:host)}</h2>
-    <Jacks side={:visitors} channels={visitors} pairs={pairs}/>
+    <Jacks
+      side={:visitors}
+      channels={visitors}
+      pairs={pairs}
+      focused={focused}
+      on.pick={on.pick(value)}
+    />
     <svg
       class="wires"
       viewBox="0 0 {width} {@height}"
@@ -28,15 +35,18 @@ pub view Board(visitors: [Listed], hosts: [Listed], pairs: [Pair]) {
           pair={pair}
           left={middle_of(pair.visitor, visitors)}
           right={middle_of(pair.host, hosts)}
+          is_focused={focus.of(pair) == focused}
+          on.pick={on.pick(focus.of(pair))}
         />
       }
     </svg>
-    <Jacks side={:host} channels={hosts} pairs={pairs}/>
+    <Jacks side={:host} channels={hosts} pairs={pairs} focused={focused} on.pick={on.pick(value)}/>
     <ul class="legend">
       <li class="two-way">"Both ways"</li>
       <li class="one-way">"One way, toward the side that hears"</li>
       <li class="no-link">"Looks alike, but no link"</li>
     </ul>
+    <p class="hint">"Pick a channel or a wire to trace it."</p>
   </section>
 }
 
@@ -57,17 +67,21 @@ fn best_class(pairs: [Pair]) -> Literal {
   link_class(best)
 }
 
-view Jacks(side: Side, channels: [Listed], pairs: [Pair]) {
+view Jacks(side: Side, channels: [Listed], pairs: [Pair], focused: Focus, on.pick: Focus) {
   <ol class="jacks side-{side.name}">
     for listed in channels key listed.number {
       own_pairs = pairs.filter(pair => pair.on(side).number == listed.number)
       <li class={best_class(own_pairs)}>
-        <span class="jack">
+        <button
+          class="plain jack"
+          aria-pressed={focused.on(side) == listed.number}
+          on.click={on.pick(focused.moved_to(side, listed.number, own_pairs))}
+        >
           <span class="slot">"{listed.number}"</span>
           <span class="name">{listed.channel.name}</span>
           if listed.channel.is_locked { <Icon name={icons.lock} aria-label="locked"/> }
           <span class="figure">{frequency.show(listed.channel.tuning.rx.frequency)}</span>
-        </span>
+        </button>
       </li>
     }
   </ol>
@@ -75,9 +89,17 @@ view Jacks(side: Side, channels: [Listed], pairs: [Pair]) {
 
 // `left` and `right` are the heights of the wire's ends. An arrowhead points at each side that
 // hears.
-view Wire(pair: Pair, left: Int, right: Int) {
-  <g class="wire {link_class(pair)}" class.leftward={not pair.host_hears}>
-    <path class="line" d="M 0 {left} H 12 C 100 {left} 100 {right} {width - 12} {right} H {width}"/>
+view Wire(pair: Pair, left: Int, right: Int, is_focused: Bool, on.pick) {
+  curve = "M 0 {left} H 12 C 100 {left} 100 {right} {width - 12} {right} H {width}"
+
+  <g
+    class="wire {link_class(pair)}"
+    class.leftward={not pair.host_hears}
+    class.focused={is_focused}
+    on.click={on.pick()}
+  >
+    <path class="halo" d={curve}/>
+    <path class="line" d={curve}/>
     if pair.visitor_hears { <path class="arrow" d="M 0 {left} l 12 -6 v 12 z"/> }
     if pair.host_hears { <path class="arrow" d="M {width} {right} l -12 -6 v 12 z"/> }
   </g>

@@ -3,11 +3,15 @@ import ../desk
 import ../rules/pairing { Tally }
 import ../steps { BackToLists }
 import ./board { Board }
+import ./focus { Focus }
 import ./repeaters { Repeaters }
+import ./trace { TracePanel }
 
 pub view Compare() {
+  var chosen: Focus? = none
   live visitors = desk.visitors
   live pairs = desk.pairs_on_arrival
+  live focused = focus.settle(@chosen, @visitors, desk.hosts, @pairs)
 
   if desk.visitors.is_empty() or desk.hosts.is_empty() {
     <BackToLists>
@@ -24,8 +28,22 @@ pub view Compare() {
   }
   <Totals tally={pairing.tally(desk.hosts, @pairs)}/>
   <div class="comparison">
-    <Board visitors={@visitors} hosts={desk.hosts} pairs={@pairs}/>
-    <aside class="stack"><Repeaters/></aside>
+    <Board
+      visitors={@visitors}
+      hosts={desk.hosts}
+      pairs={@pairs}
+      focused={@focused}
+      on.pick={@chosen = value}
+    />
+    <aside class="stack">
+      <TracePanel
+        visitors={@visitors}
+        hosts={desk.hosts}
+        focused={@focused}
+        on.pick={@chosen = value}
+      />
+      <Repeaters/>
+    </aside>
   </div>
 }
 

@@ -1,0 +1,46 @@
+// Which two channels are being traced.
+import ../rules/channel { Listed }
+import ../rules/job { Side }
+import ../rules/pairing { Pair }
+
+// Each is a channel's number in its list.
+pub data Focus { visitor: Int, host: Int }
+
+pub fn of(pair: Pair) -> Focus {
+  Focus { visitor: pair.visitor.number, host: pair.host.number }
+}
+
+pub fn Focus.on(self, side: Side) -> Int {
+  if side == :host { @host } else { @visitor }
+}
+
+// Picking a channel picks one of its `own_pairs`, and picking it again goes on to the next. If it
+// has none, the other side stays as it was.
+pub fn Focus.moved_to(self, side: Side, number: Int, own_pairs: [Pair]) -> Focus {
+  if own_pairs.is_empty() {
+    return if side == :host {
+      Focus { ..self, host: number }
+    } else {
+      Focus { ..self, visitor: number }
+    }
+  }
+
+  next = own_pairs.find_where(pair => of(pair) == self).map(at => at + 1) else 0
+  of(own_pairs[next % own_pairs.size])
+}
+
+// What was chosen, while both channels are still there. Otherwise a one-way link is the most useful
+// thing to show, since it's the hardest to notice in the field.
+pub fn settle(chosen: Focus?, visitors: [Listed], hosts: [Listed], pairs: [Pair]) -> Focus {
+  if chosen is some(it)
+      and visitors.any(listed => listed.number == it.visitor)
+      and hosts.any(listed => listed.number == it.host) {
+    return it
+  }
+
+  if (pairs.first_where(pair => pair.is_one_way()) else pairs.first()) is some(pair) {
+    return of(pair)
+  }
+
+  Focus { visitor: visitors.first()?.number else 1, host: hosts.first()?.number else 1 }
+}
