@@ -62,6 +62,10 @@ main {
 .two-way { --link: var(--good) }
 .one-way { --link: var(--partial) }
 .no-link { --link: var(--bad) }
+.listening { --link: var(--muted-foreground) }
+
+.verdict { color: var(--link); font-weight: 600 }
+.figures { font: 0.8rem/1.5 var(--figures) }
 
 .step { display: grid; grid-template-columns: minmax(0, 1fr); gap: 1rem; margin: 0; padding: 0 }
 .card h2 { margin: 0; font-size: 1.05rem }

@@ -34,3 +34,16 @@ pub fn settings_of(tuning: Tuning) -> Settings {
     tx_tone: tuning.tx.map(sent => sent.tone.show()) else "none",
   }
 }
+
+pub data Difference { setting: Text, first: Text, second: Text }
+
+pub fn differences(first: Tuning, second: Tuning) -> List<Difference> {
+  (a, b) = (settings_of(first), settings_of(second))
+  all = [
+    Difference { setting: "RX", first: a.rx, second: b.rx },
+    Difference { setting: "RX tone", first: a.rx_tone, second: b.rx_tone },
+    Difference { setting: "TX", first: a.tx, second: b.tx },
+    Difference { setting: "TX tone", first: a.tx_tone, second: b.tx_tone },
+  ]
+  all.filter(it => it.first != it.second)
+}

@@ -17,6 +17,7 @@ pub table Verdict     | label: Str                | is_compatible: Bool {
   host_cannot_hear    | "Host can't hear"         | false
   visitor_cannot_hear | "Visitors can't hear"     | false
   near_miss           | "Same frequency, no link" | false
+  listen_only         | "Both only listen"        | false
   other_settings      | "Talks, settings differ"  | true
   other_name          | "Talks, names differ"     | true
   alike               | "Talks"                   | true
@@ -28,6 +29,7 @@ pub fn Pair.verdict(self) -> Verdict {
   claim (result == :visitor_cannot_hear) == (@host_hears and not @visitor_hears)
   claim if result == :alike { @visitor.channel.tuning == @host.channel.tuning }
 
+  if @only_listens() and not @host_hears and not @visitor_hears { return :listen_only }
   has_same_tuning = @visitor.channel.tuning == @host.channel.tuning
   verdict_for(@host_hears, @visitor_hears, @has_same_name, has_same_tuning)
 }
@@ -55,8 +57,16 @@ pub fn Pair.is_two_way(self) -> Bool { @host_hears and @visitor_hears }
 
 pub fn Pair.is_one_way(self) -> Bool { @host_hears != @visitor_hears }
 
+// Both sides monitor one frequency, as for a weather broadcast, so nobody expects to talk on it.
+pub fn Pair.only_listens(self) -> Bool {
+  (ours, theirs) = (@visitor.channel.tuning, @host.channel.tuning)
+  ours.tx is none and theirs.tx is none and ours.rx.frequency == theirs.rx.frequency
+}
+
 // Whether the name would lead someone to expect a link that doesn't work.
-pub fn Pair.is_misleading(self) -> Bool { @has_same_name and not @is_two_way() }
+pub fn Pair.is_misleading(self) -> Bool {
+  @has_same_name and not @is_two_way() and not @only_listens()
+}
 
 spec fn Pair.is_truthful(self, on_air: [Repeater]) -> Bool {
   (ours, theirs) = (@visitor.channel, @host.channel)

@@ -43,3 +43,9 @@ test "a host channel counts once however many slots reach it, and not if it only
   expect tally(listing.read(host_list).channels, pairs)
     == Tally { linked: 1, talkable: 2, one_way: 1, misleading: 1 }
 }
+
+test "a broadcast that both sides monitor isn't compatible, and isn't a false alarm either" {
+  expect verdicts("WX, 162.55", "WX, 162.55") == ["WX + WX: listen_only"]
+  expect verdicts("WX, 162.55", "WX, 162.4") == ["WX + WX: false_match"]
+  expect pairs_of("WX, 162.55", "WX, 162.55").map(pair => pair.is_misleading()) == [false]
+}

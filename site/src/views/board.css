@@ -46,7 +46,7 @@ h2.side-host { grid-column: 3; text-align: end }
 .line, .arrow { pointer-events: none }
 .arrow { fill: var(--link) }
 .one-way .line { stroke-dasharray: 9 5 }
-.no-link .line { stroke-dasharray: 0.1 6; stroke-linecap: round }
+.no-link .line, .listening .line { stroke-dasharray: 0.1 6; stroke-linecap: round }
 
 @media (prefers-reduced-motion: no-preference) {
   .one-way .line { animation: flow 0.9s linear infinite }
@@ -71,7 +71,7 @@ h2.side-host { grid-column: 3; text-align: end }
 .legend li { display: flex; align-items: center; gap: 0.5rem; margin: 0 }
 .legend li::before { content: ""; width: 1.6rem; border-top: 3px solid var(--link) }
 .legend .one-way::before { border-top-style: dashed }
-.legend .no-link::before { border-top-style: dotted }
+.legend :is(.no-link, .listening)::before { border-top-style: dotted }
 
 @media (max-width: 40rem) {
   .board { grid-template-columns: minmax(0, 2fr) minmax(0, 1fr) minmax(0, 2fr); padding: 0.6rem }

@@ -45,6 +45,7 @@ pub view Board(visitors: [Listed], hosts: [Listed], pairs: [Pair], focused: Focu
       <li class="two-way">"Both ways"</li>
       <li class="one-way">"One way, toward the side that hears"</li>
       <li class="no-link">"Looks alike, but no link"</li>
+      if pairs.any(pair => pair.only_listens()) { <li class="listening">"Both only listen"</li> }
     </ul>
     <p class="hint">"Pick a channel or a wire to trace it."</p>
   </section>
@@ -58,6 +59,7 @@ fn middle_of(listed: Listed, channels: [Listed]) -> Int {
 
 // The class that colors a link, wherever it's drawn.
 pub fn link_class(pair: Pair) -> Literal {
+  if pair.only_listens() { return "listening" }
   if pair.is_two_way() { "two-way" } else if pair.is_one_way() { "one-way" } else { "no-link" }
 }
 

@@ -11,4 +11,5 @@
 
 @media (min-width: 64rem) {
   .comparison { grid-template-columns: minmax(0, 4fr) minmax(0, 3fr) }
+  .comparison aside { position: sticky; top: 1rem; grid-area: 1 / 2 / 3 }
 }

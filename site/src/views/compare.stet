@@ -3,6 +3,7 @@ import ../desk
 import ../rules/pairing { Tally }
 import ../steps { BackToLists }
 import ./board { Board }
+import ./findings { Findings }
 import ./focus { Focus }
 import ./repeaters { Repeaters }
 import ./trace { TracePanel }
@@ -12,6 +13,11 @@ pub view Compare() {
   live visitors = desk.visitors
   live pairs = desk.pairs_on_arrival
   live focused = focus.settle(@chosen, @visitors, desk.hosts, @pairs)
+
+  fn show_trace(wanted: Focus) {
+    @chosen = wanted
+    Window.scroll_into_view("trace")
+  }
 
   if desk.visitors.is_empty() or desk.hosts.is_empty() {
     <BackToLists>
@@ -33,17 +39,18 @@ pub view Compare() {
       hosts={desk.hosts}
       pairs={@pairs}
       focused={@focused}
-      on.pick={@chosen = value}
+      on.pick={show_trace(value)}
     />
     <aside class="stack">
       <TracePanel
         visitors={@visitors}
         hosts={desk.hosts}
         focused={@focused}
-        on.pick={@chosen = value}
+        on.pick={show_trace(value)}
       />
       <Repeaters/>
     </aside>
+    <Findings pairs={@pairs} focused={@focused} on.pick={show_trace(value)}/>
   </div>
 }
 

@@ -42,3 +42,20 @@ test "with a list missing, it asks for one" {
   tab.click("Go to the lists")
   expect tab.is_visible("Host agency's list")
 }
+
+test "the findings put the dangerous pairs first, and give the settings that differ" {
+  tab = open_tab("/")
+  expect tab.texts(css(".findings .verdict")) == [
+    "Same name, no link", "Same name, no link", "Same name, no link",
+    "Host can't hear", "Host can't hear", "Visitors can't hear",
+    "Talks, names differ", "Talks, names differ", "Talks", "Talks",
+  ]
+  expect tab.texts(css(".findings tbody tr:nth-child(4) td")) == [
+    "4 · FED CMD 2",
+    "CMD NORTH",
+    "Host can't hear",
+    "RX tone none vs 103.5 TX tone 100.0 vs 123.0",
+  ]
+  tab.click("Trace TENDERS with WATER")
+  expect tab.texts(css(".direction h3 strong")) == ["heard", "not heard"]
+}

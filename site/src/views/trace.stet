@@ -12,7 +12,7 @@ pub view TracePanel(visitors: [Listed], hosts: [Listed], focused: Focus, on.pick
   visitor = visitors.first_where(listed => listed.number == focused.visitor) else return
   host = hosts.first_where(listed => listed.number == focused.host) else return
 
-  <section class="card stack trace" aria-label="Trace">
+  <section id="trace" class="card stack" aria-label="Trace">
     <div class="pickers">
       <Picker
         side={:visitors}
