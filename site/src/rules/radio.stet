@@ -1,0 +1,146 @@
+// The visitors' radio. Every finished list is one of these, so it keeps the two rules below.
+import json { Json }
+import ./channel { Channel, Listed }
+
+// Each list has an entry for every slot, which is none if the slot is empty.
+pub type Radio { pub readonly arrived: List<Channel?>, pub readonly slots: List<Channel?> }
+  // It never gains a slot.
+  claim @slots.size == @arrived.size
+  // A channel that arrived locked is still in its slot, exactly as it was.
+  claim every at in 0..@arrived.size {
+    if is_locked(@arrived[at]) { @slots[at] == @arrived[at] }
+  }
+
+// One line of the reprogramming list. Slots count from 1, as on the radio's knob.
+pub data Change is Json { slot: Int, before: Channel?, after: Channel? }
+
+pub fn is_locked(content: Channel?) -> Bool { content is some(channel) and channel.is_locked }
+
+// Returns none unless each channel has a slot to itself, since none may be dropped to make room.
+pub fn load(channels: [Listed], slot_count: Size) -> Radio? {
+  claim (result is not none) == fits(channels, slot_count)
+  claim if result is some(radio) {
+    radio.slots == radio.arrived
+      and radio.slots.size == slot_count
+      and every listed in channels { radio.slots[listed.number - 1] == listed.channel }
+  }
+
+  var slots = List<Channel?>.filled(slot_count, none)
+  for listed in channels {
+    if not (1 <= listed.number <= slot_count) or slots[listed.number - 1] is not none {
+      return none
+    }
+
+    slots[listed.number - 1] = listed.channel
+  }
+
+  Radio { arrived: slots, slots }
+}
+
+spec fn fits(channels: [Listed], slot_count: Size) -> Bool {
+  every at in 0..channels.size {
+    1 <= channels[at].number <= slot_count
+      and every earlier in 0..at { channels[earlier].number != channels[at].number }
+  }
+}
+
+pub fn Radio.has_slot(self, slot: Int) -> Bool { 1 <= slot <= @slots.size }
+
+// A host's emergency channel is locked too once it's in a slot, so nothing else can take its place.
+pub fn Radio.can_program(self, slot: Int) -> Bool {
+  @has_slot(slot) and not is_locked(@slots[slot - 1])
+}
+
+// Fills or empties a slot. Returns false, and changes nothing, if it's locked or doesn't exist.
+pub fn Radio.program(edit self, slot: Int, content: Channel?) -> Bool {
+  claim result == (1 <= slot <= old @slots.size and not is_locked(old @slots[slot - 1]))
+  claim if result {
+    @slots == (old @slots).with_item_at(slot - 1, content)
+  } else {
+    @slots == old @slots
+  }
+
+  claim @arrived == old @arrived
+
+  if not @can_program(slot) { return false }
+  @slots[slot - 1] = content
+  true
+}
+
+// Takes back whatever was planned for a slot.
+pub fn Radio.restore(edit self, slot: Int) {
+  require @has_slot(slot)
+  claim @slots == (old @slots).with_item_at(slot - 1, @arrived[slot - 1])
+
+  @slots[slot - 1] = @arrived[slot - 1]
+}
+
+pub fn Radio.is_changed(self, slot: Int) -> Bool {
+  @has_slot(slot) and @slots[slot - 1] != @arrived[slot - 1]
+}
+
+// The finished list.
+pub fn Radio.channels(self) -> List<Listed> {
+  claim result.size <= @slots.size
+  claim every listed in result {
+    @has_slot(listed.number) and @slots[listed.number - 1] == listed.channel
+  }
+
+  claim every at in 0..@slots.size {
+    if @slots[at] is some(channel) { result.has(Listed { number: at + 1, channel }) }
+  }
+
+  var found = List<Listed>()
+  for at, content in @slots {
+    if content is some(channel) { found.push(Listed { number: at + 1, channel }) }
+  }
+
+  found
+}
+
+// The reprogramming list, which has just the slots that differ from how the radio arrived.
+pub fn Radio.changes(self) -> List<Change> {
+  claim every change in result {
+    @is_changed(change.slot) and change == @change_at(change.slot - 1)
+  }
+
+  claim every at in 0..@slots.size {
+    if @slots[at] != @arrived[at] { result.has(@change_at(at)) }
+  }
+
+  claim every change in result { not is_locked(change.before) }
+
+  var found = List<Change>()
+  for at in 0..@slots.size {
+    if @slots[at] != @arrived[at] { found.push(@change_at(at)) }
+  }
+
+  found
+}
+
+fn Radio.change_at(self, at: Size) -> Change {
+  Change { slot: at + 1, before: @arrived[at], after: @slots[at] }
+}
+
+// The radio with the saved changes made. The list may have been edited since they were planned, so
+// one is made only if its slot still holds what it was meant to replace.
+pub fn reprogrammed(channels: [Listed], slot_count: Size, changes: [Change]) -> Radio? {
+  claim (result is not none) == fits(channels, slot_count)
+  claim if result is some(radio) { radio.slots.size == slot_count }
+
+  // Whatever was saved, the crew can still turn the knob to each emergency channel that they know.
+  claim if result is some(radio) {
+    every listed in channels {
+      if listed.channel.is_locked { radio.slots[listed.number - 1] == listed.channel }
+    }
+  }
+
+  var radio = try load(channels, slot_count)
+  for change in changes {
+    if radio.has_slot(change.slot) and radio.arrived[change.slot - 1] == change.before {
+      _ = radio.program(change.slot, change.after)
+    }
+  }
+
+  radio
+}
