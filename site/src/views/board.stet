@@ -95,6 +95,7 @@ view Wire(pair: Pair, left: Int, right: Int, is_focused: Bool, on.pick) {
   curve = "M 0 {left} H 12 C 100 {left} 100 {right} {width - 12} {right} H {width}"
 
   <g
+    role="presentation"
     class="wire {link_class(pair)}"
     class.leftward={not pair.host_hears}
     class.focused={is_focused}

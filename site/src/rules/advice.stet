@@ -1,0 +1,150 @@
+// Suggests how to settle each mismatch. It uses only empty slots and failed lookalikes, and leaves
+// it to the technician to give up any other channel.
+import ./air { Repeater, can_talk }
+import ./channel { Channel, Listed }
+import ./pairing { Pair, compare }
+import ./radio { Radio }
+import ./tracing { Trace }
+
+pub type Remedy =
+  | retune(slot: Int)
+  | add(slot: Int)
+  // An earlier suggestion, for this slot, settles this channel too.
+  | shares(slot: Int)
+  | no_room
+  // Even two radios with the host's own settings can't talk, as the trace shows.
+  | unworkable(Trace)
+
+// A host's channel that no slot can talk with.
+pub data Gap { host: Listed, remedy: Remedy }
+
+// The host's channels, and the repeaters that are on the air among all those that are known.
+pub data Scene { hosts: List<Listed>, on_air: List<Repeater>, known: List<Repeater> }
+
+pub fn Gap.slot_to_program(self) -> Int? {
+  match @remedy {
+    :retune(slot) | :add(slot) => slot
+    else => none
+  }
+}
+
+// The gaps among the `wanted` channels, with emergency ones first so that they get any empty slots.
+// No two remedies use the same slot.
+pub fn gaps(radio: Radio, wanted: [Listed], scene: Scene) -> List<Gap> {
+  var planned = copy radio, found = List<Gap>()
+  for host in wanted.sorted_by(host => not host.channel.is_locked) {
+    if host.channel.tuning.tx is none or slot_linked_to(radio, host, scene) is not none { continue }
+
+    gap = Gap { host, remedy: remedy_for(planned, host, scene) }
+    if gap.slot_to_program() is some(slot) { _ = planned.program(slot, host.channel) }
+    found.push(gap)
+  }
+
+  found
+}
+
+fn slot_linked_to(radio: Radio, host: Listed, scene: Scene) -> Int? {
+  (try radio.slots.find_where(content => talks_with(content, host, scene))) + 1
+}
+
+fn talks_with(content: Channel?, host: Listed, scene: Scene) -> Bool {
+  content is some(channel) and can_talk(channel.tuning, host.channel.tuning, scene.on_air)
+}
+
+fn remedy_for(radio: Radio, host: Listed, scene: Scene) -> Remedy {
+  if slot_linked_to(radio, host, scene) is some(slot) { return :shares(slot) }
+
+  tuning = host.channel.tuning
+  trace = tracing.follow(tuning, tuning, scene.on_air, scene.known)
+  if trace.ending != :heard { return :unworkable(trace) }
+  if best_lookalike(radio, host, scene) is some(slot) { return :retune(slot) }
+  if radio.slots.find_where(content => content is none) is some(at) { return :add(at + 1) }
+  :no_room
+}
+
+// A slot that seems meant for this host channel, and isn't doing anything else here.
+fn best_lookalike(radio: Radio, host: Listed, scene: Scene) -> Int? {
+  spare = compare(radio.channels(), [host], scene.on_air).filter(pair => {
+    (slot, channel) = (pair.visitor.number, pair.visitor.channel)
+    radio.can_program(slot)
+      and not radio.is_changed(slot)
+      and not scene.hosts.any(other => talks_with(channel, other, scene))
+  })
+
+  spare.min_by(pair => (not pair.is_one_way(), not pair.has_same_name))?.visitor.number
+}
+
+// A slot that's named like a host's channel, but doesn't talk with it. `partner` is one that it
+// does talk with.
+pub data Misnomer { pair: Pair, partner: Listed? }
+
+// Leaves out the slots that a remedy will overwrite, and those whose settings are the host's own.
+pub fn misnomers(pairs: [Pair], open_gaps: [Gap]) -> List<Misnomer> {
+  var found = List<Misnomer>()
+  for pair in pairs {
+    slot = pair.visitor.number
+    if not pair.is_misleading() or pair.visitor.channel.tuning == pair.host.channel.tuning {
+      continue
+    }
+
+    if open_gaps.any(gap => gap.slot_to_program() == slot) { continue }
+    if found.any(earlier => earlier.pair.visitor.number == slot) { continue }
+
+    partner = pairs.first_where(other => other.visitor.number == slot and other.is_two_way())
+    found.push(Misnomer { pair, partner: partner?.host })
+  }
+
+  found
+}
+
+// The channel under a name that won't mislead. A locked one keeps its name, and so does one that's
+// already named for its partner, which happens if the host uses a name twice.
+pub fn Misnomer.renamed(self) -> Channel? {
+  channel = @pair.visitor.channel
+  better = Channel { ..channel, name: @partner?.channel.name else "HOME {channel.name}" }
+  if channel.is_locked or better.is_named_like(channel) { none } else { better }
+}
+
+// What to put in one slot.
+pub data Suggestion { slot: Int, channel: Channel }
+
+pub fn suggestions(open_gaps: [Gap], open_misnomers: [Misnomer]) -> List<Suggestion> {
+  open_gaps.filter_map(gap => Suggestion {
+    slot: try gap.slot_to_program(),
+    channel: gap.host.channel,
+  })
+    + open_misnomers.filter_map(it => Suggestion {
+      slot: it.pair.visitor.number,
+      channel: try it.renamed(),
+    })
+}
+
+// Takes each suggestion that costs no working link. That's checked here, whatever was suggested.
+pub fn accept_all(edit radio: Radio, suggested: [Suggestion], scene: Scene) {
+  claim radio.arrived == old radio.arrived and loses_no_link(old radio.slots, radio.slots, scene)
+
+  for suggestion in suggested {
+    invariant radio.arrived == old radio.arrived
+      and loses_no_link(old radio.slots, radio.slots, scene)
+
+    if not radio.has_slot(suggestion.slot) { continue }
+
+    (before, after) = (radio.slots[suggestion.slot - 1], some(suggestion.channel))
+    if scene.hosts.all(
+      host => not talks_with(before, host, scene) or talks_with(after, host, scene)
+    ) {
+      _ = radio.program(suggestion.slot, after)
+    }
+  }
+}
+
+// Each slot still talks with every host channel that it did before.
+spec fn loses_no_link(before: [Channel?], after: [Channel?], scene: Scene) -> Bool {
+  before.size == after.size and every at in 0..before.size {
+    every host in scene.hosts {
+      if before[at] is some(was) and can_talk(was.tuning, host.channel.tuning, scene.on_air) {
+        after[at] is some(now) and can_talk(now.tuning, host.channel.tuning, scene.on_air)
+      }
+    }
+  }
+}

@@ -1,0 +1,97 @@
+import ./example
+import ./listing
+
+fn set_up(visitor_list: Str, host_list: Str, slot_count: Size) -> (Radio, Scene) {
+  hosts = listing.read(host_list)
+  loaded = radio.load(listing.read(visitor_list).channels, slot_count) else panic("the list fits")
+  (loaded, Scene { hosts: hosts.channels, on_air: hosts.repeaters, known: hosts.repeaters })
+}
+
+fn remedies(loaded: Radio, scene: Scene) -> List<(Text, Remedy)> {
+  gaps(loaded, scene.hosts, scene).map(gap => (gap.host.channel.name, gap.remedy))
+}
+
+fn settled(loaded: Radio, scene: Scene) -> Radio {
+  open_gaps = gaps(loaded, scene.hosts, scene)
+  pairs = compare(loaded.channels(), scene.hosts, scene.on_air)
+  var after = copy loaded
+  accept_all(edit after, suggestions(open_gaps, misnomers(pairs, open_gaps)), scene)
+  after
+}
+
+test "in the example, the emergency channel gets the first empty slot, and one channel gets none" {
+  (loaded, scene) = set_up(example.visitor_list, example.host_list, 16)
+  expect remedies(loaded, scene) == [
+    ("MEDICAL", :add(15)),
+    ("CMD NORTH", :retune(4)),
+    ("TAC 3", :add(16)),
+    ("VFIRE21", :retune(8)),
+    ("AIR-GROUND", :retune(9)),
+    ("WATER", :retune(10)),
+    ("STAGING", :no_room),
+  ]
+  expect settled(loaded, scene).slots[4..7].map(it => it?.name else "")
+    == ["TAC 1", "HOME TAC 2", "TAC 2"]
+}
+
+test "a locked lookalike stays as it is, and the host's version goes beside it" {
+  (loaded, scene) =
+    set_up("GUARD, 168.625, , 168.625, , locked", "GUARD, 168.625, 110.9, 168.625, 110.9", 2)
+  expect remedies(loaded, scene) == [("GUARD", :add(2))]
+  expect settled(loaded, scene).changes().map(change => change.slot) == [2]
+}
+
+test "one slot serves two host channels that have the same settings" {
+  (loaded, scene) = set_up("", "A, 155, , 155\nB, 155, , 155\nWX, 162.55", 4)
+  expect remedies(loaded, scene) == [("A", :add(1)), ("B", :shares(1))]
+}
+
+test "a slot that was set by hand isn't overwritten" {
+  (loaded, scene) = set_up("", "A, 155, 100, 155, 100", 1)
+  var edited = copy loaded
+  expect edited.program(1, listing.read("Mine, 155").channels[0].channel)
+  expect remedies(edited, scene) == [("A", :no_room)]
+}
+
+test "a copy that wouldn't work isn't suggested" {
+  (loaded, scene) = set_up("", "CMD, 170.975, , 168.7", 4)
+  expect remedies(loaded, scene)[0].1 is :unworkable(_)
+}
+
+// With so few frequencies, tones and names, generated channels keep colliding.
+type Band = low | middle | high
+
+type Sketch {
+  rx: Band,
+  tx: Band,
+  requires_tone: Bool,
+  sends_tone: Bool,
+  name: Band,
+  is_locked: Bool,
+}
+
+fn list_of(sketches: [Sketch], kind: Str = "") -> Text {
+  sketches
+    .map(it => {
+      rx = "{151 + Int(it.rx)},{if it.requires_tone { "100" } else { "" }}"
+      tx = "{151 + Int(it.tx)},{if it.sends_tone { "100" } else { "" }}"
+      "{it.name.name},{rx},{tx},{if it.is_locked and kind == "" { "locked" } else { kind }}\n"
+    })
+    .join("")
+}
+
+test "every remedy that's offered does link its channel" (
+  visitors: List<Sketch>,
+  hosts: List<Sketch>,
+  repeaters: List<Sketch>,
+  spare: Band,
+) {
+  host_list = list_of(hosts) + list_of(repeaters, kind: "repeater")
+  (loaded, scene) = set_up(list_of(visitors), host_list, visitors.size + Int(spare))
+  after = settled(loaded, scene)
+  for gap in gaps(loaded, scene.hosts, scene) {
+    if gap.remedy is :retune(slot) | :add(slot) | :shares(slot) {
+      expect talks_with(after.slots[slot - 1], gap.host, scene)
+    }
+  }
+}
