@@ -3,11 +3,14 @@ import site
 import widgets/dialog
 import widgets/tabs
 import widgets/toasts
+import widgets/tooltips
 import ./desk
 import ./rules/job { Job }
 import ./steps { Step }
 import ./views/compare { Compare }
 import ./views/lists { Lists }
+import ./views/settle { Settle }
+import ./views/with_radio { WithRadio }
 
 const config = site.Config { base: "./" }
 
@@ -20,11 +23,15 @@ view Page() {
         match steps.current {
           :lists => <Lists/>
           :compare => <Compare/>
+          :settle => <WithRadio>
+            view ready(radio) { <Settle radio={radio}/> }
+          </WithRadio>
         }
       </tabs.Panel>
     </main>
     <dialog.ConfirmDialog/>
     <toasts.ToastList/>
+    <tooltips.Tooltips/>
   </div>
 }
 

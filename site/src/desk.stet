@@ -1,11 +1,15 @@
 // The page's state: the saved job, what follows from it, and the ways to change it.
 import storage
+import extra/undo
 import ./rules/air { Repeater }
-import ./rules/job { Job, Side, SlotCount }
+import ./rules/job { Job, Plan, Side, SlotCount }
 import ./rules/listing { Listing }
 import ./rules/pairing
 
-live saved = storage.slot("fire-radio-job", job.sample)
+pub var history = undo.History<Plan>.new()
+
+// Undo would erase another tab's work, so a change from there ends the history here.
+live saved = storage.slot("fire-radio-job", job.sample, on.outside_change: @history.clear())
 
 pub live current = @saved.value
 
@@ -19,6 +23,7 @@ pub live host_listing = listing.read(@host_text)
 pub live visitors = job.with_locks(@visitor_listing.channels, @locked_names)
 pub live hosts = @host_listing.channels
 
+pub live has_both_lists = not @visitors.is_empty() and not @hosts.is_empty()
 pub live problem_count = @visitor_listing.problems.size + @host_listing.problems.size
 
 // A repeater that's in both lists is one repeater.
@@ -32,7 +37,10 @@ pub fn listing_of(side: Side) -> Listing {
   if side == :host { @host_listing } else { @visitor_listing }
 }
 
-pub fn start_over(fresh: Job) { @saved.set(fresh) }
+pub fn start_over(fresh: Job) {
+  @saved.set(fresh)
+  @history.clear()
+}
 
 pub fn set_incident(name: Str) { @saved.change(it => it.incident = name) }
 
@@ -48,4 +56,20 @@ pub fn set_locked(name: Str, is_locked: Bool) {
 
 pub fn set_on_air(repeater: Repeater, is_on: Bool) {
   @saved.change(it => it.set_on_air(repeater, is_on))
+}
+
+pub fn decide(plan: Plan) {
+  if plan == @current.plan { return }
+  @history.record(@current.plan)
+  @saved.change(it => it.plan = plan)
+}
+
+pub fn undo_decision() {
+  var plan = @current.plan
+  if @history.undo(edit plan) { @saved.change(it => it.plan = plan) }
+}
+
+pub fn redo_decision() {
+  var plan = @current.plan
+  if @history.redo(edit plan) { @saved.change(it => it.plan = plan) }
 }

@@ -4,6 +4,7 @@ import icons { Icon }
 pub table Step | label: Str {
   lists        | "Lists"
   compare      | "Compare"
+  settle       | "Settle"
 }
 
 pub var current = Step.compare

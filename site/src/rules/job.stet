@@ -3,6 +3,7 @@ import json { Json }
 import ./air { Repeater }
 import ./channel { Channel, Listed, name_key }
 import ./example
+import ./radio { Change }
 
 // Far more than any zone of a fire radio, and few enough to draw.
 pub type SlotCount = Int where 1 <= it <= 999, "Enter a number from 1 to 999."
@@ -15,6 +16,9 @@ pub table Side | title: Str      | fallback_name: Str {
 // `list` is the text as it was pasted.
 pub data Agency is Json { name: Text = "", list: Text = "" }
 
+// The technician's decisions, which are what Undo steps through.
+pub data Plan is Json { changes: List<Change> = [] }
+
 pub data Job is Json {
   incident: Text = "",
   visitors: Agency = Agency {},
@@ -23,6 +27,7 @@ pub data Job is Json {
   // The name keys of the visitors' channels that were locked on the page, and not in their list.
   locked_names: List<Text> = [],
   off_air: List<Repeater> = [],
+  plan: Plan = Plan {},
 }
 
 pub const sample = Job {

@@ -1,7 +1,7 @@
 // The second step, which shows who can hear whom.
 import ../desk
 import ../rules/pairing { Tally }
-import ../steps { BackToLists }
+import ../steps { BackToLists, NextStep }
 import ./board { Board }
 import ./findings { Findings }
 import ./focus { Focus }
@@ -19,7 +19,7 @@ pub view Compare() {
     Window.scroll_into_view("trace")
   }
 
-  if desk.visitors.is_empty() or desk.hosts.is_empty() {
+  if not desk.has_both_lists {
     <BackToLists>
       "Paste both agencies' channels, and this will show who can hear whom."
     </BackToLists>
@@ -52,9 +52,10 @@ pub view Compare() {
     </aside>
     <Findings pairs={@pairs} focused={@focused} on.pick={show_trace(value)}/>
   </div>
+  <NextStep to={:settle}>"Settle the mismatches"</NextStep>
 }
 
-view Totals(tally: Tally) {
+pub view Totals(tally: Tally) {
   <ul class="totals">
     <li class="two-way">
       <strong>"{tally.linked} of {tally.talkable}"</strong> " host channels work both ways"

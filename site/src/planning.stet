@@ -1,0 +1,41 @@
+// The radio as it will be after reprogramming, and the decisions that change it.
+import ./desk
+import ./rules/card
+import ./rules/channel { Channel }
+import ./rules/job { Plan }
+import ./rules/pairing
+import ./rules/radio { Radio }
+
+live plan = desk.current.plan
+live slot_count = desk.current.slot_count
+
+// There's no radio while a line is unreadable. That line might be an emergency channel, whose slot
+// would then look empty.
+pub live finished: Radio? = if desk.has_both_lists and desk.problem_count == 0 {
+  radio.reprogrammed(desk.visitors, @slot_count, @plan.changes)
+} else {
+  none
+}
+
+pub live channels = @finished?.channels() else []
+pub live changes = @finished?.changes() else []
+pub live pairs = pairing.compare(@channels, desk.hosts, desk.on_air)
+pub live entries = card.entries(@channels, desk.hosts, desk.on_air)
+
+// The saved changes that no longer apply, because the list was edited after they were planned.
+pub live outdated = @plan.changes.filter(change => not @changes.has(change))
+
+pub fn program(slot: Int, content: Channel?) {
+  var next = copy @finished else return
+  if next.program(slot, content) { keep(next) }
+}
+
+pub fn restore(slot: Int) {
+  var next = copy @finished else return
+  next.restore(slot)
+  keep(next)
+}
+
+pub fn forget_outdated() { keep(@finished else return) }
+
+fn keep(next: Radio) { desk.decide(Plan { ..@plan, changes: next.changes() }) }

@@ -1,0 +1,72 @@
+// What the crew needs to know about each channel of the finished list.
+import ./air { Repeater, can_talk }
+import ./channel { Channel, Listed }
+import ./pairing { Pair, compare }
+
+// `partners` are the host's channels that it talks with, and `snags` its pairs that don't work.
+pub data Entry {
+  key slot: Int,
+  channel: Channel,
+  partners: List<Listed>,
+  snags: List<Pair>,
+  crew_can_talk: Bool,
+}
+
+pub fn entries(channels: [Listed], hosts: [Listed], on_air: [Repeater]) -> List<Entry> {
+  claim result.size == channels.size
+  claim every at, listed in channels {
+    result[at].slot == listed.number
+      and result[at].channel == listed.channel
+      and result[at].partners
+        == hosts.filter(host => can_talk(listed.channel.tuning, host.channel.tuning, on_air))
+  }
+
+  failed = compare(channels, hosts, on_air)
+    .filter(pair => not pair.is_two_way() and not pair.only_listens())
+  channels.map(listed => {
+    tuning = listed.channel.tuning
+    Entry {
+      slot: listed.number,
+      channel: listed.channel,
+      partners: hosts.filter(host => can_talk(tuning, host.channel.tuning, on_air)),
+      snags: failed.filter(pair => pair.visitor.number == listed.number),
+      crew_can_talk: can_talk(tuning, tuning, on_air),
+    }
+  })
+}
+
+// Who answers on this channel.
+pub fn Entry.audience(self) -> Text {
+  if not @partners.is_empty() {
+    return "Host's {@partners.map(host => host.channel.name).join(", ")}"
+  }
+
+  if @channel.tuning.tx is none { return "Listen only" }
+  if @snags.any(pair => pair.is_one_way()) { return "One way only" }
+  if @crew_can_talk { "Crew only" } else { "No link here" }
+}
+
+// The host's word on what a channel is for comes first, since this is the host's incident.
+pub fn Entry.purpose(self) -> Text {
+  @partners.first_where(host => host.channel.purpose != "")?.channel.purpose else @channel.purpose
+}
+
+pub fn Entry.is_emergency(self) -> Bool {
+  @channel.is_locked or @partners.any(host => host.channel.is_locked)
+}
+
+pub fn Entry.warnings(self) -> List<Text> {
+  var found = @snags.filter_map(pair => warning_for(pair))
+  if not @partners.is_empty() and not @crew_can_talk {
+    found.push("Your own crew can't hear you on this.")
+  }
+
+  found
+}
+
+fn warning_for(pair: Pair) -> Text? {
+  name = pair.host.channel.name
+  if pair.visitor_hears { return "You hear {name}, but they can't hear you." }
+  if pair.host_hears { return "{name} hears you, but you can't hear them." }
+  if pair.has_same_name { "This doesn't reach the host's {name}." } else { none }
+}

@@ -1,0 +1,73 @@
+import test_tabs { BrowserTab, css }
+import ./helpers { open_job }
+
+with test_tabs
+
+const visitors = "A, 155, , 155\nSOS, 153, , 153, , locked"
+const host = "B, 155, 100, 155, 100"
+
+fn names(tab: BrowserTab) -> List<Text> { tab.texts(css(".handset .name")) }
+
+test "a slot that's edited by hand shows who it would reach, and is kept" {
+  tab = open_job("Settle", visitors, host, slots: 3)
+  tab.click("Edit slot 1: A")
+  expect tab.texts(css(".outlook p")) == ["One way only", "You hear B, but they can't hear you."]
+  tab.type("TX tone", "10")
+  expect tab.is_disabled("Save")
+    and tab.is_visible("TX tone “10” isn't a tone such as 110.9 or D023.")
+  tab.type("TX tone", "100.0")
+  expect tab.texts(css(".outlook p")) == ["Host's B"]
+  tab.click("Save")
+  tab.reload()
+  tab.click("Settle")
+  expect tab.texts(css(".handset .audience")) == ["Host's B", "Crew only"]
+  expect tab.is_visible("2 of 3 slots used, 1 changed")
+}
+
+test "a form that's abandoned changes nothing, and a locked slot has no form" {
+  tab = open_job("Settle", visitors, host, slots: 3)
+  expect tab.texts(css("button.slot .name")) == ["A", "Empty"]
+  tab.click("Edit slot 3: empty")
+  tab.type("Copy from the host", "1")
+  expect tab.value("RX tone") == "100.0"
+  tab.press("escape")
+  tab.click("Edit slot 3: empty")
+  expect tab.value("Name") == "" and names(tab) == ["A", "SOS", "Empty"]
+}
+
+test "a change can be put back, undone and redone" {
+  tab = open_job("Settle", visitors, host, slots: 3)
+  tab.click("Edit slot 1: A")
+  tab.click("Empty the slot")
+  tab.click("Put slot 1 back to A")
+  expect names(tab) == ["A", "SOS", "Empty"]
+  tab.click("Undo")
+  expect names(tab) == ["Empty", "SOS", "Empty"]
+  tab.click("Undo")
+  expect names(tab) == ["A", "SOS", "Empty"] and tab.is_disabled("Undo")
+  tab.click("Redo")
+  expect names(tab) == ["Empty", "SOS", "Empty"]
+}
+
+test "locking a channel brings it back, even after it was planned away" {
+  tab = open_job("Settle", visitors, host, slots: 3)
+  tab.click("Edit slot 1: A")
+  tab.click("Empty the slot")
+  tab.click("Lists")
+  tab.click("Lock A")
+  tab.click("Settle")
+  expect names(tab) == ["A", "SOS", "Empty"]
+  expect tab.has_text(css(".outdated"), "what you planned for slot 1 is left out")
+  tab.click("Dismiss")
+  expect tab.count(css(".outdated")) == 0
+}
+
+test "nothing is planned for a list that's too long" {
+  tab = open_job("Settle", visitors, host, slots: 1)
+  expect tab.has_text(css(".empty"), "goes up to slot 2, but their radios have only 1.")
+}
+
+test "nothing is planned while a line, which might be locked, is unreadable" {
+  tab = open_job("Settle", visitors.replace("153,", "15e,"), host)
+  expect tab.has_text(css(".empty"), "1 line couldn't be read.")
+}

@@ -1,0 +1,31 @@
+// The third step, where the technician decides what goes in each slot.
+import icons { Icon }
+import ../desk
+import ../planning
+import ../rules/pairing
+import ../rules/radio { Radio }
+import ./compare { Totals }
+import ./handset { Handset }
+import ./slot_editor { SlotEditor }
+
+pub view Settle(radio: Radio) {
+  var editing: Int? = none
+
+  <div class="row">
+    <Totals tally={pairing.tally(desk.hosts, planning.pairs)}/>
+    <div class="row end">
+      <button class="ghost" disabled={not desk.history.can_undo()} on.click={desk.undo_decision()}>
+        <Icon name={icons.undo_2}/>"Undo"
+      </button>
+      <button class="ghost" disabled={not desk.history.can_redo()} on.click={desk.redo_decision()}>
+        <Icon name={icons.redo_2}/>"Redo"
+      </button>
+    </div>
+  </div>
+  <div class="bench">
+    <Handset radio={radio} on.edit={@editing = value}/>
+  </div>
+  if @editing is some(slot) and radio.can_program(slot) {
+    <SlotEditor key={slot} slot={slot} content={radio.slots[slot - 1]} on.close={@editing = none}/>
+  }
+}

@@ -1,0 +1,84 @@
+// A form for setting one slot by hand, which says who it would reach before it's saved.
+import widgets/dialog
+import ../desk
+import ../planning
+import ../rules/card
+import ../rules/channel { Channel, Listed, Settings, settings_of }
+import ../rules/listing
+
+const blank = Settings { rx: "", rx_tone: "", tx: "", tx_tone: "" }
+
+type Draft = valid(Channel) | invalid(reason: Text)
+
+fn draft_of(name: Str, settings: Settings, purpose: Str) -> Draft {
+  tuning = listing.read_tuning(settings) catch e { return :invalid(e.reason) }
+  if name.is_blank() { return :invalid("The channel needs a name.") }
+  :valid(Channel { name: name.trim(), tuning, purpose: purpose.trim() })
+}
+
+pub view SlotEditor(slot: Int, content: Channel?, on.close) {
+  var name: Text = content?.name else ""
+  var purpose: Text = content?.purpose else ""
+  var settings = content.map(it => settings_of(it.tuning)) else blank
+  live draft = draft_of(@name, @settings, @purpose)
+
+  fn copy_from(number: Int?) {
+    host = desk.hosts.first_where(listed => listed.number == number) else return
+    (@name, @purpose, @settings) =
+      (host.channel.name, host.channel.purpose, settings_of(host.channel.tuning))
+  }
+
+  fn save(chosen: Channel?) {
+    planning.program(slot, chosen)
+    on.close()
+  }
+
+  <dialog.Dialog aria-label="Slot {slot}" on.close={on.close()}>
+    <form on.submit={if @draft is :valid(chosen) { save(chosen) }}>
+      <h2>"Slot {slot}"</h2>
+      <label>
+        "Copy from the host"
+        <select value="" on.change={copy_from(value.to_int())}>
+          <option value="">"Choose a channel…"</option>
+          for host in desk.hosts key host.number {
+            <option value="{host.number}">{host.channel.name}</option>
+          }
+        </select>
+      </label>
+      <div class="fields">
+        <label>"Name" <input autofocus value={edit @name}/></label>
+        <label>"Use" <input value={edit @purpose}/></label>
+        <label>"RX (MHz)" <input inputmode="decimal" value={edit @settings.rx}/></label>
+        <label>"RX tone" <input placeholder="none" value={edit @settings.rx_tone}/></label>
+        <label>
+          "TX (MHz)" <input inputmode="decimal" placeholder="none" value={edit @settings.tx}/>
+        </label>
+        <label>"TX tone" <input placeholder="none" value={edit @settings.tx_tone}/></label>
+      </div>
+      <Outlook slot={slot} draft={@draft}/>
+      <footer>
+        if content is not none {
+          <button type="button" class="ghost danger" on.click={save(none)}>"Empty the slot"</button>
+        }
+        <button type="button" on.click={on.close()}>"Cancel"</button>
+        <button class="primary" disabled={@draft is :invalid(_)}>"Save"</button>
+      </footer>
+    </form>
+  </dialog.Dialog>
+}
+
+view Outlook(slot: Int, draft: Draft) {
+  <div class="outlook" role="status">
+    match draft {
+      :invalid(reason) => <p>{reason}</p>
+      :valid(chosen) => for entry in card.entries(
+        [Listed { number: slot, channel: chosen }],
+        desk.hosts,
+        desk.on_air,
+      ) {
+        <p class="verdict" class.two-way={not entry.partners.is_empty()}>{entry.audience()}</p>
+        for at, warning in entry.warnings() key at { <p>{warning}</p> }
+      }
+    }
+  </div>
+}
