@@ -1,5 +1,6 @@
 // The radio as it will be after reprogramming, and the decisions that change it.
 import ./desk
+import ./rules/advice { Gap, Scene }
 import ./rules/card
 import ./rules/channel { Channel }
 import ./rules/job { Plan }
@@ -24,6 +25,29 @@ pub live entries = card.entries(@channels, desk.hosts, desk.on_air)
 
 // The saved changes that no longer apply, because the list was edited after they were planned.
 pub live outdated = @plan.changes.filter(change => not @changes.has(change))
+
+live scene = Scene { hosts: desk.hosts, on_air: desk.on_air, known: desk.repeaters }
+live wanted = desk.hosts.filter(host => not @plan.not_needed.has(host.channel))
+
+pub live set_aside = desk.hosts.filter(
+  host => @plan.not_needed.has(host.channel) and not pairing.is_linked(host, @pairs)
+)
+
+pub live gaps: List<Gap> = if @finished is some(it) { advice.gaps(it, @wanted, @scene) } else { [] }
+pub live misnomers = advice.misnomers(@pairs, @gaps)
+pub live suggestions = advice.suggestions(@gaps, @misnomers)
+
+pub fn accept_suggestions() {
+  var next = copy @finished else return
+  advice.accept_all(edit next, @suggestions, @scene)
+  keep(next)
+}
+
+pub fn set_needed(host: Channel, is_needed: Bool) {
+  var not_needed = @plan.not_needed.filter(other => other != host)
+  if not is_needed { not_needed.push(host) }
+  desk.decide(Plan { ..@plan, not_needed })
+}
 
 pub fn program(slot: Int, content: Channel?) {
   var next = copy @finished else return

@@ -62,12 +62,14 @@ fn remedy_for(radio: Radio, host: Listed, scene: Scene) -> Remedy {
   :no_room
 }
 
-// A slot that seems meant for this host channel, and isn't doing anything else here.
+// A slot that seems meant for this host channel, and isn't doing anything else here. One that's
+// been changed already is left alone unless it has this name, as a copy from an older host list
+// has.
 fn best_lookalike(radio: Radio, host: Listed, scene: Scene) -> Int? {
   spare = compare(radio.channels(), [host], scene.on_air).filter(pair => {
     (slot, channel) = (pair.visitor.number, pair.visitor.channel)
     radio.can_program(slot)
-      and not radio.is_changed(slot)
+      and (pair.has_same_name or not radio.is_changed(slot))
       and not scene.hosts.any(other => talks_with(channel, other, scene))
   })
 

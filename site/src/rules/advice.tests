@@ -53,6 +53,12 @@ test "a slot that was set by hand isn't overwritten" {
   expect remedies(edited, scene) == [("A", :no_room)]
 }
 
+test "a copy is retuned when the host corrects its list" {
+  (loaded, first_scene) = set_up("", "A, 155, 100, 155, 100", 2)
+  (_, corrected) = set_up("", "A, 155, 123, 155, 123", 2)
+  expect remedies(settled(loaded, first_scene), corrected) == [("A", :retune(1))]
+}
+
 test "a copy that wouldn't work isn't suggested" {
   (loaded, scene) = set_up("", "CMD, 170.975, , 168.7", 4)
   expect remedies(loaded, scene)[0].1 is :unworkable(_)

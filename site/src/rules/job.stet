@@ -17,7 +17,11 @@ pub table Side | title: Str      | fallback_name: Str {
 pub data Agency is Json { name: Text = "", list: Text = "" }
 
 // The technician's decisions, which are what Undo steps through.
-pub data Plan is Json { changes: List<Change> = [] }
+pub data Plan is Json {
+  changes: List<Change> = [],
+  // The host's channels that this crew can do without.
+  not_needed: List<Channel> = [],
+}
 
 pub data Job is Json {
   incident: Text = "",

@@ -31,12 +31,13 @@ ol { display: grid; gap: 3px; margin: 0.75rem 0; padding: 0; list-style: none }
 li { display: flex; align-items: center; min-width: 0; margin: 0; border-radius: 0.3rem; background: #2b2724 }
 li.changed { background: #4a2f17 }
 
-.slot { display: flex; flex: 1; align-items: center; gap: 0.5rem; min-width: 0; height: 2rem; padding-inline: 0.5rem }
+.slot { display: flex; flex: 1; align-items: center; justify-content: start; gap: 0.5rem; min-width: 0; height: 2rem; padding-inline: 0.5rem }
 button.slot:hover { background: #ffffff14 }
 .slot :global(svg) { flex: none; width: 0.8rem; height: 0.8rem }
 .knob { flex: none; min-width: 2ch; color: var(--muted-foreground); font: 0.8rem var(--figures); text-align: end }
 .name, .audience { overflow: hidden; text-overflow: ellipsis; white-space: nowrap }
 .name { flex: none; max-width: 55%; font-size: 0.85rem; font-weight: 600 }
+.caution { display: flex; color: var(--partial) }
 .vacant { color: var(--muted-foreground); font-style: italic; font-weight: 400 }
 .audience { margin-inline-start: auto; color: var(--link, var(--muted-foreground)); font-size: 0.8rem }
 .hint { margin: 0; color: var(--muted-foreground); font-size: 0.8rem; text-align: center }

@@ -48,20 +48,24 @@ pub view Handset(radio: Radio, on.edit: Int) {
   </section>
 }
 
-view SlotFace(slot: Int, entry: Entry?) {
+view SlotFace(slot: Int, entry: read Entry?) {
   <span class="knob">"{slot}"</span>
   if entry is some(it) {
     <span class="name">{it.channel.name}</span>
     if it.channel.is_locked { <Icon name={icons.lock} aria-label="locked"/> }
+    if not it.warnings().is_empty() {
+      <span class="caution" data-tip={it.warnings().join(" ")}>
+        <Icon name={icons.triangle_alert}/>
+      </span>
+    }
     <span class="audience">{it.audience()}</span>
   } else {
     <span class="name vacant">"Empty"</span>
   }
 }
 
-fn tone_of(entry: Entry?) -> Literal {
+fn tone_of(entry: read Entry?) -> Literal {
   it = entry else return "unpaired"
   if not it.partners.is_empty() { return "two-way" }
-  if it.snags.any(pair => pair.is_one_way()) { return "one-way" }
-  if it.snags.is_empty() { "unpaired" } else { "no-link" }
+  if it.snags.any(pair => pair.is_one_way()) { "one-way" } else { "unpaired" }
 }

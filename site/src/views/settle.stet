@@ -6,6 +6,7 @@ import ../rules/pairing
 import ../rules/radio { Radio }
 import ./compare { Totals }
 import ./handset { Handset }
+import ./mismatches { Mismatches }
 import ./slot_editor { SlotEditor }
 
 pub view Settle(radio: Radio) {
@@ -23,6 +24,7 @@ pub view Settle(radio: Radio) {
     </div>
   </div>
   <div class="bench">
+    <Mismatches radio={radio}/>
     <Handset radio={radio} on.edit={@editing = value}/>
   </div>
   if @editing is some(slot) and radio.can_program(slot) {

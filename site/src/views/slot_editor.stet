@@ -69,6 +69,7 @@ pub view SlotEditor(slot: Int, content: Channel?, on.close) {
 
 view Outlook(slot: Int, draft: Draft) {
   <div class="outlook" role="status">
+    <small class="muted">"Who it would reach"</small>
     match draft {
       :invalid(reason) => <p>{reason}</p>
       :valid(chosen) => for entry in card.entries(

@@ -1,0 +1,87 @@
+// One host channel that the crew can't talk on, and what can be done about it.
+import icons { Icon }
+import widgets/menus
+import ../planning
+import ../rules/advice { Gap }
+import ../rules/channel { Channel, differences }
+import ../rules/radio { Radio }
+
+pub view GapRow(gap: Gap, radio: Radio) {
+  host = gap.host.channel
+
+  <li>
+    <div>
+      <h3>
+        "{host.name} "
+        if host.is_locked { <span class="badge danger">"Emergency"</span> " " }
+        <small>{host.purpose}</small>
+      </h3>
+      <Explanation gap={gap} radio={radio}/>
+    </div>
+    <div class="row" style.gap="0.25rem">
+      if gap.slot_to_program() is some(slot) {
+        <button class="small" on.click={planning.program(slot, host)}>
+          if gap.remedy is :retune(_) { "Reprogram slot {slot}" } else { "Add in slot {slot}" }
+        </button>
+      }
+      if gap.remedy is not :unworkable(_) {
+        <SlotMenu host={host} radio={radio} is_only_way={gap.remedy is :no_room}/>
+      }
+      <button
+        class="ghost small"
+        aria-label="{host.name} is not needed"
+        on.click={planning.set_needed(host, false)}
+      >
+        "Not needed"
+      </button>
+    </div>
+  </li>
+}
+
+view Explanation(gap: Gap, radio: Radio) {
+  match gap.remedy {
+    :retune(slot) => if radio.slots[slot - 1] is some(lookalike) {
+      <p>"It can replace {lookalike.name}, which doesn't talk with the host."</p>
+      for it in differences(lookalike.tuning, gap.host.channel.tuning) key it.setting {
+        <span class="figures difference">
+          <span class="muted">"{it.setting} "</span>"{it.first} → {it.second}"
+        </span>
+      }
+    }
+    :add(_) => <p>"It can go in an empty slot."</p>
+    :shares(slot) => <p>"The change that's suggested for slot {slot} settles this one too."</p>
+    :no_room => <p class="verdict no-link">
+      "No slot is left for it. Give up a channel, or do without."
+    </p>
+    :unworkable(trace) => <p>
+      "Copying it wouldn't help, since two radios with the host's own settings can't talk. {trace.explain()}"
+    </p>
+  }
+}
+
+// Every slot that isn't locked, with what would be lost by using it.
+view SlotMenu(host: Channel, radio: Radio, is_only_way: Bool) {
+  <menus.Menu
+    aria-label="Choose a slot for {host.name}"
+    class="small"
+    class.ghost={not is_only_way}
+  >
+    view label() {
+      if is_only_way { "Give up a channel" } else { "Other slot" }
+      <Icon name={icons.chevron_down}/>
+    }
+    for slot in 1..=radio.slots.size {
+      if not radio.can_program(slot) { continue }
+      <menus.MenuItem on.click={planning.program(slot, host)}>
+        if planning.entries.first_where(entry => entry.slot == slot) is some(entry) {
+          <span>"{slot} · {entry.channel.name}"</span>
+          <small class="loss" class.two-way={not entry.partners.is_empty()}>
+            {entry.audience()}
+          </small>
+        } else {
+          <span>"{slot} · Empty"</span>
+        }
+      </menus.MenuItem>
+    }
+  </menus.Menu>
+}

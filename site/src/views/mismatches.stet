@@ -1,0 +1,89 @@
+// What's still to be settled, each with the change that's suggested for it.
+import icons { Icon }
+import ../planning
+import ../rules/advice { Misnomer }
+import ../rules/radio { Radio }
+import ./gap_row { GapRow }
+
+pub view Mismatches(radio: Radio) {
+  <div class="stack" tabindex="-1">
+    if planning.gaps.is_empty() {
+      <div class="card all-settled">
+        <Icon name={icons.circle_check}/>
+        <p>"The crew can talk both ways on every host channel that they need."</p>
+      </div>
+    }
+    if not planning.suggestions.is_empty() { <AcceptAll count={planning.suggestions.size}/> }
+    if not planning.gaps.is_empty() {
+      <section class="card gaps">
+        <h2>"Host channels that the crew can't talk on"</h2>
+        <ul class="todo">
+          for gap in planning.gaps key gap.host.number { <GapRow gap={gap} radio={radio}/> }
+        </ul>
+      </section>
+    }
+    if not planning.misnomers.is_empty() {
+      <section class="card misnomers">
+        <h2>"Names that would mislead"</h2>
+        <ul class="todo">
+          for misnomer in planning.misnomers key misnomer.pair.visitor.number {
+            <MisnomerRow misnomer={misnomer}/>
+          }
+        </ul>
+      </section>
+    }
+    if not planning.set_aside.is_empty() { <SetAside/> }
+  </div>
+}
+
+view AcceptAll(count: Size) {
+  <div class="row">
+    <button class="primary" on.click={planning.accept_suggestions()}>
+      <Icon name={icons.wand_sparkles}/>
+      if count == 1 { "Take the suggestion" } else { "Take all {count} suggestions" }
+    </button>
+    <span class="muted">
+      "This breaks no working link to the host, and moves nothing that's locked."
+    </span>
+  </div>
+}
+
+view MisnomerRow(misnomer: Misnomer) {
+  (slot, host) = (misnomer.pair.visitor.number, misnomer.pair.host.channel)
+
+  <li>
+    <div>
+      <h3>"Slot {slot}, {misnomer.pair.visitor.channel.name}"</h3>
+      <p>
+        "It doesn't talk with the host's {host.name}."
+        if misnomer.partner is some(partner) { " It's really their {partner.channel.name}." }
+        if misnomer.renamed() is none { " The crew card will warn of that." }
+      </p>
+    </div>
+    if misnomer.renamed() is some(better) {
+      <button class="small" on.click={planning.program(slot, better)}>
+        "Rename to {better.name}"
+      </button>
+    }
+  </li>
+}
+
+view SetAside() {
+  <section class="card set-aside">
+    <h2>"Not needed by this crew"</h2>
+    <ul class="todo">
+      for host in planning.set_aside key host.number {
+        <li>
+          <h3>{host.channel.name}</h3>
+          <button
+            class="ghost small"
+            aria-label="{host.channel.name} is needed after all"
+            on.click={planning.set_needed(host.channel, true)}
+          >
+            "Needed after all"
+          </button>
+        </li>
+      }
+    </ul>
+  </section>
+}

@@ -1,0 +1,64 @@
+import test_tabs { css }
+import ./helpers { open_at, open_job }
+
+with test_tabs
+
+const settled = "The crew can talk both ways on every host channel that they need."
+
+test "the example is settled by the suggestions and one hard choice" {
+  tab = open_at("Settle")
+  tab.click("Take all 8 suggestions")
+  expect tab.texts(css(".totals strong")) == ["10 of 11", "0", "0"]
+  expect tab.texts(css(".gaps h3")) == ["STAGING Check-in"] and not tab.is_visible(settled)
+
+  tab.click("Choose a slot for STAGING")
+
+  // Slots 13 and 14 arrived locked, and slot 15 now has the host's emergency channel.
+  offered = tab.texts(css("[role=menuitem] > span")).map(text => text.cut(' ').0.to_int() else 0)
+  expect offered == [1, 2, 3, 4, 5, 6, 7, 8, 9, 10, 11, 12, 16]
+  tab.click(css("[role=menuitem] > span", text: "11 · HARBOR"))
+  expect tab.is_visible(settled) and tab.is_visible("16 of 16 slots used, 9 changed")
+  expect tab.texts(css(".handset .name")).join(", ")
+    == "COAST DISP, CREW NET, FED CMD 1, CMD NORTH, TAC 1, HOME TAC 2, TAC 2, VFIRE21, "
+      + "AIR-GROUND, WATER, STAGING, WEATHER, COAST MAYDAY, AIR GUARD, MEDICAL, TAC 3"
+}
+
+test "taking every suggestion is one step to undo" {
+  tab = open_at("Settle")
+  tab.click("Take all 8 suggestions")
+  tab.click("Undo")
+  expect tab.is_visible("14 of 16 slots used, 0 changed")
+}
+
+test "suggestions can be taken one at a time, in any order" {
+  tab = open_at("Settle")
+  expect tab.texts(css(".difference"))[..2] == ["RX tone none → 103.5", "TX tone 100.0 → 123.0"]
+  tab.click("Add in slot 16")
+  tab.click("Reprogram slot 4")
+  tab.click("Rename to TAC 2")
+  expect tab.texts(css(".totals strong")) == ["6 of 11", "2", "2"]
+  expect tab.is_visible("Add in slot 15")
+}
+
+test "giving up a channel that was in use brings its mismatch back" {
+  tab = open_job("Settle", "A, 155, , 155", "X, 155, , 155\nY, 156, , 156", slots: 1)
+  tab.click("Choose a slot for Y")
+  expect tab.texts(css("[role=menuitem] small")) == ["Host's X"]
+  tab.click(css("[role=menuitem]"))
+  expect tab.texts(css(".gaps h3")) == ["X"]
+}
+
+test "a channel that isn't needed leaves its slot to the next" {
+  tab = open_job("Settle", "A, 151, , 151", "X, 155, , 155\nY, 156, , 156", slots: 2)
+  tab.click("X is not needed")
+  tab.click("Add in slot 2")
+  expect tab.texts(css(".handset .name")) == ["A", "Y"] and tab.is_visible(settled)
+  tab.click("X is needed after all")
+  expect tab.texts(css(".gaps h3")) == ["X"]
+}
+
+test "a second press doesn't take the suggestion that moves up into the first one's place" {
+  tab = open_job("Settle", "A, 151, , 151", "X, 155, , 155\nY, 156, , 156", slots: 3)
+  tab.double_click("Add in slot 2")
+  expect tab.texts(css(".handset .name")) == ["A", "X", "Empty"]
+}
