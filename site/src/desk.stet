@@ -27,7 +27,8 @@ pub live has_both_lists = not @visitors.is_empty() and not @hosts.is_empty()
 pub live problem_count = @visitor_listing.problems.size + @host_listing.problems.size
 
 // A repeater that's in both lists is one repeater.
-pub live repeaters = Set.of(@host_listing.repeaters + @visitor_listing.repeaters).keys()
+pub live repeaters = Set.of(@host_listing.repeaters + @visitor_listing.repeaters + @assumed).keys()
+pub live assumed = @current.plan.assumed
 live off_air = @current.off_air
 pub live on_air = @repeaters.filter(repeater => not @off_air.has(repeater))
 

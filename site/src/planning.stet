@@ -1,6 +1,7 @@
 // The radio as it will be after reprogramming, and the decisions that change it.
 import ./desk
 import ./rules/advice { Gap, Scene }
+import ./rules/air { Repeater }
 import ./rules/card
 import ./rules/channel { Channel }
 import ./rules/job { Plan }
@@ -47,6 +48,12 @@ pub fn set_needed(host: Channel, is_needed: Bool) {
   var not_needed = @plan.not_needed.filter(other => other != host)
   if not is_needed { not_needed.push(host) }
   desk.decide(Plan { ..@plan, not_needed })
+}
+
+pub fn set_assumed(repeater: Repeater, is_assumed: Bool) {
+  var assumed = @plan.assumed.filter(other => other != repeater)
+  if is_assumed { assumed.push(repeater) }
+  desk.decide(Plan { ..@plan, assumed })
 }
 
 pub fn program(slot: Int, content: Channel?) {

@@ -1,6 +1,6 @@
 // Suggests how to settle each mismatch. It uses only empty slots and failed lookalikes, and leaves
 // it to the technician to give up any other channel.
-import ./air { Repeater, can_talk }
+import ./air { Receiver, Repeater, Signal, can_talk }
 import ./channel { Channel, Listed }
 import ./pairing { Pair, compare }
 import ./radio { Radio }
@@ -148,5 +148,19 @@ spec fn loses_no_link(before: [Channel?], after: [Channel?], scene: Scene) -> Bo
         after[at] is some(now) and can_talk(now.tuning, host.channel.tuning, scene.on_air)
       }
     }
+  }
+}
+
+// Form ICS 205 lists repeater channels but not the repeaters. This is the one that such a channel
+// implies. Which tones it really uses isn't known, so it's given just the host's own.
+pub fn Gap.implied_repeater(self) -> Repeater? {
+  :unworkable(trace) = @remedy else return none
+  if trace.ending != :wrong_frequency { return none }
+
+  (sent, rx) = (try @host.channel.tuning.tx, @host.channel.tuning.rx)
+  Repeater {
+    name: "{@host.channel.name} repeater",
+    input: Receiver { frequency: sent.frequency, tone: sent.tone },
+    output: Signal { frequency: rx.frequency, tone: rx.tone },
   }
 }

@@ -21,6 +21,8 @@ pub data Plan is Json {
   changes: List<Change> = [],
   // The host's channels that this crew can do without.
   not_needed: List<Channel> = [],
+  // Repeaters that neither list has, but that the technician says are there.
+  assumed: List<Repeater> = [],
 }
 
 pub data Job is Json {

@@ -1,5 +1,6 @@
 // The second step, which shows who can hear whom.
 import ../desk
+import ../planning
 import ../rules/pairing { Tally }
 import ../steps { BackToLists, NextStep }
 import ./board { Board }
@@ -10,8 +11,10 @@ import ./trace { TracePanel }
 
 pub view Compare() {
   var chosen: Focus? = none
-  live visitors = desk.visitors
-  live pairs = desk.pairs_on_arrival
+  var wants_plan = true
+  live shows_plan = @wants_plan and not planning.changes.is_empty()
+  live visitors = if @shows_plan { planning.channels } else { desk.visitors }
+  live pairs = if @shows_plan { planning.pairs } else { desk.pairs_on_arrival }
   live focused = focus.settle(@chosen, @visitors, desk.hosts, @pairs)
 
   fn show_trace(wanted: Focus) {
@@ -32,7 +35,17 @@ pub view Compare() {
       <button class="link" on.click={steps.go_to(:lists)}>"Mend the lists"</button>
     </p>
   }
-  <Totals tally={pairing.tally(desk.hosts, @pairs)}/>
+  <div class="row">
+    <Totals tally={pairing.tally(desk.hosts, @pairs)}/>
+    if not planning.changes.is_empty() {
+      <div class="segmented end" role="group" aria-label="Which radio to show">
+        <button aria-pressed={not @shows_plan} on.click={@wants_plan = false}>
+          "As it arrived"
+        </button>
+        <button aria-pressed={@shows_plan} on.click={@wants_plan = true}>"As planned"</button>
+      </div>
+    }
+  </div>
   <div class="comparison">
     <Board
       visitors={@visitors}

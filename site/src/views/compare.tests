@@ -59,3 +59,15 @@ test "the findings put the dangerous pairs first, and give the settings that dif
   tab.click("Trace TENDERS with WATER")
   expect tab.texts(css(".direction h3 strong")) == ["heard", "not heard"]
 }
+
+test "the board shows the radio as it's planned, or as it arrived" {
+  tab = open_tab("/")
+  tab.click("Settle")
+  tab.click("Take all 8 suggestions")
+  tab.click("Compare")
+  expect tab.count(css(".wire.two-way")) == 10 and tab.count(css(".wire")) == 10
+  tab.click(css(".jacks.side-visitors .name", text: "MEDICAL"))
+  tab.click("As it arrived")
+  expect tab.texts(css(".totals strong")) == ["4 of 11", "3", "3"]
+  expect tab.texts(css(".jack[aria-pressed=true] .name")) == ["FED CMD 2", "CMD NORTH"]
+}

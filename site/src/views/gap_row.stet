@@ -24,6 +24,15 @@ pub view GapRow(gap: Gap, radio: Radio) {
           if gap.remedy is :retune(_) { "Reprogram slot {slot}" } else { "Add in slot {slot}" }
         </button>
       }
+      if gap.implied_repeater() is some(repeater) {
+        <button
+          class="small"
+          aria-label="Assume a repeater for {host.name}"
+          on.click={planning.set_assumed(repeater, true)}
+        >
+          "Assume a repeater"
+        </button>
+      }
       if gap.remedy is not :unworkable(_) {
         <SlotMenu host={host} radio={radio} is_only_way={gap.remedy is :no_room}/>
       }
@@ -52,6 +61,9 @@ view Explanation(gap: Gap, radio: Radio) {
     :shares(slot) => <p>"The change that's suggested for slot {slot} settles this one too."</p>
     :no_room => <p class="verdict no-link">
       "No slot is left for it. Give up a channel, or do without."
+    </p>
+    :unworkable(_) if gap.implied_repeater() is not none => <p>
+      "It sends on one frequency and listens on another, but no listed repeater joins the two. Ask the host whether there is one."
     </p>
     :unworkable(trace) => <p>
       "Copying it wouldn't help, since two radios with the host's own settings can't talk. {trace.explain()}"
