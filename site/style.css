@@ -84,3 +84,12 @@ main {
 }
 
 .masthead [role="tab"][aria-selected="true"]::before { background: var(--ember); color: var(--night) }
+
+@page { margin: 0.5in }
+
+@media print {
+  html { font-size: 14px }
+  html, body { background: white }
+  main, .step { display: block; padding: 0 }
+  .screen-only, .next-step { display: none }
+}

@@ -9,6 +9,7 @@ import ./rules/job { Job }
 import ./steps { Step }
 import ./views/compare { Compare }
 import ./views/lists { Lists }
+import ./views/printing { Printing }
 import ./views/settle { Settle }
 import ./views/with_radio { WithRadio }
 
@@ -26,6 +27,9 @@ view Page() {
           :settle => <WithRadio>
             view ready(radio) { <Settle radio={radio}/> }
           </WithRadio>
+          :print => <WithRadio>
+            view ready(radio) { <Printing radio={radio}/> }
+          </WithRadio>
         }
       </tabs.Panel>
     </main>
@@ -36,7 +40,7 @@ view Page() {
 }
 
 view Masthead() {
-  <header class="masthead dark">
+  <header class="masthead dark screen-only">
     <h1><Icon name={icons.radio_tower}/>"Fire Radio Lists Compared"</h1>
     <tabs.Tabs
       id="steps"
@@ -56,7 +60,7 @@ view Masthead() {
 
 view ExampleNotice() {
   if desk.current.has_example_list() {
-    <p class="example-notice">
+    <p class="example-notice screen-only">
       <span>
         <strong>"This is a made-up incident. "</strong>
         "Look around to see who can really hear whom, but don't program a radio from it."

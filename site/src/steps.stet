@@ -5,6 +5,7 @@ pub table Step | label: Str {
   lists        | "Lists"
   compare      | "Compare"
   settle       | "Settle"
+  print        | "Print"
 }
 
 pub var current = Step.compare

@@ -55,6 +55,12 @@ pub fn Entry.is_emergency(self) -> Bool {
   @channel.is_locked or @partners.any(host => host.channel.is_locked)
 }
 
+// Someone in trouble mustn't be sent to a slot without being told that the host won't answer there.
+pub fn Entry.emergency_label(self) -> Text {
+  label = "{@slot} {@channel.name}"
+  if @partners.is_empty() { "{label} ({@audience().lower_ascii()})" } else { label }
+}
+
 pub fn Entry.warnings(self) -> List<Text> {
   var found = @snags.filter_map(pair => warning_for(pair))
   if not @partners.is_empty() and not @crew_can_talk {

@@ -26,6 +26,8 @@ pub fn Channel.is_named_like(self, other: Channel) -> Bool {
 pub data Settings { rx: Text, rx_tone: Text, tx: Text, tx_tone: Text }
 pub Settings is fields.Fields
 
+pub const blank_settings = Settings { rx: "", rx_tone: "", tx: "", tx_tone: "" }
+
 pub fn settings_of(tuning: Tuning) -> Settings {
   Settings {
     rx: frequency.show(tuning.rx.frequency),

@@ -51,6 +51,12 @@ pub fn Job.name_of(self, side: Side) -> Text {
   if name.is_empty() { side.fallback_name } else { name }
 }
 
+// Says whose radios a printout is for, and where.
+pub fn Job.heading(self) -> Text {
+  agencies = "{@name_of(:visitors)} with {@name_of(:host)}"
+  if @incident.is_blank() { agencies } else { "{@incident.trim()} · {agencies}" }
+}
+
 pub fn Job.has_example_list(self) -> Bool {
   @host.list == example.host_list or @visitors.list == example.visitor_list
 }

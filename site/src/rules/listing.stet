@@ -22,7 +22,7 @@ type Kind = channel | locked | repeater
 type Row { cells: [Text], layout: [Column] }
 
 pub fn read(text: Str) -> Listing {
-  separator = if text.contains("\t") { '\t' } else { csv.guess_separator(text) }
+  separator = separator_of(text)
   leniency = csv.Leniency { quotes: :allow_bare, trim_around_quotes: true }
   repaired = csv.repair(text, separator, leniency)
   var reader = csv.reader(repaired, separator), listing = Listing {}, layout = columns.usual
@@ -48,6 +48,16 @@ pub fn read(text: Str) -> Listing {
   }
 
   listing
+}
+
+// Cells from a spreadsheet have tabs between them, and may have any number of commas in them.
+fn separator_of(text: Str) -> csv.Separator {
+  first_line = text.trim().cut('\n').0
+  if first_line.has('\t') and not first_line.contains(",\t") {
+    '\t'
+  } else {
+    csv.guess_separator(text)
+  }
 }
 
 fn Listing.add_line(edit self, cells: [Text], edit layout: List<Column>) {

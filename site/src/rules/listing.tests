@@ -102,6 +102,10 @@ test "a channel that's named like a heading is still a channel" {
     == ["1 RX 162.5500/none none/none", "2 RX 2 162.4000/none none/none"]
 }
 
+test "a stray tab doesn't change how a list is split" {
+  expect summary("A, 155, , 155\nB,\t156, , 156").size == 2
+}
+
 test "any text can be pasted" (text: Text) {
   expect read(text).channels.all(listed => listed.number >= 1)
 }

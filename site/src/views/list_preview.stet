@@ -1,6 +1,6 @@
 // Shows a list as the page understood it, so that a swapped column is noticed before it matters.
 import fields
-import extra/data_table { column }
+import extra/data_table { Column, column }
 import ../desk
 import ../rules/channel { Listed, Settings, settings_of }
 import ../rules/job { Side }
@@ -9,15 +9,12 @@ import ./tables
 data Line { number: Int, name: Text, settings: Settings, is_locked: Bool, is_locked_in_list: Bool }
 Line is fields.Fields
 
-const columns = [
+const columns: List<Column> = [
   column("number", "#", sortable: false),
   column("name", "Name", sortable: false),
-  column("settings.rx", "RX", sortable: false, numeric: true),
-  column("settings.rx_tone", "RX tone", sortable: false, numeric: true),
-  column("settings.tx", "TX", sortable: false, numeric: true),
-  column("settings.tx_tone", "TX tone", sortable: false, numeric: true),
-  column("is_locked", "Locked", sortable: false),
 ]
+  + tables.settings_columns
+  + [column("is_locked", "Locked", sortable: false)]
 
 pub view ListPreview(side: Side) {
   live listing = desk.listing_of(side)

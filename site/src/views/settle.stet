@@ -4,6 +4,7 @@ import ../desk
 import ../planning
 import ../rules/pairing
 import ../rules/radio { Radio }
+import ../steps { NextStep }
 import ./compare { Totals }
 import ./handset { Handset }
 import ./mismatches { Mismatches }
@@ -27,6 +28,7 @@ pub view Settle(radio: Radio) {
     <Mismatches radio={radio}/>
     <Handset radio={radio} on.edit={@editing = value}/>
   </div>
+  <NextStep to={:print}>"See the printouts"</NextStep>
   if @editing is some(slot) and radio.can_program(slot) {
     <SlotEditor key={slot} slot={slot} content={radio.slots[slot - 1]} on.close={@editing = none}/>
   }

@@ -6,8 +6,6 @@ import ../rules/card
 import ../rules/channel { Channel, Listed, Settings, settings_of }
 import ../rules/listing
 
-const blank = Settings { rx: "", rx_tone: "", tx: "", tx_tone: "" }
-
 type Draft = valid(Channel) | invalid(reason: Text)
 
 fn draft_of(name: Str, settings: Settings, purpose: Str) -> Draft {
@@ -19,7 +17,7 @@ fn draft_of(name: Str, settings: Settings, purpose: Str) -> Draft {
 pub view SlotEditor(slot: Int, content: Channel?, on.close) {
   var name: Text = content?.name else ""
   var purpose: Text = content?.purpose else ""
-  var settings = content.map(it => settings_of(it.tuning)) else blank
+  var settings = content.map(it => settings_of(it.tuning)) else channel.blank_settings
   live draft = draft_of(@name, @settings, @purpose)
 
   fn copy_from(number: Int?) {

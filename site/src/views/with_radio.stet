@@ -27,7 +27,7 @@ pub view WithRadio(ready: view(Radio)) {
 view Outdated() {
   slots = planning.outdated.map(change => "slot {change.slot}").join(", ")
 
-  <p class="alert warning outdated">
+  <p class="alert warning outdated screen-only">
     <span>
       "The visitors' radio has been edited, so what you planned for {slots} is left out. "
       <button class="link" on.click={planning.forget_outdated()}>"Dismiss"</button>

@@ -1,0 +1,49 @@
+// The last step, which shows the two printouts as they'll come out.
+import browser
+import icons { Icon }
+import ../desk
+import ../planning
+import ../rules/radio { Radio }
+import ../rules/work_order
+import ../steps
+import ./crew_card { CrewCard }
+import ./reprogramming_list { ReprogrammingList }
+
+const card_counts = [1, 2, 4, 6, 8, 12, 20]
+
+pub view Printing(radio: Radio) {
+  var card_count = 2
+
+  <div class="row screen-only">
+    <button class="primary" on.click={Window.print()}>
+      <Icon name={icons.printer}/>"Print the list and cards"
+    </button>
+    <select aria-label="Cards to print" value={edit @card_count}>
+      for count in card_counts {
+        <option value="{count}">{count.with_noun("card", "cards")}</option>
+      }
+    </select>
+    <button class="ghost end" on.click={download()}>
+      <Icon name={icons.download}/>"Download the finished list"
+    </button>
+  </div>
+  if not planning.gaps.is_empty() {
+    <p class="alert warning screen-only">
+      <span>
+        "The crew still can't talk on {planning.gaps.size.with_noun("host channel", "host channels")}, and both printouts say so. "
+        <button class="link" on.click={steps.go_to(:settle)}>"Go back and settle"</button>
+      </span>
+    </p>
+  }
+  <div class="printouts">
+    <ReprogrammingList radio={radio}/>
+    <div class="cards">
+      for number in 1..=@card_count { <div class.spare={number > 1}><CrewCard/></div> }
+    </div>
+  </div>
+}
+
+fn download() {
+  name = "{desk.current.name_of(:visitors)} channels.csv"
+  Files.download(File([work_order.to_csv(planning.channels)], name))
+}

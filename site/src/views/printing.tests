@@ -1,0 +1,98 @@
+import test_tabs { BrowserTab, css }
+import ./helpers { open_job }
+
+with test_tabs
+
+const visitors = """
+  OLD, 155.1, , 155.1
+  TAC, 151, , 151, , locked, Mayday
+  LOCAL, 157, , 157
+  """
+
+const host = """
+  FIRE, 155.1, 100, 155.1, 100, , Division A
+  TAC, 152.00625, D023, 152.00625, D023, locked, Medevac
+  CMD, 157, , 157, , , Command
+  EXTRA, 158, , 158
+  """
+
+fn settled() -> BrowserTab {
+  tab = open_job("Settle", visitors, host, slots: 4)
+  tab.click("Take all 2 suggestions")
+  tab.click("Print")
+  tab
+}
+
+fn on_card(tab: BrowserTab, part: Str) -> List<Text> {
+  tab.texts(css(".cards > :first-child {part}"))
+}
+
+test "the reprogramming list has what to enter, what was there, and what's left over" {
+  tab = settled()
+  expect tab.texts(css(".changes tbody tr")) == [
+    "1 Replace FIRE 155.1000 100.0 155.1000 100.0 OLD, RX 155.1000 / none, TX 155.1000 / none",
+    "4 Add TAC 152.00625 D023N 152.00625 D023N Empty",
+  ]
+  expect tab.texts(css(".finished tbody tr")) == [
+    "1 FIRE 155.1000 100.0 155.1000 100.0 Changed",
+    "2 TAC 151.0000 none 151.0000 none Locked",
+    "3 LOCAL 157.0000 none 157.0000 none",
+    "4 TAC 152.00625 D023N 152.00625 D023N Changed, Locked",
+  ]
+  expect tab.texts(css(".sheet h3"))
+    == ["Change 2 slots in each radio", "Then check the finished list, which uses 4 of 4 slots"]
+  expect tab.texts(css(".notes li"))[0] == "Still no two-way link: EXTRA"
+}
+
+test "the card gives the host's name for each slot, and warns of one that only sounds right" {
+  tab = settled()
+  expect on_card(tab, "li") == [
+    "1 FIRE Division A Host's FIRE",
+    "2 TAC Mayday Crew only This doesn't reach the host's TAC.",
+    "3 LOCAL Command Host's CMD",
+    "4 TAC Medevac Host's TAC",
+  ]
+  expect on_card(tab, "footer p")
+    == ["Emergency: 2 TAC (crew only) · 4 TAC", "You can't talk on the host's: EXTRA"]
+}
+
+test "both printouts own up to what was assumed or left out" {
+  tab = open_job(
+    "Settle",
+    "A, 170, , 168",
+    "CMD, 170, , 168\nX, 151, , 151\nPeak, 160, , 161, , repeater",
+  )
+  tab.click("Assume a repeater for CMD")
+  tab.click("X is not needed")
+  tab.click("Compare")
+  tab.click("Peak is on the air")
+  tab.click("Print")
+  expect tab.texts(css(".notes li"))[..3] == [
+    "Left out as not needed: X",
+    "Assumed, so confirm with the host: CMD repeater",
+    "Taken to be off the air: Peak",
+  ]
+  expect on_card(tab, "footer p")
+    == ["You can't talk on the host's: X", "Not confirmed: CMD repeater"]
+}
+
+test "the download is the finished list" {
+  tab = settled()
+  tab.click("Download the finished list")
+  expect tab.downloads()[0].text().lines()[1..] == [
+    "1,FIRE,155.1000,100.0,155.1000,100.0,,Division A",
+    "2,TAC,151.0000,none,151.0000,none,locked,Mayday",
+    "3,LOCAL,157.0000,none,157.0000,none,,",
+    "4,TAC,152.00625,D023N,152.00625,D023N,locked,Medevac",
+  ]
+}
+
+test "paper gets the list and as many cards as were asked for, and none of the controls" {
+  tab = settled()
+  tab.type("Cards to print", "4")
+  expect tab.texts(css("h2")) == ["Reprogramming list", "Crew radio card"]
+  expect tab.is_visible("Print the list and cards") and tab.is_visible("Start a new job")
+  tab.set_printing(true)
+  expect tab.texts(css("h2")) == ["Reprogramming list"] + List<Text>.filled(4, "Crew radio card")
+  expect not tab.is_visible("Print the list and cards") and not tab.is_visible("Start a new job")
+}

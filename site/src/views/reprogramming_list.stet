@@ -1,0 +1,106 @@
+// The sheet that the technician works from, with what to enter and then what to check.
+import fields
+import extra/data_table { Column, column }
+import ../desk
+import ../planning
+import ../rules/channel { Channel, Listed, Settings, settings_of }
+import ../rules/radio { Change, Radio }
+import ../rules/work_order
+import ./tables
+
+data Line { slot: Int, task: Text, name: Text, settings: Settings, note: Text }
+Line is fields.Fields
+
+const slot_column = column("slot", "Slot", sortable: false)
+
+const channel_columns: List<Column> =
+  [column("name", "Name", sortable: false)] + tables.settings_columns
+
+const change_columns: List<Column> = [
+  slot_column,
+  column("task", "To do", sortable: false, cell_class: "tick"),
+]
+  + channel_columns
+  + [column("note", "Was", sortable: false, cell_class: "wrap")]
+
+const finished_columns: List<Column> =
+  [slot_column] + channel_columns + [column("note", "Note", sortable: false)]
+
+pub view ReprogrammingList(radio: Radio) {
+  <article class="sheet light" aria-label="Reprogramming list">
+    <header>
+      <h2>"Reprogramming list"</h2>
+      <p>{desk.current.heading()}</p>
+      if desk.current.has_example_list() {
+        <p><strong>"Made-up example. Don't program a radio from it."</strong></p>
+      }
+    </header>
+    <h3>"Change {planning.changes.size.with_noun("slot", "slots")} in each radio"</h3>
+    if not planning.changes.is_empty() {
+      <div class="changes">
+        <Lines
+          label="Changes"
+          lines={planning.changes.map(change => change_line(change))}
+          columns={change_columns}
+        />
+      </div>
+    }
+    <h3>
+      "Then check the finished list, which uses {planning.channels.size} of {radio.slots.size} slots"
+    </h3>
+    <div class="finished">
+      <Lines
+        label="Finished list"
+        lines={planning.channels.map(listed => finished_line(listed, radio))}
+        columns={finished_columns}
+      />
+    </div>
+    <Notes/>
+  </article>
+}
+
+fn change_line(change: Change) -> Line {
+  line_for(
+    change.slot,
+    change.after,
+    work_order.task_for(change).label,
+    change.before.map(was => work_order.describe(was)) else "Empty",
+  )
+}
+
+fn finished_line(listed: Listed, radio: Radio) -> Line {
+  var notes = List<Text>()
+  if radio.is_changed(listed.number) { notes.push("Changed") }
+  if listed.channel.is_locked { notes.push("Locked") }
+  line_for(listed.number, listed.channel, "", notes.join(", "))
+}
+
+fn line_for(slot: Int, content: Channel?, task: Str, note: Str) -> Line {
+  settings = content.map(it => settings_of(it.tuning)) else channel.blank_settings
+  Line { slot, task, name: content?.name else "", settings, note }
+}
+
+view Lines(label: Str, lines: List<Line>, columns: [Column]) {
+  live table = data_table.table(lines, line => "{line.slot}", columns, tables.whole(lines.size))
+
+  <data_table.Table table={@table} label={label} cards={false} class="dense"/>
+}
+
+view Notes() {
+  <ul class="notes">
+    <Note label="Still no two-way link" names={planning.gaps.map(gap => gap.host.channel.name)}/>
+    <Note label="Left out as not needed" names={planning.set_aside.map(host => host.channel.name)}/>
+    <Note label="Assumed, so confirm with the host" names={desk.assumed.map(it => it.name)}/>
+    <Note
+      label="Taken to be off the air"
+      names={desk.repeaters.filter(it => not desk.on_air.has(it)).map(it => it.name)}
+    />
+    <li>
+      "Only frequencies and tones were compared. Check bandwidth and power, and do a radio check."
+    </li>
+  </ul>
+}
+
+view Note(label: Str, names: [Text]) {
+  if not names.is_empty() { <li><strong>"{label}: "</strong>{names.join(", ")}</li> }
+}
