@@ -22,7 +22,9 @@ pub data Unreadable { reason: Text }
 
 const receive_words: List<Text> = ["rx", "receive", "rcv"]
 const transmit_words: List<Text> = ["tx", "transmit", "xmit"]
-const tone_words: List<Text> = ["tone", "ctcss", "dcs", "pl", "dpl", "cg", "nac", "code", "guard"]
+const tone_words = words_of(
+  "tone tones ctcss cxcss dcs dtcs pl tpl dpl qt dqt cg guard nac code squelch encode decode enc dec"
+)
 const frequency_words: List<Text> = ["f", "freq", "frequency", "mhz", "n", "or", "w"]
 
 // A channel could be called "RX 2", so a row that has a frequency in it is never taken for
@@ -34,14 +36,17 @@ pub fn is_heading_row(cells: [Text]) -> Bool {
 // A tone that was passed over would make channels look compatible when they aren't, so a heading
 // that might be a tone's has to be understood.
 pub fn read(headings: [Text]) -> List<Column> {
+  // "Channel" holds the names, unless another column does.
+  has_name = headings.count(heading => column_for(heading) == :name) > 1
   var found = List<Column>()
   for heading in headings {
-    column = column_for(heading)
+    is_numbering = has_name and heading.equals_no_case_ascii("channel")
+    column: Column = if is_numbering { :number } else { column_for(heading) }
     if column == :ignored and mentions_tone(words_of(heading)) {
-      fail Unreadable { reason: "Call the “{heading}” column either “RX tone” or “TX tone”." }
+      fail Unreadable { reason: "Call the “{heading}” column “RX tone” or “TX tone”, or remove it." }
     }
 
-    if column != :ignored and column != :purpose and found.has(column) {
+    if column is not :ignored | :purpose | :mode and found.has(column) {
       fail Unreadable { reason: "The “{heading}” column repeats an earlier one. Keep one of them." }
     }
 
@@ -59,6 +64,7 @@ fn column_for(heading: Str) -> Column {
   words = words_of(heading)
   receives = words.any(word => receive_words.has(word))
   transmits = words.any(word => transmit_words.has(word))
+  if words.has("mode") and not mentions_tone(words) { return :mode }
   if receives == transmits { return plain_column_for(heading.trim(), words) }
   if mentions_tone(words) {
     return if receives { :rx_tone } else { :tx_tone }
@@ -78,7 +84,6 @@ fn plain_column_for(heading: Str, words: [Text]) -> Column {
     "name" | "channel" | "ch name" | "label" | "alias" => :name
     "kind" => :kind
     "locked" | "lock" | "emergency" => :locked
-    "mode" | "mode a d or m" => :mode
     "use" | "purpose" | "function" | "assignment" | "remarks" | "notes" | "comment" => :purpose
     else => if words.has("channel") and words.has("name") { :name } else { :ignored }
   }

@@ -131,15 +131,17 @@ fn read_tone(text: Str, direction: Str) -> Tone {
     else fail Unreadable { reason: "{direction} tone “{text}” isn't a tone such as 110.9 or D023." }
 }
 
-// The row's text for a column. Several columns can describe a channel's purpose, so they're joined.
-fn Row.cell(self, column: Column) -> Text {
-  var parts = List<Text>()
+// The cells that aren't blank. A purpose or a mode can be spread over several columns.
+fn Row.cells_under(self, column: Column) -> List<Text> {
+  var found = List<Text>()
   for at, cell in @cells {
-    if @layout.get(at) == column and not cell.is_empty() { parts.push(cell) }
+    if @layout.get(at) == column and not cell.is_empty() { found.push(cell) }
   }
 
-  parts.join(" · ")
+  found
 }
+
+fn Row.cell(self, column: Column) -> Text { @cells_under(column).join(" · ") }
 
 // A spreadsheet has a row for an empty slot, with nothing in it but its number.
 fn Row.is_vacant(self) -> Bool {
@@ -171,7 +173,9 @@ fn Row.kind(self) -> Kind {
 }
 
 fn Row.require_analog(self) {
-  if @cell(:mode).lower_ascii() is not "" | "a" | "analog" | "fm" | "nfm" | "n" | "w" {
-    fail Unreadable { reason: "Only analog FM can be traced, and this mode is “{@cell(:mode)}”." }
+  for mode in @cells_under(:mode) {
+    if mode.lower_ascii() is not "a" | "analog" | "fm" | "nfm" | "n" | "w" {
+      fail Unreadable { reason: "Only analog FM can be traced, and this mode is “{mode}”." }
+    }
   }
 }

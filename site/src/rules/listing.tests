@@ -78,7 +78,7 @@ test "each bad line is reported by its number, and the others are still read" {
 test "headings that could hide a tone or a frequency are refused" {
   row = "\nA,168.05,168.05,110.9"
   expect reasons("Name,RX,TX,Tone{row}")
-    == ["1: Call the “Tone” column either “RX tone” or “TX tone”."]
+    == ["1: Call the “Tone” column “RX tone” or “TX tone”, or remove it."]
   expect reasons("Name,RX,Offset,Use{row}")
     == ["1: The headings need to include “Name”, “RX” and “TX”."]
   expect reasons("Name,RX,TX,TX MHz{row}")
@@ -100,6 +100,14 @@ test "a shared or impossible slot, a digital mode and an open quote are refused"
 test "a channel that's named like a heading is still a channel" {
   expect summary("RX, 162.55\nRX 2, 162.4")
     == ["1 RX 162.5500/none none/none", "2 RX 2 162.4000/none none/none"]
+}
+
+test "a programming tool's own headings don't hide a tone or a digital mode" {
+  headings = "Channel,Name,Rx Freq,Rx Decode,Rx Mode,Tx Freq,Tx Encode,Tx Mode"
+  expect summary("{headings}\n7,A,155,100.0,Analog,155,123.0,Analog")
+    == ["7 A 155.0000/100.0 155.0000/123.0"]
+  expect reasons("{headings}\n7,A,155,,Analog,155,,Digital")
+    == ["2: Only analog FM can be traced, and this mode is “Digital”."]
 }
 
 test "a stray tab doesn't change how a list is split" {
