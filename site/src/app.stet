@@ -19,6 +19,11 @@ view Page() {
   <div id="top">
     <Masthead/>
     <main>
+      if desk.is_damaged {
+        <p class="alert danger">
+          "The job that was saved in this browser can't be read, so here's the example."
+        </p>
+      }
       <ExampleNotice/>
       <tabs.Panel id="steps" class="step">
         match steps.current {

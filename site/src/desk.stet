@@ -12,6 +12,7 @@ pub var history = undo.History<Plan>.new()
 live saved = storage.slot("fire-radio-job", job.sample, on.outside_change: @history.clear())
 
 pub live current = @saved.value
+pub live is_damaged = @saved.is_unreadable
 
 // Each list is read again only when its own text changes.
 live visitor_text = @current.visitors.list

@@ -22,9 +22,11 @@ pub data Unreadable { reason: Text }
 
 const receive_words: List<Text> = ["rx", "receive", "rcv"]
 const transmit_words: List<Text> = ["tx", "transmit", "xmit"]
+
 const tone_words = words_of(
   "tone tones ctcss cxcss dcs dtcs pl tpl dpl qt dqt cg guard nac code squelch encode decode enc dec"
 )
+
 const frequency_words: List<Text> = ["f", "freq", "frequency", "mhz", "n", "or", "w"]
 
 // A channel could be called "RX 2", so a row that has a frequency in it is never taken for
@@ -43,7 +45,9 @@ pub fn read(headings: [Text]) -> List<Column> {
     is_numbering = has_name and heading.equals_no_case_ascii("channel")
     column: Column = if is_numbering { :number } else { column_for(heading) }
     if column == :ignored and mentions_tone(words_of(heading)) {
-      fail Unreadable { reason: "Call the “{heading}” column “RX tone” or “TX tone”, or remove it." }
+      fail Unreadable {
+        reason: "Call the “{heading}” column “RX tone” or “TX tone”, or remove it.",
+      }
     }
 
     if column is not :ignored | :purpose | :mode and found.has(column) {

@@ -19,6 +19,7 @@ h2.side-host { grid-column: 3; text-align: end }
 .jack {
   display: flex;
   align-items: center;
+  justify-content: start;
   gap: 0.45rem;
   width: 100%;
   height: 100%;
@@ -49,7 +50,7 @@ h2.side-host { grid-column: 3; text-align: end }
 .no-link .line, .listening .line { stroke-dasharray: 0.1 6; stroke-linecap: round }
 
 @media (prefers-reduced-motion: no-preference) {
-  .one-way .line { animation: flow 0.9s linear infinite }
+  .one-way .line { animation: flow 0.9s linear 8 }
   .one-way.leftward .line { animation-direction: reverse }
 }
 

@@ -3,6 +3,7 @@
   border: 2px solid #111;
   border-radius: 0.7rem;
   background: white;
+  box-shadow: 0 0 0 2px white;
   color: #111;
   font-size: 0.85rem;
   line-height: 1.2;

@@ -71,3 +71,11 @@ test "nothing is planned while a line, which might be locked, is unreadable" {
   tab = open_job("Settle", visitors.replace("153,", "15e,"), host)
   expect tab.has_text(css(".empty"), "1 line couldn't be read.")
 }
+
+test "a host's emergency channel that's copied by hand is locked too" {
+  tab = open_job("Settle", visitors, "MED, 156, , 156, , locked", slots: 3)
+  tab.click("Edit slot 3: empty")
+  tab.type("Copy from the host", "1")
+  tab.click("Save")
+  expect names(tab) == ["A", "SOS", "MED"] and tab.texts(css("button.slot .name")) == ["A"]
+}

@@ -1,4 +1,4 @@
-.sheet { --background: white; color: #111; font-size: 0.85rem }
+.sheet { color: #111; font-size: 0.85rem }
 header { padding-bottom: 0.5rem; border-bottom: 3px solid #111; overflow-wrap: anywhere }
 header :is(h2, p) { margin: 0 }
 h2 { font-size: 1.4rem }
@@ -7,7 +7,7 @@ h3 { margin: 1.1rem 0 0.2rem; font-size: 1rem; break-after: avoid }
 .notes li { margin: 0 }
 
 .sheet :global(table) { font-size: inherit }
-.sheet :global(:is(th, td)) { padding: 0.15rem 0.45rem }
+.sheet :global(:is(th, td)) { padding: 0.15rem 0.45rem; background: white }
 .sheet :global(td:not(.wrap)) { white-space: nowrap }
 .sheet :global(td.wrap) { color: #444; font-size: 0.72rem; line-height: 1.25 }
 

@@ -8,20 +8,25 @@ import ../rules/listing
 
 type Draft = valid(Channel) | invalid(reason: Text)
 
-fn draft_of(name: Str, settings: Settings, purpose: Str) -> Draft {
+fn draft_of(name: Str, settings: Settings, purpose: Str, copied: Channel?) -> Draft {
   tuning = listing.read_tuning(settings) catch e { return :invalid(e.reason) }
   if name.is_blank() { return :invalid("The channel needs a name.") }
-  :valid(Channel { name: name.trim(), tuning, purpose: purpose.trim() })
+
+  // A copy of a host's emergency channel is locked, as it would be if it came from a suggestion.
+  is_locked = copied is some(original) and original.is_locked and original.tuning == tuning
+  :valid(Channel { name: name.trim(), tuning, purpose: purpose.trim(), is_locked })
 }
 
 pub view SlotEditor(slot: Int, content: Channel?, on.close) {
   var name: Text = content?.name else ""
   var purpose: Text = content?.purpose else ""
   var settings = content.map(it => settings_of(it.tuning)) else channel.blank_settings
-  live draft = draft_of(@name, @settings, @purpose)
+  var copied: Channel? = none
+  live draft = draft_of(@name, @settings, @purpose, @copied)
 
   fn copy_from(number: Int?) {
     host = desk.hosts.first_where(listed => listed.number == number) else return
+    @copied = host.channel
     (@name, @purpose, @settings) =
       (host.channel.name, host.channel.purpose, settings_of(host.channel.tuning))
   }

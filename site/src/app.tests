@@ -1,0 +1,63 @@
+import test_tabs { css, open_tab }
+
+with test_tabs
+
+test "every step fits a phone" {
+  set_time_limit(120s)
+  tab = open_tab("/")
+  tab.resize(360, 740)
+  tab.click("Settle")
+  tab.click("Add in slot 15")
+  for step in ["Lists", "Compare", "Settle", "Print"] {
+    tab.click(step)
+    expect not tab.overflows_horizontally(css("html"))
+  }
+}
+
+test "a saved job that can't be read is reported" {
+  set_time_limit(120s)
+  tab = open_tab("/")
+  tab.store(:local, "fire-radio-job", `{"slot_count": 0}`)
+  tab.reload()
+  expect tab.has_text(css(".alert"), "The job that was saved in this browser can't be read")
+}
+
+test "a saved job that was tampered with can't displace a locked channel or add a slot" {
+  set_time_limit(120s)
+  sos = `{"name":"SOS","tuning":{"rx":{"frequency":153000000}},"is_locked":true}`
+  other = `{"name":"OTHER","tuning":{"rx":{"frequency":155000000}}}`
+  changes = [
+    `{"slot":1,"before":OLD,"after":NEW}`,
+    `{"slot":2,"after":NEW}`,
+    `{"slot":3,"after":NEW}`,
+  ]
+  saved = `{"visitors":{"list":"SOS,153,,,,locked"},"host":{"list":"A,155"},"slot_count":2,"plan":{"changes":[ALL]}}`
+  tab = open_tab("/")
+  tab.store(
+    :local,
+    "fire-radio-job",
+    saved.replace("ALL", changes.join(",").replace("OLD", sos).replace("NEW", other)),
+  )
+  tab.click("Settle")
+  expect tab.texts(css(".handset .name")) == ["SOS", "OTHER"]
+}
+
+test "Undo doesn't erase another tab's decision, and a form closes if that tab locks its slot" {
+  set_time_limit(120s)
+  (first, second) = (open_tab("/"), open_tab("/"))
+  first.click("Settle")
+  second.click("Settle")
+  first.click("Reprogram slot 4")
+  first.click("Edit slot 15: empty")
+  expect first.is_visible("Save")
+  second.click("Add in slot 15")
+  expect not first.is_visible("Save")
+  expect first.is_visible("15 of 16 slots used, 2 changed") and first.is_disabled("Undo")
+}
+
+test "clicking and typing at random breaks nothing" {
+  set_time_limit(120s)
+  tab = open_tab("/")
+  tab.click(each("Lists", "Compare", "Settle"))
+  tab.run_random_steps(30)
+}
