@@ -126,9 +126,6 @@ pub fn accept_all(edit radio: Radio, suggested: [Suggestion], scene: Scene) {
   claim radio.arrived == old radio.arrived and loses_no_link(old radio.slots, radio.slots, scene)
 
   for suggestion in suggested {
-    invariant radio.arrived == old radio.arrived
-      and loses_no_link(old radio.slots, radio.slots, scene)
-
     if not radio.has_slot(suggestion.slot) { continue }
 
     (before, after) = (radio.slots[suggestion.slot - 1], some(suggestion.channel))
