@@ -71,3 +71,8 @@ test "the board shows the radio as it's planned, or as it arrived" {
   expect tab.texts(css(".totals strong")) == ["4 of 11", "3", "3"]
   expect tab.texts(css(".jack[aria-pressed=true] .name")) == ["FED CMD 2", "CMD NORTH"]
 }
+
+test "each channel on the board has its number, its name and the frequency that it listens on" {
+  tab = open_job("Compare", "Slot, Name, RX, TX\n4, A, 170, 168", "B, 155, , 151")
+  expect tab.texts(css(".jack")) == ["4 A 170.0000", "1 B 155.0000"]
+}

@@ -96,3 +96,26 @@ test "paper gets the list and as many cards as were asked for, and none of the c
   expect tab.texts(css("h2")) == ["Reprogramming list"] + List<Text>.filled(4, "Crew radio card")
   expect not tab.is_visible("Print the list and cards") and not tab.is_visible("Start a new job")
 }
+
+test "a repeater that's off the air is off for every step" {
+  tab = open_job("Compare", "A, 170, , 168", "CMD, 170, , 168\nPeak, 168, , 170, , repeater")
+  expect tab.texts(css(".direction h3 strong")) == ["heard", "heard"]
+  tab.click("Peak is on the air")
+  expect tab.texts(css(".direction p"))[0] == "It needs Peak, which is off the air."
+  tab.click("Settle")
+  expect tab.texts(css(".totals strong"))[0] == "0 of 1" and tab.texts(css(".gaps h3")) == ["CMD"]
+  tab.click("Print")
+  expect on_card(tab, "li") == ["1 A No link here"]
+}
+
+test "the printouts say whose they are, and each setting is under its own heading" {
+  tab = open_job("Lists", "A, 170, 100, 168, 123", "B, 155, , 155")
+  tab.type("Incident", "Oak Fire")
+  tab.type("Visiting crew", "Engine 7")
+  tab.click("Print")
+  expect tab.texts(css(".sheet header p")) == ["Oak Fire · Engine 7 with Host"]
+  expect on_card(tab, "header p") == ["Oak Fire · Engine 7 with Host"]
+  expect tab.texts(css(".finished thead th"))
+    == ["Slot", "Name", "RX", "RX tone", "TX", "TX tone", "Note"]
+  expect tab.texts(css(".finished td")) == ["1", "A", "170.0000", "100.0", "168.0000", "123.0", ""]
+}
