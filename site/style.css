@@ -70,7 +70,14 @@ main {
 .step { display: grid; grid-template-columns: minmax(0, 1fr); gap: 1rem; margin: 0; padding: 0 }
 .card h2 { margin: 0; font-size: 1.05rem }
 
-.masthead [role="tablist"] { gap: 1.5rem; margin: 0; border: 0; box-shadow: none; counter-reset: step }
+.masthead [role="tablist"] {
+  gap: 1.5rem;
+  margin: 0;
+  border: 0;
+  box-shadow: none;
+  counter-reset: step;
+}
+
 .masthead [role="tab"] { gap: 0.45rem; counter-increment: step }
 
 .masthead [role="tab"]::before {
@@ -83,7 +90,10 @@ main {
   text-align: center;
 }
 
-.masthead [role="tab"][aria-selected="true"]::before { background: var(--ember); color: var(--night) }
+.masthead [role="tab"][aria-selected="true"]::before {
+  background: var(--ember);
+  color: var(--night);
+}
 
 @page { margin: 0.5in }
 

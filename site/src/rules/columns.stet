@@ -39,10 +39,10 @@ pub fn is_heading_row(cells: [Text]) -> Bool {
 // that might be a tone's has to be understood.
 pub fn read(headings: [Text]) -> List<Column> {
   // "Channel" holds the names, unless another column does.
-  has_name = headings.count(heading => column_for(heading) == :name) > 1
+  has_two_names = headings.count(heading => column_for(heading) == :name) > 1
   var found = List<Column>()
   for heading in headings {
-    is_numbering = has_name and heading.equals_no_case_ascii("channel")
+    is_numbering = has_two_names and heading.equals_no_case_ascii("channel")
     column: Column = if is_numbering { :number } else { column_for(heading) }
     if column == :ignored and mentions_tone(words_of(heading)) {
       fail Unreadable {

@@ -74,15 +74,16 @@ pub fn Trace.stopped_at(self) -> Repeater? {
 pub fn Trace.explain(self) -> Text {
   sent = @sent else return "This channel only receives, so nothing is sent."
   last = signal_after(sent, @passed, @passed.size)
-  source = @passed.last()?.name else "the sender"
+  actual = "{@passed.last()?.name else "the sender"} sends {last.tone.phrase()}"
+  gap = frequency.show_gap(sent.frequency, @to.frequency)
   match @ending {
     :heard if @passed.is_empty() => "Straight from radio to radio."
     :heard => "Relayed by {@passed.map(repeater => repeater.name).join(", then ")}."
     :never_sent => panic("something was sent")
-    :wrong_tone =>
-      "The listener requires {@to.tone.phrase()}, but {source} sends {last.tone.phrase()}."
-    :repeater_shut(repeater) => "{repeater.name} opens only for {repeater.input.tone.phrase()}, but {source} sends {last.tone.phrase()}."
+    :wrong_tone => "The listener requires {@to.tone.phrase()}, but {actual}."
+    :repeater_shut(repeater) =>
+      "{repeater.name} opens only for {repeater.input.tone.phrase()}, but {actual}."
     :repeater_off(repeater) => "It needs {repeater.name}, which is off the air."
-    :wrong_frequency => "The frequencies are {frequency.show_gap(sent.frequency, @to.frequency)} apart, and no repeater carries it across."
+    :wrong_frequency => "The frequencies are {gap} apart, and no repeater carries it across."
   }
 }

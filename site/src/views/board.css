@@ -34,15 +34,39 @@ h2.side-host { grid-column: 3; text-align: end }
 .side-visitors .jack { border-right-width: 4px }
 .side-host .jack { border-left-width: 4px }
 .unpaired .jack { color: var(--muted-foreground) }
-.slot { flex: none; min-width: 2ch; color: var(--muted-foreground); font: 0.8rem var(--figures); text-align: end }
-.name { overflow: hidden; font-size: 0.85rem; font-weight: 600; text-overflow: ellipsis; white-space: nowrap }
+
+.slot {
+  flex: none;
+  min-width: 2ch;
+  color: var(--muted-foreground);
+  font: 0.8rem var(--figures);
+  text-align: end;
+}
+
+.name {
+  overflow: hidden;
+  font-size: 0.85rem;
+  font-weight: 600;
+  text-overflow: ellipsis;
+  white-space: nowrap;
+}
+
 .jack :global(svg) { flex: none; width: 0.8rem; height: 0.8rem }
 .figure { margin-inline-start: auto; color: var(--muted-foreground); font: 0.75rem var(--figures) }
 
 /* The drawing takes the rows' height, and adds none of its own. */
 .wires { grid-area: 2 / 2; width: 100%; height: 0; min-height: 100% }
 .line { fill: none; stroke: var(--link); stroke-width: 2.5; vector-effect: non-scaling-stroke }
-.halo { fill: none; stroke: var(--link); stroke-opacity: 0; stroke-width: 14; vector-effect: non-scaling-stroke; cursor: pointer }
+
+.halo {
+  fill: none;
+  stroke: var(--link);
+  stroke-opacity: 0;
+  stroke-width: 14;
+  vector-effect: non-scaling-stroke;
+  cursor: pointer;
+}
+
 .wire:hover .halo, .focused .halo { stroke-opacity: 0.25 }
 .line, .arrow { pointer-events: none }
 .arrow { fill: var(--link) }
@@ -68,7 +92,14 @@ h2.side-host { grid-column: 3; text-align: end }
   font-size: 0.8rem;
 }
 
-.hint { grid-column: 1 / -1; margin: 0.25rem 0 0; color: var(--muted-foreground); font-size: 0.8rem; text-align: center }
+.hint {
+  grid-column: 1 / -1;
+  margin: 0.25rem 0 0;
+  color: var(--muted-foreground);
+  font-size: 0.8rem;
+  text-align: center;
+}
+
 .legend li { display: flex; align-items: center; gap: 0.5rem; margin: 0 }
 .legend li::before { content: ""; width: 1.6rem; border-top: 3px solid var(--link) }
 .legend .one-way::before { border-top-style: dashed }

@@ -1,6 +1,20 @@
-.totals { display: flex; flex-wrap: wrap; gap: 0.25rem 2.25rem; margin: 0; padding: 0; list-style: none }
+.totals {
+  display: flex;
+  flex-wrap: wrap;
+  gap: 0.25rem 2.25rem;
+  margin: 0;
+  padding: 0;
+  list-style: none;
+}
+
 .totals li { margin: 0 }
-.totals strong { margin-inline-end: 0.15rem; color: var(--link, inherit); font-size: 1.6rem; letter-spacing: -0.02em }
+
+.totals strong {
+  margin-inline-end: 0.15rem;
+  color: var(--link, inherit);
+  font-size: 1.6rem;
+  letter-spacing: -0.02em;
+}
 
 .comparison {
   display: grid;

@@ -28,7 +28,15 @@ li {
   border-bottom: 1px solid #ccc;
 }
 
-.slot { min-width: 1.7rem; border-radius: 0.3rem; font-size: 1.1rem; font-weight: 700; line-height: 1.6rem; text-align: center }
+.slot {
+  min-width: 1.7rem;
+  border-radius: 0.3rem;
+  font-size: 1.1rem;
+  font-weight: 700;
+  line-height: 1.6rem;
+  text-align: center;
+}
+
 .emergency .slot { background: #b91c1c; color: white }
 .purpose { display: block; color: #444; font-size: 0.75rem }
 .audience { color: #555; text-align: end }

@@ -63,7 +63,8 @@ view Explanation(gap: Gap, radio: Radio) {
       "No slot is left for it. Give up a channel, or do without."
     </p>
     :unworkable(_) if gap.implied_repeater() is not none => <p>
-      "It sends on one frequency and listens on another, but no listed repeater joins the two. Ask the host whether there is one."
+      "It sends on one frequency and listens on another, but no listed repeater joins the two. "
+      "Ask the host whether there is one."
     </p>
     :unworkable(trace) => <p>
       "Copying it wouldn't help, since two radios with the host's own settings can't talk. {trace.explain()}"

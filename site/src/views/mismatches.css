@@ -1,4 +1,11 @@
-.all-settled { display: flex; align-items: center; gap: 0.9rem; border-color: var(--good); font-size: 1.1rem }
+.all-settled {
+  display: flex;
+  align-items: center;
+  gap: 0.9rem;
+  border-color: var(--good);
+  font-size: 1.1rem;
+}
+
 .all-settled :global(svg) { flex: none; width: 2rem; height: 2rem; color: var(--good) }
 .all-settled p { margin: 0 }
 

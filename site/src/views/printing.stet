@@ -30,7 +30,8 @@ pub view Printing(radio: Radio) {
   if not planning.gaps.is_empty() {
     <p class="alert warning screen-only">
       <span>
-        "The crew still can't talk on {planning.gaps.size.with_noun("host channel", "host channels")}, and both printouts say so. "
+        "The crew still can't talk on {planning.gaps.size.with_noun("host channel", "host channels")}, "
+        "and both printouts say so. "
         <button class="link" on.click={steps.go_to(:settle)}>"Go back and settle"</button>
       </span>
     </p>

@@ -8,7 +8,8 @@ pub view Repeaters() {
       <h2>"Repeaters"</h2>
       if desk.repeaters.is_empty() {
         <p>
-          "Neither list has one, so only radio-to-radio links are traced. Add them to a list, or assume them in the Settle step."
+          "Neither list has one, so only radio-to-radio links are traced. "
+          "Add them to a list, or assume them in the Settle step."
         </p>
       } else {
         <p>"Switch off any that's down, out of range or back at the visitors' home."</p>

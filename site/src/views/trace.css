@@ -18,7 +18,13 @@
   overflow-wrap: anywhere;
 }
 
-.station small { display: block; padding-inline: 0.2rem; color: var(--muted-foreground); font: 0.76rem/1.35 var(--figures) }
+.station small {
+  display: block;
+  padding-inline: 0.2rem;
+  color: var(--muted-foreground);
+  font: 0.76rem/1.35 var(--figures);
+}
+
 .station b { display: block; color: var(--foreground); font-weight: inherit; white-space: nowrap }
 
 .mast {
