@@ -93,6 +93,10 @@ pub fn misnomers(pairs: [Pair], open_gaps: [Gap]) -> List<Misnomer> {
     if found.any(earlier => earlier.pair.visitor.number == slot) { continue }
 
     partner = pairs.first_where(other => other.visitor.number == slot and other.is_two_way())
+
+    // While the host's own channel can't be traced, it's too soon to say that the name is wrong.
+    is_in_doubt = open_gaps.any(gap => gap.host == pair.host and gap.remedy is :unworkable(_))
+    if is_in_doubt and partner is none { continue }
     found.push(Misnomer { pair, partner: partner?.host })
   }
 

@@ -64,6 +64,11 @@ test "a copy that wouldn't work isn't suggested" {
   expect remedies(loaded, scene)[0].1 is :unworkable(_)
 }
 
+test "a channel isn't renamed just because the host's repeater wasn't listed" {
+  (loaded, scene) = set_up("CMD, 170.975, , 168.7, 100", "CMD, 170.975, , 168.7, 110.9", 4)
+  expect settled(loaded, scene).changes() == []
+}
+
 // With so few frequencies, tones and names, generated channels keep colliding.
 type Band = low | middle | high
 
