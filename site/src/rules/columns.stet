@@ -12,10 +12,32 @@ pub type Column =
   | locked
   | mode
   | purpose
+  // Its heading is about something that isn't compared, such as power.
   | ignored
+  // It could hold anything, so a line that has something in it is refused.
+  | unknown
+
+// What each column holds, and what the list calls it.
+pub type Layout { pub readonly columns: List<Column>, pub readonly headings: List<Text> }
 
 // The order of the columns in a list that has no headings.
-pub const usual: List<Column> = [:name, :rx, :rx_tone, :tx, :tx_tone, :kind, :purpose]
+pub fn usual() -> Layout {
+  Layout {
+    columns: [:name, :rx, :rx_tone, :tx, :tx_tone, :kind, :purpose],
+    headings: ["Name", "RX", "RX tone", "TX", "TX tone", "Kind", "Use"],
+  }
+}
+
+pub fn Layout.column_at(self, at: Size) -> Column { @columns.get(at) else :unknown }
+
+pub fn Layout.unused_headings(self) -> List<Text> {
+  var found = List<Text>()
+  for at, heading in @headings {
+    if @column_at(at) is :ignored | :unknown and not heading.is_empty() { found.push(heading) }
+  }
+
+  found
+}
 
 // Why a line can't be read, as a sentence for the person who pasted it.
 pub data Unreadable { reason: Text }
@@ -24,8 +46,18 @@ const receive_words: List<Text> = ["rx", "receive", "rcv"]
 const transmit_words: List<Text> = ["tx", "transmit", "xmit"]
 
 const tone_words = words_of(
-  "tone tones ctcss cxcss dcs dtcs pl tpl dpl qt dqt cg guard nac code squelch encode decode enc dec"
+  "tone tones ctc ctcss cxcss dcs dtcs pl tpl dpl qt dqt cg guard nac code squelch "
+    + "encode decode enc dec"
 )
+
+// Only a column that's about one of these is passed over. "Unused" lets any column be made one.
+const other_subjects = words_of(
+  "zone group grp bank power pwr bandwidth bw width wide narrow spacing step scan skip timeout tot "
+    + "owner agency license callsign color colour unused"
+)
+
+// These can go with such a subject, as in "TX power level", and don't change it.
+const qualifiers = words_of("rx tx transmit receive name no number level list add khz w watts")
 
 const frequency_words: List<Text> = ["f", "freq", "frequency", "mhz", "n", "or", "w"]
 
@@ -37,20 +69,20 @@ pub fn is_heading_row(cells: [Text]) -> Bool {
 
 // A tone that was passed over would make channels look compatible when they aren't, so a heading
 // that might be a tone's has to be understood.
-pub fn read(headings: [Text]) -> List<Column> {
+pub fn read(headings: [Text]) -> Layout {
   // "Channel" holds the names, unless another column does.
   has_two_names = headings.count(heading => column_for(heading) == :name) > 1
   var found = List<Column>()
   for heading in headings {
     is_numbering = has_two_names and heading.equals_no_case_ascii("channel")
     column: Column = if is_numbering { :number } else { column_for(heading) }
-    if column == :ignored and mentions_tone(words_of(heading)) {
+    if column == :unknown and mentions_tone(words_of(heading)) {
       fail Unreadable {
         reason: "Call the “{heading}” column “RX tone” or “TX tone”, or remove it.",
       }
     }
 
-    if column is not :ignored | :purpose | :mode and found.has(column) {
+    if column is not :ignored | :unknown | :purpose | :mode and found.has(column) {
       fail Unreadable { reason: "The “{heading}” column repeats an earlier one. Keep one of them." }
     }
 
@@ -61,11 +93,13 @@ pub fn read(headings: [Text]) -> List<Column> {
     fail Unreadable { reason: "The headings need to include “Name”, “RX” and “TX”." }
   }
 
-  found
+  Layout { columns: found, headings }
 }
 
 fn column_for(heading: Str) -> Column {
   words = words_of(heading)
+  if is_about_something_else(words) { return :ignored }
+
   receives = words.any(word => receive_words.has(word))
   transmits = words.any(word => transmit_words.has(word))
   if words.has("mode") and not mentions_tone(words) { return :mode }
@@ -74,8 +108,8 @@ fn column_for(heading: Str) -> Column {
     return if receives { :rx_tone } else { :tx_tone }
   }
 
-  // "TX power" names a direction too, so every other word has to be about frequency.
-  if words.count(word => not frequency_words.has(word)) > 1 { return :ignored }
+  // "TX offset" names a direction too, so every other word has to be about frequency.
+  if words.count(word => not frequency_words.has(word)) > 1 { return :unknown }
   if receives { :rx } else { :tx }
 }
 
@@ -85,12 +119,19 @@ fn plain_column_for(heading: Str, words: [Text]) -> Column {
 
   match words.join(" ")[..] {
     "slot" | "ch" | "no" | "number" | "ch no" | "channel no" | "channel number" => :number
+    "slot no" | "slot number" => :number
     "name" | "channel" | "ch name" | "label" | "alias" => :name
     "kind" => :kind
     "locked" | "lock" | "emergency" => :locked
     "use" | "purpose" | "function" | "assignment" | "remarks" | "notes" | "comment" => :purpose
-    else => if words.has("channel") and words.has("name") { :name } else { :ignored }
+    "note" | "comments" | "description" => :purpose
+    else => if words.has("channel") and words.has("name") { :name } else { :unknown }
   }
+}
+
+fn is_about_something_else(words: [Text]) -> Bool {
+  words.any(word => other_subjects.has(word))
+    and words.all(word => other_subjects.has(word) or qualifiers.has(word))
 }
 
 fn mentions_tone(words: [Text]) -> Bool { words.any(word => tone_words.has(word)) }

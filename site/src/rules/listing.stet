@@ -3,7 +3,7 @@ import csv
 import unicode
 import ./air { Receiver, Repeater, Signal, Tuning }
 import ./channel { Channel, Listed, Settings }
-import ./columns { Column, Unreadable }
+import ./columns { Column, Layout, Unreadable }
 import ./frequency { Frequency }
 import ./tone { Tone }
 
@@ -19,13 +19,13 @@ pub data Listing {
 type Kind = channel | locked | repeater
 
 // A line's cells, and what each of them holds.
-type Row { cells: [Text], layout: [Column] }
+type Row { cells: [Text], layout: Layout }
 
 pub fn read(text: Str) -> Listing {
   separator = separator_of(text)
   leniency = csv.Leniency { quotes: :allow_bare, trim_around_quotes: true }
   repaired = csv.repair(text, separator, leniency)
-  var reader = csv.reader(repaired, separator), listing = Listing {}, layout = columns.usual
+  var reader = csv.reader(repaired, separator), listing = Listing {}, layout = columns.usual()
   loop {
     has_row = reader.next() catch e {
       listing.problems.push(Problem {
@@ -60,21 +60,17 @@ fn separator_of(text: Str) -> csv.Separator {
   }
 }
 
-fn Listing.add_line(edit self, cells: [Text], edit layout: List<Column>) {
-  if not columns.is_heading_row(cells) { return @add_row(Row { cells, layout }) }
+fn Listing.add_line(edit self, cells: [Text], edit layout: Layout) {
+  if not columns.is_heading_row(cells) { return @add_row(Row { cells, layout: copy layout }) }
 
   layout = columns.read(cells)
-  for at, heading in cells {
-    if layout[at] == :ignored and not heading.is_empty() { @ignored_headings.push(heading) }
-  }
+  @ignored_headings += layout.unused_headings()
 }
 
 fn Listing.add_row(edit self, row: Row) {
   if row.is_vacant() { return }
-  if row.cells.size > row.layout.size and row.cells[row.layout.size..].any(cell => cell != "") {
-    fail Unreadable { reason: "This line has more cells than there are columns." }
-  }
 
+  row.require_known_columns()
   (name, kind) = (row.cell(:name), row.kind())
   row.require_analog()
   tuning = read_tuning(Settings {
@@ -135,7 +131,7 @@ fn read_tone(text: Str, direction: Str) -> Tone {
 fn Row.cells_under(self, column: Column) -> List<Text> {
   var found = List<Text>()
   for at, cell in @cells {
-    if @layout.get(at) == column and not cell.is_empty() { found.push(cell) }
+    if @layout.column_at(at) == column and not cell.is_empty() { found.push(cell) }
   }
 
   found
@@ -168,6 +164,21 @@ fn Row.kind(self) -> Kind {
     "" | "channel" => if is_ticked { :locked } else { :channel }
     else => fail Unreadable {
       reason: "“{@cell(:kind)}” isn't a kind. Write “locked” or “repeater”, or leave a blank.",
+    }
+  }
+}
+
+// There's no telling a tone, a slot or a lock from anything else without its heading.
+fn Row.require_known_columns(self) {
+  for at, cell in @cells {
+    if cell.is_empty() or @layout.column_at(at) != :unknown { continue }
+
+    heading = @layout.headings.get(at)
+      else fail Unreadable { reason: "This line has more cells than there are columns." }
+    place = if heading.is_empty() { "column {at + 1}" } else { "the “{heading}” column" }
+    fail Unreadable {
+      reason: "“{cell}” in {place} might be a tone, a slot or a lock. "
+        + "Call that column “RX tone”, “TX tone”, “Slot” or “Kind”, or else “Unused”.",
     }
   }
 }

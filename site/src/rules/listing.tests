@@ -85,6 +85,41 @@ test "headings that could hide a tone or a frequency are refused" {
     == ["1: The “TX MHz” column repeats an earlier one. Keep one of them."]
 }
 
+const rename = "might be a tone, a slot or a lock. "
+  + "Call that column “RX tone”, “TX tone”, “Slot” or “Kind”, or else “Unused”."
+
+test "tones under “RX CTC” and slots under “Slot number” are used" {
+  expect summary("Name,RX,RX CTC,TX,TX CTC\nTAC 1,168.05,110.9,168.05,110.9")
+    == ["1 TAC 1 168.0500/110.9 168.0500/110.9"]
+  expect summary(
+    "Slot number,Name,RX,RX tone,TX,TX tone,Kind\n1,CREW,163.7125,,163.7125\n"
+      + "3,GUARD,168.625,,168.625,110.9,locked"
+  ) == ["1 CREW 163.7125/none 163.7125/none", "3 GUARD 168.6250/none 168.6250/110.9 locked"]
+}
+
+test "a tone with no heading, and a lock under “Type”, are refused" {
+  expect reasons("Name,RX,,TX,\nTAC 1,168.05,110.9,168.05,110.9")
+    == ["2: “110.9” in column 3 {rename}"]
+  expect reasons("Name,RX,RX tone,TX,TX tone,Type\nGUARD,168.625,,168.625,,locked")
+    == ["2: “locked” in the “Type” column {rename}"]
+}
+
+test "whatever is under a heading that isn't known is refused" {
+  heading = each("Location", "RX SQ", "Protected", "TX inhibit", "Zone/Channel", "Scan lock", "№")
+  cell = each("3", "110.9", "x", "Do not change", "Digital")
+  text = "Name,RX,TX,{heading}\nA,155,155,{cell}\nB,156,156,"
+  expect reasons(text) == ["2: “{cell}” in the “{heading}” column {rename}"]
+  expect read(text).channels.map(listed => listed.channel.name) == ["B"]
+}
+
+test "a column that's empty, or about something else, is passed over and named" {
+  text = "Zone #,Name,RX,TX,TX Power (W),Bandwidth,Scan,Unused,Unused,Site,\n"
+    + "2,A,155,155,100,12.5,Yes,7,x,,"
+  expect summary(text) == ["1 A 155.0000/none 155.0000/none"]
+  expect read(text).ignored_headings
+    == ["Zone #", "TX Power (W)", "Bandwidth", "Scan", "Unused", "Unused", "Site"]
+}
+
 test "a shared or impossible slot, a digital mode and an open quote are refused" {
   expect reasons(
     "#,Name,RX,TX,Mode\n1,A,155,155\n1,B,156,156\n0,C,157,157\n4,D,158,158,P25\n5,\"E,159"

@@ -130,7 +130,8 @@ view FormatHelp() {
       <li>
         "Paste cells from a spreadsheet or form ICS 205, or type one channel to a line: "
         <code>"Name, RX, RX tone, TX, TX tone, Kind, Use"</code>
-        ". With a row of headings, the columns can be in any order, and a Slot column can leave gaps."
+        ". With a row of headings, the columns can be in any order, and a Slot column can leave gaps. "
+        "To have a column passed over, call it " <code>"Unused"</code> "."
       </li>
       <li>
         "Frequencies are in MHz. Tones look like " <code>"110.9"</code> " or " <code>"D023"</code>

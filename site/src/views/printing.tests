@@ -119,3 +119,22 @@ test "the printouts say whose they are, and each setting is under its own headin
     == ["Slot", "Name", "RX", "RX tone", "TX", "TX tone", "Note"]
   expect tab.texts(css(".finished td")) == ["1", "A", "170.0000", "100.0", "168.0000", "123.0", ""]
 }
+
+test "nothing is printed while a column that might hold a lock isn't understood" {
+  list = "Name,RX,RX tone,TX,TX tone,Type\nGUARD,168.625,,168.625,,locked"
+  tab = open_job("Print", list, "GUARD,168.625,110.9,168.625,110.9")
+  expect tab.has_text(css(".empty"), "1 line couldn't be read.") and tab.count(css(".sheet")) == 0
+  tab.click("Go to the lists")
+  tab.type("Visiting crew's list", list.replace("Type", "Kind"))
+  tab.click("Settle")
+  expect tab.is_visible("Add in slot 2") and not tab.is_visible("Reprogram slot 1")
+}
+
+test "a locked channel's slot isn't offered when the slots are under “Slot number”" {
+  list = "Slot number,Name,RX,RX tone,TX,TX tone,Kind\n1,CREW,163.7125,,163.7125\n"
+    + "3,GUARD,168.625,,168.625,110.9,locked"
+  tab = open_job("Settle", list, "TAC 1,168.05,,168.05", slots: 3)
+  tab.click("Take the suggestion")
+  tab.click("Print")
+  expect tab.texts(css(".changes tbody tr")) == ["2 Add TAC 1 168.0500 none 168.0500 none Empty"]
+}
