@@ -30,6 +30,11 @@ pub fn usual() -> Layout {
 
 pub fn Layout.column_at(self, at: Size) -> Column { @columns.get(at) else :unknown }
 
+// Lists put either names or slot numbers under "Channel".
+pub fn Layout.may_number_by_name(self) -> Bool {
+  @columns.find(:name) is some(at) and words_of(@headings[at]) == ["channel"]
+}
+
 pub fn Layout.unused_headings(self) -> List<Text> {
   var found = List<Text>()
   for at, heading in @headings {

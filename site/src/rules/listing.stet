@@ -26,6 +26,7 @@ pub fn read(text: Str) -> Listing {
   leniency = csv.Leniency { quotes: :allow_bare, trim_around_quotes: true }
   repaired = csv.repair(text, separator, leniency)
   var reader = csv.reader(repaired, separator), listing = Listing {}, layout = columns.usual()
+  var last_number = 0
   loop {
     has_row = reader.next() catch e {
       listing.problems.push(Problem {
@@ -38,8 +39,17 @@ pub fn read(text: Str) -> Listing {
 
     if not has_row { break }
 
+    if reader.row.any(cell => swallows_a_line(cell)) {
+      listing.problems.push(Problem {
+        line: reader.line,
+        reason: "A quotation mark here runs on into the lines below. Close it, or remove it.",
+      })
+
+      break
+    }
+
     cells = reader.row.map(cell => "{unicode.trim(csv.unescape_formula(cell))}")
-    listing.add_line(cells, edit layout) catch e {
+    listing.add_line(cells, edit layout, edit last_number) catch e {
       listing.problems.push(Problem { line: reader.line, reason: e.reason })
 
       // Without its headings, nothing below can be trusted.
@@ -60,17 +70,35 @@ fn separator_of(text: Str) -> csv.Separator {
   }
 }
 
-fn Listing.add_line(edit self, cells: [Text], edit layout: Layout) {
-  if not columns.is_heading_row(cells) { return @add_row(Row { cells, layout: copy layout }) }
+fn Listing.add_line(edit self, cells: [Text], edit layout: Layout, edit last_number: Int) {
+  if not columns.is_heading_row(cells) {
+    return @add_row(Row { cells, layout: copy layout }, edit last_number)
+  }
 
   layout = columns.read(cells)
   @ignored_headings += layout.unused_headings()
 }
 
-fn Listing.add_row(edit self, row: Row) {
-  if row.is_vacant() { return }
+// All that's between two quotation marks is one cell, even if they were meant as ditto marks. A
+// note can run over several lines too, but those don't look like a channel's.
+fn swallows_a_line(cell: Str) -> Bool {
+  var text = cell.replace("\r", "\n")
+  for separator in [";", "\t", "|"] { text = text.replace(separator, ",") }
+
+  below = text.cut('\n').1 else return false
+  below.lines().any(line => {
+    line.has(',') and line.split(',').list().any(piece => frequency.read(piece) is not none)
+  })
+}
+
+fn Listing.add_row(edit self, row: Row, edit last_number: Int) {
+  if row.is_vacant() {
+    if row.cell(:number) != "" { last_number = row.number(after: last_number) }
+    return
+  }
 
   row.require_known_columns()
+  row.require_plain_notes()
   (name, kind) = (row.cell(:name), row.kind())
   row.require_analog()
   tuning = read_tuning(Settings {
@@ -83,18 +111,31 @@ fn Listing.add_row(edit self, row: Row) {
   if name.is_empty() { fail Unreadable { reason: "This line needs a name." } }
 
   if kind == :repeater {
+    if row.cell(:number) != "" {
+      fail Unreadable {
+        reason: "A repeater takes no slot. Clear its number, or its kind if it's a channel.",
+      }
+    }
+
     output = tuning.tx else fail Unreadable { reason: "A repeater needs a TX frequency." }
     @repeaters.push(Repeater { name, input: tuning.rx, output })
     return
   }
 
-  number = row.number(after: @channels.last()?.number else 0)
+  if row.layout.may_number_by_name() and row.cell(:number) == "" and name.to_int() is not none {
+    fail Unreadable {
+      reason: "“{name}” might be a name or a slot. Call its column “Name” or “Slot”.",
+    }
+  }
+
+  number = row.number(after: last_number)
   if @channels.first_where(listed => listed.number == number) is some(earlier) {
     fail Unreadable { reason: "Number {number} already belongs to {earlier.channel.name}." }
   }
 
   channel = Channel { name, tuning, purpose: row.cell(:purpose), is_locked: kind == :locked }
   @channels.push(Listed { number, channel })
+  last_number = number
 }
 
 // Reads a channel's settings, from a list or from a form. A blank TX means that it only receives.
@@ -106,6 +147,12 @@ pub fn read_tuning(settings: Settings) -> Tuning {
 
   tone = read_tone(settings.tx_tone, "TX")
   if settings.tx.trim().lower_ascii() is "" | "none" | "-" | "n/a" | "rx only" {
+    if tone != :off {
+      fail Unreadable {
+        reason: "There's a TX tone but no TX frequency. Add the frequency, or clear the tone.",
+      }
+    }
+
     return Tuning { rx, tx: none }
   }
 
@@ -159,6 +206,9 @@ fn Row.kind(self) -> Kind {
   }
 
   match @cell(:kind).lower_ascii()[..] {
+    "repeater" if is_ticked => fail Unreadable {
+      reason: "A repeater can't be locked. Clear its lock, or its kind if it's a channel.",
+    }
     "repeater" => :repeater
     "locked" | "emergency" => :locked
     "" | "channel" => if is_ticked { :locked } else { :channel }
@@ -181,6 +231,28 @@ fn Row.require_known_columns(self) {
         + "Call that column “RX tone”, “TX tone”, “Slot” or “Kind”, or else “Unused”.",
     }
   }
+}
+
+// One separator too many is enough to put a tone or a lock among the notes.
+fn Row.require_plain_notes(self) {
+  for at, cell in @cells {
+    if @layout.column_at(at) is :purpose | :ignored {
+      require_plain_note(cell, @layout.headings[at])
+    }
+  }
+}
+
+pub fn require_plain_note(note: Str, heading: Str) {
+  if looks_like_a_setting(note) {
+    fail Unreadable {
+      reason: "“{note}” looks like a tone or a lock, but it's under “{heading}”. Move it, or reword it.",
+    }
+  }
+}
+
+// "D1" and "100" could be tones, but are far likelier to be a division and a unit.
+fn looks_like_a_setting(note: Str) -> Bool {
+  note.lower_ascii() == "locked" or (note.size > 3 and (tone.read(note) else :off) != :off)
 }
 
 fn Row.require_analog(self) {

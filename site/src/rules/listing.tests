@@ -152,3 +152,47 @@ test "a stray tab doesn't change how a list is split" {
 test "any text can be pasted" (text: Text) {
   expect read(text).channels.all(listed => listed.number >= 1)
 }
+
+test "a tone or a lock that has slipped into a column of notes is refused" {
+  cell = each("110.9", "67.0", "PL 100", "D023", "Locked")
+  reason = "“{cell}” looks like a tone or a lock, but it's under"
+  expect reasons("A,155,,155,,,{cell}") == ["1: {reason} “Use”. Move it, or reword it."]
+  expect reasons("Name,RX,TX,Power\nA,155,155,{cell}")
+    == ["2: {reason} “Power”. Move it, or reword it."]
+}
+
+test "an ordinary note isn't taken for a tone or a lock" {
+  note = each("D1", "100", "none", "Emergency", "Locked gate")
+  expect read("A,155,,155,,,{note}").channels.map(listed => listed.channel.purpose) == [note]
+}
+
+test "a TX tone isn't dropped for want of a TX frequency" {
+  expect reasons("A,155,,{each("", "none")},110.9")
+    == ["1: There's a TX tone but no TX frequency. Add the frequency, or clear the tone."]
+}
+
+test "a repeater's line can't hide a slot or a lock" {
+  expect reasons("Slot,Name,RX,TX,Kind,Locked\n3,A,155,156,repeater\n,B,155,156,repeater,yes") == [
+    "2: A repeater takes no slot. Clear its number, or its kind if it's a channel.",
+    "3: A repeater can't be locked. Clear its lock, or its kind if it's a channel.",
+  ]
+}
+
+test "a slot under “Channel” isn't taken for a name" {
+  expect reasons("Channel,RX,TX,Kind\nCREW,163.7125,163.7125\n3,168.625,168.625,locked")
+    == ["3: “3” might be a name or a slot. Call its column “Name” or “Slot”."]
+  expect summary("Name,RX,TX\n16,156.8,156.8") == ["1 16 156.8000/none 156.8000/none"]
+  expect summary("Slot,Channel,RX,TX\n2,16,156.8,156.8") == ["2 16 156.8000/none 156.8000/none"]
+}
+
+test "a channel with no number goes after an empty slot, and not in it" {
+  expect summary("Slot,Name,RX,TX\n1,A,155\n2\n,B,156")
+    == ["1 A 155.0000/none none/none", "3 B 156.0000/none none/none"]
+}
+
+test "two ditto marks can't swallow the locked channel between them" {
+  text = "A,155,,155,,,\"\nGUARD,168.625,,168.625,,locked,\"\nB,156"
+  expect reasons(text.replace(",", each(",", ";", "\t")))
+    == ["1: A quotation mark here runs on into the lines below. Close it, or remove it."]
+  expect summary("A,155,,155,,,\"Div A\nDiv B, C\"") == ["1 A 155.0000/none 155.0000/none"]
+}
