@@ -19,6 +19,15 @@ pub type Column =
 
 // What each column holds, and what the list calls it.
 pub type Layout { pub readonly columns: List<Column>, pub readonly headings: List<Text> }
+  claim @headings.size == @columns.size
+  // No setting has two columns, of which only one would be read.
+  claim every later in 0..@columns.size {
+    every earlier in 0..later {
+      @columns[earlier] != @columns[later] or may_repeat(@columns[later])
+    }
+  }
+
+pub fn may_repeat(column: Column) -> Bool { column is :ignored | :unknown | :purpose | :mode }
 
 // The order of the columns in a list that has no headings.
 pub fn usual() -> Layout {
@@ -87,7 +96,7 @@ pub fn read(headings: [Text]) -> Layout {
       }
     }
 
-    if column is not :ignored | :unknown | :purpose | :mode and found.has(column) {
+    if not may_repeat(column) and found.has(column) {
       fail Unreadable { reason: "The “{heading}” column repeats an earlier one. Keep one of them." }
     }
 

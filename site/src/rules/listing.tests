@@ -1,3 +1,4 @@
+import ./air { Receiver, Signal }
 import ./channel { settings_of }
 
 fn summary(text: Str) -> List<Text> {

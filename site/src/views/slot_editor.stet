@@ -4,12 +4,12 @@ import ../desk
 import ../planning
 import ../rules/card
 import ../rules/channel { Channel, Listed, Settings, settings_of }
-import ../rules/listing
+import ../rules/row
 
 type Draft = valid(Channel) | invalid(reason: Text)
 
 fn draft_of(name: Str, settings: Settings, purpose: Str, copied: Channel?) -> Draft {
-  tuning = listing.read_tuning(settings) catch e { return :invalid(e.reason) }
+  tuning = row.read_tuning(settings) catch e { return :invalid(e.reason) }
   if name.is_blank() { return :invalid("The channel needs a name.") }
 
   // A copy of a host's emergency channel is locked, as it would be if it came from a suggestion.

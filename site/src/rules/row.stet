@@ -1,0 +1,287 @@
+// Reads one line of a list. Each tone, slot and lock in it is used, or else the line is refused.
+import ./air { Receiver, Repeater, Signal, Tuning }
+import ./channel { Channel, Listed, Settings }
+import ./columns { Column, Layout, Unreadable }
+import ./frequency { Frequency }
+import ./tone { Tone }
+
+// A line's cells, and what each of them holds.
+pub data Row { line: Size, cells: List<Text>, layout: Layout }
+
+// A spreadsheet has a row for an empty slot, with nothing in it but its number.
+pub type Content = blank | empty_slot(Int) | channel(Listed) | repeater(Repeater)
+
+type Kind = channel | locked | repeater
+
+// `after` is the last slot above this line, which a channel with no number of its own follows.
+pub fn Row.read(self, after: Int) -> Content {
+  claim if succeeds { @is_all_in(result) }
+
+  // Nothing is made up for a cell that's blank.
+  claim if succeeds and result is :channel(listed) {
+    @invents_nothing_in(listed.channel.tuning)
+      and (if @lacks(:number) { listed.number == after + 1 })
+      and (if @lacks(:kind) and @lacks(:locked) { not listed.channel.is_locked })
+  }
+
+  claim if succeeds and result is :repeater(it) {
+    @invents_nothing_in(Tuning { rx: it.input, tx: it.output }) and not @lacks(:kind)
+  }
+
+  if @cells.all(cell => cell == "") { return :blank }
+  if @has_only(:number) { return :empty_slot(@number(after)) }
+
+  @require_nothing_hidden()
+  (name, kind) = (@cell(:name), @kind())
+  tuning = read_tuning(Settings {
+    rx: @cell(:rx),
+    rx_tone: @cell(:rx_tone),
+    tx: @cell(:tx),
+    tx_tone: @cell(:tx_tone),
+  })
+
+  if name.is_empty() { fail Unreadable { reason: "This line needs a name." } }
+  if kind == :repeater { return :repeater(@repeater(name, tuning)) }
+  if @cell(:number) == "" and name.to_int() is not none and @layout.may_number_by_name() {
+    fail Unreadable {
+      reason: "“{name}” might be a name or a slot. Call its column “Name” or “Slot”.",
+    }
+  }
+
+  channel = Channel { name, tuning, purpose: @purpose(), is_locked: kind == :locked }
+  :channel(Listed { number: @number(after), channel })
+}
+
+// Every cell that isn't blank agrees with what the line was read as.
+pub spec fn Row.is_all_in(self, content: Content) -> Bool {
+  every at, cell in @cells { cell == "" or agrees(@layout.column_at(at), cell, content) }
+}
+
+pub spec fn Row.is_vacant(self) -> Bool {
+  every at, cell in @cells { cell == "" or @layout.column_at(at) == :number }
+}
+
+spec fn Row.lacks(self, column: Column) -> Bool {
+  every at, cell in @cells { cell == "" or @layout.column_at(at) != column }
+}
+
+spec fn Row.invents_nothing_in(self, tuning: Tuning) -> Bool {
+  not @lacks(:rx)
+    and (if @lacks(:rx_tone) { tuning.rx.tone == :off })
+    and (if tuning.tx is some(sent) {
+      not @lacks(:tx) and (if @lacks(:tx_tone) { sent.tone == :off })
+    })
+}
+
+spec fn agrees(column: Column, cell: Str, content: Content) -> Bool {
+  match content {
+    :blank => false
+    :empty_slot(slot) => column == :number and cell.to_int() == slot
+    :channel(listed) => match column {
+      :number => cell.to_int() == listed.number
+      :kind => if is_lock_word(cell) {
+        listed.channel.is_locked
+      } else {
+        cell.lower_ascii() == "channel"
+      }
+      :locked => if is_tick(cell) { listed.channel.is_locked } else { is_no(cell) }
+      else => describes(column, cell, listed.channel.name, listed.channel.tuning)
+    }
+    :repeater(it) => match column {
+      :kind => cell.lower_ascii() == "repeater"
+      :locked => is_no(cell)
+      else => describes(column, cell, it.name, Tuning { rx: it.input, tx: it.output })
+    }
+  }
+}
+
+spec fn describes(column: Column, cell: Str, name: Str, tuning: Tuning) -> Bool {
+  match column {
+    :name => cell == name
+    :rx => frequency.read(cell) == tuning.rx.frequency
+    :rx_tone => tone.read(cell) == tuning.rx.tone
+    :tx => if tuning.tx is some(sent) {
+      frequency.read(cell) == sent.frequency
+    } else {
+      is_no_tx(cell)
+    }
+    :tx_tone => tone.read(cell) == (tuning.tx?.tone else :off)
+    :mode => is_analog(cell)
+    :purpose | :ignored => not looks_like_a_setting(cell)
+    :number | :kind | :locked | :unknown => false
+  }
+}
+
+// Reads a channel's settings, from a list or from a form. A blank TX means that it only receives.
+pub fn read_tuning(settings: Settings) -> Tuning {
+  rx = Receiver {
+    frequency: read_frequency(settings.rx, "RX"),
+    tone: read_tone(settings.rx_tone, "RX"),
+  }
+
+  tone = read_tone(settings.tx_tone, "TX")
+  if is_no_tx(settings.tx) {
+    if tone != :off {
+      fail Unreadable {
+        reason: "There's a TX tone but no TX frequency. Add the frequency, or clear the tone.",
+      }
+    }
+
+    return Tuning { rx, tx: none }
+  }
+
+  Tuning { rx, tx: Signal { frequency: read_frequency(settings.tx, "TX"), tone } }
+}
+
+fn read_frequency(text: Str, direction: Str) -> Frequency {
+  if text.is_blank() {
+    fail Unreadable { reason: "The {direction} frequency is missing." }
+  }
+
+  frequency.read(text) else fail Unreadable {
+    reason: "{direction} “{text}” isn't a frequency in MHz, such as 168.0500.",
+  }
+}
+
+fn read_tone(text: Str, direction: Str) -> Tone {
+  tone.read(text)
+    else fail Unreadable { reason: "{direction} tone “{text}” isn't a tone such as 110.9 or D023." }
+}
+
+fn Row.cell(self, column: Column) -> Text {
+  claim if not columns.may_repeat(column) {
+    every at, cell in @cells {
+      if @layout.column_at(at) == column { cell == result }
+    }
+  }
+
+  claim if @lacks(column) { result == "" }
+
+  at = @layout.columns.find(column) else return ""
+  @cells.get(at) else ""
+}
+
+fn Row.has_only(self, column: Column) -> Bool {
+  for at, cell in @cells {
+    if cell != "" and @layout.column_at(at) != column { return false }
+  }
+
+  true
+}
+
+// A purpose can be spread over several columns.
+fn Row.purpose(self) -> Text {
+  var parts = List<Text>()
+  for at, cell in @cells {
+    if cell != "" and @layout.column_at(at) == :purpose { parts.push(cell) }
+  }
+
+  parts.join(" · ")
+}
+
+fn Row.number(self, after: Int) -> Int {
+  text = @cell(:number)
+  if text.is_empty() { return after + 1 }
+  if u32.of(text.to_int() else 0) is some(number) and number >= 1 { return number }
+  fail Unreadable { reason: "“{text}” isn't a slot number." }
+}
+
+fn Row.kind(self) -> Kind {
+  (word, is_ticked) = (@cell(:kind), is_tick(@cell(:locked)))
+  if not is_ticked and not is_no(@cell(:locked)) {
+    fail Unreadable { reason: "Under “Locked”, write “yes” or leave a blank." }
+  }
+
+  if is_lock_word(word) { return :locked }
+
+  match word.lower_ascii()[..] {
+    "repeater" if is_ticked => fail Unreadable {
+      reason: "A repeater can't be locked. Clear its lock, or its kind if it's a channel.",
+    }
+    "repeater" => :repeater
+    "" | "channel" => if is_ticked { :locked } else { :channel }
+    else => fail Unreadable {
+      reason: "“{word}” isn't a kind. Write “locked” or “repeater”, or leave a blank.",
+    }
+  }
+}
+
+fn Row.repeater(self, name: Str, tuning: Tuning) -> Repeater {
+  if @cell(:number) != "" {
+    fail Unreadable {
+      reason: "A repeater takes no slot. Clear its number, or its kind if it's a channel.",
+    }
+  }
+
+  output = tuning.tx else fail Unreadable { reason: "A repeater needs a TX frequency." }
+  Repeater { name, input: tuning.rx, output }
+}
+
+// Looks through the cells that no setting is read from.
+fn Row.require_nothing_hidden(self) {
+  claim succeeds == every at in 0..@cells.size { @hides_nothing_at(at) }
+
+  for at, cell in @cells {
+    invariant every earlier in 0..at { @hides_nothing_at(earlier) }
+
+    if cell == "" { continue }
+
+    match @layout.column_at(at) {
+      :unknown => fail Unreadable { reason: @why_unknown(at) }
+      :purpose | :ignored => require_plain_note(cell, @layout.headings[at])
+      :mode if not is_analog(cell) => fail Unreadable {
+        reason: "Only analog FM can be traced, and this mode is “{cell}”.",
+      }
+      else => {}
+    }
+  }
+}
+
+spec fn Row.hides_nothing_at(self, at: Size) -> Bool {
+  require at < @cells.size
+
+  (cell, column) = (@cells[at], @layout.column_at(at))
+  cell == ""
+    or (column != :unknown
+      and (if column is :purpose | :ignored { not looks_like_a_setting(cell) })
+      and (if column == :mode { is_analog(cell) }))
+}
+
+// There's no telling a tone, a slot or a lock from anything else without its heading.
+fn Row.why_unknown(self, at: Size) -> Text {
+  heading = @layout.headings.get(at) else return "This line has more cells than there are columns."
+  place = if heading.is_empty() { "column {at + 1}" } else { "the “{heading}” column" }
+  "“{@cells[at]}” in {place} might be a tone, a slot or a lock. "
+    + "Call that column “RX tone”, “TX tone”, “Slot” or “Kind”, or else “Unused”."
+}
+
+// One separator too many is enough to put a tone or a lock among the notes.
+pub fn require_plain_note(note: Str, heading: Str) {
+  if looks_like_a_setting(note) {
+    fail Unreadable {
+      reason: "“{note}” looks like a tone or a lock, but it's under “{heading}”. "
+        + "Move it, or reword it.",
+    }
+  }
+}
+
+// "D1" and "100" could be tones, but are far likelier to be a division and a unit.
+fn looks_like_a_setting(note: Str) -> Bool {
+  note.lower_ascii() == "locked" or (note.size > 3 and (tone.read(note) else :off) != :off)
+}
+
+fn is_lock_word(cell: Str) -> Bool { cell.lower_ascii() is "locked" | "emergency" }
+
+fn is_tick(cell: Str) -> Bool {
+  cell.lower_ascii() is "yes" | "y" | "x" | "true" | "1" | "locked"
+}
+
+fn is_no(cell: Str) -> Bool { cell.lower_ascii() is "" | "no" | "n" | "false" | "0" }
+
+fn is_no_tx(cell: Str) -> Bool {
+  cell.trim().lower_ascii() is "" | "none" | "-" | "n/a" | "rx only"
+}
+
+fn is_analog(mode: Str) -> Bool {
+  mode.lower_ascii() is "a" | "analog" | "fm" | "nfm" | "n" | "w"
+}
