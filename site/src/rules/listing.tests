@@ -1,5 +1,6 @@
-import ./air { Receiver, Signal }
-import ./channel { settings_of }
+import random
+import ./air { Receiver, Signal, Tuning }
+import ./channel { Channel, settings_of }
 
 fn summary(text: Str) -> List<Text> {
   listing = read(text)
@@ -196,4 +197,83 @@ test "two ditto marks can't swallow the locked channel between them" {
   expect reasons(text.replace(",", each(",", ";", "\t")))
     == ["1: A quotation mark here runs on into the lines below. Close it, or remove it."]
   expect summary("A,155,,155,,,\"Div A\nDiv B, C\"") == ["1 A 155.0000/none 155.0000/none"]
+}
+
+// The columns of a made-up list, each with its proper heading.
+table Field | heading: Str {
+  slot      | "Slot"
+  name      | "Name"
+  rx        | "RX"
+  rx_tone   | "RX tone"
+  tx        | "TX"
+  tx_tone   | "TX tone"
+  lock      | "Kind"
+}
+
+fn cell_for(field: Field, listed: Listed) -> Text {
+  it = settings_of(listed.channel.tuning)
+  match field {
+    :slot => "{listed.number}"
+    :name => listed.channel.name
+    :rx => it.rx
+    :rx_tone => it.rx_tone
+    :tx => it.tx
+    :tx_tone => it.tx_tone
+    :lock => if listed.channel.is_locked { "locked" } else { "" }
+  }
+}
+
+type Sketches = List<(Tuning, Bool)> where 1 <= it.size <= 4
+
+test "whatever one column is called, the list is read exactly or is refused" (
+  sketches: Sketches,
+  renamed: Field,
+  seed: u32,
+) {
+  channels = List.filled_by(sketches.size, at => {
+    (tuning, is_locked) = sketches[at]
+    Listed { number: 9 - at * 2, channel: Channel { name: "TAC {at}", tuning, is_locked } }
+  })
+
+  var fields = List.filled_by(Field.all.size, at => Field.all[at]), rng = random.new(Int(seed))
+  rng.shuffle(edit fields)
+  body = channels.map(listed => fields.map(field => cell_for(field, listed)).join(",")).join("\n")
+  expect read("{fields.map(field => "{field.heading}").join(",")}\n{body}") == Listing { channels }
+
+  // A slot can't be told from a zone or a note, so those headings are taken at their word.
+  var headings: List<Text> = ["", "Type", "RX CTC 2", "Tone", "Location", "Locked", "Mode"]
+  if renamed != :slot { headings += ["Use", "Power", "Unused"] }
+  for heading in headings {
+    top = fields.map(field => if field == renamed { heading } else { "{field.heading}" }).join(",")
+    found = read("{top}\n{body}")
+    expect found.problems != []
+      or found.channels.map(it => (it.number, it.channel.tuning, it.channel.is_locked))
+        == channels.map(it => (it.number, it.channel.tuning, it.channel.is_locked))
+  }
+}
+
+test "each way to write a lock locks, and each way to leave it out doesn't" {
+  (yes, no) = (each("yes", "Y", "x", "TRUE", "1", "locked"), each("", "no", "N", "FALSE", "0"))
+  text = "Name,RX,TX,{each("Locked", "Lock", "Emergency")},Kind\nA,155,,{yes}\nB,155,,{no}\n"
+    + "C,155,,{no},Locked\nD,155,,{no},EMERGENCY\nE,155,,{yes},channel\nF,155,,{no},Channel"
+  expect read(text).channels.map(it => it.channel.is_locked)
+    == [true, false, true, true, true, false]
+}
+
+test "a mark that might be a lock is refused" {
+  expect reasons("Name,RX,TX,Locked\nA,155,,{each("✓", "on", "L")}")
+    == ["2: Under “Locked”, write “yes” or leave a blank."]
+}
+
+test "each heading for the slot is understood" {
+  heading = each("Slot", "Slot #", "Slot no.", "#", "Ch", "No.", "Number", "Channel #", "Ch No")
+  expect summary("{heading},Name,RX,TX\n7,A,155") == ["7 A 155.0000/none none/none"]
+}
+
+test "only an analog mode is accepted, and only a word for no TX makes a channel listen" {
+  expect summary(
+    "Name,RX,TX,Mode\nA,155,{each("None", "-", "N/A", "RX only")},{each("A", "FM", "NFM", "N", "W")}"
+  ) == ["1 A 155.0000/none none/none"]
+  expect reasons("Name,RX,TX,Mode\nA,155,155,{each("D", "M", "AM", "DMR")}").size == 1
+  expect reasons("A,155,,{each("same", "simplex", "0")}").size == 1
 }
