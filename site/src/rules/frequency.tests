@@ -11,6 +11,15 @@ test "what isn't an exact number of megahertz is refused, and never rounded" {
   expect read(each("", "abc", "154.2800001", "154,28", "-154.28", "154280", "0", "1.5.4")) is none
 }
 
+test "zeros at either end change nothing" {
+  expect read(each("154", "154.", "0154.0", "154.000000000")) == 154_000_000
+  expect read("1") == 1_000_000 and read("9999.999999") == 9_999_999_999
+}
+
+test "an offset or a number with an exponent isn't taken for a frequency" {
+  expect read(each("+5", "+154.28", "1.5428e2", "154.+28", "10000", "0.999999")) is none
+}
+
 test "a frequency reads back as it's shown" (frequency: Frequency) {
   expect read(show(frequency)) == frequency
 }

@@ -19,8 +19,15 @@ const whole_pitches: List<Text> = ["67", "77", "100", "123", "150"]
 
 // Reads "110.9", "PL 110.9", "D023", "D023I", or a word for no tone. Returns none for anything
 // else.
-pub fn read(text: Str) -> Tone? {
-  word = text.lower_ascii().replace(" ", "")
+pub fn read(text: Str) -> Tone? { read_word(word_in(text)) }
+
+fn word_in(text: Str) -> Text {
+  claim if not text.has(' ') { result == text.lower_ascii() }
+
+  text.lower_ascii().replace(" ", "")
+}
+
+fn read_word(word: Str) -> Tone? {
   if words_for_off.has(word) { return Tone.off }
 
   code = word.strip_prefix("dcs")
@@ -41,6 +48,13 @@ fn read_pitch(word: Str) -> Tone? {
 fn read_code(digits: Str) -> Code? { Code.of(try digits.parse_digits(8)) }
 
 pub fn Tone.show(self) -> Text {
+  claim match self {
+    :off => result == "none"
+    :ctcss(pitch) => result == fixed_point_text(pitch, 1)
+    :dcs(code) => spells(result, code, 'N')
+    :inverted_dcs(code) => spells(result, code, 'I')
+  }
+
   match self {
     :off => "none"
     :ctcss(pitch) => "{pitch / 10}.{pitch % 10}"
@@ -49,9 +63,59 @@ pub fn Tone.show(self) -> Text {
   }
 }
 
+spec fn spells(text: [u8], code: Int, polarity: u8) -> Bool {
+  text.size == 5 and text[0] == 'D' and is_octal(text[1..4], code) and text[4] == polarity
+}
+
+spec fn is_octal(digits: [u8], code: Int) -> Bool {
+  digits.size == 3
+    and (every digit in digits { '0' <= digit <= '7' })
+    and code == (digits[0] - '0') * 64 + (digits[1] - '0') * 8 + (digits[2] - '0')
+}
+
+// What's printed reads back as the same tone.
+pub proof fn reads_back(tone: Tone) {
+  claim read(tone.show()) == tone
+
+  match tone {
+    :off => {}
+    :ctcss(pitch) => pitch_reads_back(tone.show(), pitch)
+    :dcs(code) => code_reads_back(tone.show(), code, 'N')
+    :inverted_dcs(code) => code_reads_back(tone.show(), code, 'I')
+  }
+}
+
+proof fn pitch_reads_back(text: Str, pitch: Pitch) {
+  require text == fixed_point_text(pitch, 1)
+  claim read(text) == Tone.ctcss(pitch)
+
+  prove text.size >= 4
+  prove every byte in text.bytes { '0' <= byte <= '9' or byte == '.' }
+  prove word_in(text) == text
+  prove not words_for_off.has(text)
+  prove text.contains(".")
+  prove read_pitch(text) == Tone.ctcss(pitch)
+}
+
+proof fn code_reads_back(text: Str, code: Code, polarity: u8) {
+  require polarity is 'N' | 'I' and spells(text, code, polarity)
+  claim read(text) == if polarity == 'N' { Tone.dcs(code) } else { Tone.inverted_dcs(code) }
+
+  word = word_in(text)
+  prove word.size == 5 and word[0] == 'd' and word[4] == polarity.lower_ascii()
+  prove is_octal(word.bytes[1..4], code)
+  prove value_of_digits(word.bytes[1..4], 8) == code
+  prove word.bytes[1..4].parse_digits(8) == code
+  prove not words_for_off.has(word)
+}
+
 // The tone as a sentence names it: "no tone" or "tone 110.9".
 pub fn Tone.phrase(self) -> Text {
   if self == :off { "no tone" } else { "tone {@show()}" }
 }
 
-fn octal(code: Code) -> Text { "{code / 64}{code / 8 % 8}{code % 8}" }
+fn octal(code: Code) -> Text {
+  claim is_octal(result, code)
+
+  "{code / 64}{code / 8 % 8}{code % 8}"
+}
