@@ -37,6 +37,14 @@ pub fn usual() -> Layout {
   }
 }
 
+// The columns of the finished list's file.
+pub fn downloaded() -> Layout {
+  Layout {
+    columns: [:number, :name, :rx, :rx_tone, :tx, :tx_tone, :kind, :purpose],
+    headings: ["Slot", "Name", "RX", "RX tone", "TX", "TX tone", "Kind", "Use"],
+  }
+}
+
 pub fn Layout.column_at(self, at: Size) -> Column { @columns.get(at) else :unknown }
 
 // Lists put either names or slot numbers under "Channel".

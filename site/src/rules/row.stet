@@ -1,6 +1,6 @@
 // Reads one line of a list. Each tone, slot and lock in it is used, or else the line is refused.
 import ./air { Receiver, Repeater, Signal, Tuning }
-import ./channel { Channel, Listed, Settings }
+import ./channel { Channel, Listed, Settings, settings_of }
 import ./columns { Column, Layout, Unreadable }
 import ./frequency { Frequency }
 import ./tone { Tone }
@@ -131,6 +131,19 @@ pub fn read_tuning(settings: Settings) -> Tuning {
   }
 
   Tuning { rx, tx: Signal { frequency: read_frequency(settings.tx, "TX"), tone } }
+}
+
+// The four settings, as they're shown anywhere, are accepted and mean what they were made from.
+pub proof fn tuning_reads_back(tuning: Tuning) {
+  claim read_tuning(settings_of(tuning)) == tuning
+
+  frequency.reads_back(tuning.rx.frequency)
+  tone.reads_back(tuning.rx.tone)
+  tone.reads_back(:off)
+  if tuning.tx is some(sent) {
+    frequency.reads_back(sent.frequency)
+    tone.reads_back(sent.tone)
+  }
 }
 
 fn read_frequency(text: Str, direction: Str) -> Frequency {
@@ -266,7 +279,7 @@ pub fn require_plain_note(note: Str, heading: Str) {
 }
 
 // "D1" and "100" could be tones, but are far likelier to be a division and a unit.
-fn looks_like_a_setting(note: Str) -> Bool {
+pub fn looks_like_a_setting(note: Str) -> Bool {
   note.lower_ascii() == "locked" or (note.size > 3 and (tone.read(note) else :off) != :off)
 }
 

@@ -1,7 +1,11 @@
 // The reprogramming list in a technician's words, and the finished list as a file.
 import csv
-import ./channel { Channel, Listed, settings_of }
-import ./radio { Change }
+import fields
+import ./air { Tuning }
+import ./channel { Channel, Listed, Settings, settings_of }
+import ./columns
+import ./radio { Change, Radio }
+import ./row { Row }
 
 pub table Task | label: Str {
   add          | "Add"
@@ -14,8 +18,11 @@ pub table Task | label: Str {
 }
 
 pub fn task_for(change: Change) -> Task {
-  before = change.before else return :add
+  // Nobody is told to leave a slot's settings alone when they have to change.
+  claim if result is :rename | :nothing { change.before?.tuning == change.after?.tuning }
+
   after = change.after else return :erase
+  before = change.before else return :add
   if before.tuning == after.tuning {
     if before.name == after.name { :nothing } else { :rename }
   } else {
@@ -29,25 +36,99 @@ pub fn describe(channel: Channel) -> Text {
   "{channel.name}, RX {it.rx} / {it.rx_tone}, TX {it.tx} / {it.tx_tone}"
 }
 
+// A row of either table on the sheet.
+pub data Line { slot: Int, task: Text, name: Text, settings: Settings, note: Text }
+pub Line is fields.Fields
+
+// Someone who keys in the line's four settings gets exactly this channel's.
+spec fn Line.shows(self, slot: Int, channel: Channel) -> Bool {
+  @slot == slot
+    and @name == channel.name
+    and row.read_tuning(@settings) returns tuning
+    and tuning == channel.tuning
+}
+
+pub fn change_lines(changes: [Change]) -> List<Line> {
+  claim result.size == changes.size
+  claim every at, change in changes {
+    if change.after is some(channel) {
+      result[at].shows(change.slot, channel)
+    } else {
+      result[at].slot == change.slot and result[at].task == "Erase"
+    }
+  }
+
+  prove every tuning: Tuning { row.read_tuning(settings_of(tuning)) == tuning } by {
+    row.tuning_reads_back(tuning)
+  }
+
+  changes.map(change => change_line(change))
+}
+
+fn change_line(change: Change) -> Line {
+  Line {
+    slot: change.slot,
+    task: task_for(change).label,
+    name: change.after?.name else "",
+    settings: change.after.map(it => settings_of(it.tuning)) else channel.blank_settings,
+    note: change.before.map(was => describe(was)) else "Empty",
+  }
+}
+
+pub fn finished_lines(radio: Radio) -> List<Line> {
+  claim result.size == radio.channels().size
+  claim every at, listed in radio.channels() {
+    result[at].shows(listed.number, listed.channel)
+      and result[at].note.ends_with("Locked") == listed.channel.is_locked
+  }
+
+  prove every tuning: Tuning { row.read_tuning(settings_of(tuning)) == tuning } by {
+    row.tuning_reads_back(tuning)
+  }
+
+  radio.channels().map(listed => Line {
+    slot: listed.number,
+    task: "",
+    name: listed.channel.name,
+    settings: settings_of(listed.channel.tuning),
+    note: note_for(radio.is_changed(listed.number), listed.channel.is_locked),
+  })
+}
+
+table note_for(is_changed: Bool, is_locked: Bool) -> Str {
+  true  | true  => "Changed, Locked"
+  true  | false => "Changed"
+  false | true  => "Locked"
+  false | false => ""
+}
+
 // A file that a spreadsheet can open, and that this page can read back.
 pub fn to_csv(channels: [Listed]) -> Text {
   var writer = csv.Writer.for_people(',')
-  writer.write_row(["Slot", "Name", "RX", "RX tone", "TX", "TX tone", "Kind", "Use"])
-  for listed in channels {
-    (channel, it) = (listed.channel, settings_of(listed.channel.tuning))
-    kind = if channel.is_locked { "locked" } else { "" }
-    writer.write_row([
-      "{listed.number}",
-      channel.name,
-      it.rx,
-      it.rx_tone,
-      it.tx,
-      it.tx_tone,
-      kind,
-      channel.purpose,
-    ])
-  }
+  writer.write_row(columns.downloaded().headings)
+  for listed in channels { writer.write_row(cells_of(listed)) }
 
   // Excel takes a file for UTF-8 only if it begins with this mark.
   "\u{feff}{writer.take_text()}"
+}
+
+fn cells_of(listed: Listed) -> List<Text> {
+  (channel, it) = (listed.channel, settings_of(listed.channel.tuning))
+  kind = if channel.is_locked { "locked" } else { "" }
+  ["{listed.number}", channel.name, it.rx, it.rx_tone, it.tx, it.tx_tone, kind, channel.purpose]
+}
+
+// A line of the file is accepted, as the same slot, name, frequencies, tones and lock.
+pub proof fn line_reads_back(listed: Listed, line: Size, after: Int) {
+  require 1 <= listed.number <= 999 and listed.channel.name != ""
+  require not row.looks_like_a_setting(listed.channel.purpose)
+  claim Row { line, cells: cells_of(listed), layout: columns.downloaded() }.read(after)
+      is :channel(found)
+    and found.number == listed.number
+    and found.channel.name == listed.channel.name
+    and found.channel.tuning == listed.channel.tuning
+    and found.channel.is_locked == listed.channel.is_locked
+
+  row.tuning_reads_back(listed.channel.tuning)
+  int_reads_back(listed.number, 0)
 }

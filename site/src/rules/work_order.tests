@@ -1,4 +1,4 @@
-import ./air { Tuning }
+import unicode
 import ./listing
 
 fn task_between(before: Str, after: Str) -> Task {
@@ -26,4 +26,39 @@ test "the finished list reads back from its file" (tunings: List<(Tuning, Bool)>
   })
 
   expect listing.read(to_csv(channels)) == listing.Listing { channels }
+}
+
+// This covers what the proof doesn't, which is the file's quoting and its row of headings.
+test "no name or purpose makes the file read back as something else" (sketches: List<Channel>) {
+  channels = List.filled_by(sketches.size, at => {
+    it = sketches[at]
+    (name, purpose) = (unicode.trim("{it.name}{at}"), unicode.trim(it.purpose))
+    Listed { number: 999 - at, channel: Channel { ..it, name, purpose } }
+  })
+
+  found = listing.read(to_csv(channels))
+  expect found.channels.all(listed => channels.has(listed))
+
+  // A note that looks like a setting, or like another line, may be refused but never misread.
+  is_plain = channels.all(listed => {
+    text = listed.channel.name + listed.channel.purpose
+    not text.has('\n')
+      and not text.has('\r')
+      and not row.looks_like_a_setting(listed.channel.purpose)
+  })
+
+  expect found == listing.Listing { channels } or (not is_plain and found.problems != [])
+}
+
+test "what a slot held is described with each setting in its own place" {
+  was = listing.read("CMD, 170.975, D023I, 168.70625, 110.9").channels[0].channel
+  expect change_lines([Change { slot: 7, before: was, after: none }]) == [
+    Line {
+      slot: 7,
+      task: "Erase",
+      name: "",
+      settings: channel.blank_settings,
+      note: "CMD, RX 170.9750 / D023I, TX 168.70625 / 110.9",
+    },
+  ]
 }

@@ -79,3 +79,17 @@ test "a host's emergency channel that's copied by hand is locked too" {
   tab.click("Save")
   expect names(tab) == ["A", "SOS", "MED"] and tab.texts(css("button.slot .name")) == ["A"]
 }
+
+test "the form refuses what a list would, so that the download can be read back" {
+  tab = open_job("Settle", visitors, host, slots: 3)
+  tab.click("Edit slot 1: A")
+  (label, text, reason) = each(
+    ("Name", "\u{a0}", "The channel needs a name."),
+    ("Use", " locked", "looks like a tone or a lock"),
+    ("TX (MHz)", "", "There's a TX tone but no TX frequency."),
+  )
+
+  tab.type("TX tone", "100.0")
+  tab.type(label, text)
+  expect tab.is_disabled("Save") and tab.has_text(css(".outlook"), reason)
+}

@@ -1,15 +1,10 @@
 // The sheet that the technician works from, with what to enter and then what to check.
-import fields
 import extra/data_table { Column, column }
 import ../desk
 import ../planning
-import ../rules/channel { Channel, Listed, Settings, settings_of }
-import ../rules/radio { Change, Radio }
-import ../rules/work_order
+import ../rules/radio { Radio }
+import ../rules/work_order { Line }
 import ./tables
-
-data Line { slot: Int, task: Text, name: Text, settings: Settings, note: Text }
-Line is fields.Fields
 
 const slot_column = column("slot", "Slot", sortable: false)
 
@@ -40,7 +35,7 @@ pub view ReprogrammingList(radio: Radio) {
       <div class="changes">
         <Lines
           label="Changes"
-          lines={planning.changes.map(change => change_line(change))}
+          lines={work_order.change_lines(planning.changes)}
           columns={change_columns}
         />
       </div>
@@ -51,33 +46,12 @@ pub view ReprogrammingList(radio: Radio) {
     <div class="finished">
       <Lines
         label="Finished list"
-        lines={planning.channels.map(listed => finished_line(listed, radio))}
+        lines={work_order.finished_lines(radio)}
         columns={finished_columns}
       />
     </div>
     <Notes/>
   </article>
-}
-
-fn change_line(change: Change) -> Line {
-  line_for(
-    change.slot,
-    change.after,
-    work_order.task_for(change).label,
-    change.before.map(was => work_order.describe(was)) else "Empty",
-  )
-}
-
-fn finished_line(listed: Listed, radio: Radio) -> Line {
-  var notes = List<Text>()
-  if radio.is_changed(listed.number) { notes.push("Changed") }
-  if listed.channel.is_locked { notes.push("Locked") }
-  line_for(listed.number, listed.channel, "", notes.join(", "))
-}
-
-fn line_for(slot: Int, content: Channel?, task: Str, note: Str) -> Line {
-  settings = content.map(it => settings_of(it.tuning)) else channel.blank_settings
-  Line { slot, task, name: content?.name else "", settings, note }
 }
 
 view Lines(label: Str, lines: List<Line>, columns: [Column]) {

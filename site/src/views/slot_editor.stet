@@ -1,4 +1,5 @@
 // A form for setting one slot by hand, which says who it would reach before it's saved.
+import unicode
 import widgets/dialog
 import ../desk
 import ../planning
@@ -10,11 +11,14 @@ type Draft = valid(Channel) | invalid(reason: Text)
 
 fn draft_of(name: Str, settings: Settings, purpose: Str, copied: Channel?) -> Draft {
   tuning = row.read_tuning(settings) catch e { return :invalid(e.reason) }
-  if name.is_blank() { return :invalid("The channel needs a name.") }
+
+  // The list's own rules apply here too, or the download wouldn't read back.
+  if name.is_empty() { return :invalid("The channel needs a name.") }
+  row.require_plain_note(purpose, "Use") catch e { return :invalid(e.reason) }
 
   // A copy of a host's emergency channel is locked, as it would be if it came from a suggestion.
   is_locked = copied is some(original) and original.is_locked and original.tuning == tuning
-  :valid(Channel { name: name.trim(), tuning, purpose: purpose.trim(), is_locked })
+  :valid(Channel { name, tuning, purpose, is_locked })
 }
 
 pub view SlotEditor(slot: Int, content: Channel?, on.close) {
@@ -22,7 +26,7 @@ pub view SlotEditor(slot: Int, content: Channel?, on.close) {
   var purpose: Text = content?.purpose else ""
   var settings = content.map(it => settings_of(it.tuning)) else channel.blank_settings
   var copied: Channel? = none
-  live draft = draft_of(@name, @settings, @purpose, @copied)
+  live draft = draft_of(unicode.trim(@name), @settings, unicode.trim(@purpose), @copied)
 
   fn copy_from(number: Int?) {
     host = desk.hosts.first_where(listed => listed.number == number) else return
