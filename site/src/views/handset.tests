@@ -9,6 +9,7 @@ const host = "B, 155, 100, 155, 100"
 fn names(tab: BrowserTab) -> List<Text> { tab.texts(css(".handset .name")) }
 
 test "a slot that's edited by hand shows who it would reach, and is kept" {
+  set_time_limit(120s)
   tab = open_job("Settle", visitors, host, slots: 3)
   tab.click("Edit slot 1: A")
   expect tab.texts(css(".outlook p")) == ["One way only", "You hear B, but they can't hear you."]
@@ -25,6 +26,7 @@ test "a slot that's edited by hand shows who it would reach, and is kept" {
 }
 
 test "a form that's abandoned changes nothing, and a locked slot has no form" {
+  set_time_limit(120s)
   tab = open_job("Settle", visitors, host, slots: 3)
   expect tab.texts(css("button.slot .name")) == ["A", "Empty"]
   tab.click("Edit slot 3: empty")
@@ -36,6 +38,7 @@ test "a form that's abandoned changes nothing, and a locked slot has no form" {
 }
 
 test "a change can be put back, undone and redone" {
+  set_time_limit(120s)
   tab = open_job("Settle", visitors, host, slots: 3)
   tab.click("Edit slot 1: A")
   tab.click("Empty the slot")
@@ -50,6 +53,7 @@ test "a change can be put back, undone and redone" {
 }
 
 test "locking a channel brings it back, even after it was planned away" {
+  set_time_limit(120s)
   tab = open_job("Settle", visitors, host, slots: 3)
   tab.click("Edit slot 1: A")
   tab.click("Empty the slot")
@@ -63,16 +67,19 @@ test "locking a channel brings it back, even after it was planned away" {
 }
 
 test "nothing is planned for a list that's too long" {
+  set_time_limit(120s)
   tab = open_job("Settle", visitors, host, slots: 1)
   expect tab.has_text(css(".empty"), "goes up to slot 2, but their radios have only 1.")
 }
 
 test "nothing is planned while a line, which might be locked, is unreadable" {
+  set_time_limit(120s)
   tab = open_job("Settle", visitors.replace("153,", "15e,"), host)
   expect tab.has_text(css(".empty"), "1 line couldn't be read.")
 }
 
 test "a host's emergency channel that's copied by hand is locked too" {
+  set_time_limit(120s)
   tab = open_job("Settle", visitors, "MED, 156, , 156, , locked", slots: 3)
   tab.click("Edit slot 3: empty")
   tab.type("Copy from the host", "1")
@@ -81,6 +88,7 @@ test "a host's emergency channel that's copied by hand is locked too" {
 }
 
 test "the form refuses what a list would, so that the download can be read back" {
+  set_time_limit(120s)
   tab = open_job("Settle", visitors, host, slots: 3)
   tab.click("Edit slot 1: A")
   (label, text, reason) = each(

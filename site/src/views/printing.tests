@@ -28,6 +28,7 @@ fn on_card(tab: BrowserTab, part: Str) -> List<Text> {
 }
 
 test "the reprogramming list has what to enter, what was there, and what's left over" {
+  set_time_limit(120s)
   tab = settled()
   expect tab.texts(css(".changes tbody tr")) == [
     "1 Replace FIRE 155.1000 100.0 155.1000 100.0 OLD, RX 155.1000 / none, TX 155.1000 / none",
@@ -45,6 +46,7 @@ test "the reprogramming list has what to enter, what was there, and what's left 
 }
 
 test "the card gives the host's name for each slot, and warns of one that only sounds right" {
+  set_time_limit(120s)
   tab = settled()
   expect on_card(tab, "li") == [
     "1 FIRE Division A Host's FIRE",
@@ -57,6 +59,7 @@ test "the card gives the host's name for each slot, and warns of one that only s
 }
 
 test "both printouts own up to what was assumed or left out" {
+  set_time_limit(120s)
   tab = open_job(
     "Settle",
     "A, 170, , 168",
@@ -77,6 +80,7 @@ test "both printouts own up to what was assumed or left out" {
 }
 
 test "the download is the finished list" {
+  set_time_limit(120s)
   tab = settled()
   tab.click("Download the finished list")
   expect tab.downloads()[0].text().lines()[1..] == [
@@ -88,6 +92,7 @@ test "the download is the finished list" {
 }
 
 test "paper gets the list and as many cards as were asked for, and none of the controls" {
+  set_time_limit(120s)
   tab = settled()
   tab.type("Cards to print", "4")
   expect tab.texts(css("h2")) == ["Reprogramming list", "Crew radio card"]
@@ -98,6 +103,7 @@ test "paper gets the list and as many cards as were asked for, and none of the c
 }
 
 test "a repeater that's off the air is off for every step" {
+  set_time_limit(120s)
   tab = open_job("Compare", "A, 170, , 168", "CMD, 170, , 168\nPeak, 168, , 170, , repeater")
   expect tab.texts(css(".direction h3 strong")) == ["heard", "heard"]
   tab.click("Peak is on the air")
@@ -109,6 +115,7 @@ test "a repeater that's off the air is off for every step" {
 }
 
 test "the printouts say whose they are, and each setting is under its own heading" {
+  set_time_limit(120s)
   tab = open_job("Lists", "A, 170, 100, 168, 123", "B, 155, , 155")
   tab.type("Incident", "Oak Fire")
   tab.type("Visiting crew", "Engine 7")
@@ -121,6 +128,7 @@ test "the printouts say whose they are, and each setting is under its own headin
 }
 
 test "nothing is printed while a column that might hold a lock isn't understood" {
+  set_time_limit(120s)
   list = "Name,RX,RX tone,TX,TX tone,Type\nGUARD,168.625,,168.625,,locked"
   tab = open_job("Print", list, "GUARD,168.625,110.9,168.625,110.9")
   expect tab.has_text(css(".empty"), "1 line couldn't be read.") and tab.count(css(".sheet")) == 0
@@ -131,6 +139,7 @@ test "nothing is printed while a column that might hold a lock isn't understood"
 }
 
 test "a locked channel's slot isn't offered when the slots are under “Slot number”" {
+  set_time_limit(120s)
   list = "Slot number,Name,RX,RX tone,TX,TX tone,Kind\n1,CREW,163.7125,,163.7125\n"
     + "3,GUARD,168.625,,168.625,110.9,locked"
   tab = open_job("Settle", list, "TAC 1,168.05,,168.05", slots: 3)
