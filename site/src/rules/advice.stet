@@ -129,6 +129,18 @@ pub fn suggestions(open_gaps: [Gap], open_misnomers: [Misnomer]) -> List<Suggest
 pub fn accept_all(edit radio: Radio, suggested: [Suggestion], scene: Scene) {
   claim radio.arrived == old radio.arrived and loses_no_link(old radio.slots, radio.slots, scene)
 
+  // A slot that has a harmless suggestion does get a suggested channel.
+  claim every suggestion in suggested {
+    if is_harmless(suggestion, old radio.slots, scene) {
+      is_as_suggested(suggestion.slot, radio.slots, suggested)
+    }
+  }
+
+  // And nothing else is put in a slot, or taken out of one.
+  claim every at, content in radio.slots {
+    content == old radio.slots[at] or is_as_suggested(at + 1, radio.slots, suggested)
+  }
+
   for suggestion in suggested {
     if not radio.has_slot(suggestion.slot) { continue }
 
@@ -138,6 +150,19 @@ pub fn accept_all(edit radio: Radio, suggested: [Suggestion], scene: Scene) {
     ) {
       _ = radio.program(suggestion.slot, after)
     }
+  }
+}
+
+spec fn is_harmless(suggestion: Suggestion, slots: [Channel?], scene: Scene) -> Bool {
+  at = suggestion.slot - 1
+  0 <= at < slots.size and not radio.is_locked(slots[at]) and every host in scene.hosts {
+    if talks_with(slots[at], host, scene) { talks_with(suggestion.channel, host, scene) }
+  }
+}
+
+spec fn is_as_suggested(slot: Int, slots: [Channel?], suggested: [Suggestion]) -> Bool {
+  1 <= slot <= slots.size and any suggestion in suggested {
+    suggestion.slot == slot and slots[slot - 1] == suggestion.channel
   }
 }
 

@@ -106,3 +106,20 @@ test "every remedy that's offered does link its channel" (
     }
   }
 }
+
+test "every suggestion that's counted on the button is taken, and none is for a locked slot" (
+  visitors: List<Sketch>,
+  hosts: List<Sketch>,
+  repeaters: List<Sketch>,
+  spare: Band,
+) {
+  host_list = list_of(hosts) + list_of(repeaters, kind: "repeater")
+  (loaded, scene) = set_up(list_of(visitors), host_list, visitors.size + Int(spare))
+  open_gaps = gaps(loaded, scene.hosts, scene)
+  pairs = compare(loaded.channels(), scene.hosts, scene.on_air)
+  after = settled(loaded, scene)
+  for suggestion in suggestions(open_gaps, misnomers(pairs, open_gaps)) {
+    expect loaded.can_program(suggestion.slot)
+    expect after.slots[suggestion.slot - 1] == suggestion.channel
+  }
+}

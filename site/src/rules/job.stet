@@ -62,12 +62,25 @@ pub fn Job.has_example_list(self) -> Bool {
 }
 
 pub fn Job.set_locked(edit self, name: Str, is_locked: Bool) {
+  claim every key: Text {
+    @locked_names.has(key)
+      == if key == name_key(name) { is_locked } else { (old @locked_names).has(key) }
+  }
+
+  claim self == Job { ..old self, locked_names: @locked_names }
+
   key = name_key(name)
   @locked_names.retain(other => other != key)
   if is_locked { @locked_names.push(key) }
 }
 
 pub fn Job.set_on_air(edit self, repeater: Repeater, is_on: Bool) {
+  claim every other: Repeater {
+    @off_air.has(other) == if other == repeater { not is_on } else { (old @off_air).has(other) }
+  }
+
+  claim self == Job { ..old self, off_air: @off_air }
+
   @off_air.retain(other => other != repeater)
   if not is_on { @off_air.push(repeater) }
 }
@@ -76,10 +89,10 @@ pub fn Job.set_on_air(edit self, repeater: Repeater, is_on: Bool) {
 pub fn with_locks(channels: [Listed], locked_names: [Text]) -> List<Listed> {
   claim result.size == channels.size
   claim every at, listed in channels {
+    (before, after) = (listed.channel, result[at].channel)
     result[at].number == listed.number
-      and result[at].channel.tuning == listed.channel.tuning
-      and (if listed.channel.is_locked { result[at] == listed })
-      and (if locked_names.has(name_key(listed.channel.name)) { result[at].channel.is_locked })
+      and after == Channel { ..before, is_locked: after.is_locked }
+      and after.is_locked == (before.is_locked or locked_names.has(name_key(before.name)))
   }
 
   channels.map(listed => {

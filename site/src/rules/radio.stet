@@ -22,7 +22,7 @@ pub fn load(channels: [Listed], slot_count: Size) -> Radio? {
   claim if result is some(radio) {
     radio.slots == radio.arrived
       and radio.slots.size == slot_count
-      and every listed in channels { radio.slots[listed.number - 1] == listed.channel }
+      and holds_just(radio.slots, channels)
   }
 
   var slots = List<Channel?>.filled(slot_count, none)
@@ -42,6 +42,16 @@ spec fn fits(channels: [Listed], slot_count: Size) -> Bool {
     1 <= channels[at].number <= slot_count
       and every earlier in 0..at { channels[earlier].number != channels[at].number }
   }
+}
+
+// Each channel is in its own slot, and every other slot is empty.
+pub spec fn holds_just(slots: [Channel?], channels: [Listed]) -> Bool {
+  (every listed in channels {
+    1 <= listed.number <= slots.size and slots[listed.number - 1] == listed.channel
+  })
+    and every at, content in slots {
+      content is none or any listed in channels { listed.number == at + 1 }
+    }
 }
 
 pub fn Radio.has_slot(self, slot: Int) -> Bool { 1 <= slot <= @slots.size }
@@ -71,6 +81,7 @@ pub fn Radio.program(edit self, slot: Int, content: Channel?) -> Bool {
 pub fn Radio.restore(edit self, slot: Int) {
   require @has_slot(slot)
   claim @slots == (old @slots).with_item_at(slot - 1, @arrived[slot - 1])
+  claim @arrived == old @arrived
 
   @slots[slot - 1] = @arrived[slot - 1]
 }
@@ -89,6 +100,8 @@ pub fn Radio.channels(self) -> List<Listed> {
   claim every at in 0..@slots.size {
     if @slots[at] is some(channel) { result.has(Listed { number: at + 1, channel }) }
   }
+
+  claim every at in 1..result.size { result[at - 1].number < result[at].number }
 
   var found = List<Listed>()
   for at, content in @slots {
@@ -109,6 +122,7 @@ pub fn Radio.changes(self) -> List<Change> {
   }
 
   claim every change in result { not is_locked(change.before) }
+  claim every at in 1..result.size { result[at - 1].slot < result[at].slot }
 
   var found = List<Change>()
   for at in 0..@slots.size {
@@ -126,7 +140,22 @@ fn Radio.change_at(self, at: Size) -> Change {
 // one is made only if its slot still holds what it was meant to replace.
 pub fn reprogrammed(channels: [Listed], slot_count: Size, changes: [Change]) -> Radio? {
   claim (result is not none) == fits(channels, slot_count)
-  claim if result is some(radio) { radio.slots.size == slot_count }
+  claim if result is some(radio) {
+    radio.slots.size == slot_count and holds_just(radio.arrived, channels)
+  }
+
+  // A slot holds what a saved change for it says. If there's none that applies, it's as it arrived.
+  claim if result is some(radio) {
+    every at, content in radio.slots {
+      if any change in changes { change.applies_to(at + 1, radio.arrived[at]) } {
+        any change in changes {
+          change.applies_to(at + 1, radio.arrived[at]) and content == change.after
+        }
+      } else {
+        content == radio.arrived[at]
+      }
+    }
+  }
 
   // Whatever was saved, the crew can still turn the knob to each emergency channel that they know.
   claim if result is some(radio) {
@@ -143,4 +172,14 @@ pub fn reprogrammed(channels: [Listed], slot_count: Size, changes: [Change]) -> 
   }
 
   radio
+}
+
+spec fn Change.applies_to(self, slot: Int, arrived: Channel?) -> Bool {
+  @slot == slot and @before == arrived and not is_locked(arrived)
+}
+
+// Only the reprogramming list is saved, and that's enough to get the same radio back.
+pub proof fn changes_replay(radio: Radio, channels: [Listed]) {
+  require fits(channels, radio.slots.size) and holds_just(radio.arrived, channels)
+  claim reprogrammed(channels, radio.slots.size, radio.changes()) == radio
 }
