@@ -1,12 +1,13 @@
 // The radio as it will be after reprogramming, and the decisions that change it.
 import ./desk
-import ./rules/advice { Gap, Scene }
+import ./rules/advice { Scene }
 import ./rules/air { Repeater }
 import ./rules/card
 import ./rules/channel { Channel }
 import ./rules/job { Plan }
 import ./rules/pairing
 import ./rules/radio { Radio }
+import ./rules/shortfall { Shortfall }
 
 live plan = desk.current.plan
 live slot_count = desk.current.slot_count
@@ -28,13 +29,15 @@ pub live entries = card.entries(@channels, desk.hosts, desk.on_air)
 pub live outdated = @plan.changes.filter(change => not @changes.has(change))
 
 live scene = Scene { hosts: desk.hosts, on_air: desk.on_air, known: desk.repeaters }
-live wanted = desk.hosts.filter(host => not @plan.not_needed.has(host.channel))
 
-pub live set_aside = desk.hosts.filter(
-  host => @plan.not_needed.has(host.channel) and not pairing.is_linked(host, @pairs)
-)
+pub live missing = if @finished is some(it) {
+  shortfall.of(it, @plan.not_needed, @scene)
+} else {
+  Shortfall {}
+}
 
-pub live gaps: List<Gap> = if @finished is some(it) { advice.gaps(it, @wanted, @scene) } else { [] }
+pub live gaps = @missing.gaps
+pub live set_aside = @missing.set_aside
 pub live misnomers = advice.misnomers(@pairs, @gaps)
 pub live suggestions = advice.suggestions(@gaps, @misnomers)
 

@@ -1,6 +1,6 @@
 // Suggests how to settle each mismatch. It uses only empty slots and failed lookalikes, and leaves
 // it to the technician to give up any other channel.
-import ./air { Receiver, Repeater, Signal, can_talk }
+import ./air { Receiver, Repeater, Signal, can_reach, can_talk }
 import ./channel { Channel, Listed }
 import ./pairing { Pair, compare }
 import ./radio { Radio }
@@ -31,6 +31,18 @@ pub fn Gap.slot_to_program(self) -> Int? {
 // The gaps among the `wanted` channels, with emergency ones first so that they get any empty slots.
 // No two remedies use the same slot.
 pub fn gaps(radio: Radio, wanted: [Listed], scene: Scene) -> List<Gap> {
+  claim every host in wanted {
+    if host.channel.tuning.tx is not none and is_unlinked(host, radio, scene) {
+      any gap in result { gap.host == host }
+    }
+  }
+
+  claim every gap in result {
+    wanted.has(gap.host)
+      and gap.host.channel.tuning.tx is not none
+      and is_unlinked(gap.host, radio, scene)
+  }
+
   var planned = copy radio, found = List<Gap>()
   for host in wanted.sorted_by(host => not host.channel.is_locked) {
     if host.channel.tuning.tx is none or slot_linked_to(radio, host, scene) is not none { continue }
@@ -43,7 +55,19 @@ pub fn gaps(radio: Radio, wanted: [Listed], scene: Scene) -> List<Gap> {
   found
 }
 
-fn slot_linked_to(radio: Radio, host: Listed, scene: Scene) -> Int? {
+// No slot can both hear the host's channel and be heard on it.
+pub spec fn is_unlinked(host: Listed, radio: Radio, scene: Scene) -> Bool {
+  every content in radio.slots {
+    if content is some(ours) {
+      not (can_reach(ours.tuning, host.channel.tuning, scene.on_air)
+        and can_reach(host.channel.tuning, ours.tuning, scene.on_air))
+    }
+  }
+}
+
+pub fn slot_linked_to(radio: Radio, host: Listed, scene: Scene) -> Int? {
+  claim (result is none) == is_unlinked(host, radio, scene)
+
   (try radio.slots.find_where(content => talks_with(content, host, scene))) + 1
 }
 

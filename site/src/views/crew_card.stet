@@ -5,7 +5,7 @@ import ../rules/card { Entry }
 
 pub view CrewCard() {
   live emergency = planning.entries.filter(entry => entry.is_emergency())
-  live missing = planning.gaps.map(gap => gap.host) + planning.set_aside
+  live missing = planning.missing.names()
 
   <article class="crew-card light" aria-label="Crew card">
     <header>
@@ -26,7 +26,7 @@ pub view CrewCard() {
       if not @missing.is_empty() {
         <p class="missing">
           <strong>"You can't talk on the host's: "</strong>
-          {@missing.map(host => host.channel.name).join(", ")}
+          {@missing.join(", ")}
         </p>
       }
       if not desk.assumed.is_empty() {

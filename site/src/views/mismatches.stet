@@ -13,6 +13,12 @@ pub view Mismatches(radio: Radio) {
         <p>"The crew can talk both ways on every host channel that they need."</p>
       </div>
     }
+    if not planning.missing.listen_only.is_empty() {
+      names = planning.missing.listen_only.map(host => host.channel.name).join(", ")
+      <p class="muted listen-only">
+        "Nobody can talk on {names}, since the host's list gives no TX."
+      </p>
+    }
     if not planning.suggestions.is_empty() { <AcceptAll count={planning.suggestions.size}/> }
     if not planning.gaps.is_empty() {
       <section class="card gaps">

@@ -147,3 +147,25 @@ test "a locked channel's slot isn't offered when the slots are under “Slot num
   tab.click("Print")
   expect tab.texts(css(".changes tbody tr")) == ["2 Add TAC 1 168.0500 none 168.0500 none Empty"]
 }
+
+test "both printouts name every host channel that the crew can't talk on, whatever the reason" {
+  set_time_limit(120s)
+  hosts = """
+    OK, 155, , 155
+    DEAF, 155, 100, 155, 100
+    RELAYED, 170, , 168
+    SPARE, 158, , 158
+    WX, 162.55
+    """
+  tab = open_job("Settle", "A, 155, , 155", hosts, slots: 1)
+  tab.click("SPARE is not needed")
+  expect tab.texts(css(".listen-only"))
+    == ["Nobody can talk on WX, since the host's list gives no TX."]
+  tab.click("Print")
+  expect tab.texts(css(".notes li"))[..3] == [
+    "Still no two-way link: DEAF, RELAYED",
+    "Left out as not needed: SPARE",
+    "The host only listens on: WX",
+  ]
+  expect on_card(tab, ".missing") == ["You can't talk on the host's: DEAF, RELAYED, SPARE, WX"]
+}

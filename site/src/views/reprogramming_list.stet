@@ -62,8 +62,7 @@ view Lines(label: Str, lines: List<Line>, columns: [Column]) {
 
 view Notes() {
   <ul class="notes">
-    <Note label="Still no two-way link" names={planning.gaps.map(gap => gap.host.channel.name)}/>
-    <Note label="Left out as not needed" names={planning.set_aside.map(host => host.channel.name)}/>
+    for note in planning.missing.notes() { <Note label={note.label} names={note.names}/> }
     <Note label="Assumed, so confirm with the host" names={desk.assumed.map(it => it.name)}/>
     <Note
       label="Taken to be off the air"

@@ -1,0 +1,70 @@
+// The host's channels that the finished radio can't talk on, and how the printouts name them.
+import ./advice { Gap, Scene, is_unlinked }
+import ./channel { Channel, Listed }
+import ./radio { Radio }
+
+// `gaps` are still to be settled. The crew can do without those that are `set_aside`, and nobody
+// can talk on those that the host only listens to.
+pub data Shortfall {
+  gaps: List<Gap> = [],
+  set_aside: List<Listed> = [],
+  listen_only: List<Listed> = [],
+}
+
+pub fn of(radio: Radio, not_needed: [Channel], scene: Scene) -> Shortfall {
+  claim every host in scene.hosts { result.has(host) == is_unlinked(host, radio, scene) }
+  claim every host: Listed {
+    if result.has(host) { scene.hosts.has(host) }
+  }
+
+  // The page says that all is settled when there are no gaps.
+  claim result.gaps.is_empty() == every host in scene.hosts {
+    not_needed.has(host.channel)
+      or host.channel.tuning.tx is none
+      or not is_unlinked(host, radio, scene)
+  }
+
+  claim every host in result.set_aside { not_needed.has(host.channel) }
+  claim every host in result.listen_only { host.channel.tuning.tx is none }
+
+  wanted = scene.hosts.filter(host => not not_needed.has(host.channel))
+  Shortfall {
+    gaps: advice.gaps(radio, wanted, scene),
+    set_aside: scene.hosts.filter(
+      host => not_needed.has(host.channel) and advice.slot_linked_to(radio, host, scene) is none
+    ),
+    listen_only: wanted.filter(host => host.channel.tuning.tx is none),
+  }
+}
+
+spec fn Shortfall.has(self, host: Listed) -> Bool {
+  (any gap in @gaps { gap.host == host }) or @set_aside.has(host) or @listen_only.has(host)
+}
+
+// A note at the foot of the reprogramming list.
+pub data Note { key label: Text, names: List<Text> }
+
+pub fn Shortfall.notes(self) -> List<Note> {
+  [
+    Note { label: "Still no two-way link", names: @gaps.map(gap => gap.host.channel.name) },
+    Note { label: "Left out as not needed", names: names_of(@set_aside) },
+    Note { label: "The host only listens on", names: names_of(@listen_only) },
+  ]
+}
+
+// What the crew card lists after "You can't talk on the host's".
+pub fn Shortfall.names(self) -> List<Text> {
+  @gaps.map(gap => gap.host.channel.name) + names_of(@set_aside) + names_of(@listen_only)
+}
+
+fn names_of(hosts: [Listed]) -> List<Text> { hosts.map(host => host.channel.name) }
+
+// Both printouts name each host channel that no slot can talk with, needed or not, and no other.
+pub proof fn is_printed(radio: Radio, not_needed: [Channel], scene: Scene, name: Text) {
+  spec is_missing = any host in scene.hosts {
+    host.channel.name == name and is_unlinked(host, radio, scene)
+  }
+
+  claim of(radio, not_needed, scene).names().has(name) == is_missing
+  claim of(radio, not_needed, scene).notes().any(note => note.names.has(name)) == is_missing
+}
