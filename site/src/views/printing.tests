@@ -1,4 +1,4 @@
-import test_tabs { BrowserTab, css }
+import test_tabs { BrowserTab, css, open_tab }
 import ./helpers { open_job }
 
 with test_tabs
@@ -168,4 +168,53 @@ test "both printouts name every host channel that the crew can't talk on, whatev
     "The host only listens on: WX",
   ]
   expect on_card(tab, ".missing") == ["You can't talk on the host's: DEAF, RELAYED, SPARE, WX"]
+}
+
+test "nothing is printed while a host's line is unreadable, since it couldn't be named" {
+  set_time_limit(120s)
+  tab = open_job("Print", "A, 155, , 155", "A, 155, , 155\nMEDICAL, 155.34, 1567, 155.34")
+  expect tab.has_text(css(".empty"), "1 line couldn't be read.") and tab.count(css(".sheet")) == 0
+}
+
+test "a lock that's ticked on the page keeps its slot, and is printed and downloaded" {
+  set_time_limit(120s)
+  tab = open_job(
+    "Lists",
+    "GUARD, 168.625, , 168.625\nA, 151",
+    "GUARD, 168.625, 110.9, 168.625, 110.9",
+  )
+  tab.click("Lock GUARD")
+  tab.click("Settle")
+  tab.click("Take the suggestion")
+  tab.click("Print")
+  expect tab.texts(css(".finished tbody tr")) == [
+    "1 GUARD 168.6250 none 168.6250 none Locked",
+    "2 A 151.0000 none none none",
+    "3 GUARD 168.6250 110.9 168.6250 110.9 Changed",
+  ]
+  tab.click("Download the finished list")
+  expect tab.downloads()[0].text().lines()[1] == "1,GUARD,168.6250,none,168.6250,none,locked,"
+}
+
+test "the download can be pasted back as the same radio" {
+  set_time_limit(120s)
+  tab = settled()
+  tab.click("Download the finished list")
+  again = open_tab("/", browser: "other")
+  again.click("Paste my own lists")
+  again.type("Visiting crew's list", tab.downloads()[0].text())
+  again.type("Host agency's list", host)
+  again.click("Print")
+  expect again.texts(css(".finished tbody tr")) == [
+    "1 FIRE 155.1000 100.0 155.1000 100.0",
+    "2 TAC 151.0000 none 151.0000 none Locked",
+    "3 LOCAL 157.0000 none 157.0000 none",
+    "4 TAC 152.00625 D023N 152.00625 D023N Locked",
+  ]
+}
+
+test "a repeater in the visitors' list carries calls too" {
+  set_time_limit(120s)
+  tab = open_job("Print", "A, 170, , 168\nPortable, 168, , 170, , repeater", "CMD, 170, , 168")
+  expect on_card(tab, "li") == ["1 A Host's CMD"] and on_card(tab, "footer p") == []
 }
