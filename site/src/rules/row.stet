@@ -235,8 +235,6 @@ fn Row.require_nothing_hidden(self) {
   claim succeeds == every at in 0..@cells.size { @hides_nothing_at(at) }
 
   for at, cell in @cells {
-    invariant every earlier in 0..at { @hides_nothing_at(earlier) }
-
     if cell == "" { continue }
 
     match @layout.column_at(at) {

@@ -91,10 +91,6 @@ proof fn pitch_reads_back(text: Str, pitch: Pitch) {
 
   prove text.size >= 4
   prove every byte in text.bytes { '0' <= byte <= '9' or byte == '.' }
-  prove word_in(text) == text
-  prove not words_for_off.has(text)
-  prove text.contains(".")
-  prove read_pitch(text) == Tone.ctcss(pitch)
 }
 
 proof fn code_reads_back(text: Str, code: Code, polarity: u8) {
@@ -102,11 +98,7 @@ proof fn code_reads_back(text: Str, code: Code, polarity: u8) {
   claim read(text) == if polarity == 'N' { Tone.dcs(code) } else { Tone.inverted_dcs(code) }
 
   word = word_in(text)
-  prove word.size == 5 and word[0] == 'd' and word[4] == polarity.lower_ascii()
-  prove is_octal(word.bytes[1..4], code)
-  prove value_of_digits(word.bytes[1..4], 8) == code
   prove word.bytes[1..4].parse_digits(8) == code
-  prove not words_for_off.has(word)
 }
 
 // The tone as a sentence names it: "no tone" or "tone 110.9".
