@@ -29,11 +29,11 @@ fn read_sheet(sheet: Sheet) -> Listing {
 
   claim if sheet.stop is some(problem) { result.problems.has(problem) }
   claim every listed in result.channels {
-    any row in sheet.rows { row.is_all_in(:channel(listed)) }
+    any row in sheet.rows { row.says(:channel(listed)) }
   }
 
   claim every repeater in result.repeaters {
-    any row in sheet.rows { row.is_all_in(:repeater(repeater)) }
+    any row in sheet.rows { row.says(:repeater(repeater)) }
   }
 
   var listing = Listing { ignored_headings: sheet.ignored_headings }, last_slot = 0
@@ -64,8 +64,8 @@ fn read_sheet(sheet: Sheet) -> Listing {
 
 spec fn Listing.holds(self, row: Row) -> Bool {
   row.is_vacant()
-    or (any listed in @channels { row.is_all_in(:channel(listed)) })
-    or (any repeater in @repeaters { row.is_all_in(:repeater(repeater)) })
+    or (any listed in @channels { row.says(:channel(listed)) })
+    or (any repeater in @repeaters { row.says(:repeater(repeater)) })
 }
 
 fn sheet_of(text: Str) -> Sheet {

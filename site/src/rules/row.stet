@@ -15,17 +15,9 @@ type Kind = channel | locked | repeater
 
 // `after` is the last slot above this line, which a channel with no number of its own follows.
 pub fn Row.read(self, after: Int) -> Content {
-  claim if succeeds { @is_all_in(result) }
-
-  // Nothing is made up for a cell that's blank.
-  claim if succeeds and result is :channel(listed) {
-    @invents_nothing_in(listed.channel.tuning)
-      and (if @lacks(:number) { listed.number == after + 1 })
-      and (if @lacks(:kind) and @lacks(:locked) { not listed.channel.is_locked })
-  }
-
-  claim if succeeds and result is :repeater(it) {
-    @invents_nothing_in(Tuning { rx: it.input, tx: it.output }) and not @lacks(:kind)
+  claim if succeeds { @says(result) }
+  claim if succeeds and result is :channel(listed) and @lacks(:number) {
+    listed.number == after + 1
   }
 
   if @cells.all(cell => cell == "") { return :blank }
@@ -52,9 +44,23 @@ pub fn Row.read(self, after: Int) -> Content {
   :channel(Listed { number: @number(after), channel })
 }
 
-// Every cell that isn't blank agrees with what the line was read as.
-pub spec fn Row.is_all_in(self, content: Content) -> Bool {
-  every at, cell in @cells { cell == "" or agrees(@layout.column_at(at), cell, content) }
+// Every cell that isn't blank agrees with the content, which has no setting or lock of its own.
+pub spec fn Row.says(self, content: Content) -> Bool {
+  (every at, cell in @cells { cell == "" or agrees(@layout.column_at(at), cell, content) })
+    and match content {
+      :channel(listed) =>
+        @invents_nothing_in(listed.channel.tuning) and (if listed.channel.is_locked { @has_lock() })
+      :repeater(it) =>
+        @invents_nothing_in(Tuning { rx: it.input, tx: it.output }) and not @lacks(:kind)
+      :blank | :empty_slot(_) => true
+    }
+}
+
+spec fn Row.has_lock(self) -> Bool {
+  any at, cell in @cells {
+    (@layout.column_at(at) == :kind and is_lock_word(cell))
+      or (@layout.column_at(at) == :locked and is_tick(cell))
+  }
 }
 
 pub spec fn Row.is_vacant(self) -> Bool {

@@ -1,7 +1,6 @@
 // The reprogramming list in a technician's words, and the finished list as a file.
 import csv
 import fields
-import ./air { Tuning }
 import ./channel { Channel, Listed, Settings, settings_of }
 import ./columns
 import ./radio { Change, Radio }
@@ -20,6 +19,7 @@ pub table Task | label: Str {
 pub fn task_for(change: Change) -> Task {
   // Nobody is told to leave a slot's settings alone when they have to change.
   claim if result is :rename | :nothing { change.before?.tuning == change.after?.tuning }
+  claim (result == :erase) == (change.after is none)
 
   after = change.after else return :erase
   before = change.before else return :add
@@ -48,24 +48,26 @@ spec fn Line.shows(self, slot: Int, channel: Channel) -> Bool {
     and tuning == channel.tuning
 }
 
+spec fn Line.is_for(self, change: Change) -> Bool {
+  @slot == change.slot
+    and @task == task_for(change).label
+    and (if change.after is some(channel) { @shows(change.slot, channel) })
+}
+
 pub fn change_lines(changes: [Change]) -> List<Line> {
   claim result.size == changes.size
-  claim every at, change in changes {
-    if change.after is some(channel) {
-      result[at].shows(change.slot, channel)
-    } else {
-      result[at].slot == change.slot and result[at].task == "Erase"
-    }
-  }
-
-  prove every tuning: Tuning { row.read_tuning(settings_of(tuning)) == tuning } by {
-    row.tuning_reads_back(tuning)
-  }
+  claim every at, change in changes { result[at].is_for(change) }
 
   changes.map(change => change_line(change))
 }
 
 fn change_line(change: Change) -> Line {
+  claim result.is_for(change)
+
+  if change.after is some(channel) {
+    proof row.tuning_reads_back(channel.tuning)
+  }
+
   Line {
     slot: change.slot,
     task: task_for(change).label,
@@ -78,21 +80,24 @@ fn change_line(change: Change) -> Line {
 pub fn finished_lines(radio: Radio) -> List<Line> {
   claim result.size == radio.channels().size
   claim every at, listed in radio.channels() {
-    result[at].shows(listed.number, listed.channel)
-      and result[at].note.ends_with("Locked") == listed.channel.is_locked
+    result[at] == finished_line(listed, radio.is_changed(listed.number))
   }
 
-  prove every tuning: Tuning { row.read_tuning(settings_of(tuning)) == tuning } by {
-    row.tuning_reads_back(tuning)
-  }
+  radio.channels().map(listed => finished_line(listed, radio.is_changed(listed.number)))
+}
 
-  radio.channels().map(listed => Line {
+fn finished_line(listed: Listed, is_changed: Bool) -> Line {
+  claim result.shows(listed.number, listed.channel)
+  claim result.note.ends_with("Locked") == listed.channel.is_locked
+
+  proof row.tuning_reads_back(listed.channel.tuning)
+  Line {
     slot: listed.number,
     task: "",
     name: listed.channel.name,
     settings: settings_of(listed.channel.tuning),
-    note: note_for(radio.is_changed(listed.number), listed.channel.is_locked),
-  })
+    note: note_for(is_changed, listed.channel.is_locked),
+  }
 }
 
 table note_for(is_changed: Bool, is_locked: Bool) -> Str {

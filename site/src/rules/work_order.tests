@@ -1,4 +1,5 @@
 import unicode
+import ./air { Tuning }
 import ./listing
 
 fn task_between(before: Str, after: Str) -> Task {
