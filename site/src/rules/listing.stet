@@ -37,7 +37,12 @@ fn read_sheet(sheet: Sheet) -> Listing {
   }
 
   var listing = Listing { ignored_headings: sheet.ignored_headings }, last_slot = 0
-  for row in sheet.rows {
+  for at, row in sheet.rows {
+    // Stating this keeps the proof quick.
+    invariant every done in sheet.rows[..at] {
+      listing.problems.any(problem => problem.line == done.line) or listing.holds(done)
+    }
+
     content = row.read(after: last_slot) catch e {
       listing.problems.push(Problem { line: row.line, reason: e.reason })
       continue
