@@ -277,3 +277,28 @@ test "only an analog mode is accepted, and only a word for no TX makes a channel
   expect reasons("Name,RX,TX,Mode\nA,155,155,{each("D", "M", "AM", "DMR")}").size == 1
   expect reasons("A,155,,{each("same", "simplex", "0")}").size == 1
 }
+
+test "ditto marks under “Zone” don't hide the locked line between them" {
+  text = """
+    Zone,Name,RX,TX,Kind
+    1,CREW,163.7125,163.7125,
+    ",GUARD,168.625,168.625,locked
+    ",TAC,168.05,168.05,
+    """
+  expect read(text).problems.map(problem => problem.line) == [3]
+}
+
+test "two ditto marks on one line don't hide the lock or the tones near them" {
+  text = each(
+    "Name,RX,TX,Function,Kind,Remarks\nGUARD,168.625,168.625,\",locked,\"",
+    "Name,RX,TX,Function,RX tone,TX tone,Remarks\nA, 155, 155, \" , 110.9, 110.9, \"",
+    "Name,RX,TX,Function,Assignment,Locked\nGUARD,168.625,168.625,\",\",x",
+  )
+
+  expect read(text).problems.map(problem => problem.line) == [2]
+}
+
+test "a quotation mark that's left open doesn't hide the rest of its own line" {
+  text = "Zone,Name,RX,TX,Kind\n\"North,GUARD,168.625,168.625,locked\n\",TAC,168.05,168.05,"
+  expect read(text).problems.map(problem => problem.line) == [2]
+}
