@@ -302,3 +302,39 @@ test "a quotation mark that's left open doesn't hide the rest of its own line" {
   text = "Zone,Name,RX,TX,Kind\n\"North,GUARD,168.625,168.625,locked\n\",TAC,168.05,168.05,"
   expect read(text).problems.map(problem => problem.line) == [2]
 }
+
+// Which of a line's three notes are ditto marks.
+type Dittos = List<(Bool, Bool, Bool)> where 1 <= it.size <= 4
+
+test "wherever ditto marks stand in for notes, the list is read exactly or is refused" (
+  dittos: Dittos,
+  tuning: Tuning,
+  seed: u32,
+) {
+  channels = List.filled_by(dittos.size, at => {
+    Listed { number: at + 1, channel: Channel { name: "TAC {at}", tuning, is_locked: true } }
+  })
+
+  var lines: List<List<Text>> = [Field.all.map(it => "{it.heading}") + ["Zone", "Use", "Remarks"]]
+  for at, listed in channels {
+    (zone, purpose, remark) = dittos[at]
+    notes = [zone, purpose, remark].map(is_ditto => if is_ditto { "\"" } else { "Div A" })
+    lines.push(Field.all.map(field => cell_for(field, listed)) + notes.map(note => "{note}"))
+  }
+
+  // A list needn't have slots, and the other columns can be in any order.
+  var order = List.filled_by(lines[0].size, at => at), rng = random.new(Int(seed))
+  if rng.below(2) == 0 { _ = order.remove(Int(Field.slot)) }
+  rng.shuffle(edit order)
+  for separator in [",", ", ", ";", "\t", "|"] {
+    for ending in ["\n", "\r\n"] {
+      found = read(lines.map(cells => order.map(at => cells[at]).join(separator)).join(ending))
+      is_exact = found.channels.map(it => Listed {
+        ..it,
+        channel: Channel { ..it.channel, purpose: "" },
+      }) == channels
+
+      expect is_exact or (found.problems != [] and dittos.any(it => it != (false, false, false)))
+    }
+  }
+}
