@@ -89,6 +89,12 @@ fn sheet_of(text: Str) -> Sheet {
       return sheet.stopped(reader.line, reason)
     }
 
+    if reader.row.any(cell => follows_a_ditto_mark(cell, separator)) {
+      reason =
+        "A quotation mark stands alone here. If it means “the same as above”, write that out."
+      return sheet.stopped(reader.line, reason)
+    }
+
     cells = reader.row.map(cell => "{unicode.trim(csv.unescape_formula(cell))}")
     if columns.is_heading_row(cells) {
       layout = columns.read(cells) catch e { return sheet.stopped(reader.line, e.reason) }
@@ -119,8 +125,14 @@ fn swallows_a_line(cell: Str) -> Bool {
   var text = cell.replace("\r", "\n")
   for separator in [";", "\t", "|"] { text = text.replace(separator, ",") }
 
-  below = text.cut('\n').1 else return false
-  below.lines().any(line => {
+  text.has('\n') and text.lines().any(line => {
     line.has(',') and line.split(',').list().any(piece => frequency.read(piece) is not none)
   })
+}
+
+// A ditto mark is all that's in its cell, so the text that it seems to quote starts with that
+// cell's end.
+pub fn follows_a_ditto_mark(cell: Str, separator: csv.Separator) -> Bool {
+  first = cell.bytes.first_where(byte => byte == separator or byte is not ' ' | '\t')
+  first is some(byte) and (byte == separator or byte is '\r' | '\n')
 }

@@ -3,6 +3,7 @@ import csv
 import fields
 import ./channel { Channel, Listed, Settings, settings_of }
 import ./columns
+import ./listing
 import ./radio { Change, Radio }
 import ./row { Row }
 
@@ -111,10 +112,18 @@ table note_for(is_changed: Bool, is_locked: Bool) -> Str {
 pub fn to_csv(channels: [Listed]) -> Text {
   var writer = csv.Writer.for_people(',')
   writer.write_row(columns.downloaded().headings)
-  for listed in channels { writer.write_row(cells_of(listed)) }
+  for listed in channels {
+    writer.write_row(cells_of(listed).map(cell => guarded(cell)))
+  }
 
   // Excel takes a file for UTF-8 only if it begins with this mark.
   "\u{feff}{writer.take_text()}"
+}
+
+// Once it's quoted, a cell that starts with a comma would look like a ditto mark. A no-break space
+// tells them apart, and is trimmed when the file is read.
+fn guarded(cell: Str) -> Text {
+  if listing.follows_a_ditto_mark(cell, ',') { "\u{a0}{cell}" } else { cell }
 }
 
 fn cells_of(listed: Listed) -> List<Text> {

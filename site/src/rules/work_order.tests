@@ -1,6 +1,5 @@
 import unicode
 import ./air { Tuning }
-import ./listing
 
 fn task_between(before: Str, after: Str) -> Task {
   task_for(Change {
@@ -20,7 +19,7 @@ test "each change is named for what has to be entered" {
 }
 
 test "the finished list reads back from its file" (tunings: List<(Tuning, Bool)>) {
-  name = each("TAC 1", "A, \"B\"; C", "=SUM(1)", "Cañón\t2")
+  name = each("TAC 1", "A, \"B\"; C", "=SUM(1)", ", and B", "Cañón\t2")
   channels = List.filled_by(tunings.size, at => {
     (tuning, is_locked) = tunings[at]
     Listed { number: at * 2 + 1, channel: Channel { name, tuning, purpose: name, is_locked } }
