@@ -338,3 +338,13 @@ test "wherever ditto marks stand in for notes, the list is read exactly or is re
     }
   }
 }
+
+test "a TX frequency isn't taken for an RX tone when a comma is left out" {
+  line = each(
+    "TAC 2, 168.2000, 168.2000",
+    "TAC 3, 168.6, 168.6",
+    "CMD, 170.9750, 168.7000, 110.9, 110.9",
+  )
+
+  expect read(line).problems.map(problem => problem.line) == [1]
+}
