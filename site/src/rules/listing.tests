@@ -1,6 +1,7 @@
 import random
 import ./air { Receiver, Signal, Tuning }
 import ./channel { Channel, settings_of }
+import ./tone { Tone }
 
 fn summary(text: Str) -> List<Text> {
   listing = read(text)
@@ -347,4 +348,35 @@ test "a TX frequency isn't taken for an RX tone when a comma is left out" {
   )
 
   expect read(line).problems.map(problem => problem.line) == [1]
+}
+
+// A frequency in the VHF band, in steps of 100 kHz. Only these could also be written for a tone.
+type RoundFrequency = Int where 1360 <= it <= 1740
+
+test "a line that lacks a blank cell, or has one too many, is read exactly or is refused" (
+  rx: RoundFrequency,
+  tx: RoundFrequency,
+  tones: (Tone, Tone),
+  is_locked: Bool,
+) {
+  for (rx_tone, tx_tone) in [tones, (Tone.off, tones.1), (Tone.off, Tone.off)] {
+    tuning = Tuning {
+      rx: Receiver { frequency: rx * 100_000, tone: rx_tone },
+      tx: Signal { frequency: tx * 100_000, tone: tx_tone },
+    }
+
+    listed = Listed { number: 1, channel: Channel { name: "TAC", tuning, is_locked } }
+    cells = Field.all[1..].map(field => cell_for(field, listed).replace("none", ""))
+    for at in 0..cells.size {
+      var lines: List<Text> = [(cells[..at] + [""] + cells[at..]).join(",")]
+      if cells[at] == "" { lines.push((cells[..at] + cells[at + 1..]).join(",")) }
+      for line in lines {
+        found = read(line)
+        expect found.problems != [] or found.channels == [listed]
+      }
+    }
+  }
+
+  // Lists often have just these three columns, and a spreadsheet drops the zeros.
+  expect read("TAC,{rx / 10}.{rx % 10},{tx / 10}.{tx % 10}").problems != []
 }
