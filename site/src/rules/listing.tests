@@ -350,6 +350,15 @@ test "a TX frequency isn't taken for an RX tone when a comma is left out" {
   expect read(line).problems.map(problem => problem.line) == [1]
 }
 
+test "a channel that only listens can still have any tone" {
+  expect summary("A, 155, 156.7, none\nB, 155, 156.70,\nC, 155, PL 156.7\nD, 155, 110.9") == [
+    "1 A 155.0000/156.7 none/none",
+    "2 B 155.0000/156.7 none/none",
+    "3 C 155.0000/156.7 none/none",
+    "4 D 155.0000/110.9 none/none",
+  ]
+}
+
 // A frequency in the VHF band, in steps of 100 kHz. Only these could also be written for a tone.
 type RoundFrequency = Int where 1360 <= it <= 1740
 

@@ -32,6 +32,13 @@ pub fn Row.read(self, after: Int) -> Content {
     tx_tone: @cell(:tx_tone),
   })
 
+  if @may_end_in_tx() {
+    fail Unreadable {
+      reason: "“{@cell(:rx_tone)}” might be the TX frequency. If so, leave a blank for the RX tone "
+        + "before it. If it's a tone, write “none” for TX.",
+    }
+  }
+
   if name.is_empty() { fail Unreadable { reason: "This line needs a name." } }
   if kind == :repeater { return :repeater(@repeater(name, tuning)) }
   if @cell(:number) == "" and name.to_int() is not none and @layout.may_number_by_name() {
@@ -163,8 +170,29 @@ fn read_frequency(text: Str, direction: Str) -> Frequency {
 }
 
 fn read_tone(text: Str, direction: Str) -> Tone {
-  tone.read(text)
+  found = tone.read(text)
     else fail Unreadable { reason: "{direction} tone “{text}” isn't a tone such as 110.9 or D023." }
+  if found != :off and is_written_as_a_frequency(text) {
+    fail Unreadable {
+      reason: "{direction} tone “{text}” looks like a frequency. Move it, or write it as {found.show()}.",
+    }
+  }
+
+  found
+}
+
+// 168.2000 has a tone's value, but nobody writes a tone with more digits than 110.90 has.
+fn is_written_as_a_frequency(text: Str) -> Bool {
+  claim if result { text.size > 6 }
+
+  text.trim().size > 6 and frequency.read(text) is not none
+}
+
+// "TAC 3, 168.6, 168.6" stops short of its TX, at a tone that's also in the VHF band.
+fn Row.may_end_in_tx(self) -> Bool {
+  (@layout.columns.find(:tx) else 0) >= @cells.size
+    and frequency.read(@cell(:rx_tone)) is some(hertz)
+    and 136_000_000 <= hertz <= 174_000_000
 }
 
 fn Row.cell(self, column: Column) -> Text {

@@ -48,6 +48,7 @@ fn read_pitch(word: Str) -> Tone? {
 fn read_code(digits: Str) -> Code? { Code.of(try digits.parse_digits(8)) }
 
 pub fn Tone.show(self) -> Text {
+  claim result.size <= 5
   claim match self {
     :off => result == "none"
     :ctcss(pitch) => result == fixed_point_text(pitch, 1)
