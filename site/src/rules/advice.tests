@@ -69,6 +69,14 @@ test "a channel isn't renamed just because the host's repeater wasn't listed" {
   expect settled(loaded, scene).changes() == []
 }
 
+test "the crew's command channel isn't overwritten while its repeater is unlisted or off the air" {
+  hosts = "CMD, 170.975, , 168.7, 110.9\nCMD DIRECT, 170.975, , 170.975\n"
+  repeater = each("", "Peak, 168.7, 110.9, 170.975, , repeater")
+  (loaded, scene) = set_up("FED 1, 170.975, , 168.7, 110.9", hosts + repeater, 2)
+  after = settled(loaded, Scene { ..scene, on_air: [] })
+  expect after.channels().map(listed => listed.channel.name) == ["FED 1", "CMD DIRECT"]
+}
+
 // With so few frequencies, tones and names, generated channels keep colliding.
 type Band = low | middle | high
 
