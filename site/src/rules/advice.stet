@@ -75,6 +75,14 @@ fn talks_with(content: Channel?, host: Listed, scene: Scene) -> Bool {
   content is some(channel) and can_talk(channel.tuning, host.channel.tuning, scene.on_air)
 }
 
+// Whether they'd talk with every known repeater on the air, or through the one that the host's
+// channel implies.
+fn could_talk_with(content: Channel?, host: Listed, scene: Scene) -> Bool {
+  (ours, theirs) = ((content else return false).tuning, host.channel.tuning)
+  can_talk(ours, theirs, scene.known)
+    or (repeater_implied_by(host.channel) is some(repeater) and can_talk(ours, theirs, [repeater]))
+}
+
 fn remedy_for(radio: Radio, host: Listed, scene: Scene) -> Remedy {
   if slot_linked_to(radio, host, scene) is some(slot) { return :shares(slot) }
 
@@ -153,6 +161,13 @@ pub fn suggestions(open_gaps: [Gap], open_misnomers: [Misnomer]) -> List<Suggest
 pub fn accept_all(edit radio: Radio, suggested: [Suggestion], scene: Scene) {
   claim radio.arrived == old radio.arrived and loses_no_link(old radio.slots, radio.slots, scene)
 
+  // Nor is a slot lost that lacks only a repeater, which may be there after all.
+  claim every at, before in old radio.slots {
+    every host in scene.hosts {
+      if could_talk_with(before, host, scene) { could_talk_with(radio.slots[at], host, scene) }
+    }
+  }
+
   // A slot that has a harmless suggestion does get a suggested channel.
   claim every suggestion in suggested {
     if is_harmless(suggestion, old radio.slots, scene) {
@@ -201,15 +216,20 @@ spec fn loses_no_link(before: [Channel?], after: [Channel?], scene: Scene) -> Bo
   }
 }
 
-// Form ICS 205 lists repeater channels but not the repeaters. This is the one that such a channel
-// implies. Which tones it really uses isn't known, so it's given just the host's own.
+// The repeater that the technician can assume, if the host's channel has none.
 pub fn Gap.implied_repeater(self) -> Repeater? {
   :unworkable(trace) = @remedy else return none
-  if trace.ending != :wrong_frequency { return none }
+  if trace.ending == :wrong_frequency { repeater_implied_by(@host.channel) } else { none }
+}
 
-  (sent, rx) = (try @host.channel.tuning.tx, @host.channel.tuning.rx)
+// Form ICS 205 lists repeater channels but not the repeaters. This is the one that such a channel
+// implies. Which tones it really uses isn't known, so it's given just the host's own.
+fn repeater_implied_by(channel: Channel) -> Repeater? {
+  (sent, rx) = (try channel.tuning.tx, channel.tuning.rx)
+  if sent.frequency == rx.frequency { return none }
+
   Repeater {
-    name: "{@host.channel.name} repeater",
+    name: "{channel.name} repeater",
     input: Receiver { frequency: sent.frequency, tone: sent.tone },
     output: Signal { frequency: rx.frequency, tone: rx.tone },
   }
