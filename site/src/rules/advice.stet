@@ -75,12 +75,19 @@ fn talks_with(content: Channel?, host: Listed, scene: Scene) -> Bool {
   content is some(channel) and can_talk(channel.tuning, host.channel.tuning, scene.on_air)
 }
 
-// Whether they'd talk with every known repeater on the air, or through the one that the host's
-// channel implies.
+// Whether they'd talk with every known repeater on the air.
 fn could_talk_with(content: Channel?, host: Listed, scene: Scene) -> Bool {
-  (ours, theirs) = ((content else return false).tuning, host.channel.tuning)
-  can_talk(ours, theirs, scene.known)
-    or (repeater_implied_by(host.channel) is some(repeater) and can_talk(ours, theirs, [repeater]))
+  content is some(channel) and can_talk(channel.tuning, host.channel.tuning, scene.known)
+}
+
+// Whether it would open the repeater that the host's channel implies, and listens on its output. A
+// talkaround doesn't, though it's heard by a host who is near enough.
+fn uses_repeater_of(content: Channel?, host: Listed) -> Bool {
+  content is some(channel)
+    and channel.tuning.tx is some(sent)
+    and repeater_implied_by(host.channel) is some(repeater)
+    and repeater.input.hears(sent)
+    and channel.tuning.rx.frequency == repeater.output.frequency
 }
 
 fn remedy_for(radio: Radio, host: Listed, scene: Scene) -> Remedy {
@@ -103,6 +110,7 @@ fn best_lookalike(radio: Radio, host: Listed, scene: Scene) -> Int? {
     radio.can_program(slot)
       and (pair.has_same_name or not radio.is_changed(slot))
       and not scene.hosts.any(other => talks_with(channel, other, scene))
+      and costs_no_link(channel, host.channel, scene)
   })
 
   spare.min_by(pair => (not pair.is_one_way(), not pair.has_same_name))?.visitor.number
@@ -157,14 +165,15 @@ pub fn suggestions(open_gaps: [Gap], open_misnomers: [Misnomer]) -> List<Suggest
     })
 }
 
-// Takes each suggestion that costs no working link. That's checked here, whatever was suggested.
+// Takes each suggestion that costs no link. That's checked here, whatever was suggested.
 pub fn accept_all(edit radio: Radio, suggested: [Suggestion], scene: Scene) {
   claim radio.arrived == old radio.arrived and loses_no_link(old radio.slots, radio.slots, scene)
 
   // Nor is a slot lost that lacks only a repeater, which may be there after all.
   claim every at, before in old radio.slots {
     every host in scene.hosts {
-      if could_talk_with(before, host, scene) { could_talk_with(radio.slots[at], host, scene) }
+      (if could_talk_with(before, host, scene) { could_talk_with(radio.slots[at], host, scene) })
+        and (if uses_repeater_of(before, host) { uses_repeater_of(radio.slots[at], host) })
     }
   }
 
@@ -183,19 +192,28 @@ pub fn accept_all(edit radio: Radio, suggested: [Suggestion], scene: Scene) {
   for suggestion in suggested {
     if not radio.has_slot(suggestion.slot) { continue }
 
-    (before, after) = (radio.slots[suggestion.slot - 1], some(suggestion.channel))
-    if scene.hosts.all(
-      host => not talks_with(before, host, scene) or talks_with(after, host, scene)
-    ) {
-      _ = radio.program(suggestion.slot, after)
+    if costs_no_link(radio.slots[suggestion.slot - 1], suggestion.channel, scene) {
+      _ = radio.program(suggestion.slot, suggestion.channel)
     }
   }
+}
+
+fn costs_no_link(before: Channel?, after: Channel?, scene: Scene) -> Bool {
+  scene.hosts.all(host => {
+    (not talks_with(before, host, scene) or talks_with(after, host, scene))
+      and (not could_talk_with(before, host, scene) or could_talk_with(after, host, scene))
+      and (not uses_repeater_of(before, host) or uses_repeater_of(after, host))
+  })
 }
 
 spec fn is_harmless(suggestion: Suggestion, slots: [Channel?], scene: Scene) -> Bool {
   at = suggestion.slot - 1
   0 <= at < slots.size and not radio.is_locked(slots[at]) and every host in scene.hosts {
-    if talks_with(slots[at], host, scene) { talks_with(suggestion.channel, host, scene) }
+    (if talks_with(slots[at], host, scene) { talks_with(suggestion.channel, host, scene) })
+      and (if could_talk_with(slots[at], host, scene) {
+        could_talk_with(suggestion.channel, host, scene)
+      })
+      and (if uses_repeater_of(slots[at], host) { uses_repeater_of(suggestion.channel, host) })
   }
 }
 

@@ -77,6 +77,18 @@ test "the crew's command channel isn't overwritten while its repeater is unliste
   expect after.channels().map(listed => listed.channel.name) == ["FED 1", "CMD DIRECT"]
 }
 
+test "a slot isn't overwritten while the repeater that links it to another band is off the air" {
+  links = "Up, 151, , 460, , repeater\nDown, 460, , 151, , repeater"
+  (loaded, scene) = set_up("TAC, 151, , 151", "UHF, 460, , 460\nTAC, 155, , 155\n{links}", 3)
+  expect remedies(loaded, Scene { ..scene, on_air: [] }) == [("UHF", :add(2)), ("TAC", :add(3))]
+}
+
+test "a slot whose repeater is off the air is still retuned to one that's on" {
+  repeaters = "East, 151, 100, 159, , repeater\nWest, 151, 123, 159, , repeater"
+  (loaded, scene) = set_up("CMD, 159, , 151, 123", "CMD, 159, , 151, 100\n{repeaters}", 2)
+  expect remedies(loaded, Scene { ..scene, on_air: scene.known[..1] }) == [("CMD", :retune(1))]
+}
+
 // With so few frequencies, tones and names, generated channels keep colliding.
 type Band = low | middle | high
 
@@ -104,9 +116,11 @@ test "every remedy that's offered does link its channel" (
   hosts: List<Sketch>,
   repeaters: List<Sketch>,
   spare: Band,
+  off_air: Band,
 ) {
   host_list = list_of(hosts) + list_of(repeaters, kind: "repeater")
-  (loaded, scene) = set_up(list_of(visitors), host_list, visitors.size + Int(spare))
+  (loaded, all_on) = set_up(list_of(visitors), host_list, visitors.size + Int(spare))
+  scene = Scene { ..all_on, on_air: all_on.known[min(Int(off_air), all_on.known.size)..] }
   after = settled(loaded, scene)
   for gap in gaps(loaded, scene.hosts, scene) {
     if gap.remedy is :retune(slot) | :add(slot) | :shares(slot) {
@@ -120,9 +134,11 @@ test "every suggestion that's counted on the button is taken, and none is for a 
   hosts: List<Sketch>,
   repeaters: List<Sketch>,
   spare: Band,
+  off_air: Band,
 ) {
   host_list = list_of(hosts) + list_of(repeaters, kind: "repeater")
-  (loaded, scene) = set_up(list_of(visitors), host_list, visitors.size + Int(spare))
+  (loaded, all_on) = set_up(list_of(visitors), host_list, visitors.size + Int(spare))
+  scene = Scene { ..all_on, on_air: all_on.known[min(Int(off_air), all_on.known.size)..] }
   open_gaps = gaps(loaded, scene.hosts, scene)
   pairs = compare(loaded.channels(), scene.hosts, scene.on_air)
   after = settled(loaded, scene)
