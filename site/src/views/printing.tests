@@ -218,3 +218,22 @@ test "a repeater in the visitors' list carries calls too" {
   tab = open_job("Print", "A, 170, , 168\nPortable, 168, , 170, , repeater", "CMD, 170, , 168")
   expect on_card(tab, "li") == ["1 A Host's CMD"] and on_card(tab, "footer p") == []
 }
+
+test "correcting a name doesn't quietly unlock a channel that was ticked" {
+  set_time_limit(120s)
+  tab = open_job("Lists", "GAURD, 168.625, , 168.625", "GUARD, 168.625, 110.9, 168.625, 110.9")
+  tab.click("Lock GAURD")
+  tab.type("Visiting crew's list", "GUARD, 168.625, , 168.625")
+  tab.click("Settle")
+  expect not tab.is_visible("Reprogram slot 1")
+}
+
+test "correcting a repeater's line doesn't quietly put it back on the air" {
+  set_time_limit(120s)
+  tab = open_job("Compare", "A, 170, , 168", "CMD, 170, , 168\nPeek, 168, , 170, , repeater")
+  tab.click("Peek is on the air")
+  tab.click("Lists")
+  tab.type("Host agency's list", "CMD, 170, , 168\nPeak, 168, , 170, , repeater")
+  tab.click("Print")
+  expect not on_card(tab, "li").has("1 A Host's CMD")
+}
