@@ -10,16 +10,8 @@ import ./rules/radio { Radio }
 import ./rules/shortfall { Shortfall }
 
 live plan = desk.current.plan
-live slot_count = desk.current.slot_count
 
-// There's no radio while a line is unreadable. That line might be an emergency channel, whose slot
-// would then look empty.
-pub live finished: Radio? = if desk.has_both_lists and desk.problem_count == 0 {
-  radio.reprogrammed(desk.visitors, @slot_count, @plan.changes)
-} else {
-  none
-}
-
+pub live finished = desk.current.finished_radio(desk.visitor_listing, desk.host_listing)
 pub live channels = @finished?.channels() else []
 pub live changes = @finished?.changes() else []
 pub live pairs = pairing.compare(@channels, desk.hosts, desk.on_air)

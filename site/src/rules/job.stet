@@ -3,7 +3,8 @@ import json { Json }
 import ./air { Repeater }
 import ./channel { Channel, Listed, name_key }
 import ./example
-import ./radio { Change }
+import ./listing { Listing }
+import ./radio { Change, Radio }
 
 // Far more than any zone of a fire radio, and few enough to draw.
 pub type SlotCount = Int where 1 <= it <= 999, "Enter a number from 1 to 999."
@@ -99,4 +100,34 @@ pub fn with_locks(channels: [Listed], locked_names: [Text]) -> List<Listed> {
     is_locked = listed.channel.is_locked or locked_names.has(name_key(listed.channel.name))
     Listed { ..listed, channel: Channel { ..listed.channel, is_locked } }
   })
+}
+
+// The radio as it's planned. There's none while a line is unreadable, since that line might be an
+// emergency channel, whose slot would then look empty.
+pub fn Job.finished_radio(self, visitors: Listing, host: Listing) -> Radio? {
+  spec is_ready = visitors.is_usable() and host.is_usable()
+  spec planned =
+    radio.reprogrammed(with_locks(visitors.channels, @locked_names), @slot_count, @plan.changes)
+  claim result == if is_ready { planned } else { none }
+
+  // Whatever she has ticked is locked in the finished radio.
+  claim if result is some(finished) {
+    every key in @locked_names {
+      any content in finished.slots {
+        content is some(channel) and channel.is_locked and name_key(channel.name) == key
+      }
+    }
+  }
+
+  // Whatever she has switched off is still there to be left out of the traces.
+  claim if result is not none {
+    every repeater in @off_air {
+      visitors.repeaters.has(repeater)
+        or host.repeaters.has(repeater)
+        or @plan.assumed.has(repeater)
+    }
+  }
+
+  if not visitors.is_usable() or not host.is_usable() { return none }
+  radio.reprogrammed(with_locks(visitors.channels, @locked_names), @slot_count, @plan.changes)
 }

@@ -16,6 +16,12 @@ pub data Listing {
   ignored_headings: List<Text> = [],
 }
 
+pub fn Listing.is_usable(self) -> Bool {
+  claim if result { @problems.is_empty() }
+
+  not @channels.is_empty() and @problems.is_empty()
+}
+
 // A list's lines, apart from its headings. If it has a `stop`, nothing below that could be trusted.
 data Sheet { rows: List<Row> = [], ignored_headings: List<Text> = [], stop: Problem? = none }
 
