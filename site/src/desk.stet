@@ -2,7 +2,7 @@
 import storage
 import extra/undo
 import ./rules/air { Repeater }
-import ./rules/job { Job, Plan, Side, SlotCount }
+import ./rules/job { Job, LostMarks, Plan, Side, SlotCount }
 import ./rules/listing { Listing }
 import ./rules/pairing
 
@@ -26,6 +26,13 @@ pub live hosts = @host_listing.channels
 
 pub live has_both_lists = not @visitors.is_empty() and not @hosts.is_empty()
 pub live problem_count = @visitor_listing.problems.size + @host_listing.problems.size
+
+// A mark's line may only be unreadable for now.
+pub live lost_marks = if @has_both_lists and @problem_count == 0 {
+  @current.lost_marks(@visitor_listing, @host_listing)
+} else {
+  LostMarks {}
+}
 
 // A repeater that's in both lists is one repeater.
 pub live repeaters = Set.of(@host_listing.repeaters + @visitor_listing.repeaters + @assumed).keys()
@@ -58,6 +65,11 @@ pub fn set_locked(name: Str, is_locked: Bool) {
 
 pub fn set_on_air(repeater: Repeater, is_on: Bool) {
   @saved.change(it => it.set_on_air(repeater, is_on))
+}
+
+pub fn forget_lost_marks() {
+  lost = copy @lost_marks
+  @saved.change(it => it.forget(lost))
 }
 
 pub fn decide(plan: Plan) {

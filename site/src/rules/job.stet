@@ -102,10 +102,31 @@ pub fn with_locks(channels: [Listed], locked_names: [Text]) -> List<Listed> {
   })
 }
 
-// The radio as it's planned. There's none while a line is unreadable, since that line might be an
-// emergency channel, whose slot would then look empty.
+// The ticks and off-air switches whose lines have been edited or removed since. There's no telling
+// which, so the technician has to say that they can go.
+pub data LostMarks { locked_names: List<Text> = [], off_air: List<Repeater> = [] }
+
+pub fn Job.lost_marks(self, visitors: Listing, host: Listing) -> LostMarks {
+  keys = visitors.channels.map(listed => name_key(listed.channel.name))
+  known = visitors.repeaters + host.repeaters + @plan.assumed
+  LostMarks {
+    locked_names: @locked_names.filter(key => not keys.has(key)),
+    off_air: @off_air.filter(repeater => not known.has(repeater)),
+  }
+}
+
+pub fn LostMarks.is_empty(self) -> Bool { @locked_names.is_empty() and @off_air.is_empty() }
+
+pub fn Job.forget(edit self, lost: LostMarks) {
+  @locked_names.retain(key => not lost.locked_names.has(key))
+  @off_air.retain(repeater => not lost.off_air.has(repeater))
+}
+
+// The radio as it's planned. There's none while a line is unreadable or a mark is lost, since an
+// emergency channel's slot might then look free.
 pub fn Job.finished_radio(self, visitors: Listing, host: Listing) -> Radio? {
-  spec is_ready = visitors.is_usable() and host.is_usable()
+  spec is_ready =
+    visitors.is_usable() and host.is_usable() and @lost_marks(visitors, host).is_empty()
   spec planned =
     radio.reprogrammed(with_locks(visitors.channels, @locked_names), @slot_count, @plan.changes)
   claim result == if is_ready { planned } else { none }
@@ -129,5 +150,6 @@ pub fn Job.finished_radio(self, visitors: Listing, host: Listing) -> Radio? {
   }
 
   if not visitors.is_usable() or not host.is_usable() { return none }
+  if not @lost_marks(visitors, host).is_empty() { return none }
   radio.reprogrammed(with_locks(visitors.channels, @locked_names), @slot_count, @plan.changes)
 }

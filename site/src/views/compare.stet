@@ -6,6 +6,7 @@ import ../steps { BackToLists, NextStep }
 import ./board { Board }
 import ./findings { Findings }
 import ./focus { Focus }
+import ./lost_marks { LostMarksNotice }
 import ./repeaters { Repeaters }
 import ./trace { TracePanel }
 
@@ -35,6 +36,7 @@ pub view Compare() {
       <button class="link" on.click={steps.go_to(:lists)}>"Mend the lists"</button>
     </p>
   }
+  if not desk.lost_marks.is_empty() { <LostMarksNotice/> }
   <div class="row">
     <Totals tally={pairing.tally(desk.hosts, @pairs)}/>
     if not planning.changes.is_empty() {

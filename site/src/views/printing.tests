@@ -226,6 +226,12 @@ test "correcting a name doesn't quietly unlock a channel that was ticked" {
   tab.type("Visiting crew's list", "GUARD, 168.625, , 168.625")
   tab.click("Settle")
   expect not tab.is_visible("Reprogram slot 1")
+  expect tab.has_text(css(".lost-marks"), "You locked “GAURD”, but no channel has that name now.")
+  tab.click("Lists")
+  tab.click("Lock GUARD")
+  tab.click("Settle")
+  tab.click("I've checked")
+  expect tab.is_visible("Add in slot 2") and not tab.is_visible("Reprogram slot 1")
 }
 
 test "correcting a repeater's line doesn't quietly put it back on the air" {
@@ -236,4 +242,10 @@ test "correcting a repeater's line doesn't quietly put it back on the air" {
   tab.type("Host agency's list", "CMD, 170, , 168\nPeak, 168, , 170, , repeater")
   tab.click("Print")
   expect not on_card(tab, "li").has("1 A Host's CMD")
+  tab.click("Compare")
+  expect tab.has_text(css(".lost-marks"), "You switched off Peek, which has since been edited")
+  tab.click("Peak is on the air")
+  tab.click("I've checked")
+  tab.click("Print")
+  expect on_card(tab, "li") == ["1 A No link here"]
 }

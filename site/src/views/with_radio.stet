@@ -2,6 +2,7 @@ import ../desk
 import ../planning
 import ../rules/radio { Radio }
 import ../steps { BackToLists }
+import ./lost_marks { LostMarksNotice }
 
 // Draws a step that needs the finished list, or says why there isn't one yet.
 pub view WithRadio(ready: view(Radio)) {
@@ -15,6 +16,8 @@ pub view WithRadio(ready: view(Radio)) {
     </BackToLists>
   } else if not desk.has_both_lists {
     <BackToLists>"Paste both agencies' channels first."</BackToLists>
+  } else if not desk.lost_marks.is_empty() {
+    <LostMarksNotice/>
   } else {
     highest = desk.visitors.map(listed => listed.number).max() else 0
     <BackToLists>
