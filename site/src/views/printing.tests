@@ -249,3 +249,16 @@ test "correcting a repeater's line doesn't quietly put it back on the air" {
   tab.click("Print")
   expect on_card(tab, "li") == ["1 A No link here"]
 }
+
+test "the example's made-up channels don't pass unremarked onto a real reprogramming list" {
+  set_time_limit(120s)
+  tab = open_tab("/")
+  tab.click("Settle")
+  tab.click("Add in slot 15")
+  tab.click("Lists")
+  tab.type("Visiting crew's list", "A, 155, , 155")
+  tab.type("Host agency's list", "B, 155, , 155")
+  tab.click("Print")
+  expect tab.has_text(css(".changes"), "MEDICAL")
+  expect tab.has_text(css(".notes"), "15 MEDICAL")
+}
