@@ -262,3 +262,21 @@ test "the example's made-up channels don't pass unremarked onto a real reprogram
   expect tab.has_text(css(".changes"), "MEDICAL")
   expect tab.has_text(css(".notes"), "15 MEDICAL")
 }
+
+test "however the host's list changes, the sheet points out just the copies that it no longer has" {
+  set_time_limit(120s)
+  copied = "MED, 156, 100, 156, 100, {each("", "locked")}"
+  (edited, still_has_it) = each(
+    ("MED, 157, 100, 157, 100", false),
+    ("MED, 156, 123, 156, 123", false),
+    ("OTHER, 158, , 158", false),
+    ("MEDEVAC, 156, 100, 156, 100", true),
+  )
+
+  tab = open_job("Settle", "A, 155, , 155", copied)
+  tab.click("Add in slot 2")
+  tab.click("Lists")
+  tab.type("Host agency's list", edited)
+  tab.click("Print")
+  expect tab.has_text(css(".notes"), "2 MED") == not still_has_it
+}
