@@ -28,6 +28,13 @@ pub live missing = if @finished is some(it) {
   Shortfall {}
 }
 
+// Each is a slot and a name, as in "15 MEDICAL".
+pub live strays: List<Text> = if @finished is some(it) {
+  advice.strays(it, @scene).map(listed => "{listed.number} {listed.channel.name}")
+} else {
+  []
+}
+
 pub live gaps = @missing.gaps
 pub live set_aside = @missing.set_aside
 pub live misnomers = advice.misnomers(@pairs, @gaps)

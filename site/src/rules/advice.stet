@@ -151,6 +151,18 @@ pub fn Misnomer.renamed(self) -> Channel? {
   if channel.is_locked or better.is_named_like(channel) { none } else { better }
 }
 
+// The finished list's channels that talk with no host channel, and whose settings neither list has.
+// Each was typed by hand, or else copied from a list that has since changed, such as the example's.
+pub fn strays(radio: Radio, scene: Scene) -> List<Listed> {
+  radio.channels().filter(listed => {
+    tuning = listed.channel.tuning
+    not radio.arrived.any(content => content is some(it) and it.tuning == tuning)
+      and not scene.hosts.any(
+        host => host.channel.tuning == tuning or talks_with(listed.channel, host, scene)
+      )
+  })
+}
+
 // What to put in one slot.
 pub data Suggestion { slot: Int, channel: Channel }
 

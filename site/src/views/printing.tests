@@ -261,6 +261,10 @@ test "the example's made-up channels don't pass unremarked onto a real reprogram
   tab.click("Print")
   expect tab.has_text(css(".changes"), "MEDICAL")
   expect tab.has_text(css(".notes"), "15 MEDICAL")
+  tab.click("Settle")
+  expect tab.has_text(css(".strays"), "planned for 15 MEDICAL.")
+  tab.click("Put slot 15 back to empty")
+  expect tab.count(css(".strays")) == 0
 }
 
 test "however the host's list changes, the sheet points out just the copies that it no longer has" {

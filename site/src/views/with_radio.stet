@@ -8,6 +8,7 @@ import ./lost_marks { LostMarksNotice }
 pub view WithRadio(ready: view(Radio)) {
   if planning.finished is some(finished) {
     if not planning.outdated.is_empty() { <Outdated/> }
+    if not planning.strays.is_empty() { <Strays/> }
     ready(finished)
   } else if desk.problem_count > 0 {
     <BackToLists>
@@ -35,5 +36,12 @@ view Outdated() {
       "The visitors' radio has been edited, so what you planned for {slots} is left out. "
       <button class="link" on.click={planning.forget_outdated()}>"Dismiss"</button>
     </span>
+  </p>
+}
+
+view Strays() {
+  <p class="alert warning strays screen-only">
+    "Neither list has the settings that are planned for {planning.strays.join(", ")}. "
+    "Put back any that came from the example or from an earlier list."
   </p>
 }
