@@ -101,3 +101,14 @@ test "the form refuses what a list would, so that the download can be read back"
   tab.type(label, text)
   expect tab.is_disabled("Save") and tab.has_text(css(".outlook"), reason)
 }
+
+test "a stray click beside the form doesn't throw away what was typed" {
+  set_time_limit(120s)
+  tab = open_job("Settle", visitors, host, slots: 3)
+  tab.click("Edit slot 3: empty")
+  tab.type("Name", "MINE")
+  tab.point_at(css("dialog"), -20.0, 20.0)
+  tab.pointer_down()
+  tab.pointer_up()
+  expect tab.is_visible("Save") and tab.value("Name") == "MINE"
+}
