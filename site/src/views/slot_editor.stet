@@ -40,7 +40,7 @@ pub view SlotEditor(slot: Int, content: Channel?, on.close) {
     on.close()
   }
 
-  <dialog.Dialog aria-label="Slot {slot}" on.close={on.close()}>
+  <dialog.AlertDialog aria-label="Slot {slot}" on.close={on.close()}>
     <form on.submit={if @draft is :valid(chosen) { save(chosen) }}>
       <h2>"Slot {slot}"</h2>
       <label>
@@ -71,7 +71,7 @@ pub view SlotEditor(slot: Int, content: Channel?, on.close) {
         <button class="primary" disabled={@draft is :invalid(_)}>"Save"</button>
       </footer>
     </form>
-  </dialog.Dialog>
+  </dialog.AlertDialog>
 }
 
 view Outlook(slot: Int, draft: Draft) {
