@@ -284,3 +284,19 @@ test "however the host's list changes, the sheet points out just the copies that
   tab.click("Print")
   expect tab.has_text(css(".notes"), "2 MED") == not still_has_it
 }
+
+test "a long name doesn't push the sheet's settings off the paper" {
+  set_time_limit(120s)
+  tab = open_job("Settle", "A, 155, , 155", "")
+  tab.click("Go to the lists")
+  name = "Sierra National Forest Command Net North via Shuteye Peak (Tone 4)"
+  tab.paste("Host agency's list", "{name}, 156.00625, D023, 156.00625, D023")
+  tab.click("Settle")
+  tab.click("Take the suggestion")
+  tab.click("Print")
+
+  // This is the width of A4 inside its margins.
+  tab.resize(697, 1000)
+  tab.set_printing(true)
+  expect tab.has_text(css(".changes"), name) and not tab.overflows_horizontally(css("html"))
+}
