@@ -1,4 +1,6 @@
+import json
 import test_tabs { BrowserTab, css, open_tab }
+import ../rules/job { Agency, Job }
 import ./helpers { open_job }
 
 with test_tabs
@@ -299,4 +301,27 @@ test "a long name doesn't push the sheet's settings off the paper" {
   tab.resize(697, 1000)
   tab.set_printing(true)
   expect tab.has_text(css(".changes"), name) and not tab.overflows_horizontally(css("html"))
+}
+
+test "both printouts fit the paper, however long each thing that was typed is" {
+  set_time_limit(120s)
+  long = each("Shuteye Peak ", "SHUTEYE_PEAK_").repeat(12)
+  job = Job {
+    incident: long,
+    visitors: Agency {
+      name: long,
+      list: "{long}1, 155, , 155, , , {long}\n{long}4, 151, , 151, , locked",
+    },
+    host: Agency { name: long, list: "{long}2, 155, 100, 155, 100, , {long}\n{long}3, 170, , 168" },
+  }
+
+  tab = open_tab("/")
+  tab.store(:local, "fire-radio-job", json.encode(job))
+  tab.click("Settle")
+  tab.click("Take the suggestion")
+  tab.click("Print")
+  tab.resize(697, 1000)
+  tab.set_printing(true)
+  expect tab.count(css(".changes tbody tr")) == 1
+  expect not tab.overflows_horizontally(css("html, .sheet, .crew-card"))
 }
