@@ -9,7 +9,7 @@ import ./tables
 const slot_column = column("slot", "Slot", sortable: false)
 
 const channel_columns: List<Column> =
-  [column("name", "Name", sortable: false)] + tables.settings_columns
+  [column("name", "Name", sortable: false, cell_class: "channel")] + tables.settings_columns
 
 const change_columns: List<Column> = [
   slot_column,
