@@ -174,7 +174,8 @@ fn read_tone(text: Str, direction: Str) -> Tone {
     else fail Unreadable { reason: "{direction} tone “{text}” isn't a tone such as 110.9 or D023." }
   if found != :off and is_written_as_a_frequency(text) {
     fail Unreadable {
-      reason: "{direction} tone “{text}” looks like a frequency. Move it, or write it as {found.show()}.",
+      reason: "{direction} tone “{text}” looks like a frequency. "
+        + "Move it, or write it as {found.show()}.",
     }
   }
 
