@@ -1,4 +1,4 @@
-import test_tabs { BrowserTab, open_tab }
+import test_tabs { BrowserTab, css, open_tab }
 
 // Opens the example at one of its steps.
 pub fn open_at(step: Str) -> BrowserTab {
@@ -16,4 +16,14 @@ pub fn open_job(step: Str, visitors: Str, host: Str, slots: Int = 16) -> Browser
   tab.type("Host agency's list", host)
   tab.click(step)
   tab
+}
+
+// Lines that several tests build their lists from.
+pub const crew = "CREW,163.7125,,163.7125"
+pub const cmd = "CMD,170.975,,168.7,110.9"
+pub const peak = "Bald Peak,168.7,110.9,170.975,,repeater"
+
+// The text of these parts of the first crew card.
+pub fn on_card(tab: BrowserTab, part: Str) -> List<Text> {
+  tab.texts(css(".cards > :first-child {part}"))
 }

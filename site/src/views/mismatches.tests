@@ -1,5 +1,5 @@
-import test_tabs { css }
-import ./helpers { open_at, open_job }
+import test_tabs { BrowserTab, css }
+import ./helpers { cmd, crew, on_card, open_at, open_job, peak }
 
 with test_tabs
 
@@ -74,4 +74,83 @@ test "a repeater that the host didn't list counts only while it's assumed" {
   expect tab.texts(css(".repeater small")) == ["168.7000, tone 110.9 → 170.9750, tone 103.5"]
   tab.click("Remove CMD repeater")
   expect tab.texts(css(".totals strong")) == ["0 of 1", "0", "1"]
+}
+
+const talkaround = "CMD DIR,170.975,,170.975"
+const direct_warning = "This reaches CMD only within direct range."
+
+// What the sheet and then the card say of the host's channels, without the sheet's standing note.
+fn footnotes(tab: BrowserTab) -> List<Text> {
+  tab.texts(css(".notes li:not(:last-child)")) + on_card(tab, "footer p")
+}
+
+test "the crew gets the repeater's channel and not its talkaround, whichever is listed first" {
+  set_time_limit(120s)
+  direct = "CMD DIRECT,170.975,,170.975"
+  host = each("{direct}\n{cmd}\n{peak}", "{cmd}\n{direct}\n{peak}")
+  tab = open_job("Settle", crew, host, slots: each(16, 2))
+  tab.click("Take the suggestion")
+  expect tab.is_visible(settled) and tab.count(css(".gaps")) == 0
+  tab.click("Print")
+  expect tab.texts(css(".changes tbody tr")) == ["2 Add CMD 170.9750 none 168.7000 110.9 Empty"]
+  expect not tab.screen().lower_ascii().contains("direct only") and on_card(tab, ".caution") == []
+}
+
+test "a talkaround talks with the repeater's channel, but doesn't settle it" {
+  set_time_limit(120s)
+  tab = open_job("Compare", talkaround, "{cmd}\n{peak}", slots: 2)
+  expect tab.is_visible("Talks, names differ")
+  tab.click("Settle")
+  expect tab.texts(css(".totals strong")) == ["1 of 1", "0", "0"] and not tab.is_visible(settled)
+  expect tab.texts(css(".gaps h2")) == ["Host channels that the crew reaches only directly"]
+  expect tab.texts(css(".gaps p")) == [
+    "Slot 1 talks with it only within direct range, and not through the repeater.",
+    "It can go in an empty slot.",
+  ]
+
+  tab.click("Take the suggestion")
+  expect tab.is_visible(settled)
+  tab.click("Print")
+  expect tab.texts(css(".changes tbody tr")) == ["2 Add CMD 170.9750 none 168.7000 110.9 Empty"]
+  expect on_card(tab, "li") == ["1 CMD DIR Host's CMD {direct_warning}", "2 CMD Host's CMD"]
+  expect footnotes(tab) == []
+}
+
+test "both printouts name a channel that's reached only directly, needed or not" {
+  set_time_limit(120s)
+  named = List<Text>.filled(2, "Direct only, not through the repeater: CMD")
+  tab = open_job("Settle", talkaround, "{cmd}\n{peak}", slots: 1)
+  expect tab.texts(css(".gaps h3")) == ["CMD"] and not tab.is_visible(settled)
+  expect tab.texts(css(".gaps button")) == ["Give up a channel", "Not needed"]
+  expect not tab.is_visible("Take the suggestion")
+  tab.click("Print")
+  expect footnotes(tab) == named and not tab.screen().contains("can't talk")
+  expect tab.has_text(css(".alert"), "1 host channel is still to be settled")
+
+  tab.click("Settle")
+  tab.click("CMD is not needed")
+  expect tab.is_visible(settled) and tab.is_visible("CMD is needed after all")
+  tab.click("Print")
+  expect footnotes(tab) == named and tab.count(css(".alert")) == 0
+}
+
+test "a base station and its mobiles need no repeater" {
+  set_time_limit(120s)
+  tab = open_job("Settle", "MOBILE,154.28,,153.89", "BASE,153.89,,154.28")
+  expect tab.is_visible(settled)
+  tab.click("Print")
+  expect footnotes(tab) == [] and not tab.screen().lower_ascii().contains("direct")
+}
+
+test "an assumed repeater counts too, and the card's emergency line says direct only" {
+  set_time_limit(120s)
+  tab = open_job("Settle", talkaround, "{cmd},locked", slots: 1)
+  tab.click("Assume a repeater for CMD")
+  expect not tab.is_visible(settled)
+  tab.click("Print")
+  expect on_card(tab, "footer p") == [
+    "Emergency: 1 CMD DIR (direct only)",
+    "Direct only, not through the repeater: CMD",
+    "Not confirmed: CMD repeater",
+  ]
 }

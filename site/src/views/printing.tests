@@ -1,7 +1,7 @@
 import json
 import test_tabs { BrowserTab, css, open_tab }
 import ../rules/job { Agency, Job }
-import ./helpers { open_job }
+import ./helpers { on_card, open_job }
 
 with test_tabs
 
@@ -23,10 +23,6 @@ fn settled() -> BrowserTab {
   tab.click("Take all 2 suggestions")
   tab.click("Print")
   tab
-}
-
-fn on_card(tab: BrowserTab, part: Str) -> List<Text> {
-  tab.texts(css(".cards > :first-child {part}"))
 }
 
 test "the reprogramming list has what to enter, what was there, and what's left over" {
