@@ -1,5 +1,6 @@
 // The host's channels that the finished radio can't talk on, and how the printouts name them.
 import ./advice { Gap, Scene, is_unlinked }
+import ./air { Route, can_talk, carries }
 import ./channel { Channel, Listed }
 import ./radio { Radio }
 
@@ -24,6 +25,13 @@ pub fn of(radio: Radio, not_needed: [Channel], scene: Scene) -> Shortfall {
       or not is_unlinked(host, radio, scene)
   }
 
+  // It never says so while the crew's calls on a needed channel would bypass the host's repeater.
+  claim if result.gaps.is_empty() {
+    every host in scene.hosts {
+      not_needed.has(host.channel) or keeps_repeater_range(host, radio, scene)
+    }
+  }
+
   claim every host in result.set_aside { not_needed.has(host.channel) }
   claim every host in result.listen_only { host.channel.tuning.tx is none }
 
@@ -34,6 +42,20 @@ pub fn of(radio: Radio, not_needed: [Channel], scene: Scene) -> Shortfall {
       host => not_needed.has(host.channel) and advice.slot_linked_to(radio, host, scene) is none
     ),
     listen_only: wanted.filter(host => host.channel.tuning.tx is none),
+  }
+}
+
+// If the host's own radios send on one frequency and hear each other on another, then some slot
+// talks with them, and a repeater carries its calls.
+spec fn keeps_repeater_range(host: Listed, radio: Radio, scene: Scene) -> Bool {
+  (theirs, on_air) = (host.channel.tuning, scene.on_air)
+  if theirs.tx?.frequency != theirs.rx.frequency and can_talk(theirs, theirs, on_air) {
+    any content in radio.slots {
+      content is some(ours)
+        and can_talk(ours.tuning, theirs, on_air)
+        and ours.tuning.tx is some(sent)
+        and any route: Route { route.size > 0 and carries(sent, route, theirs.rx, on_air) }
+    }
   }
 }
 
