@@ -37,7 +37,7 @@ pub live strays: List<Text> = if @finished is some(it) {
 
 pub live gaps = @missing.gaps
 pub live set_aside = @missing.set_aside
-pub live misnomers = advice.misnomers(@pairs, @gaps)
+pub live misnomers = advice.misnomers(@pairs, @gaps, @scene)
 pub live suggestions = advice.suggestions(@gaps, @misnomers)
 
 pub fn accept_suggestions() {

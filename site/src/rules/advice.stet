@@ -1,6 +1,8 @@
 // Suggests how to settle each mismatch. It uses only empty slots and failed lookalikes, and leaves
 // it to the technician to give up any other channel.
-import ./air { Receiver, Repeater, Signal, can_reach, can_talk }
+import ./air {
+  Receiver, Repeater, Signal, can_reach, can_talk, is_direct_only, is_repeater_channel,
+}
 import ./channel { Channel, Listed }
 import ./pairing { Pair, compare }
 import ./radio { Radio }
@@ -15,8 +17,8 @@ pub type Remedy =
   // Even two radios with the host's own settings can't talk, as the trace shows.
   | unworkable(Trace)
 
-// A host's channel that no slot can talk with.
-pub data Gap { host: Listed, remedy: Remedy }
+// A host's channel that no slot settles. If a slot talks with it even so, that one is direct only.
+pub data Gap { host: Listed, remedy: Remedy, direct_slot: Int? }
 
 // The host's channels, and the repeaters that are on the air among all those that are known.
 pub data Scene { hosts: List<Listed>, on_air: List<Repeater>, known: List<Repeater> }
@@ -28,11 +30,11 @@ pub fn Gap.slot_to_program(self) -> Int? {
   }
 }
 
-// The gaps among the `wanted` channels, with emergency ones first so that they get any empty slots.
-// No two remedies use the same slot.
+// The gaps among the `wanted` channels, in the order that they get any empty slots. No two remedies
+// use the same slot.
 pub fn gaps(radio: Radio, wanted: [Listed], scene: Scene) -> List<Gap> {
   claim every host in wanted {
-    if host.channel.tuning.tx is not none and is_unlinked(host, radio, scene) {
+    if host.channel.tuning.tx is not none and not is_settled(host, radio, scene) {
       any gap in result { gap.host == host }
     }
   }
@@ -40,19 +42,46 @@ pub fn gaps(radio: Radio, wanted: [Listed], scene: Scene) -> List<Gap> {
   claim every gap in result {
     wanted.has(gap.host)
       and gap.host.channel.tuning.tx is not none
-      and is_unlinked(gap.host, radio, scene)
+      and not is_settled(gap.host, radio, scene)
+      and (gap.direct_slot is none) == is_unlinked(gap.host, radio, scene)
   }
 
+  open =
+    wanted.filter(host => host.channel.tuning.tx is not none and not is_settled(host, radio, scene))
   var planned = copy radio, found = List<Gap>()
-  for host in wanted.sorted_by(host => not host.channel.is_locked) {
-    if host.channel.tuning.tx is none or slot_linked_to(radio, host, scene) is not none { continue }
-
-    gap = Gap { host, remedy: remedy_for(planned, host, scene) }
+  for host in in_order_of_need(open, scene) {
+    direct_slot = slot_linked_to(radio, host, scene)
+    gap = Gap { host, remedy: remedy_for(planned, host, scene), direct_slot }
     if gap.slot_to_program() is some(slot) { _ = planned.program(slot, host.channel) }
     found.push(gap)
   }
 
   found
+}
+
+// Emergency channels come first. Otherwise the list's order holds, except that a repeater channel
+// moves up ahead of its talkaround, which it will usually settle too.
+fn in_order_of_need(hosts: [Listed], scene: Scene) -> List<Listed> {
+  claim is_permutation(result, hosts)
+
+  var order = List<Listed>()
+  for host in hosts {
+    talkaround = order.find_where(earlier => {
+      earlier.channel.is_locked == host.channel.is_locked and is_talkaround_of(earlier, host, scene)
+    })
+
+    order.insert(talkaround else order.size, host)
+  }
+
+  order.sorted_by(host => not host.channel.is_locked)
+}
+
+// It sends and listens on a repeater channel's RX frequency, whatever its tones are.
+fn is_talkaround_of(other: Listed, host: Listed, scene: Scene) -> Bool {
+  (tuning, output) = (other.channel.tuning, host.channel.tuning.rx.frequency)
+  tuning.rx.frequency == output
+    and tuning.tx?.frequency == output
+    and is_repeater_channel(host.channel.tuning, scene.on_air)
 }
 
 // No slot can both hear the host's channel and be heard on it.
@@ -75,6 +104,17 @@ fn talks_with(content: Channel?, host: Listed, scene: Scene) -> Bool {
   content is some(channel) and can_talk(channel.tuning, host.channel.tuning, scene.on_air)
 }
 
+pub fn is_settled(host: Listed, radio: Radio, scene: Scene) -> Bool {
+  radio.slots.any(content => settles(content, host, scene))
+}
+
+// Whether it talks with the host's channel, and isn't direct only to it.
+fn settles(content: Channel?, host: Listed, scene: Scene) -> Bool {
+  talks_with(content, host, scene)
+    and content is some(channel)
+    and not is_direct_only(channel.tuning, host.channel.tuning, scene.on_air)
+}
+
 // Whether they'd talk with every known repeater on the air.
 fn could_talk_with(content: Channel?, host: Listed, scene: Scene) -> Bool {
   content is some(channel) and can_talk(channel.tuning, host.channel.tuning, scene.known)
@@ -91,7 +131,9 @@ fn uses_repeater_of(content: Channel?, host: Listed) -> Bool {
 }
 
 fn remedy_for(radio: Radio, host: Listed, scene: Scene) -> Remedy {
-  if slot_linked_to(radio, host, scene) is some(slot) { return :shares(slot) }
+  if radio.slots.find_where(content => settles(content, host, scene)) is some(at) {
+    return :shares(at + 1)
+  }
 
   tuning = host.channel.tuning
   trace = tracing.follow(tuning, tuning, scene.on_air, scene.known)
@@ -117,11 +159,11 @@ fn best_lookalike(radio: Radio, host: Listed, scene: Scene) -> Int? {
 }
 
 // A slot that's named like a host's channel, but doesn't talk with it. `partner` is one that it
-// does talk with.
+// does settle, so a talkaround is never renamed for the repeater's channel.
 pub data Misnomer { pair: Pair, partner: Listed? }
 
 // Leaves out the slots that a remedy will overwrite, and those whose settings are the host's own.
-pub fn misnomers(pairs: [Pair], open_gaps: [Gap]) -> List<Misnomer> {
+pub fn misnomers(pairs: [Pair], open_gaps: [Gap], scene: Scene) -> List<Misnomer> {
   var found = List<Misnomer>()
   for pair in pairs {
     slot = pair.visitor.number
@@ -132,7 +174,9 @@ pub fn misnomers(pairs: [Pair], open_gaps: [Gap]) -> List<Misnomer> {
     if open_gaps.any(gap => gap.slot_to_program() == slot) { continue }
     if found.any(earlier => earlier.pair.visitor.number == slot) { continue }
 
-    partner = pairs.first_where(other => other.visitor.number == slot and other.is_two_way())
+    partner = pairs.first_where(other => {
+      other.visitor.number == slot and settles(other.visitor.channel, other.host, scene)
+    })
 
     // While the host's own channel can't be traced, it's too soon to say that the name is wrong.
     is_in_doubt = open_gaps.any(gap => gap.host == pair.host and gap.remedy is :unworkable(_))

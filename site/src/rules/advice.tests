@@ -15,7 +15,7 @@ fn settled(loaded: Radio, scene: Scene) -> Radio {
   open_gaps = gaps(loaded, scene.hosts, scene)
   pairs = compare(loaded.channels(), scene.hosts, scene.on_air)
   var after = copy loaded
-  accept_all(edit after, suggestions(open_gaps, misnomers(pairs, open_gaps)), scene)
+  accept_all(edit after, suggestions(open_gaps, misnomers(pairs, open_gaps, scene)), scene)
   after
 }
 
@@ -103,6 +103,43 @@ test "a planned channel is a stray unless a list has its settings, or it talks w
   expect strays(edited, scene).size == expected
 }
 
+const cmd = "CMD, 170.975, , 168.7, 110.9"
+const direct = "DIRECT, 170.975, , 170.975, "
+const tac = "TAC, 168.05, , 168.05, "
+const peak = "Peak, 168.7, 110.9, 170.975, , repeater"
+
+fn remedies_for(hosts: [Str], slot_count: Size) -> List<(Text, Remedy)> {
+  (loaded, scene) = set_up("", "{hosts.join("\n")}\n{peak}", slot_count)
+  remedies(loaded, scene)
+}
+
+test "a repeater channel moves up ahead of its talkaround, and no further" {
+  expect remedies_for([direct, tac, cmd], 1)
+    == [("CMD", :add(1)), ("DIRECT", :shares(1)), ("TAC", :no_room)]
+  expect remedies_for([tac, direct, cmd], 2)
+    == [("TAC", :add(1)), ("CMD", :add(2)), ("DIRECT", :shares(2))]
+  expect remedies_for([tac, cmd], 1) == [("TAC", :add(1)), ("CMD", :no_room)]
+}
+
+test "a talkaround that the repeater's channel can't talk with comes second, in its own slot" {
+  expect remedies_for(["DIRECT, 170.975, 100, 170.975, 100", cmd], 2)
+    == [("CMD", :add(1)), ("DIRECT", :add(2))]
+}
+
+test "a locked talkaround comes first, unless the repeater's channel is locked too" {
+  expect remedies_for([cmd, "{direct}, locked"], 2) == [("DIRECT", :add(1)), ("CMD", :add(2))]
+  expect remedies_for(["{direct}, locked", tac, cmd], 2)
+    == [("DIRECT", :add(1)), ("TAC", :add(2)), ("CMD", :no_room)]
+  expect remedies_for([tac, "{direct}, locked", "{cmd}, locked"], 1)
+    == [("CMD", :add(1)), ("DIRECT", :shares(1)), ("TAC", :no_room)]
+}
+
+test "a talkaround is never renamed for the repeater's channel" {
+  (more, name) = each(("", "HOME TAC"), (direct, "DIRECT"))
+  (loaded, scene) = set_up("TAC, 170.975, , 170.975", "{cmd}\n{tac}\n{peak}\n{more}", 1)
+  expect settled(loaded, scene).slots[0]?.name == name
+}
+
 // With so few frequencies, tones and names, generated channels keep colliding.
 type Band = low | middle | high
 
@@ -125,7 +162,7 @@ fn list_of(sketches: [Sketch], kind: Str = "") -> Text {
     .join("")
 }
 
-test "every remedy that's offered does link its channel" (
+test "every remedy that's offered does settle its channel, and unsettles no other" (
   visitors: List<Sketch>,
   hosts: List<Sketch>,
   repeaters: List<Sketch>,
@@ -138,8 +175,12 @@ test "every remedy that's offered does link its channel" (
   after = settled(loaded, scene)
   for gap in gaps(loaded, scene.hosts, scene) {
     if gap.remedy is :retune(slot) | :add(slot) | :shares(slot) {
-      expect talks_with(after.slots[slot - 1], gap.host, scene)
+      expect settles(after.slots[slot - 1], gap.host, scene)
     }
+  }
+
+  for host in scene.hosts {
+    if is_settled(host, loaded, scene) { expect is_settled(host, after, scene) }
   }
 }
 
@@ -156,8 +197,31 @@ test "every suggestion that's counted on the button is taken, and none is for a 
   open_gaps = gaps(loaded, scene.hosts, scene)
   pairs = compare(loaded.channels(), scene.hosts, scene.on_air)
   after = settled(loaded, scene)
-  for suggestion in suggestions(open_gaps, misnomers(pairs, open_gaps)) {
+  for suggestion in suggestions(open_gaps, misnomers(pairs, open_gaps, scene)) {
     expect loaded.can_program(suggestion.slot)
     expect after.slots[suggestion.slot - 1] == suggestion.channel
+  }
+}
+
+test "locked channels are placed first, and then no talkaround before its repeater channel" (
+  hosts: List<Sketch>,
+  repeaters: List<Sketch>,
+) {
+  (loaded, scene) = set_up("", list_of(hosts) + list_of(repeaters, kind: "repeater"), 2)
+  order = gaps(loaded, scene.hosts, scene).map(gap => gap.host.channel)
+  for at, later in order {
+    output = later.tuning.rx.frequency
+    is_relayed =
+      later.tuning.tx?.frequency != output and can_talk(later.tuning, later.tuning, scene.on_air)
+    for earlier in order[..at] {
+      is_talkaround = is_relayed
+        and earlier.tuning.rx.frequency == output
+        and earlier.tuning.tx?.frequency == output
+      expect if earlier.is_locked == later.is_locked {
+        not is_talkaround
+      } else {
+        earlier.is_locked
+      }
+    }
   }
 }

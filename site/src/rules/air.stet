@@ -142,6 +142,19 @@ pub fn can_talk(a: Tuning, b: Tuning, on_air: [Repeater]) -> Bool {
   reaches(a, b, on_air) and reaches(b, a, on_air)
 }
 
+// Its radios send on one frequency and listen on another, and the repeaters let two of them talk.
+pub fn is_repeater_channel(host: Tuning, on_air: [Repeater]) -> Bool {
+  host.tx is some(sent) and sent.frequency != host.rx.frequency and can_talk(host, host, on_air)
+}
+
+// Whether `ours` talks with a repeater channel, but sends straight to its radios, as a talkaround
+// does.
+pub fn is_direct_only(ours: Tuning, host: Tuning, on_air: [Repeater]) -> Bool {
+  ours.tx?.frequency == host.rx.frequency
+    and is_repeater_channel(host, on_air)
+    and can_talk(ours, host, on_air)
+}
+
 spec fn is_fed(receiver: Receiver, sent: Signal?, on_air: [Repeater]) -> Bool {
   sent is some(signal)
     and (suits(signal, receiver) or any repeater in on_air { suits(repeater.output, receiver) })

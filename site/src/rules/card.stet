@@ -1,13 +1,15 @@
 // What the crew needs to know about each channel of the finished list.
-import ./air { Repeater, can_talk }
+import ./air { Repeater, can_talk, is_direct_only }
 import ./channel { Channel, Listed }
 import ./pairing { Pair, compare }
 
 // `partners` are the host's channels that it talks with, and `snags` its pairs that don't work.
+// It's `direct_only` to some of its partners.
 pub data Entry {
   key slot: Int,
   channel: Channel,
   partners: List<Listed>,
+  direct_only: List<Listed>,
   snags: List<Pair>,
   crew_can_talk: Bool,
 }
@@ -19,6 +21,8 @@ pub fn entries(channels: [Listed], hosts: [Listed], on_air: [Repeater]) -> List<
       and result[at].channel == listed.channel
       and result[at].partners
         == hosts.filter(host => can_talk(listed.channel.tuning, host.channel.tuning, on_air))
+      and result[at].direct_only
+        == hosts.filter(host => is_direct_only(listed.channel.tuning, host.channel.tuning, on_air))
   }
 
   failed = compare(channels, hosts, on_air)
@@ -29,6 +33,7 @@ pub fn entries(channels: [Listed], hosts: [Listed], on_air: [Repeater]) -> List<
       slot: listed.number,
       channel: listed.channel,
       partners: hosts.filter(host => can_talk(tuning, host.channel.tuning, on_air)),
+      direct_only: hosts.filter(host => is_direct_only(tuning, host.channel.tuning, on_air)),
       snags: failed.filter(pair => pair.visitor.number == listed.number),
       crew_can_talk: can_talk(tuning, tuning, on_air),
     }
@@ -58,11 +63,13 @@ pub fn Entry.is_emergency(self) -> Bool {
 // Someone in trouble mustn't be sent to a slot without being told that the host won't answer there.
 pub fn Entry.emergency_label(self) -> Text {
   label = "{@slot} {@channel.name}"
-  if @partners.is_empty() { "{label} ({@audience().lower_ascii()})" } else { label }
+  if @partners.is_empty() { return "{label} ({@audience().lower_ascii()})" }
+  if @direct_only.is_empty() { label } else { "{label} (direct only)" }
 }
 
 pub fn Entry.warnings(self) -> List<Text> {
   var found = @snags.filter_map(pair => warning_for(pair))
+  found += @direct_only.map(host => "This reaches {host.channel.name} only within direct range.")
   if not @partners.is_empty() and not @crew_can_talk {
     found.push("Your own crew can't hear you on this.")
   }

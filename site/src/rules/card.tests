@@ -35,3 +35,11 @@ test "the host's purpose and emergency mark carry over to the channel that reach
   entry = entry_for("A, 155, , 155, , , Beach patrol", "B, 155, , 155, , locked, Medevac")
   expect entry.purpose() == "Medevac" and entry.is_emergency()
 }
+
+test "a slot that sends straight to a repeater channel's radios is warned of" {
+  host = "CMD, 170, , 168\nDIRECT, 170, , 170\nPeak, 168, , 170, , repeater"
+  warning = "This reaches CMD only within direct range."
+  expect wording("A, 170, , 170", host) == ("Host's CMD, DIRECT", [warning])
+  expect wording("A, 170, , 168", host) == ("Host's CMD, DIRECT", [])
+  expect wording("REVERSE, 168, , 170", host).1.has(warning)
+}

@@ -1,19 +1,25 @@
-// The host's channels that the finished radio can't talk on, and how the printouts name them.
-import ./advice { Gap, Scene, is_unlinked }
+// The host's channels that the finished radio doesn't settle, and how the printouts name them.
+import ./advice { Gap, Scene, is_settled, is_unlinked }
 import ./air { Route, can_talk, carries }
 import ./channel { Channel, Listed }
 import ./radio { Radio }
 
 // `gaps` are still to be settled. The crew can do without those that are `set_aside`, and nobody
-// can talk on those that the host only listens to.
+// can talk on those that the host only listens to. Those that are `direct_only` are among the gaps
+// or set aside too.
 pub data Shortfall {
   gaps: List<Gap> = [],
   set_aside: List<Listed> = [],
   listen_only: List<Listed> = [],
+  direct_only: List<Listed> = [],
 }
 
 pub fn of(radio: Radio, not_needed: [Channel], scene: Scene) -> Shortfall {
-  claim every host in scene.hosts { result.has(host) == is_unlinked(host, radio, scene) }
+  claim every host in scene.hosts { result.has(host) == not is_settled(host, radio, scene) }
+  claim every host: Listed {
+    result.direct_only.has(host) == (scene.hosts.has(host) and is_only_direct(host, radio, scene))
+  }
+
   claim every host: Listed {
     if result.has(host) { scene.hosts.has(host) }
   }
@@ -22,7 +28,7 @@ pub fn of(radio: Radio, not_needed: [Channel], scene: Scene) -> Shortfall {
   claim result.gaps.is_empty() == every host in scene.hosts {
     not_needed.has(host.channel)
       or host.channel.tuning.tx is none
-      or not is_unlinked(host, radio, scene)
+      or is_settled(host, radio, scene)
   }
 
   // It never says so while the crew's calls on a needed channel would bypass the host's repeater.
@@ -36,13 +42,18 @@ pub fn of(radio: Radio, not_needed: [Channel], scene: Scene) -> Shortfall {
   claim every host in result.listen_only { host.channel.tuning.tx is none }
 
   wanted = scene.hosts.filter(host => not not_needed.has(host.channel))
+  unsettled = scene.hosts.filter(host => not is_settled(host, radio, scene))
   Shortfall {
     gaps: advice.gaps(radio, wanted, scene),
-    set_aside: scene.hosts.filter(
-      host => not_needed.has(host.channel) and advice.slot_linked_to(radio, host, scene) is none
-    ),
+    set_aside: unsettled.filter(host => not_needed.has(host.channel)),
     listen_only: wanted.filter(host => host.channel.tuning.tx is none),
+    direct_only: unsettled.filter(host => advice.slot_linked_to(radio, host, scene) is not none),
   }
+}
+
+// Some slot talks with the host's channel, but each that does is direct only.
+spec fn is_only_direct(host: Listed, radio: Radio, scene: Scene) -> Bool {
+  not is_unlinked(host, radio, scene) and not is_settled(host, radio, scene)
 }
 
 // If the host's own radios send on one frequency and hear each other on another, then some slot
@@ -66,17 +77,27 @@ spec fn Shortfall.has(self, host: Listed) -> Bool {
 // A note at the foot of the reprogramming list.
 pub data Note { key label: Text, names: List<Text> }
 
+// The reprogramming list's notes on the channels that the crew can't talk on.
 pub fn Shortfall.notes(self) -> List<Note> {
   [
-    Note { label: "Still no two-way link", names: @gaps.map(gap => gap.host.channel.name) },
-    Note { label: "Left out as not needed", names: names_of(@set_aside) },
+    Note { label: "Still no two-way link", names: @unlinked_names(@gaps.map(gap => gap.host)) },
+    Note { label: "Left out as not needed", names: @unlinked_names(@set_aside) },
     Note { label: "The host only listens on", names: names_of(@listen_only) },
   ]
 }
 
 // What the crew card lists after "You can't talk on the host's".
 pub fn Shortfall.names(self) -> List<Text> {
-  @gaps.map(gap => gap.host.channel.name) + names_of(@set_aside) + names_of(@listen_only)
+  @unlinked_names(@gaps.map(gap => gap.host)) + @unlinked_names(@set_aside) + names_of(@listen_only)
+}
+
+// Both printouts have this note.
+pub fn Shortfall.direct_note(self) -> Note {
+  Note { label: "Direct only, not through the repeater", names: names_of(@direct_only) }
+}
+
+fn Shortfall.unlinked_names(self, hosts: [Listed]) -> List<Text> {
+  names_of(hosts.filter(host => not @direct_only.has(host)))
 }
 
 fn names_of(hosts: [Listed]) -> List<Text> { hosts.map(host => host.channel.name) }
@@ -89,4 +110,29 @@ pub proof fn is_printed(radio: Radio, not_needed: [Channel], scene: Scene, name:
 
   claim of(radio, not_needed, scene).names().has(name) == is_missing
   claim of(radio, not_needed, scene).notes().any(note => note.names.has(name)) == is_missing
+
+  found = of(radio, not_needed, scene)
+  prove every host: Listed {
+    found.is_unreached(host) == (scene.hosts.has(host) and is_unlinked(host, radio, scene))
+  }
+
+  names_the_unreached(found, name)
+}
+
+spec fn Shortfall.is_unreached(self, host: Listed) -> Bool {
+  @has(host) and not @direct_only.has(host)
+}
+
+proof fn names_the_unreached(found: Shortfall, name: Text) {
+  require every host in found.listen_only { not found.direct_only.has(host) }
+  spec is_named = any host: Listed { found.is_unreached(host) and host.channel.name == name }
+  claim found.names().has(name) == is_named
+  claim found.notes().any(note => note.names.has(name)) == is_named
+}
+
+// They name each that's reached only directly in a note of its own, needed or not, and no other.
+pub proof fn direct_is_printed(radio: Radio, not_needed: [Channel], scene: Scene, name: Text) {
+  claim of(radio, not_needed, scene).direct_note().names.has(name) == any host in scene.hosts {
+    host.channel.name == name and is_only_direct(host, radio, scene)
+  }
 }

@@ -6,6 +6,7 @@ import ../rules/card { Entry }
 pub view CrewCard() {
   live emergency = planning.entries.filter(entry => entry.is_emergency())
   live missing = planning.missing.names()
+  live direct = planning.missing.direct_note()
 
   <article class="crew-card light" aria-label="Crew card">
     <header>
@@ -28,6 +29,9 @@ pub view CrewCard() {
           <strong>"You can't talk on the host's: "</strong>
           {@missing.join(", ")}
         </p>
+      }
+      if not @direct.names.is_empty() {
+        <p class="direct-only"><strong>"{@direct.label}: "</strong>{@direct.names.join(", ")}</p>
       }
       if not desk.assumed.is_empty() {
         <p class="unconfirmed">

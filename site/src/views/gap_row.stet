@@ -1,4 +1,4 @@
-// One host channel that the crew can't talk on, and what can be done about it.
+// One host channel that isn't settled, and what can be done about it.
 import icons { Icon }
 import widgets/menus
 import ../planning
@@ -16,6 +16,9 @@ pub view GapRow(gap: Gap, radio: Radio) {
         if host.is_locked { <span class="badge danger">"Emergency"</span> " " }
         <small>{host.purpose}</small>
       </h3>
+      if gap.direct_slot is some(slot) {
+        <p>"Slot {slot} talks with it only within direct range, and not through the repeater."</p>
+      }
       <Explanation gap={gap} radio={radio}/>
     </div>
     <div class="row" style.gap="0.25rem">

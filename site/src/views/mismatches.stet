@@ -1,7 +1,7 @@
 // What's still to be settled, each with the change that's suggested for it.
 import icons { Icon }
 import ../planning
-import ../rules/advice { Misnomer }
+import ../rules/advice { Gap, Misnomer }
 import ../rules/radio { Radio }
 import ./gap_row { GapRow }
 
@@ -20,14 +20,16 @@ pub view Mismatches(radio: Radio) {
       </p>
     }
     if not planning.suggestions.is_empty() { <AcceptAll count={planning.suggestions.size}/> }
-    if not planning.gaps.is_empty() {
-      <section class="card gaps">
-        <h2>"Host channels that the crew can't talk on"</h2>
-        <ul class="todo">
-          for gap in planning.gaps key gap.host.number { <GapRow gap={gap} radio={radio}/> }
-        </ul>
-      </section>
-    }
+    <Gaps
+      title="Host channels that the crew can't talk on"
+      gaps={planning.gaps.filter(gap => gap.direct_slot is none)}
+      radio={radio}
+    />
+    <Gaps
+      title="Host channels that the crew reaches only directly"
+      gaps={planning.gaps.filter(gap => gap.direct_slot is not none)}
+      radio={radio}
+    />
     if not planning.misnomers.is_empty() {
       <section class="card misnomers">
         <h2>"Names that would mislead"</h2>
@@ -40,6 +42,17 @@ pub view Mismatches(radio: Radio) {
     }
     if not planning.set_aside.is_empty() { <SetAside/> }
   </div>
+}
+
+view Gaps(title: Str, gaps: [Gap], radio: Radio) {
+  if not gaps.is_empty() {
+    <section class="card gaps">
+      <h2>{title}</h2>
+      <ul class="todo">
+        for gap in gaps key gap.host.number { <GapRow gap={gap} radio={radio}/> }
+      </ul>
+    </section>
+  }
 }
 
 view AcceptAll(count: Size) {

@@ -125,7 +125,7 @@ test "both printouts name a channel that's reached only directly, needed or not"
   expect not tab.is_visible("Take the suggestion")
   tab.click("Print")
   expect footnotes(tab) == named and not tab.screen().contains("can't talk")
-  expect tab.has_text(css(".alert"), "1 host channel is still to be settled")
+  expect tab.has_text(css(".alert"), "The crew still reaches 1 host channel only directly, and")
 
   tab.click("Settle")
   tab.click("CMD is not needed")

@@ -3,6 +3,7 @@ import browser
 import icons { Icon }
 import ../desk
 import ../planning
+import ../rules/advice { Gap }
 import ../rules/radio { Radio }
 import ../rules/work_order
 import ../steps
@@ -30,8 +31,7 @@ pub view Printing(radio: Radio) {
   if not planning.gaps.is_empty() {
     <p class="alert warning screen-only">
       <span>
-        "The crew still can't talk on {planning.gaps.size.with_noun("host channel", "host channels")}, "
-        "and both printouts say so. "
+        "The crew still {what_is_open(planning.gaps)}, and both printouts say so. "
         <button class="link" on.click={steps.go_to(:settle)}>"Go back and settle"</button>
       </span>
     </p>
@@ -43,6 +43,19 @@ pub view Printing(radio: Radio) {
     </div>
   </div>
 }
+
+fn what_is_open(gaps: [Gap]) -> Text {
+  direct = gaps.count(gap => gap.direct_slot is not none)
+  var parts = List<Text>()
+  if direct < gaps.size {
+    parts.push("can't talk on {host_channels(gaps.size - direct)}")
+  }
+
+  if direct > 0 { parts.push("reaches {host_channels(direct)} only directly") }
+  parts.join(" and ")
+}
+
+fn host_channels(count: Int) -> Text { count.with_noun("host channel", "host channels") }
 
 fn download() {
   name = "{desk.current.name_of(:visitors)} channels.csv"

@@ -166,6 +166,7 @@ test "both printouts name every host channel that the crew can't talk on, whatev
     "The host only listens on: WX",
   ]
   expect on_card(tab, ".missing") == ["You can't talk on the host's: DEAF, RELAYED, SPARE, WX"]
+  expect tab.has_text(css(".alert"), "The crew still can't talk on 2 host channels, and both")
 }
 
 test "nothing is printed while a host's line is unreadable, since it couldn't be named" {
