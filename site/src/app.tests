@@ -1,4 +1,5 @@
 import test_tabs { css, open_tab }
+import ./views/helpers { open_at, open_job }
 
 with test_tabs
 
@@ -60,4 +61,14 @@ test "clicking and typing at random breaks nothing" {
   tab = open_tab("/")
   tab.click(each("Lists", "Compare", "Settle"))
   tab.run_random_steps(30)
+}
+
+test "two tabs can't each empty one of the crew's two links to an emergency channel" {
+  set_time_limit(120s)
+  first = open_job("Settle", "A, 155, , 155\nB, 155, , 155", "SOS, 155, , 155, , locked")
+  second = open_at("Settle")
+  first.click("Edit slot 1: A")
+  second.click("Edit slot 2: B")
+  first.click("Empty the slot")
+  expect second.is_disabled("Empty the slot")
 }

@@ -1,5 +1,5 @@
 import test_tabs { BrowserTab, css }
-import ./helpers { open_job }
+import ./helpers { cmd, crew, guard, open_job, peak, tac }
 
 with test_tabs
 
@@ -111,4 +111,71 @@ test "a stray click beside the form doesn't throw away what was typed" {
   tab.pointer_down()
   tab.pointer_up()
   expect tab.is_visible("Save") and tab.value("Name") == "MINE"
+}
+
+const air_guard = "AIR {guard},locked"
+
+test "the crew's only link to a host's emergency channel can't be given up, but another slot can" {
+  set_time_limit(120s)
+  tab = open_job("Settle", "{guard}\n{crew}", "{air_guard}\n{tac}", slots: 2)
+  tab.click("Choose a slot for TAC 1")
+  expect tab.texts(css("[role=menuitem] small")) == ["Kept for AIR GUARD", "Crew only"]
+  expect tab.is_disabled(css("[role=menuitem]", text: "1 · GUARD Kept for AIR GUARD"))
+  tab.click(css("[role=menuitem] > span", text: "2 · CREW"))
+  expect names(tab) == ["GUARD", "TAC 1"]
+}
+
+test "that slot can't be emptied or tuned away, but it can be renamed" {
+  set_time_limit(120s)
+  tab = open_job("Settle", "{guard}\n{crew}", "{air_guard}\n{tac}", slots: 2)
+  tab.click("Edit slot 1: GUARD")
+  expect tab.is_disabled("Empty the slot") and tab.has_text(css(".kept"), "AIR GUARD")
+  tab.type("RX (MHz)", "168.65")
+  expect tab.is_disabled("Save") and tab.has_text(css(".outlook"), "kept for AIR GUARD")
+  tab.press_in("RX (MHz)", "enter")
+  expect tab.is_visible("Save") and tab.is_visible("2 of 2 slots used, 0 changed")
+  tab.type("RX (MHz)", "168.625")
+  tab.type("Name", "MAYDAY")
+  tab.click("Save")
+  expect names(tab) == ["MAYDAY", "CREW"]
+}
+
+test "either of two links to an emergency channel can be emptied, but then the other can't" {
+  set_time_limit(120s)
+  (first, second) = each(("1: GUARD", "2: GUARD 2"), ("2: GUARD 2", "1: GUARD"))
+  both = "{guard}\nGUARD 2,168.625,,168.625,110.9"
+  tab = open_job("Settle", both, "{air_guard}\n{tac}", slots: 2)
+  tab.click("Edit slot {first}")
+  tab.click("Empty the slot")
+  expect tab.is_visible("1 of 2 slots used, 1 changed")
+  tab.click("Edit slot {second}")
+  expect tab.is_disabled("Empty the slot")
+}
+
+test "a talkaround doesn't stand in for the last slot that goes through the repeater" {
+  set_time_limit(120s)
+  tab = open_job("Settle", "{cmd}\nDIR,170.975,,170.975", "{cmd},locked\n{peak}", slots: 2)
+  tab.click("Edit slot 1: CMD")
+  tab.type("TX (MHz)", "170.975")
+  expect tab.is_disabled("Empty the slot") and tab.is_disabled("Save")
+  tab.click("Cancel")
+  tab.click("Edit slot 2: DIR")
+  tab.click("Empty the slot")
+  expect names(tab) == ["CMD", "Empty"]
+}
+
+test "a change that was planned before the host's lock stays, and a link can be taken back" {
+  set_time_limit(120s)
+  tab = open_job("Settle", guard, "AIR {guard}", slots: 2)
+  tab.click("Edit slot 1: GUARD")
+  tab.click("Empty the slot")
+  tab.click("Edit slot 2: empty")
+  tab.type("Copy from the host", "1")
+  tab.click("Save")
+  tab.click("Lists")
+  tab.type("Host agency's list", air_guard)
+  tab.click("Settle")
+  expect names(tab) == ["Empty", "AIR GUARD"]
+  tab.click(each("Undo", "Put slot 2 back to empty"))
+  expect names(tab) == ["Empty", "Empty"]
 }

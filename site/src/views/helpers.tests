@@ -20,6 +20,8 @@ pub fn open_job(step: Str, visitors: Str, host: Str, slots: Int = 16) -> Browser
 
 // Lines that several tests build their lists from.
 pub const crew = "CREW,163.7125,,163.7125"
+pub const guard = "GUARD,168.625,,168.625,110.9"
+pub const tac = "TAC 1,168.05,,168.05"
 pub const cmd = "CMD,170.975,,168.7,110.9"
 pub const peak = "Bald Peak,168.7,110.9,170.975,,repeater"
 
