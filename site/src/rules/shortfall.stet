@@ -26,9 +26,7 @@ pub fn of(radio: Radio, not_needed: [Channel], scene: Scene) -> Shortfall {
 
   // The page says that all is settled when there are no gaps.
   claim result.gaps.is_empty() == every host in scene.hosts {
-    not_needed.has(host.channel)
-      or host.channel.tuning.tx is none
-      or is_settled(host, radio, scene)
+    not_needed.has(host.channel) or host.channel.tuning.tx is none or is_settled(host, radio, scene)
   }
 
   // It never says so while the crew's calls on a needed channel would bypass the host's repeater.
@@ -125,6 +123,7 @@ spec fn Shortfall.is_unreached(self, host: Listed) -> Bool {
 
 proof fn names_the_unreached(found: Shortfall, name: Text) {
   require every host in found.listen_only { not found.direct_only.has(host) }
+
   spec is_named = any host: Listed { found.is_unreached(host) and host.channel.name == name }
   claim found.names().has(name) == is_named
   claim found.notes().any(note => note.names.has(name)) == is_named
