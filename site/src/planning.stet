@@ -5,6 +5,7 @@ import ./rules/air { Repeater }
 import ./rules/card
 import ./rules/channel { Channel }
 import ./rules/job { Plan }
+import ./rules/lifeline
 import ./rules/pairing
 import ./rules/radio { Radio }
 import ./rules/shortfall { Shortfall }
@@ -60,7 +61,7 @@ pub fn set_assumed(repeater: Repeater, is_assumed: Bool) {
 
 pub fn program(slot: Int, content: Channel?) {
   var next = copy @finished else return
-  if next.program(slot, content) { keep(next) }
+  if lifeline.program(edit next, slot, content, @scene) { keep(next) }
 }
 
 pub fn restore(slot: Int) {

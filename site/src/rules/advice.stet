@@ -100,7 +100,7 @@ pub fn slot_linked_to(radio: Radio, host: Listed, scene: Scene) -> Int? {
   (try radio.slots.find_where(content => talks_with(content, host, scene))) + 1
 }
 
-fn talks_with(content: Channel?, host: Listed, scene: Scene) -> Bool {
+pub fn talks_with(content: Channel?, host: Listed, scene: Scene) -> Bool {
   content is some(channel) and can_talk(channel.tuning, host.channel.tuning, scene.on_air)
 }
 
@@ -109,7 +109,7 @@ pub fn is_settled(host: Listed, radio: Radio, scene: Scene) -> Bool {
 }
 
 // Whether it talks with the host's channel, and isn't direct only to it.
-fn settles(content: Channel?, host: Listed, scene: Scene) -> Bool {
+pub fn settles(content: Channel?, host: Listed, scene: Scene) -> Bool {
   talks_with(content, host, scene)
     and content is some(channel)
     and not is_direct_only(channel.tuning, host.channel.tuning, scene.on_air)
