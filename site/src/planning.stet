@@ -64,6 +64,12 @@ pub fn program(slot: Int, content: Channel?) {
   if lifeline.program(edit next, slot, content, @scene) { keep(next) }
 }
 
+// Names the host's emergency channels for which this change would be refused, if there are any.
+pub fn kept_for(radio: Radio, slot: Int, content: Channel?) -> Text? {
+  hosts = lifeline.kept_for(radio, slot, content, @scene)
+  if hosts.is_empty() { none } else { hosts.map(host => host.channel.name).join(", ") }
+}
+
 pub fn restore(slot: Int) {
   var next = copy @finished else return
   next.restore(slot)

@@ -1,6 +1,6 @@
 // The crew's links to the host's locked channels, which no change to a slot may cut.
-import ./advice { Scene, settles, talks_with }
-import ./channel { Channel }
+import ./advice { Scene, is_settled, settles, talks_with }
+import ./channel { Channel, Listed }
 import ./radio { Radio }
 
 // Gives up, empties or edits a slot. Returns false, and changes nothing, if that's refused.
@@ -23,7 +23,27 @@ pub fn program(edit radio: Radio, slot: Int, content: Channel?, scene: Scene) ->
     radio.slots == old radio.slots
   }
 
-  radio.program(slot, content)
+  radio.can_program(slot)
+    and kept_for(radio, slot, content, scene).is_empty()
+    and radio.program(slot, content)
+}
+
+// The host's locked channels that the crew would lose its last link to, or its last one that isn't
+// direct only, if `content` went in this slot.
+pub fn kept_for(radio: Radio, slot: Int, content: Channel?, scene: Scene) -> List<Listed> {
+  require radio.has_slot(slot)
+
+  var after = copy radio.slots
+  after[slot - 1] = content
+  scene.hosts.filter(host => {
+    host.channel.is_locked
+      and talks_with(radio.slots[slot - 1], host, scene)
+      and if is_settled(host, radio, scene) {
+        not after.any(it => settles(it, host, scene))
+      } else {
+        not after.any(it => talks_with(it, host, scene))
+      }
+  })
 }
 
 spec fn keeps_lifelines(before: [Channel?], after: [Channel?], scene: Scene) -> Bool {

@@ -75,7 +75,7 @@ view Explanation(gap: Gap, radio: Radio) {
   }
 }
 
-// Every slot that isn't locked, with what would be lost by using it.
+// Every slot that isn't locked, with what would be lost by using it, or why it can't be used.
 view SlotMenu(host: Channel, radio: Radio, is_only_way: Bool) {
   <menus.Menu
     aria-label="Choose a slot for {host.name}"
@@ -88,11 +88,12 @@ view SlotMenu(host: Channel, radio: Radio, is_only_way: Bool) {
     }
     for slot in 1..=radio.slots.size {
       if not radio.can_program(slot) { continue }
-      <menus.MenuItem on.click={planning.program(slot, host)}>
+      kept_for = planning.kept_for(radio, slot, host)
+      <menus.MenuItem disabled={kept_for is not none} on.click={planning.program(slot, host)}>
         if planning.entries.first_where(entry => entry.slot == slot) is some(entry) {
           <span>"{slot} · {entry.channel.name}"</span>
           <small class="loss" class.two-way={not entry.partners.is_empty()}>
-            {entry.audience()}
+            if kept_for is some(names) { "Kept for {names}" } else { {entry.audience()} }
           </small>
         } else {
           <span>"{slot} · Empty"</span>

@@ -30,6 +30,6 @@ pub view Settle(radio: Radio) {
   </div>
   <NextStep to={:print}>"See the printouts"</NextStep>
   if @editing is some(slot) and radio.can_program(slot) {
-    <SlotEditor key={slot} slot={slot} content={radio.slots[slot - 1]} on.close={@editing = none}/>
+    <SlotEditor key={slot} radio={radio} slot={slot} on.close={@editing = none}/>
   }
 }

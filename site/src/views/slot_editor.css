@@ -1,4 +1,4 @@
-h2 { margin: 0 }
+h2, .kept { margin: 0 }
 .fields { display: grid; grid-template-columns: repeat(2, minmax(0, 1fr)); gap: 0.75rem }
 
 .outlook {

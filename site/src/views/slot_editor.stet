@@ -5,6 +5,7 @@ import ../desk
 import ../planning
 import ../rules/card
 import ../rules/channel { Channel, Listed, Settings, settings_of }
+import ../rules/radio { Radio }
 import ../rules/row
 
 type Draft = valid(Channel) | invalid(reason: Text)
@@ -21,12 +22,19 @@ fn draft_of(name: Str, settings: Settings, purpose: Str, copied: Channel?) -> Dr
   :valid(Channel { name, tuning, purpose, is_locked })
 }
 
-pub view SlotEditor(slot: Int, content: Channel?, on.close) {
-  var name: Text = content?.name else ""
-  var purpose: Text = content?.purpose else ""
-  var settings = content.map(it => settings_of(it.tuning)) else channel.blank_settings
+pub view SlotEditor(radio: Radio, slot: Int, on.close) {
+  live content = radio.slots[slot - 1]
+  var name: Text = @content?.name else ""
+  var purpose: Text = @content?.purpose else ""
+  var settings = @content.map(it => settings_of(it.tuning)) else channel.blank_settings
   var copied: Channel? = none
   live draft = draft_of(unicode.trim(@name), @settings, unicode.trim(@purpose), @copied)
+  live kept_for = planning.kept_for(radio, slot, none)
+  live refused_for = if @draft is :valid(chosen) {
+    planning.kept_for(radio, slot, chosen)
+  } else {
+    none
+  }
 
   fn copy_from(number: Int?) {
     host = desk.hosts.first_where(listed => listed.number == number) else return
@@ -41,8 +49,14 @@ pub view SlotEditor(slot: Int, content: Channel?, on.close) {
   }
 
   <dialog.AlertDialog aria-label="Slot {slot}" on.close={on.close()}>
-    <form on.submit={if @draft is :valid(chosen) { save(chosen) }}>
+    <form on.submit={if @draft is :valid(chosen) and @refused_for is none { save(chosen) }}>
       <h2>"Slot {slot}"</h2>
+      if @kept_for is some(names) {
+        <p class="kept muted">
+          "It's kept for the host's {names}, which is for emergencies. No other slot has as good a "
+          "link there, so this one can't be emptied."
+        </p>
+      }
       <label>
         "Copy from the host"
         <select value="" on.change={copy_from(value.to_int())}>
@@ -62,19 +76,28 @@ pub view SlotEditor(slot: Int, content: Channel?, on.close) {
         </label>
         <label>"TX tone" <input placeholder="none" value={edit @settings.tx_tone}/></label>
       </div>
-      <Outlook slot={slot} draft={@draft}/>
+      <Outlook slot={slot} draft={@draft} refused_for={@refused_for}/>
       <footer>
-        if content is not none {
-          <button type="button" class="ghost danger" on.click={save(none)}>"Empty the slot"</button>
+        if @content is not none {
+          <button
+            type="button"
+            class="ghost danger"
+            disabled={@kept_for is not none}
+            on.click={save(none)}
+          >
+            "Empty the slot"
+          </button>
         }
         <button type="button" on.click={on.close()}>"Cancel"</button>
-        <button class="primary" disabled={@draft is :invalid(_)}>"Save"</button>
+        <button class="primary" disabled={@draft is :invalid(_) or @refused_for is not none}>
+          "Save"
+        </button>
       </footer>
     </form>
   </dialog.AlertDialog>
 }
 
-view Outlook(slot: Int, draft: Draft) {
+view Outlook(slot: Int, draft: Draft, refused_for: Text?) {
   <div class="outlook" role="status">
     <small class="muted">"Who it would reach"</small>
     match draft {
@@ -87,6 +110,9 @@ view Outlook(slot: Int, draft: Draft) {
         <p class="verdict" class.two-way={not entry.partners.is_empty()}>{entry.audience()}</p>
         for at, warning in entry.warnings() key at { <p>{warning}</p> }
       }
+    }
+    if refused_for is some(names) {
+      <p><strong>"These settings can't be saved, since the slot is kept for {names}."</strong></p>
     }
   </div>
 }
