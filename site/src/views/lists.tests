@@ -1,5 +1,5 @@
 import test_tabs { css }
-import ./helpers { open_at }
+import ./helpers { crew, guard, open_at, open_job, peak, tac }
 
 with test_tabs
 
@@ -72,4 +72,31 @@ test "a list is still read when the browser has no room to save it" {
   tab.set_storage_full(true)
   tab.type(visitors_list, "A, 155, , 155")
   expect tab.texts(css(".side-visitors .count")) == ["Read as 1 channel and 0 repeaters"]
+}
+
+test "a blank row that might be an empty slot is reported, and nothing is printed" {
+  set_time_limit(120s)
+  tab = open_job("Lists", "{crew}\n{each(",,,", "")}\n{guard},locked", tac, slots: 3)
+  expect tab.texts(css(".side-visitors .problems li"))
+    == ["Line 2: This blank row might be an empty slot. Remove the row, or number the slots."]
+  tab.click("Print")
+  expect tab.has_text(css(".empty"), "1 line couldn't be read.") and tab.count(css(".sheet")) == 0
+}
+
+test "a blank row in the host's list is passed over" {
+  set_time_limit(120s)
+  tab = open_job("Lists", tac, "{crew}\n{each(",,,", "")}\n{guard},locked", slots: 3)
+  expect tab.texts(css(".side-host .count")) == ["Read as 2 channels and 0 repeaters"]
+  expect tab.count(css(".problems")) == 0
+}
+
+test "a blank row that can't move a channel is passed over" {
+  set_time_limit(120s)
+  list =
+    each("Slot,Name,RX,RX tone,TX,TX tone,Kind\n1,{crew}\n\n3,{guard},locked", "\n{crew}\n\n{peak}")
+
+  tab = open_job("Lists", list, tac, slots: 3)
+  expect tab.count(css(".problems")) == 0
+  tab.click("Settle")
+  expect tab.texts(css(".gaps h3")) == ["TAC 1"] and tab.is_visible("Add in slot 2")
 }
