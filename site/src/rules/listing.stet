@@ -27,6 +27,9 @@ data Sheet { rows: List<Row> = [], ignored_headings: List<Text> = [], stop: Prob
 
 pub fn read(text: Str) -> Listing { read_sheet(sheet_of(text)) }
 
+// In the visitors' list, a channel's number is its slot in the radio.
+pub fn read_visitors(text: Str) -> Listing { read(text) }
+
 fn read_sheet(sheet: Sheet) -> Listing {
   // No line is passed over, and no cell of one.
   claim every row in sheet.rows {

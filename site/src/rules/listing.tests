@@ -389,3 +389,53 @@ test "a line that lacks a blank cell, or has one too many, is read exactly or is
   // Lists often have just these three columns, and a spreadsheet drops the zeros.
   expect read("TAC,{rx / 10}.{rx % 10},{tx / 10}.{tx % 10}").problems != []
 }
+
+// A row of a spreadsheet that has one for each slot, and some for repeaters.
+type SheetRow =
+  | channel
+  | numbered_channel
+  | numbered_gap
+  | empty_cells
+  | empty_line
+  | spaces
+  | repeater
+
+test "however a radio's slots are written out, each channel keeps its slot or the list is refused" (
+  rows: List<SheetRow>,
+  has_headings: Bool,
+) {
+  var lines: List<Text> = [
+    if has_headings { "Name,RX,RX tone,TX,TX tone,Kind,Slot" } else { "TOP,155" },
+  ]
+  var slot = if has_headings { 0 } else { 1 }
+  var slots: List<Int> = if has_headings { [] } else { [1] }
+  var blanks = List<Int>(), misleading = List<Int>()
+  for row in rows {
+    is_numbered = row is :numbered_channel | :numbered_gap
+    if is_numbered and not has_headings { continue }
+
+    if row != :repeater { slot += 1 }
+    if row is :channel | :numbered_channel { slots.push(slot) }
+    lines.push(match row {
+      :channel => "A,155,,155,,locked"
+      :numbered_channel => "A,155,,155,,locked,{slot}"
+      :numbered_gap => ",,,,,,{slot}"
+      :empty_cells => ",,,"
+      :empty_line => ""
+      :spaces => "  "
+      :repeater => "Peak,168,,170,,repeater"
+    })
+
+    if row is :empty_cells | :empty_line | :spaces { blanks.push(lines.size) }
+    if row == :channel { misleading += blanks }
+    if row == :channel or is_numbered { blanks.clear() }
+  }
+
+  for separator in [",", ";", "\t"] {
+    for ending in ["\n", "\r\n", "\r"] {
+      found = read_visitors(lines.join(ending).replace(",", separator))
+      expect found.problems != [] or found.channels.map(listed => listed.number) == slots
+      expect found.problems.map(problem => Int(problem.line)) == misleading
+    }
+  }
+}
