@@ -22,13 +22,38 @@ pub fn Listing.is_usable(self) -> Bool {
   not @channels.is_empty() and @problems.is_empty()
 }
 
-// A list's lines, apart from its headings. If it has a `stop`, nothing below that could be trusted.
+// A list's lines, apart from its headings and any blank ones that start it. If it has a `stop`,
+// nothing below that could be trusted.
 data Sheet { rows: List<Row> = [], ignored_headings: List<Text> = [], stop: Problem? = none }
 
 pub fn read(text: Str) -> Listing { read_sheet(sheet_of(text)) }
 
 // In the visitors' list, a channel's number is its slot in the radio.
-pub fn read_visitors(text: Str) -> Listing { read(text) }
+pub fn read_visitors(text: Str) -> Listing {
+  sheet = sheet_of(text)
+  var listing = read_sheet(sheet)
+  listing.problems += misleading_blanks(sheet.rows)
+  listing.problems.sort_by(problem => problem.line)
+  listing
+}
+
+// A blank row may or may not be an empty slot, which matters if a channel is counted on from it.
+fn misleading_blanks(rows: [Row]) -> List<Problem> {
+  reason = "This blank row might be an empty slot. Remove the row, or number the slots."
+  var found = List<Problem>(), blanks = List<Problem>()
+  for row in rows {
+    if row.is_blank() {
+      blanks.push(Problem { line: row.line, reason })
+    } else if row.has_number() {
+      blanks.clear()
+    } else if not blanks.is_empty() and row.is_channel() {
+      found += blanks
+      blanks.clear()
+    }
+  }
+
+  found
+}
 
 fn read_sheet(sheet: Sheet) -> Listing {
   // No line is passed over, and no cell of one.
@@ -86,7 +111,9 @@ fn sheet_of(text: Str) -> Sheet {
   separator = separator_of(text)
   leniency = csv.Leniency { quotes: :allow_bare, trim_around_quotes: true }
   repaired = csv.repair(text, separator, leniency)
-  var reader = csv.reader(repaired, separator), sheet = Sheet {}, layout = columns.usual()
+  var reader =
+    csv.reader_with_blank_lines(repaired.strip_prefix("\u{feff}") else repaired, separator)
+  var sheet = Sheet {}, layout = columns.usual(), has_started = false
   loop {
     has_row = reader.next() catch e {
       return sheet.stopped(e.line, "Check the quotation marks from here on.")
@@ -105,6 +132,9 @@ fn sheet_of(text: Str) -> Sheet {
     }
 
     cells = reader.row.map(cell => "{unicode.trim(csv.unescape_formula(cell))}")
+    has_started = has_started or cells.any(cell => cell != "")
+    if not has_started { continue }
+
     if columns.is_heading_row(cells) {
       layout = columns.read(cells) catch e { return sheet.stopped(reader.line, e.reason) }
       sheet.ignored_headings += layout.unused_headings()

@@ -439,3 +439,19 @@ test "however a radio's slots are written out, each channel keeps its slot or th
     }
   }
 }
+
+fn visitors_problems(text: Str) -> List<Int> {
+  read_visitors(text).problems.map(it => Int(it.line))
+}
+
+test visitors_problems {
+  "\n,,\n  \nA,155\nB,156\n\n"          => []
+  "\u{feff}\n\nName,RX,TX\nA,155"       => []
+  "\u{feff}\"A\",155\n\nB,156"          => [2]
+  "Name,RX,TX\n\nA,155"                 => [2]
+  "A,155\n\nName,RX,TX\nB,156"          => [2]
+  "A,155,,,,,\"Div A\n\nDiv B\"\nB,156" => []
+  "A,155,,,,,\"Div A\nDiv B\"\n\nB,156" => [3]
+  "A,15e\n\nB,15e\nC,157"               => [1, 2, 3]
+  "Slot,Name,RX,TX\n\n2,A,15e\n,B,156"  => [3]
+}

@@ -20,7 +20,7 @@ pub fn Row.read(self, after: Int) -> Content {
     listed.number == after + 1
   }
 
-  if @cells.all(cell => cell == "") { return :blank }
+  if @is_blank() { return :blank }
   if @has_only(:number) { return :empty_slot(@number(after)) }
 
   @require_nothing_hidden()
@@ -49,6 +49,15 @@ pub fn Row.read(self, after: Int) -> Content {
 
   channel = Channel { name, tuning, purpose: @purpose(), is_locked: kind == :locked }
   :channel(Listed { number: @number(after), channel })
+}
+
+pub fn Row.is_blank(self) -> Bool { @cells.all(cell => cell == "") }
+
+pub fn Row.has_number(self) -> Bool { @cell(:number) != "" }
+
+pub fn Row.is_channel(self) -> Bool {
+  content = @read(after: 0) catch _ { return false }
+  content is :channel(_)
 }
 
 // Every cell that isn't blank agrees with the content, which has no setting or lock of its own.

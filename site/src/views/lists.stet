@@ -131,6 +131,7 @@ view FormatHelp() {
         "Paste cells from a spreadsheet or form ICS 205, or type one channel to a line: "
         <code>"Name, RX, RX tone, TX, TX tone, Kind, Use"</code>
         ". With a row of headings, the columns can be in any order, and a Slot column can leave gaps. "
+        "A blank row doesn't leave one. "
         "To have a column passed over, call it " <code>"Unused"</code> "."
       </li>
       <li>
