@@ -1,4 +1,9 @@
+import json
 import test_tabs { css, open_tab }
+import ./rules/air { Receiver, Repeater, Signal, Tuning }
+import ./rules/channel { Channel }
+import ./rules/job { Agency, Job, Plan }
+import ./rules/radio { Change }
 import ./views/helpers { open_at, open_job }
 
 with test_tabs
@@ -71,4 +76,31 @@ test "two tabs can't each empty one of the crew's two links to an emergency chan
   second.click("Edit slot 2: B")
   first.click("Empty the slot")
   expect second.is_disabled("Empty the slot")
+}
+
+test "a saved job that has a tone which isn't standard still opens" {
+  set_time_limit(120s)
+  rx = Receiver { frequency: 156_000_000, tone: :ctcss(1100) }
+  tx = Signal { frequency: 156_000_000, tone: :ctcss(1100) }
+  odd = Channel { name: "ODD", tuning: Tuning { rx, tx } }
+  saved = Job {
+    visitors: Agency { list: "A, 155, , 155" },
+    host: Agency { list: "ODD, 156, 110.0, 156, 110.0" },
+    plan: Plan {
+      changes: [Change { slot: 2, before: none, after: odd }],
+      not_needed: [odd],
+      assumed: [Repeater { name: "Peak", input: rx, output: tx }],
+    },
+  }
+
+  tab = open_tab("/")
+  tab.store(:local, "fire-radio-job", json.encode(saved))
+  tab.reload()
+  tab.click("Lists")
+  expect tab.has_text(css(".side-host .problems"), "“110.0” isn't a standard tone.")
+  tab.type("Host agency's list", "ODD, 156, 110.9, 156, 110.9")
+  tab.click("Print")
+  expect tab.texts(css(".changes tbody tr")) == ["2 Add ODD 156.0000 110.0 156.0000 110.0 Empty"]
+  tab.click("Settle")
+  expect tab.is_visible("Reprogram slot 2")
 }

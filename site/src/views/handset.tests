@@ -94,6 +94,8 @@ test "the form refuses what a list would, so that the download can be read back"
   (label, text, reason) = each(
     ("Name", "\u{a0}", "The channel needs a name."),
     ("Use", " locked", "looks like a tone or a lock"),
+    ("RX tone", "110.0", "RX tone “110.0” isn't a standard tone."),
+    ("TX tone", "110.0", "TX tone “110.0” isn't a standard tone."),
     ("TX (MHz)", "", "There's a TX tone but no TX frequency."),
   )
 

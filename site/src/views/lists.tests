@@ -100,3 +100,15 @@ test "a blank row that can't move a channel is passed over" {
   tab.click("Settle")
   expect tab.texts(css(".gaps h3")) == ["TAC 1"] and tab.is_visible("Add in slot 2")
 }
+
+test "a number that isn't a standard tone is reported in either list" {
+  set_time_limit(120s)
+  list = "CMD, 170.9, 168.7, 110.9\nTAC,168.05,110.0,168.05,110.0"
+  tab = open_job("Lists", list, list)
+  for side in ["visitors", "host"] {
+    expect tab.texts(css(".side-{side} .problems li")) == [
+      "Line 1: RX tone “168.7” isn't a standard tone. Correct it, or move it if it's a frequency.",
+      "Line 2: RX tone “110.0” isn't a standard tone. Correct it, or move it if it's a frequency.",
+    ]
+  }
+}
