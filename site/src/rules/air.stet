@@ -19,6 +19,10 @@ pub data Repeater is Json { name: Text, input: Receiver, output: Signal }
 // another.
 pub type Route = List<Repeater>
 
+pub fn Tuning.has_standard_tones(self) -> Bool {
+  @rx.tone.is_standard() and (@tx?.tone else :off).is_standard()
+}
+
 pub fn Receiver.hears(self, signal: Signal) -> Bool {
   claim if @frequency != signal.frequency { not result }
   claim if @tone != :off and @tone != signal.tone { not result }

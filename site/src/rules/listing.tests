@@ -455,3 +455,30 @@ test visitors_problems {
   "A,15e\n\nB,15e\nC,157"               => [1, 2, 3]
   "Slot,Name,RX,TX\n\n2,A,15e\n,B,156"  => [3]
 }
+
+const standard_tones = """
+  67.0 69.3 71.9 74.4 77.0 79.7 82.5 85.4 88.5 91.5 94.8 97.4 100.0 103.5 107.2 110.9 114.8
+  118.8 123.0 127.3 131.8 136.5 141.3 146.2 150.0 151.4 156.7 159.8 162.2 165.5 167.9 171.3
+  173.8 177.3 179.9 183.5 186.2 189.9 192.8 196.6 199.5 203.5 206.5 210.7 218.1 225.7 229.1
+  233.6 241.8 250.3 254.1
+  """
+
+test "of all the numbers that could be tones, just the 51 standard ones are, in each form" {
+  standard = standard_tones.words().list()
+  expect standard.size == 51
+  for tenths in 590..=2610 {
+    number = "{tenths / 10}.{tenths % 10}"
+    var forms: List<Text> = [number, "{number}0", "PL {number}", "{number} Hz"]
+    if tenths % 10 == 0 { forms.push("{tenths / 10}") }
+    for form in forms {
+      found = read("A,155,{form},155\nB,155,,155,{form}")
+      tones =
+        found.channels.map(it => settings_of(it.channel.tuning)).map(it => (it.rx_tone, it.tx_tone))
+      if standard.has(number) {
+        expect tones == [(number, "none"), ("none", number)]
+      } else {
+        expect found.problems.size == 2
+      }
+    }
+  }
+}

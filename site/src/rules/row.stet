@@ -136,6 +136,8 @@ spec fn describes(column: Column, cell: Str, name: Str, tuning: Tuning) -> Bool 
 
 // Reads a channel's settings, from a list or from a form. A blank TX means that it only receives.
 pub fn read_tuning(settings: Settings) -> Tuning {
+  claim if succeeds { result.has_standard_tones() }
+
   rx = Receiver {
     frequency: read_frequency(settings.rx, "RX"),
     tone: read_tone(settings.rx_tone, "RX"),

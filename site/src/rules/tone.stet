@@ -10,6 +10,18 @@ pub type Code = Int where 0 <= it < 512
 pub type Tone = off | ctcss(Pitch) | dcs(Code) | inverted_dcs(Code)
 pub Tone is Json
 
+const standard_pitches: List<Pitch> = [
+  670, 693, 719, 744, 770, 797, 825, 854, 885, 915, 948, 974, 1000, 1035, 1072, 1109, 1148, 1188,
+  1230, 1273, 1318, 1365, 1413, 1462, 1500, 1514, 1567, 1598, 1622, 1655, 1679, 1713, 1738, 1773,
+  1799, 1835, 1862, 1899, 1928, 1966, 1995, 2035, 2065, 2107, 2181, 2257, 2291, 2336, 2418, 2503,
+  2541,
+]
+
+// Only these can be entered, but a job that was saved earlier may hold any pitch.
+pub fn Tone.is_standard(self) -> Bool {
+  if self is :ctcss(pitch) { standard_pitches.has(pitch) } else { true }
+}
+
 type Hertz = Decimal(1)
 
 const words_for_off: List<Text> = ["", "none", "csq", "carrier", "off", "n/a", "-", "0", "0.0"]
