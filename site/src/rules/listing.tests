@@ -1,6 +1,7 @@
 import random
 import ./air { Receiver, Signal, Tuning }
 import ./channel { Channel, settings_of }
+import ./helpers { standard_tone, with_standard_tones }
 import ./tone { Tone }
 
 fn summary(text: Str) -> List<Text> {
@@ -232,7 +233,8 @@ test "whatever one column is called, the list is read exactly or is refused" (
   seed: u32,
 ) {
   channels = List.filled_by(sketches.size, at => {
-    (tuning, is_locked) = sketches[at]
+    (drawn, is_locked) = sketches[at]
+    tuning = with_standard_tones(drawn)
     Listed { number: 9 - at * 2, channel: Channel { name: "TAC {at}", tuning, is_locked } }
   })
 
@@ -309,9 +311,10 @@ type Dittos = List<(Bool, Bool, Bool)> where 1 <= it.size <= 4
 
 test "wherever ditto marks stand in for notes, the list is read exactly or is refused" (
   dittos: Dittos,
-  tuning: Tuning,
+  drawn: Tuning,
   seed: u32,
 ) {
+  tuning = with_standard_tones(drawn)
   channels = List.filled_by(dittos.size, at => {
     Listed { number: at + 1, channel: Channel { name: "TAC {at}", tuning, is_locked: true } }
   })
@@ -344,6 +347,8 @@ test "a TX frequency isn't taken for an RX tone when a comma is left out" {
   line = each(
     "TAC 2, 168.2000, 168.2000",
     "TAC 3, 168.6, 168.6",
+    "TAC 4, 151.4000, 151.4000, 110.9",
+    "TAC 5, 151.4, 151.4",
     "CMD, 170.9750, 168.7000, 110.9, 110.9",
   )
 
@@ -368,7 +373,9 @@ test "a line that lacks a blank cell, or has one too many, is read exactly or is
   tones: (Tone, Tone),
   is_locked: Bool,
 ) {
-  for (rx_tone, tx_tone) in [tones, (Tone.off, tones.1), (Tone.off, Tone.off)] {
+  standard = (standard_tone(tones.0), standard_tone(tones.1))
+  pairs = [tones, standard, (Tone.off, tones.1), (Tone.off, standard.1), (Tone.off, Tone.off)]
+  for (rx_tone, tx_tone) in pairs {
     tuning = Tuning {
       rx: Receiver { frequency: rx * 100_000, tone: rx_tone },
       tx: Signal { frequency: tx * 100_000, tone: tx_tone },

@@ -157,9 +157,18 @@ pub fn read_tuning(settings: Settings) -> Tuning {
   Tuning { rx, tx: Signal { frequency: read_frequency(settings.tx, "TX"), tone } }
 }
 
-// The four settings, as they're shown anywhere, are accepted and mean what they were made from.
+// The four settings mean exactly this tuning, and are accepted unless a tone isn't standard.
+pub spec fn spell(settings: Settings, tuning: Tuning) -> Bool {
+  describes(:rx, settings.rx, "", tuning)
+    and describes(:rx_tone, settings.rx_tone, "", tuning)
+    and describes(:tx, settings.tx, "", tuning)
+    and describes(:tx_tone, settings.tx_tone, "", tuning)
+    and (if tuning.has_standard_tones() { read_tuning(settings) returns found and found == tuning })
+}
+
+// That's so wherever a tuning is shown.
 pub proof fn tuning_reads_back(tuning: Tuning) {
-  claim read_tuning(settings_of(tuning)) == tuning
+  claim spell(settings_of(tuning), tuning)
 
   frequency.reads_back(tuning.rx.frequency)
   tone.reads_back(tuning.rx.tone)
@@ -183,6 +192,13 @@ fn read_frequency(text: Str, direction: Str) -> Frequency {
 fn read_tone(text: Str, direction: Str) -> Tone {
   found = tone.read(text)
     else fail Unreadable { reason: "{direction} tone “{text}” isn't a tone such as 110.9 or D023." }
+  if not found.is_standard() {
+    fail Unreadable {
+      reason: "{direction} tone “{text}” isn't a standard tone. "
+        + "Correct it, or move it if it's a frequency.",
+    }
+  }
+
   if found != :off and is_written_as_a_frequency(text) {
     fail Unreadable {
       reason: "{direction} tone “{text}” looks like a frequency. "
@@ -193,14 +209,14 @@ fn read_tone(text: Str, direction: Str) -> Tone {
   found
 }
 
-// 168.2000 has a tone's value, but nobody writes a tone with more digits than 110.90 has.
+// 156.7000 has a tone's value, but nobody writes a tone with more digits than 110.90 has.
 fn is_written_as_a_frequency(text: Str) -> Bool {
   claim if result { text.size > 6 }
 
   text.trim().size > 6 and frequency.read(text) is not none
 }
 
-// "TAC 3, 168.6, 168.6" stops short of its TX, at a tone that's also in the VHF band.
+// "TAC 3, 151.4, 151.4" stops short of its TX, at a tone that's also in the VHF band.
 fn Row.may_end_in_tx(self) -> Bool {
   (@layout.columns.find(:tx) else 0) >= @cells.size
     and frequency.read(@cell(:rx_tone)) is some(hertz)

@@ -43,10 +43,7 @@ pub Line is fields.Fields
 
 // Someone who keys in the line's four settings gets exactly this channel's.
 spec fn Line.shows(self, slot: Int, channel: Channel) -> Bool {
-  @slot == slot
-    and @name == channel.name
-    and row.read_tuning(@settings) returns tuning
-    and tuning == channel.tuning
+  @slot == slot and @name == channel.name and row.spell(@settings, channel.tuning)
 }
 
 spec fn Line.is_for(self, change: Change) -> Bool {
@@ -135,6 +132,7 @@ fn cells_of(listed: Listed) -> List<Text> {
 // A line of the file is accepted, as the same slot, name, frequencies, tones and lock.
 pub proof fn line_reads_back(listed: Listed, line: Size, after: Int) {
   require 1 <= listed.number <= 999 and listed.channel.name != ""
+  require listed.channel.tuning.has_standard_tones()
   require not row.looks_like_a_setting(listed.channel.purpose)
   claim Row { line, cells: cells_of(listed), layout: columns.downloaded() }.read(after)
       is :channel(found)

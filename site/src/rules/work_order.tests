@@ -1,5 +1,6 @@
 import unicode
 import ./air { Tuning }
+import ./helpers { with_standard_tones }
 
 fn task_between(before: Str, after: Str) -> Task {
   task_for(Change {
@@ -21,11 +22,12 @@ test "each change is named for what has to be entered" {
 test "the finished list reads back from its file" (tunings: List<(Tuning, Bool)>) {
   name = each("TAC 1", "A, \"B\"; C", "=SUM(1)", ", and B", "Cañón\t2")
   channels = List.filled_by(tunings.size, at => {
-    (tuning, is_locked) = tunings[at]
+    (drawn, is_locked) = tunings[at]
+    tuning = with_standard_tones(drawn)
     Listed { number: at * 2 + 1, channel: Channel { name, tuning, purpose: name, is_locked } }
   })
 
-  expect listing.read(to_csv(channels)) == listing.Listing { channels }
+  expect listing.read_visitors(to_csv(channels)) == listing.Listing { channels }
 }
 
 // This covers what the proof doesn't, which is the file's quoting and its row of headings.
@@ -33,10 +35,11 @@ test "no name or purpose makes the file read back as something else" (sketches: 
   channels = List.filled_by(sketches.size, at => {
     it = sketches[at]
     (name, purpose) = (unicode.trim("{it.name}{at}"), unicode.trim(it.purpose))
-    Listed { number: 999 - at, channel: Channel { ..it, name, purpose } }
+    tuning = with_standard_tones(it.tuning)
+    Listed { number: 999 - at, channel: Channel { ..it, name, purpose, tuning } }
   })
 
-  found = listing.read(to_csv(channels))
+  found = listing.read_visitors(to_csv(channels))
   expect found.channels.all(listed => channels.has(listed))
 
   // A note that looks like a setting, or like another line, may be refused but never misread.
