@@ -489,3 +489,12 @@ test "of all the numbers that could be tones, just the 51 standard ones are, in 
     }
   }
 }
+
+test "a NAC isn't read as an analog tone" {
+  (headings, line) = ("Name,RX,RX NAC,TX,TX NAC", "P25,168.05,100,168.05,100")
+  expect reasons("{headings}\n{line}")
+    == ["2: Only analog FM can be traced, and “100” under “RX NAC” means that this is digital."]
+  expect summary("{headings}\nP25,168.05,,168.05,") == ["1 P25 168.0500/none 168.0500/none"]
+  expect summary("{headings.replace("NAC", "Tone/NAC")}\n{line}")
+    == ["1 P25 168.0500/100.0 168.0500/100.0"]
+}
