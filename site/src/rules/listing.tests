@@ -498,3 +498,35 @@ test "a NAC isn't read as an analog tone" {
   expect summary("{headings.replace("NAC", "Tone/NAC")}\n{line}")
     == ["1 P25 168.0500/100.0 168.0500/100.0"]
 }
+
+test "however a NAC's heading is written, its line is digital unless it says that there's none" {
+  heading = each("RX NAC", "TXNAC", "nac", "Receive NAC (hex)", "TX NAC code", "RX NAC decode")
+  (cell, is_digital) = each(
+    ("100", true),
+    ("110.9", true),
+    ("D023", true),
+    ("$293", true),
+    ("F7E", true),
+    ("", false),
+    ("CSQ", false),
+    ("None", false),
+    ("-", false),
+  )
+
+  for text in [
+    "Name,RX,TX,{heading}\nA,155,155,{cell}",
+    "Name,RX,RX tone,TX,TX tone,{heading}\nA,155,,155,,{cell}",
+  ] {
+    if is_digital {
+      expect read(text).channels == []
+      expect read(text).problems.map(it => (it.line, it.reason.contains("digital"))) == [(2, true)]
+    } else {
+      expect summary(text) == ["1 A 155.0000/none 155.0000/none"]
+    }
+  }
+}
+
+test "a heading that names a tone beside the NAC holds tones" {
+  heading = each("RX Tone/NAC", "RX NAC or tone", "RX CTCSS/NAC", "RX PL/NAC", "RX Guard/NAC")
+  expect summary("Name,RX,TX,{heading}\nA,155,155,100") == ["1 A 155.0000/100.0 155.0000/none"]
+}
