@@ -11,6 +11,8 @@ pub type Column =
   | kind
   | locked
   | mode
+  // A digital channel's access code, so a line that has one is refused.
+  | nac
   | purpose
   // Its heading is about something that isn't compared, such as power.
   | ignored
@@ -27,7 +29,9 @@ pub type Layout { pub readonly columns: List<Column>, pub readonly headings: Lis
     }
   }
 
-pub fn may_repeat(column: Column) -> Bool { column is :ignored | :unknown | :purpose | :mode }
+pub fn may_repeat(column: Column) -> Bool {
+  column is :ignored | :unknown | :purpose | :mode | :nac
+}
 
 // The order of the columns in a list that has no headings.
 pub fn usual() -> Layout {
@@ -67,10 +71,8 @@ pub data Unreadable { reason: Text }
 const receive_words: List<Text> = ["rx", "receive", "rcv"]
 const transmit_words: List<Text> = ["tx", "transmit", "xmit"]
 
-const tone_words = words_of(
-  "tone tones ctc ctcss cxcss dcs dtcs pl tpl dpl qt dqt cg guard nac code squelch "
-    + "encode decode enc dec"
-)
+const analog_tone_words = words_of("tone tones ctc ctcss cxcss dcs dtcs pl tpl dpl qt dqt cg guard")
+const tone_words = analog_tone_words + words_of("nac code squelch encode decode enc dec")
 
 // Only a column that's about one of these is passed over. "Unused" lets any column be made one.
 const other_subjects = words_of(
@@ -121,6 +123,7 @@ pub fn read(headings: [Text]) -> Layout {
 fn column_for(heading: Str) -> Column {
   words = words_of(heading)
   if is_about_something_else(words) { return :ignored }
+  if words.has("nac") and not words.any(word => analog_tone_words.has(word)) { return :nac }
 
   receives = words.any(word => receive_words.has(word))
   transmits = words.any(word => transmit_words.has(word))

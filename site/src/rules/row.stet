@@ -129,6 +129,7 @@ spec fn describes(column: Column, cell: Str, name: Str, tuning: Tuning) -> Bool 
     }
     :tx_tone => tone.read(cell) == (tuning.tx?.tone else :off)
     :mode => is_analog(cell)
+    :nac => tone.read(cell) == Tone.off
     :purpose | :ignored => not looks_like_a_setting(cell)
     :number | :kind | :locked | :unknown => false
   }
@@ -305,6 +306,10 @@ fn Row.require_nothing_hidden(self) {
       :mode if not is_analog(cell) => fail Unreadable {
         reason: "Only analog FM can be traced, and this mode is “{cell}”.",
       }
+      :nac if tone.read(cell) != Tone.off => fail Unreadable {
+        reason: "Only analog FM can be traced, and “{cell}” under “{@layout.headings[at]}” means "
+          + "that this is digital.",
+      }
       else => {}
     }
   }
@@ -317,7 +322,8 @@ spec fn Row.hides_nothing_at(self, at: Size) -> Bool {
   cell == ""
     or (column != :unknown
       and (if column is :purpose | :ignored { not looks_like_a_setting(cell) })
-      and (if column == :mode { is_analog(cell) }))
+      and (if column == :mode { is_analog(cell) })
+      and (if column == :nac { tone.read(cell) == Tone.off }))
 }
 
 // There's no telling a tone, a slot or a lock from anything else without its heading.
