@@ -92,9 +92,13 @@ view SlotMenu(host: Channel, radio: Radio, is_only_way: Bool) {
       <menus.MenuItem disabled={kept_for is not none} on.click={planning.program(slot, host)}>
         if planning.entries.first_where(entry => entry.slot == slot) is some(entry) {
           <span>"{slot} · {entry.channel.name}"</span>
-          <small class="loss" class.two-way={not entry.partners.is_empty()}>
-            if kept_for is some(names) { "Kept for {names}" } else { {entry.audience()} }
-          </small>
+          if kept_for is some(names) {
+            <small class="loss kept">"Kept for {names}"</small>
+          } else {
+            <small class="loss" class.two-way={not entry.partners.is_empty()}>
+              {entry.audience()}
+            </small>
+          }
         } else {
           <span>"{slot} · Empty"</span>
         }
