@@ -109,12 +109,7 @@ pub proof fn is_printed(radio: Radio, not_needed: [Channel], scene: Scene, name:
   claim of(radio, not_needed, scene).names().has(name) == is_missing
   claim of(radio, not_needed, scene).notes().any(note => note.names.has(name)) == is_missing
 
-  found = of(radio, not_needed, scene)
-  prove every host: Listed {
-    found.is_unreached(host) == (scene.hosts.has(host) and is_unlinked(host, radio, scene))
-  }
-
-  names_the_unreached(found, name)
+  names_the_unreached(of(radio, not_needed, scene), name)
 }
 
 spec fn Shortfall.is_unreached(self, host: Listed) -> Bool {
