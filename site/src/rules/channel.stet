@@ -7,8 +7,24 @@ import ./frequency
 // `purpose` is what the channel is used for. A locked channel is one for emergencies.
 pub data Channel is Json { name: Text, tuning: Tuning, purpose: Text = "", is_locked: Bool = false }
 
-// A channel and its number in a list, which in the visitors' list is its slot in the radio.
-pub data Listed { number: Int, channel: Channel }
+// A channel and its number in a list, which in the visitors' list is its slot in the radio. Each
+// zone has its own numbers, and `zone` is empty where none is named.
+pub data Listed { number: Int, channel: Channel, zone: Text = "" }
+
+// Tells it from every other channel of its list.
+pub fn Listed.id(self) -> Text {
+  if @zone == "" { "{@number}" } else { "{@number} {@zone}" }
+}
+
+pub fn Listed.is_at(self, other: Listed) -> Bool { @number == other.number and @zone == other.zone }
+
+// The zone with this name in any case, as `zones` spells it.
+pub fn zone_named(name: Str, zones: [Text]) -> Text? {
+  claim if result is some(zone) { zones.has(zone) }
+
+  key = unicode.name_key(name)
+  zones.first_where(zone => unicode.name_key(zone) == key)
+}
 
 // Names that sound alike over the air, such as "Tac-2" and "TAC 2", have the same key.
 pub fn name_key(name: Str) -> Text {

@@ -2,6 +2,7 @@
 import ./frequency
 
 pub type Column =
+  | zone
   | number
   | name
   | rx
@@ -80,6 +81,9 @@ const other_subjects = words_of(
     + "owner agency license callsign color colour unused"
 )
 
+const zone_headings = ["zone", "zone grp", "group", "bank"]
+  .flat_map(subject => ["", " name", " no", " number"].map(ending => "{subject}{ending}"))
+
 // These can go with such a subject, as in "TX power level", and don't change it.
 const qualifiers = words_of("rx tx transmit receive name no number level list add khz w watts")
 
@@ -99,7 +103,8 @@ pub fn read(headings: [Text]) -> Layout {
   var found = List<Column>()
   for heading in headings {
     is_numbering = has_two_names and heading.equals_no_case_ascii("channel")
-    column: Column = if is_numbering { :number } else { column_for(heading) }
+    var column: Column = if is_numbering { :number } else { column_for(heading) }
+    if column == :zone and found.has(:zone) { column = :ignored }
     if column == :unknown and mentions_tone(words_of(heading)) {
       fail Unreadable {
         reason: "Call the “{heading}” column “RX tone” or “TX tone”, or remove it.",
@@ -122,6 +127,7 @@ pub fn read(headings: [Text]) -> Layout {
 
 fn column_for(heading: Str) -> Column {
   words = words_of(heading)
+  if zone_headings.has(words.join(" ")) { return :zone }
   if is_about_something_else(words) { return :ignored }
   if words.has("nac") and not words.any(word => analog_tone_words.has(word)) { return :nac }
 

@@ -2,15 +2,17 @@
 import csv
 import unicode
 import ./air { Repeater }
-import ./channel { Listed }
+import ./channel { Listed, zone_named }
 import ./columns
 import ./frequency
 import ./row { Row }
 
 pub data Problem { line: Size, reason: Text }
 
+// `zones` are in the order that they're first named, and include any that are empty.
 pub data Listing {
   channels: List<Listed> = [],
+  zones: List<Text> = [],
   repeaters: List<Repeater> = [],
   problems: List<Problem> = [],
   ignored_headings: List<Text> = [],
@@ -24,7 +26,12 @@ pub fn Listing.is_usable(self) -> Bool {
 
 // A list's lines, apart from its headings and any blank ones that start it. If it has a `stop`,
 // nothing below that could be trusted.
-data Sheet { rows: List<Row> = [], ignored_headings: List<Text> = [], stop: Problem? = none }
+data Sheet {
+  rows: List<Row> = [],
+  zones: List<Text> = [],
+  ignored_headings: List<Text> = [],
+  stop: Problem? = none,
+}
 
 pub fn read(text: Str) -> Listing { read_sheet(sheet_of(text)) }
 
@@ -33,8 +40,21 @@ pub fn read_visitors(text: Str) -> Listing {
   sheet = sheet_of(text)
   var listing = read_sheet(sheet)
   listing.problems += misleading_blanks(sheet.rows)
+  if not sheet.zones.is_empty() {
+    listing.problems += channels_in_no_zone(sheet.rows, listing.problems)
+  }
+
   listing.problems.sort_by(problem => problem.line)
   listing
+}
+
+fn channels_in_no_zone(rows: [Row], reported: [Problem]) -> List<Problem> {
+  reason = "This channel is above the first zone. Say which zone it's in."
+  rows
+    .filter(
+      row => row.zone == "" and row.is_channel() and not reported.any(it => it.line == row.line)
+    )
+    .map(row => Problem { line: row.line, reason })
 }
 
 // A blank row may or may not be an empty slot, which matters if a channel is counted on from it.
@@ -70,29 +90,29 @@ fn read_sheet(sheet: Sheet) -> Listing {
     any row in sheet.rows { row.says(:repeater(repeater)) }
   }
 
-  var listing = Listing { ignored_headings: sheet.ignored_headings }, last_slot = 0
+  var listing = Listing { zones: sheet.zones, ignored_headings: sheet.ignored_headings }
+  var last_slots = Map<Text, Int>()
   for at, row in sheet.rows {
     // Stating this keeps the proof quick.
     invariant every done in sheet.rows[..at] {
       listing.problems.any(problem => problem.line == done.line) or listing.holds(done)
     }
 
-    content = row.read(after: last_slot) catch e {
+    content = row.read(after: last_slots.get(row.zone) else 0) catch e {
       listing.problems.push(Problem { line: row.line, reason: e.reason })
       continue
     }
 
     match content {
       :blank => {}
-      :empty_slot(slot) => last_slot = slot
+      :empty_slot(slot) => last_slots[row.zone] = slot
       :repeater(repeater) => listing.repeaters.push(repeater)
-      :channel(listed) => if listing.channels.first_where(it => it.number == listed.number)
-          is some(earlier) {
+      :channel(listed) => if listing.channels.first_where(it => it.is_at(listed)) is some(earlier) {
         reason = "Number {listed.number} already belongs to {earlier.channel.name}."
         listing.problems.push(Problem { line: row.line, reason })
       } else {
         listing.channels.push(listed)
-        last_slot = listed.number
+        last_slots[row.zone] = listed.number
       }
     }
   }
@@ -139,9 +159,20 @@ fn sheet_of(text: Str) -> Sheet {
       layout = columns.read(cells) catch e { return sheet.stopped(reader.line, e.reason) }
       sheet.ignored_headings += layout.unused_headings()
     } else {
-      sheet.rows.push(Row { line: reader.line, cells, layout: copy layout })
+      sheet.add(Row { line: reader.line, cells, layout: copy layout })
     }
   }
+}
+
+// A row that names no zone continues the one above.
+fn Sheet.add(edit self, take row: Row) {
+  row.zone = @rows.last()?.zone else ""
+  if row.named_zone() is some(name) and name != row.zone {
+    row.zone = zone_named(name, @zones) else name
+    if not @zones.has(row.zone) { @zones.push(row.zone) }
+  }
+
+  @rows.push(row)
 }
 
 fn Sheet.stopped(take self, line: Size, reason: Str) -> Sheet {

@@ -40,7 +40,7 @@ test "form ICS 205 can be pasted from a spreadsheet" {
     "{headings}\r\n1\t4\tTactical\tTAC 1\tDiv A, B\t168.0500 N\tCSQ\t168.0500 N\t123\tA\tHigh\r\n"
   expect summary(text) == ["4 TAC 1 168.0500/none 168.0500/123.0"]
   expect read(text).channels[0].channel.purpose == "Tactical · Div A, B"
-  expect read(text).ignored_headings == ["Zone Grp.", "TX power"]
+  expect read(text).ignored_headings == ["TX power"] and read(text).zones == ["1"]
 }
 
 test "a repeater listens on its RX, sends on its TX, and takes no slot" {
@@ -121,7 +121,7 @@ test "a column that's empty, or about something else, is passed over and named" 
     + "2,A,155,155,100,12.5,Yes,7,x,,"
   expect summary(text) == ["1 A 155.0000/none 155.0000/none"]
   expect read(text).ignored_headings
-    == ["Zone #", "TX Power (W)", "Bandwidth", "Scan", "Unused", "Unused", "Site"]
+    == ["TX Power (W)", "Bandwidth", "Scan", "Unused", "Unused", "Site"]
 }
 
 test "a shared or impossible slot, a digital mode and an open quote are refused" {
@@ -316,7 +316,8 @@ test "wherever ditto marks stand in for notes, the list is read exactly or is re
 ) {
   tuning = with_standard_tones(drawn)
   channels = List.filled_by(dittos.size, at => {
-    Listed { number: at + 1, channel: Channel { name: "TAC {at}", tuning, is_locked: true } }
+    channel = Channel { name: "TAC {at}", tuning, is_locked: true }
+    Listed { number: at + 1, channel, zone: "Div A" }
   })
 
   var lines: List<List<Text>> = [Field.all.map(it => "{it.heading}") + ["Zone", "Use", "Remarks"]]
@@ -529,4 +530,85 @@ test "however a NAC's heading is written, its line is digital unless it says tha
 test "a heading that names a tone beside the NAC holds tones" {
   heading = each("RX Tone/NAC", "RX NAC or tone", "RX CTCSS/NAC", "RX PL/NAC", "RX Guard/NAC")
   expect summary("Name,RX,TX,{heading}\nA,155,155,100") == ["1 A 155.0000/100.0 155.0000/none"]
+}
+
+fn places(listing: Listing) -> List<Text> {
+  listing.channels.map(it => "{it.zone} {it.number} {it.channel.name}")
+}
+
+test "each heading for the zone is understood, and only the first such column is used" {
+  heading = each("Zone", "Zone Grp.", "GROUP", "bank") + each("", " Name", " No.", " Number", " #")
+  found = read_visitors("Zone scan,{heading},Name,RX,TX,Zone\nyes,A,CREW,155,155,B")
+  expect places(found) == ["A 1 CREW"] and found.problems == []
+  expect found.ignored_headings == ["Zone scan", "Zone"]
+}
+
+test "a blank cell continues the zone above, and a repeater's is passed over" {
+  found = read_visitors("""
+    Group,Name,RX,RX tone,TX,TX tone,Kind
+    A,CREW,163.7125,,163.7125
+    ,TAC 1,168.05,,168.05
+    B,TAC 2,168.2,,168.2
+    Z,Bald Peak,168.7,110.9,170.975,,repeater
+    ,CMD,170.975,,168.7,110.9
+    A,GUARD,168.625,,168.625,110.9,locked
+    """)
+  expect places(found) == ["A 1 CREW", "A 2 TAC 1", "B 1 TAC 2", "B 2 CMD", "A 3 GUARD"]
+  expect found.zones == ["A", "B"] and found.problems == []
+}
+
+// The zones of a visitors' list that has these lines below its headings, and the lines reported.
+fn zones_and_problems(lines: Str) -> (List<Text>, List<Int>) {
+  text = "Zone,Slot,Name,RX,RX tone,TX,TX tone,Kind\n{lines}"
+  (read_visitors(text).zones, visitors_problems(text))
+}
+
+test zones_and_problems {
+  "A,1,CREW,163.7125,,163.7125\na,1,TAC 1,168.05,,168.05" => (["A"], [3])
+  ",1,CREW,163.7125,,163.7125\nA,2,TAC 1,168.05,,168.05" => (["A"], [2])
+  "A,1,CREW,163.7125,,163.7125\nB,1"     => (["A", "B"], [])
+  ",1,X,155\n,1,Y,156\nA,1"              => (["A"], [2, 3])
+  ",1,X,155\nZ,,Peak,168,,170,,repeater" => ([], [])
+  "Cañón,1,X,155\nCAÑÓN,2,Y,156"         => (["Cañón"], [])
+  "1-1,1,X,155\n11,1,Y,156"              => (["1-1", "11"], [])
+  "A,1,X,155\nB,1,Y,15e\n,1,Z,157"       => (["A", "B"], [3])
+  "A,1,X,155\n\nB,,Y,156"                => (["A", "B"], [3])
+  "A,1,X,155\n\nB,1,Y,156"               => (["A", "B"], [])
+  "A\n,,X,155"                           => (["A"], [2])
+  "110.9,1,X,155\nlocked,1"              => (["110.9", "locked"], [2, 3])
+  "A,1,X,155\n\"\"\"\",2,Y,156"          => (["A", "\""], [3])
+}
+
+type ZoneCell = blank | north | north_in_capitals | south
+type ZonedRow = channel | numbered_channel | empty_slot | repeater
+
+test "however zones are interleaved, each is numbered as it would be in a list of its own" (
+  rows: List<(ZoneCell, ZonedRow)>,
+) {
+  headings = "Slot,Name,RX,TX,Kind"
+  var text = "Zone,{headings}\nNorth,1", zone = "North"
+  var alone = Map.of(["North", "South"], name => ("{name}", "{headings}"))
+  alone["North"] += "\n1"
+  for at, (cell, kind) in rows {
+    line = match kind {
+      :channel => ",C{at},155"
+      :numbered_channel => "{at * 2 + 2},C{at},155"
+      :empty_slot => "{at * 2 + 2}"
+      :repeater => ",Peak,168,170,repeater"
+    }
+
+    if kind != :repeater and cell != :blank {
+      zone = if cell == :south { "South" } else { "North" }
+    }
+
+    text += "\n{["", "north", "NORTH", "South"][Int(cell)]},{line}"
+    alone[zone] += "\n{line}"
+  }
+
+  found = read_visitors(text)
+  expect found.problems == [] and found.channels.all(it => found.zones.has(it.zone))
+  for name, list in alone {
+    expect found.channels.filter(it => it.zone == name)
+      == read(list).channels.map(it => Listed { ..it, zone: name })
+  }
 }

@@ -5,15 +5,15 @@ import ./columns { Column, Layout, Unreadable }
 import ./frequency { Frequency }
 import ./tone { Tone }
 
-// A line's cells, and what each of them holds.
-pub data Row { line: Size, cells: List<Text>, layout: Layout }
+// A line's cells, and what each of them holds. Its `zone` may have been named by a line above.
+pub data Row { line: Size, cells: List<Text>, layout: Layout, zone: Text = "" }
 
-// A spreadsheet has a row for an empty slot, with nothing in it but its number.
+// A spreadsheet has a row for an empty slot, with nothing in it but its number and zone.
 pub type Content = blank | empty_slot(Int) | channel(Listed) | repeater(Repeater)
 
 type Kind = channel | locked | repeater
 
-// `after` is the last slot above this line, which a channel with no number of its own follows.
+// `after` is the last slot above this line in its zone, which a channel with no number follows.
 pub fn Row.read(self, after: Int) -> Content {
   claim if succeeds { @says(result) }
   claim if succeeds and result is :channel(listed) and @lacks(:number) {
@@ -21,9 +21,10 @@ pub fn Row.read(self, after: Int) -> Content {
   }
 
   if @is_blank() { return :blank }
-  if @has_only(:number) { return :empty_slot(@number(after)) }
 
   @require_nothing_hidden()
+  if @is_empty_slot() { return :empty_slot(@number(after)) }
+
   (name, kind) = (@cell(:name), @kind())
   tuning = read_tuning(Settings {
     rx: @cell(:rx),
@@ -48,12 +49,18 @@ pub fn Row.read(self, after: Int) -> Content {
   }
 
   channel = Channel { name, tuning, purpose: @purpose(), is_locked: kind == :locked }
-  :channel(Listed { number: @number(after), channel })
+  :channel(Listed { number: @number(after), channel, zone: @zone })
 }
 
 pub fn Row.is_blank(self) -> Bool { @cells.all(cell => cell == "") }
 
 pub fn Row.has_number(self) -> Bool { @cell(:number) != "" }
+
+// A repeater is in no zone, so its cell is passed over.
+pub fn Row.named_zone(self) -> Text? {
+  name = @cell(:zone)
+  if name == "" or @cell(:kind).lower_ascii() == "repeater" { none } else { name }
+}
 
 pub fn Row.is_channel(self) -> Bool {
   content = @read(after: 0) catch _ { return false }
@@ -65,7 +72,7 @@ pub spec fn Row.says(self, content: Content) -> Bool {
   (every at, cell in @cells { cell == "" or agrees(@layout.column_at(at), cell, content) })
     and match content {
       :channel(listed) =>
-        @invents_nothing_in(listed.channel.tuning) and (if listed.channel.is_locked { @has_lock() })
+        @invents_nothing_in(listed.channel.tuning) and (if listed.channel.is_locked { @has_lock() }) and listed.zone == @zone
       :repeater(it) =>
         @invents_nothing_in(Tuning { rx: it.input, tx: it.output }) and not @lacks(:kind)
       :blank | :empty_slot(_) => true
@@ -80,7 +87,9 @@ spec fn Row.has_lock(self) -> Bool {
 }
 
 pub spec fn Row.is_vacant(self) -> Bool {
-  every at, cell in @cells { cell == "" or @layout.column_at(at) == :number }
+  every at, cell in @cells {
+    cell == "" or @layout.column_at(at) == :number or (@layout.column_at(at) == :zone and not @lacks(:number))
+  }
 }
 
 spec fn Row.lacks(self, column: Column) -> Bool {
@@ -98,7 +107,7 @@ spec fn Row.invents_nothing_in(self, tuning: Tuning) -> Bool {
 spec fn agrees(column: Column, cell: Str, content: Content) -> Bool {
   match content {
     :blank => false
-    :empty_slot(slot) => column == :number and cell.to_int() == slot
+    :empty_slot(slot) => (column == :number and cell.to_int() == slot) or (column == :zone and can_name_a_zone(cell))
     :channel(listed) => match column {
       :number => cell.to_int() == listed.number
       :kind => if is_lock_word(cell) {
@@ -131,6 +140,7 @@ spec fn describes(column: Column, cell: Str, name: Str, tuning: Tuning) -> Bool 
     :mode => is_analog(cell)
     :nac => tone.read(cell) == Tone.off
     :purpose | :ignored => not looks_like_a_setting(cell)
+    :zone => can_name_a_zone(cell)
     :number | :kind | :locked | :unknown => false
   }
 }
@@ -237,12 +247,12 @@ fn Row.cell(self, column: Column) -> Text {
   @cells.get(at) else ""
 }
 
-fn Row.has_only(self, column: Column) -> Bool {
+fn Row.is_empty_slot(self) -> Bool {
   for at, cell in @cells {
-    if cell != "" and @layout.column_at(at) != column { return false }
+    if cell != "" and @layout.column_at(at) is not :number | :zone { return false }
   }
 
-  true
+  @has_number()
 }
 
 // A purpose can be spread over several columns.
@@ -303,6 +313,7 @@ fn Row.require_nothing_hidden(self) {
     match @layout.column_at(at) {
       :unknown => fail Unreadable { reason: @why_unknown(at) }
       :purpose | :ignored => require_plain_note(cell, @layout.headings[at])
+      :zone => require_zone_name(cell, @layout.headings[at])
       :mode if not is_analog(cell) => fail Unreadable {
         reason: "Only analog FM can be traced, and this mode is “{cell}”.",
       }
@@ -322,6 +333,7 @@ spec fn Row.hides_nothing_at(self, at: Size) -> Bool {
   cell == ""
     or (column != :unknown
       and (if column is :purpose | :ignored { not looks_like_a_setting(cell) })
+      and (if column == :zone { can_name_a_zone(cell) })
       and (if column == :mode { is_analog(cell) })
       and (if column == :nac { tone.read(cell) == Tone.off }))
 }
@@ -343,6 +355,22 @@ pub fn require_plain_note(note: Str, heading: Str) {
     }
   }
 }
+
+// A ditto mark would start a zone of its own, and leave slots of the one above looking empty.
+pub fn require_zone_name(name: Str, heading: Str) {
+  claim succeeds == can_name_a_zone(name)
+
+  require_plain_note(name, heading)
+  if is_ditto_mark(name) {
+    fail Unreadable { reason: "A ditto mark can't name a zone. Write the name out." }
+  }
+}
+
+pub spec fn can_name_a_zone(name: Str) -> Bool {
+  not looks_like_a_setting(name) and not is_ditto_mark(name)
+}
+
+fn is_ditto_mark(cell: Str) -> Bool { cell is "\"" | "“" | "”" }
 
 // "D1" and "100" could be tones, but are far likelier to be a division and a unit.
 pub fn looks_like_a_setting(note: Str) -> Bool {

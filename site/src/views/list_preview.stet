@@ -6,8 +6,10 @@ import ../rules/channel { Listed, Settings, settings_of }
 import ../rules/job { Side }
 import ./tables
 
-data Line { number: Int, name: Text, settings: Settings, is_locked: Bool, is_locked_in_list: Bool }
+data Line { id: Text, zone: Text, number: Int, name: Text, settings: Settings, is_locked: Bool, is_locked_in_list: Bool }
 Line is fields.Fields
+
+const zone_column = column("zone", "Zone", sortable: false)
 
 const columns: List<Column> = [
   column("number", "#", sortable: false),
@@ -19,11 +21,14 @@ const columns: List<Column> = [
 pub view ListPreview(side: Side) {
   live listing = desk.listing_of(side)
   live lines = lines_of(@listing.channels, if side == :host { desk.hosts } else { desk.visitors })
-  live table = data_table.table(@lines, line => "{line.number}", columns, tables.whole(@lines.size))
+  live has_zones = @lines.any(line => line.zone != "")
+  live shown: List<Column> = if @has_zones { [zone_column] + columns } else { columns }
+  live table = data_table.table(@lines, line => line.id, @shown, tables.whole(@lines.size))
 
   <p class="count">
     "Read as {@lines.size.with_noun("channel", "channels")} and "
     "{@listing.repeaters.size.with_noun("repeater", "repeaters")}"
+    if not @listing.zones.is_empty() { ", in {@listing.zones.size.with_noun("zone", "zones")}" }
   </p>
   if not @lines.is_empty() {
     <data_table.Table
@@ -54,6 +59,8 @@ fn lines_of(as_pasted: [Listed], with_locks: [Listed]) -> List<Line> {
   List.filled_by(as_pasted.size, at => {
     channel = with_locks[at].channel
     Line {
+      id: with_locks[at].id(),
+      zone: with_locks[at].zone,
       number: with_locks[at].number,
       name: channel.name,
       settings: settings_of(channel.tuning),
