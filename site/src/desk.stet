@@ -19,7 +19,7 @@ live visitor_text = @current.visitors.list
 live host_text = @current.host.list
 live locked_names = @current.locked_names
 pub live visitor_listing = listing.read_visitors(@visitor_text)
-pub live host_listing = listing.read(@host_text)
+pub live host_listing = listing.read_host(@host_text)
 
 pub live visitors = job.with_locks(@visitor_listing.channels, @locked_names)
 pub live hosts = @host_listing.channels

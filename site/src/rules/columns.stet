@@ -81,8 +81,9 @@ const other_subjects = words_of(
     + "owner agency license callsign color colour unused"
 )
 
-const zone_headings = ["zone", "zone grp", "group", "bank"]
-  .flat_map(subject => ["", " name", " no", " number"].map(ending => "{subject}{ending}"))
+const zone_headings = ["zone", "zone grp", "group", "bank"].flat_map(
+  subject => ["", " name", " no", " number"].map(ending => "{subject}{ending}")
+)
 
 // These can go with such a subject, as in "TX power level", and don't change it.
 const qualifiers = words_of("rx tx transmit receive name no number level list add khz w watts")

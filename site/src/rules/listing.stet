@@ -2,7 +2,7 @@
 import csv
 import unicode
 import ./air { Repeater }
-import ./channel { Listed, zone_named }
+import ./channel { Channel, Listed, name_key, zone_named }
 import ./columns
 import ./frequency
 import ./row { Row }
@@ -34,6 +34,47 @@ data Sheet {
 }
 
 pub fn read(text: Str) -> Listing { read_sheet(sheet_of(text)) }
+
+// The host's zones only keep its numbers apart.
+pub fn read_host(text: Str) -> Listing {
+  listing = read(text)
+  Listing { ..listing, channels: counted_once(listing.channels), zones: [] }
+}
+
+// A channel that's in several zones counts as first listed, and is locked if any of them is.
+fn counted_once(channels: [Listed]) -> List<Listed> {
+  // No channel is lost, and no lock.
+  claim every listed in channels {
+    any kept in result {
+      are_twins(kept, listed) and (if listed.channel.is_locked { kept.channel.is_locked })
+    }
+  }
+
+  // Nor is either made up.
+  claim every kept in result {
+    any listed in channels {
+      are_twins(kept, listed) and kept.channel.is_locked == listed.channel.is_locked
+    }
+  }
+
+  keyed = channels.map(listed => (name_key(listed.channel.name), listed))
+  var found = List<Listed>()
+  for (key, listed) in keyed {
+    twins = keyed.filter(it => it.0 == key and it.1.channel.tuning == listed.channel.tuning)
+    if twins.all(it => it.1.zone == listed.zone) {
+      found.push(listed)
+    } else if twins[0].1 == listed {
+      is_locked = twins.any(it => it.1.channel.is_locked)
+      found.push(Listed { ..listed, channel: Channel { ..listed.channel, is_locked } })
+    }
+  }
+
+  found
+}
+
+spec fn are_twins(a: Listed, b: Listed) -> Bool {
+  a.channel.tuning == b.channel.tuning and a.channel.is_named_like(b.channel)
+}
 
 // In the visitors' list, a channel's number is its slot in the radio.
 pub fn read_visitors(text: Str) -> Listing {

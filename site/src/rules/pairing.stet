@@ -112,7 +112,7 @@ pub fn compare(visitors: [Listed], hosts: [Listed], on_air: [Repeater]) -> List<
 }
 
 pub fn is_linked(host: Listed, pairs: [Pair]) -> Bool {
-  pairs.any(pair => pair.host.number == host.number and pair.is_two_way())
+  pairs.any(pair => pair.host.is_at(host) and pair.is_two_way())
 }
 
 // `talkable` leaves out the host's channels that only receive, since nobody can talk on those.

@@ -71,8 +71,9 @@ pub fn Row.is_channel(self) -> Bool {
 pub spec fn Row.says(self, content: Content) -> Bool {
   (every at, cell in @cells { cell == "" or agrees(@layout.column_at(at), cell, content) })
     and match content {
-      :channel(listed) =>
-        @invents_nothing_in(listed.channel.tuning) and (if listed.channel.is_locked { @has_lock() }) and listed.zone == @zone
+      :channel(listed) => @invents_nothing_in(listed.channel.tuning)
+        and (if listed.channel.is_locked { @has_lock() })
+        and listed.zone == @zone
       :repeater(it) =>
         @invents_nothing_in(Tuning { rx: it.input, tx: it.output }) and not @lacks(:kind)
       :blank | :empty_slot(_) => true
@@ -88,7 +89,9 @@ spec fn Row.has_lock(self) -> Bool {
 
 pub spec fn Row.is_vacant(self) -> Bool {
   every at, cell in @cells {
-    cell == "" or @layout.column_at(at) == :number or (@layout.column_at(at) == :zone and not @lacks(:number))
+    cell == ""
+      or @layout.column_at(at) == :number
+      or (@layout.column_at(at) == :zone and not @lacks(:number))
   }
 }
 
@@ -107,7 +110,8 @@ spec fn Row.invents_nothing_in(self, tuning: Tuning) -> Bool {
 spec fn agrees(column: Column, cell: Str, content: Content) -> Bool {
   match content {
     :blank => false
-    :empty_slot(slot) => (column == :number and cell.to_int() == slot) or (column == :zone and can_name_a_zone(cell))
+    :empty_slot(slot) =>
+      (column == :number and cell.to_int() == slot) or (column == :zone and can_name_a_zone(cell))
     :channel(listed) => match column {
       :number => cell.to_int() == listed.number
       :kind => if is_lock_word(cell) {

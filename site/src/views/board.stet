@@ -30,7 +30,7 @@ pub view Board(visitors: [Listed], hosts: [Listed], pairs: [Pair], focused: Focu
       preserveAspectRatio="none"
       aria-hidden="true"
     >
-      for pair in pairs key (pair.visitor.number, pair.host.number) {
+      for pair in pairs key (pair.visitor.number, pair.host.id()) {
         <Wire
           pair={pair}
           left={middle_of(pair.visitor, visitors)}
@@ -52,8 +52,7 @@ pub view Board(visitors: [Listed], hosts: [Listed], pairs: [Pair], focused: Focu
 }
 
 fn middle_of(listed: Listed, channels: [Listed]) -> Int {
-  row = channels.find_where(other => other.number == listed.number)
-    else panic("a pair's channels are listed")
+  row = channels.find_where(other => other.is_at(listed)) else panic("a pair's channels are listed")
   row * row_height + row_height / 2
 }
 
@@ -71,13 +70,13 @@ fn best_class(pairs: [Pair]) -> Literal {
 
 view Jacks(side: Side, channels: [Listed], pairs: [Pair], focused: Focus, on.pick: Focus) {
   <ol class="jacks side-{side.name}">
-    for listed in channels key listed.number {
-      own_pairs = pairs.filter(pair => pair.on(side).number == listed.number)
+    for listed in channels key listed.id() {
+      own_pairs = pairs.filter(pair => pair.on(side).is_at(listed))
       <li class={best_class(own_pairs)}>
         <button
           class="plain jack"
-          aria-pressed={focused.on(side) == listed.number}
-          on.click={on.pick(focused.moved_to(side, listed.number, own_pairs))}
+          aria-pressed={focused.is_on(side, listed)}
+          on.click={on.pick(focused.moved_to(side, listed, own_pairs))}
         >
           <span class="slot">"{listed.number}"</span>
           <span class="name">{listed.channel.name}</span>

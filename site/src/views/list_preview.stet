@@ -6,7 +6,16 @@ import ../rules/channel { Listed, Settings, settings_of }
 import ../rules/job { Side }
 import ./tables
 
-data Line { id: Text, zone: Text, number: Int, name: Text, settings: Settings, is_locked: Bool, is_locked_in_list: Bool }
+data Line {
+  id: Text,
+  zone: Text,
+  number: Int,
+  name: Text,
+  settings: Settings,
+  is_locked: Bool,
+  is_locked_in_list: Bool,
+}
+
 Line is fields.Fields
 
 const zone_column = column("zone", "Zone", sortable: false)

@@ -49,7 +49,7 @@ view Gaps(title: Str, gaps: [Gap], radio: Radio) {
     <section class="card gaps">
       <h2>{title}</h2>
       <ul class="todo">
-        for gap in gaps key gap.host.number { <GapRow gap={gap} radio={radio}/> }
+        for gap in gaps key gap.host.id() { <GapRow gap={gap} radio={radio}/> }
       </ul>
     </section>
   }
@@ -91,7 +91,7 @@ view SetAside() {
   <section class="card set-aside">
     <h2>"Not needed by this crew"</h2>
     <ul class="todo">
-      for host in planning.set_aside key host.number {
+      for host in planning.set_aside key host.id() {
         <li>
           <h3>{host.channel.name}</h3>
           <button

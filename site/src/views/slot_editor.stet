@@ -36,8 +36,8 @@ pub view SlotEditor(radio: Radio, slot: Int, on.close) {
     none
   }
 
-  fn copy_from(number: Int?) {
-    host = desk.hosts.first_where(listed => listed.number == number) else return
+  fn copy_from(id: Str) {
+    host = desk.hosts.first_where(listed => listed.id() == id) else return
     @copied = host.channel
     (@name, @purpose, @settings) =
       (host.channel.name, host.channel.purpose, settings_of(host.channel.tuning))
@@ -59,10 +59,10 @@ pub view SlotEditor(radio: Radio, slot: Int, on.close) {
       }
       <label>
         "Copy from the host"
-        <select value="" on.change={copy_from(value.to_int())}>
+        <select value="" on.change={copy_from(value)}>
           <option value="">"Choose a channel…"</option>
-          for host in desk.hosts key host.number {
-            <option value="{host.number}">{host.channel.name}</option>
+          for host in desk.hosts key host.id() {
+            <option value={host.id()}>{host.channel.name}</option>
           }
         </select>
       </label>

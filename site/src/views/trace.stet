@@ -9,22 +9,22 @@ import ../rules/tracing
 import ./focus { Focus }
 
 pub view TracePanel(visitors: [Listed], hosts: [Listed], focused: Focus, on.pick: Focus) {
-  visitor = visitors.first_where(listed => listed.number == focused.visitor) else return
-  host = hosts.first_where(listed => listed.number == focused.host) else return
+  visitor = visitors.first_where(listed => focused.is_on(:visitors, listed)) else return
+  host = hosts.first_where(listed => focused.is_on(:host, listed)) else return
 
   <section id="trace" class="card stack" aria-label="Trace">
     <div class="pickers">
       <Picker
         side={:visitors}
         channels={visitors}
-        number={focused.visitor}
-        on.pick={on.pick(Focus { ..focused, visitor: value })}
+        chosen={visitor}
+        on.pick={on.pick(focused.set_to(:visitors, value))}
       />
       <Picker
         side={:host}
         channels={hosts}
-        number={focused.host}
-        on.pick={on.pick(Focus { ..focused, host: value })}
+        chosen={host}
+        on.pick={on.pick(focused.set_to(:host, value))}
       />
     </div>
     <Direction caller={:visitors} from={visitor} to={host}/>
@@ -32,12 +32,16 @@ pub view TracePanel(visitors: [Listed], hosts: [Listed], focused: Focus, on.pick
   </section>
 }
 
-view Picker(side: Side, channels: [Listed], number: Int, on.pick: Int) {
+view Picker(side: Side, channels: [Listed], chosen: Listed, on.pick: Listed) {
+  fn pick(id: Str) {
+    on.pick(channels.first_where(listed => listed.id() == id) else return)
+  }
+
   <label class="side-{side.name}">
     if side == :host { "Host's channel" } else { "Visitors' channel" }
-    <select value={number} on.change={on.pick(value)}>
-      for listed in channels key listed.number {
-        <option value="{listed.number}">"{listed.number} · {listed.channel.name}"</option>
+    <select value={chosen.id()} on.change={pick(value)}>
+      for listed in channels key listed.id() {
+        <option value={listed.id()}>"{listed.number} · {listed.channel.name}"</option>
       }
     </select>
   </label>
