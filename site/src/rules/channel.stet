@@ -18,12 +18,11 @@ pub fn Listed.id(self) -> Text {
 
 pub fn Listed.is_at(self, other: Listed) -> Bool { @number == other.number and @zone == other.zone }
 
-// The zone with this name in any case, as `zones` spells it.
-pub fn zone_named(name: Str, zones: [Text]) -> Text? {
-  claim if result is some(zone) { zones.has(zone) }
+pub fn is_same_zone(a: Str, b: Str) -> Bool { unicode.name_key(a) == unicode.name_key(b) }
 
-  key = unicode.name_key(name)
-  zones.first_where(zone => unicode.name_key(zone) == key)
+// The zone with this name, as `zones` spells it.
+pub fn zone_named(name: Str, zones: [Text]) -> Text? {
+  zones.first_where(zone => is_same_zone(zone, name))
 }
 
 // Names that sound alike over the air, such as "Tac-2" and "TAC 2", have the same key.

@@ -18,10 +18,12 @@ pub data Listing {
   ignored_headings: List<Text> = [],
 }
 
+pub fn Listing.is_empty(self) -> Bool { @channels.is_empty() and @zones.is_empty() }
+
 pub fn Listing.is_usable(self) -> Bool {
   claim if result { @problems.is_empty() }
 
-  not @channels.is_empty() and @problems.is_empty()
+  not @is_empty() and @problems.is_empty()
 }
 
 // A list's lines, apart from its headings and any blank ones that start it. If it has a `stop`,

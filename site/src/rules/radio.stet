@@ -1,4 +1,5 @@
-// The visitors' radio. Every finished list is one of these, so it keeps the two rules below.
+// The incident zone of the visitors' radio. Every finished list is one of these, so it keeps the
+// two rules below.
 import json { Json }
 import ./channel { Channel, Listed }
 
@@ -37,7 +38,7 @@ pub fn load(channels: [Listed], slot_count: Size) -> Radio? {
   Radio { arrived: slots, slots }
 }
 
-spec fn fits(channels: [Listed], slot_count: Size) -> Bool {
+pub spec fn fits(channels: [Listed], slot_count: Size) -> Bool {
   every at in 0..channels.size {
     1 <= channels[at].number <= slot_count
       and every earlier in 0..at { channels[earlier].number != channels[at].number }
