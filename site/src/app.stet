@@ -5,13 +5,15 @@ import widgets/tabs
 import widgets/toasts
 import widgets/tooltips
 import ./desk
+import ./planning
 import ./rules/job { Job }
 import ./steps { Step }
 import ./views/compare { Compare }
 import ./views/lists { Lists }
 import ./views/printing { Printing }
-import ./views/settle { Settle }
+import ./views/settle { Settle, UndoAndRedo }
 import ./views/with_radio { WithRadio }
+import ./views/zone_picker { ZonePicker }
 
 const config = site.Config { base: "./" }
 
@@ -25,13 +27,18 @@ view Page() {
         </p>
       }
       <ExampleNotice/>
+      <ZonePicker/>
       <tabs.Panel id="steps" class="step">
         match steps.current {
           :lists => <Lists/>
           :compare => <Compare/>
-          :settle => <WithRadio>
-            view ready(radio) { <Settle radio={radio}/> }
-          </WithRadio>
+          :settle => {
+            // Undoing the pick of a zone can leave no radio, and that has to be redoable.
+            if planning.finished is none and desk.history.can_redo() { <UndoAndRedo/> }
+            <WithRadio>
+              view ready(radio) { <Settle radio={radio}/> }
+            </WithRadio>
+          }
           :print => <WithRadio>
             view ready(radio) { <Printing radio={radio}/> }
           </WithRadio>

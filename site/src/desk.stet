@@ -2,9 +2,10 @@
 import storage
 import extra/undo
 import ./rules/air { Repeater }
-import ./rules/job { Job, LostMarks, Plan, Side, SlotCount }
+import ./rules/job { Job, LostMarks, Plan, Side, SlotCount, ZoneCount }
 import ./rules/listing { Listing }
 import ./rules/pairing
+import ./rules/zones
 
 pub var history = undo.History<Plan>.new()
 
@@ -21,10 +22,16 @@ live locked_names = @current.locked_names
 pub live visitor_listing = listing.read_visitors(@visitor_text)
 pub live host_listing = listing.read_host(@host_text)
 
-pub live visitors = job.with_locks(@visitor_listing.channels, @locked_names)
+pub live incident_zone = @current.incident_zone(@visitor_listing)
+
+pub live visitors_in_all_zones = job.with_locks(@visitor_listing.channels, @locked_names)
+
+pub live visitors =
+  @incident_zone.map(zone => zones.channels_in(zone, @visitors_in_all_zones)) else []
+
 pub live hosts = @host_listing.channels
 
-pub live has_both_lists = not @visitors.is_empty() and not @hosts.is_empty()
+pub live has_both_lists = not @visitor_listing.is_empty() and not @hosts.is_empty()
 pub live problem_count = @visitor_listing.problems.size + @host_listing.problems.size
 
 // A mark's line may only be unreadable for now.
@@ -58,6 +65,8 @@ pub fn set_name(side: Side, name: Str) { @saved.change(it => it.agency(side).nam
 pub fn set_list(side: Side, text: Str) { @saved.change(it => it.agency(side).list = text) }
 
 pub fn set_slot_count(count: SlotCount) { @saved.change(it => it.slot_count = count) }
+
+pub fn set_zone_count(count: ZoneCount?) { @saved.change(it => it.zone_count = count) }
 
 pub fn set_locked(name: Str, is_locked: Bool) {
   @saved.change(it => it.set_locked(name, is_locked))

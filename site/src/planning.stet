@@ -9,6 +9,7 @@ import ./rules/lifeline
 import ./rules/pairing
 import ./rules/radio { Radio }
 import ./rules/shortfall { Shortfall }
+import ./rules/zones { Choice }
 
 live plan = desk.current.plan
 
@@ -40,6 +41,10 @@ pub live gaps = @missing.gaps
 pub live set_aside = @missing.set_aside
 pub live misnomers = advice.misnomers(@pairs, @gaps, @scene)
 pub live suggestions = advice.suggestions(@gaps, @misnomers)
+
+pub fn pick_zone(zone: Choice) {
+  if desk.incident_zone != zone.name { desk.decide(@plan.picking(zone)) }
+}
 
 pub fn accept_suggestions() {
   var next = copy @finished else return
@@ -78,4 +83,7 @@ pub fn restore(slot: Int) {
 
 pub fn forget_outdated() { keep(@finished else return) }
 
-fn keep(next: Radio) { desk.decide(Plan { ..@plan, changes: next.changes() }) }
+fn keep(next: Radio) {
+  zone = desk.incident_zone else panic("a radio is planned only once its zone is picked")
+  desk.decide(@plan.with_changes(zone, next.changes()))
+}

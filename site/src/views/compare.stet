@@ -9,6 +9,7 @@ import ./focus { Focus }
 import ./lost_marks { LostMarksNotice }
 import ./repeaters { Repeaters }
 import ./trace { TracePanel }
+import ./zone_picker { NoZoneYet }
 
 pub view Compare() {
   var chosen: Focus? = none
@@ -37,6 +38,11 @@ pub view Compare() {
     </p>
   }
   if not desk.lost_marks.is_empty() { <LostMarksNotice/> }
+  if desk.incident_zone is none {
+    <NoZoneYet/>
+    return
+  }
+
   <div class="row">
     <Totals tally={pairing.tally(desk.hosts, @pairs)}/>
     if not planning.changes.is_empty() {

@@ -29,7 +29,8 @@ const columns: List<Column> = [
 
 pub view ListPreview(side: Side) {
   live listing = desk.listing_of(side)
-  live lines = lines_of(@listing.channels, if side == :host { desk.hosts } else { desk.visitors })
+  live lines =
+    lines_of(@listing.channels, if side == :host { desk.hosts } else { desk.visitors_in_all_zones })
   live has_zones = @lines.any(line => line.zone != "")
   live shown: List<Column> = if @has_zones { [zone_column] + columns } else { columns }
   live table = data_table.table(@lines, line => line.id, @shown, tables.whole(@lines.size))

@@ -1,11 +1,13 @@
 .job-fields {
-  display: grid;
-  grid-template-columns: minmax(0, 22rem) minmax(0, 14rem);
+  display: flex;
+  flex-wrap: wrap;
   gap: 0.75rem 1rem;
-  align-items: end;
+  align-items: start;
 }
 
-.job-fields details { grid-column: 1 / -1 }
+.job-fields > * { flex: 0 1 14rem; min-width: 0 }
+.job-fields > label { flex-basis: 22rem }
+.job-fields details { flex-basis: 100% }
 .job-fields details ul { max-width: 60rem }
 
 .sides {

@@ -18,14 +18,30 @@ pub view Lists() {
       "Incident"
       <input value={desk.current.incident} on.input={desk.set_incident(value)}/>
     </label>
-    <label>
-      "Slots in the visitors' radios"
-      <input
-        inputmode="numeric"
-        value={desk.current.slot_count}
-        on.change={desk.set_slot_count(value)}
-      />
-    </label>
+    <div>
+      <label>
+        "Slots in the visitors' radios"
+        <input
+          inputmode="numeric"
+          aria-describedby="slots-hint"
+          value={desk.current.slot_count}
+          on.change={desk.set_slot_count(value)}
+        />
+      </label>
+      <small id="slots-hint" class="muted">"In each zone"</small>
+    </div>
+    <div>
+      <label>
+        "Zones in the visitors' radios"
+        <input
+          inputmode="numeric"
+          aria-describedby="zones-hint"
+          value={desk.current.zone_count}
+          on.change={desk.set_zone_count(value)}
+        />
+      </label>
+      <small id="zones-hint" class="muted">"Blank means just those listed"</small>
+    </div>
     <FormatHelp/>
   </div>
   <div class="sides">
@@ -133,6 +149,14 @@ view FormatHelp() {
         ". With a row of headings, the columns can be in any order, and a Slot column can leave gaps. "
         "A blank row doesn't leave one. "
         "To have a column passed over, call it " <code>"Unused"</code> "."
+      </li>
+      <li>
+        "If a radio has several zones, add a column called "
+        <code>"Zone"</code> ", "
+        <code>"Group"</code>
+        " or "
+        <code>"Bank"</code>
+        ". Each zone has its own slot numbers, and a blank cell continues the zone above."
       </li>
       <li>
         "Frequencies are in MHz. Tones look like " <code>"110.9"</code> " or " <code>"D023"</code>

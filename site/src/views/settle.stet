@@ -15,14 +15,7 @@ pub view Settle(radio: Radio) {
 
   <div class="row">
     <Totals tally={pairing.tally(desk.hosts, planning.pairs)}/>
-    <div class="row end">
-      <button class="ghost" disabled={not desk.history.can_undo()} on.click={desk.undo_decision()}>
-        <Icon name={icons.undo_2}/>"Undo"
-      </button>
-      <button class="ghost" disabled={not desk.history.can_redo()} on.click={desk.redo_decision()}>
-        <Icon name={icons.redo_2}/>"Redo"
-      </button>
-    </div>
+    <UndoAndRedo/>
   </div>
   <div class="bench">
     <Mismatches radio={radio}/>
@@ -32,4 +25,15 @@ pub view Settle(radio: Radio) {
   if @editing is some(slot) and radio.can_program(slot) {
     <SlotEditor key={slot} radio={radio} slot={slot} on.close={@editing = none}/>
   }
+}
+
+pub view UndoAndRedo() {
+  <div class="row end">
+    <button class="ghost" disabled={not desk.history.can_undo()} on.click={desk.undo_decision()}>
+      <Icon name={icons.undo_2}/>"Undo"
+    </button>
+    <button class="ghost" disabled={not desk.history.can_redo()} on.click={desk.redo_decision()}>
+      <Icon name={icons.redo_2}/>"Redo"
+    </button>
+  </div>
 }

@@ -1,11 +1,17 @@
 import ../desk
 import ../planning
+import ../rules/job { Job }
+import ../rules/listing { Listing }
 import ../rules/radio { Radio }
+import ../rules/zones
 import ../steps { BackToLists }
 import ./lost_marks { LostMarksNotice }
+import ./zone_picker { NoZoneYet }
 
 // Draws a step that needs the finished list, or says why there isn't one yet.
 pub view WithRadio(ready: view(Radio)) {
+  live misfits = misfits_of(desk.current, desk.visitor_listing)
+
   if planning.finished is some(finished) {
     if not planning.outdated.is_empty() { <Outdated/> }
     if not planning.strays.is_empty() { <Strays/> }
@@ -19,13 +25,34 @@ pub view WithRadio(ready: view(Radio)) {
     <BackToLists>"Paste both agencies' channels first."</BackToLists>
   } else if not desk.lost_marks.is_empty() {
     <LostMarksNotice/>
+  } else if not @misfits.is_empty() {
+    <BackToLists>{@misfits.join(" ")}</BackToLists>
   } else {
-    highest = desk.visitors.map(listed => listed.number).max() else 0
-    <BackToLists>
-      "The visitors' list goes up to slot {highest}, but their radios have only "
-      "{desk.current.slot_count}. Shorten the list, or correct the number of slots."
-    </BackToLists>
+    <NoZoneYet/>
   }
+}
+
+// A sentence for each thing that the radios can't hold, and what to do about it.
+fn misfits_of(job: Job, visitors: Listing) -> List<Text> {
+  var found: List<Text> = job.overfull_zones(visitors).map(zone => {
+    highest = zones.channels_in(zone, visitors.channels).map(listed => listed.number).max() else 0
+    subject = if zone == "" { "The visitors' list" } else { "The visitors' zone {zone}" }
+    "{subject} goes up to slot {highest}, but their radios have only {job.slot_count}."
+  })
+
+  if not found.is_empty() {
+    found.push("Shorten the list, or correct the number of slots.")
+  }
+
+  if job.has_too_many_zones(visitors) {
+    names = job.zone_names(visitors)
+    found.push(
+      "There are {names.size} zones ({names.join(", ")}), but the visitors' radios hold only "
+        + "{job.zone_limit(visitors)}. Do without a zone, or correct the number of zones."
+    )
+  }
+
+  found
 }
 
 view Outdated() {

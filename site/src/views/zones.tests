@@ -1,5 +1,5 @@
 import test_tabs { BrowserTab, css }
-import ./helpers { crew, on_card, open_job, tac }
+import ./helpers { crew, on_card, open_at, open_job, tac }
 
 with test_tabs
 
@@ -51,4 +51,105 @@ test "two of the host's channels with one number are counted, traced and copied 
   tab.click("Edit slot 2: empty")
   tab.type("Copy from the host", "TAC 2")
   expect tab.value("RX (MHz)") == "168.2000"
+}
+
+const visitors = "{head}\nCOAST,1,{crew}\nCOAST,2,{tac}\nCOAST,4,{guard}\nFIRE,1,{tac_2}"
+const host = "{tac}\n{tac_2}\nAIR {guard}"
+
+fn open_zone(zone: Str, visitor_list: Str, host_list: Str, slots: Int = 4) -> BrowserTab {
+  tab = open_job("Settle", visitor_list, host_list, slots: slots)
+  tab.type("Incident zone", zone)
+  tab
+}
+
+// Fills in a field under Lists, and comes back to Settle.
+fn enter(tab: BrowserTab, label: Str, text: Str) {
+  tab.click("Lists")
+  tab.type(label, text)
+  tab.click("Settle")
+}
+
+fn slots_of(tab: BrowserTab) -> List<Text> { tab.texts(css(".handset .name")) }
+
+test "nothing is compared, settled or printed until one of several zones is picked" {
+  set_time_limit(120s)
+  tab = open_job("Lists", visitors, host, slots: 4)
+  expect tab.count(css(".problems")) == 0
+  for step in ["Print", "Settle", "Compare"] {
+    tab.click(step)
+    expect tab.count(css(".no-zone")) == 1 and tab.count(css(".totals, .sheet")) == 0
+  }
+
+  tab.type("Incident zone", "FIRE")
+  expect linked(tab) == "1 of 3" and tab.texts(css(".jacks.side-visitors .name")) == ["TAC 2"]
+}
+
+test "a lone zone is picked automatically, and keeps its plan when it's picked from two" {
+  set_time_limit(120s)
+  tab = open_job("Settle", "{head}\nA,1,{crew}", tac, slots: 2)
+  tab.click("Add in slot 2")
+  enter(tab, "Visiting crew's list", "{head}\nA,1,{crew}\nB,1")
+  expect tab.count(css(".no-zone")) == 1
+  tab.type("Incident zone", "A")
+  expect slots_of(tab) == ["CREW", "TAC 1"]
+  tab.click("Undo")
+  expect tab.value("Incident zone") == "" and tab.count(css(".no-zone")) == 1
+  tab.click("Redo")
+  expect slots_of(tab) == ["CREW", "TAC 1"]
+}
+
+test "an empty zone can be picked and compared" {
+  set_time_limit(120s)
+  tab = open_zone("B", "{head}\nA,1,{crew}\nB,1", tac, slots: 2)
+  expect slots_of(tab) == ["Empty", "Empty"] and tab.is_visible("Add in slot 1")
+  tab.click("Compare")
+  tab.click(css(".side-host .jack"))
+  expect linked(tab) == "0 of 1"
+}
+
+test "a new zone needs room and a name of its own, and too many zones stop the planning" {
+  set_time_limit(120s)
+  tab = open_zone("FIRE", visitors, host)
+  expect not tab.is_visible("Start the zone")
+  enter(tab, "Zones in the visitors' radios", "2")
+  expect not tab.is_visible("Start the zone") and linked(tab) == "1 of 3"
+  enter(tab, "Zones in the visitors' radios", "1")
+  expect tab.has_text(css(".empty"), "2 zones (COAST, FIRE), but the visitors' radios hold only 1.")
+
+  enter(tab, "Zones in the visitors' radios", "3")
+  for name in [" ", "110.9", "coast"] {
+    tab.type("New zone's name", name)
+    expect tab.is_disabled("Start the zone")
+  }
+
+  expect tab.is_visible("The list already has a zone COAST.")
+  tab.type("New zone's name", " GRANITE")
+  tab.click("Start the zone")
+  expect tab.value("Incident zone") == "GRANITE" and tab.is_visible("0 of 4 slots used, 0 changed")
+  enter(tab, "Zones in the visitors' radios", "")
+  expect tab.has_text(
+    css(".empty"),
+    "(COAST, FIRE, GRANITE), but the visitors' radios hold only 2.",
+  )
+}
+
+test "another zone that doesn't fit stops the planning, and is named" {
+  set_time_limit(120s)
+  expect open_zone("FIRE", visitors, host, slots: 3).texts(css(".empty p")) == [
+    "The visitors' zone COAST goes up to slot 4, but their radios have only 3. "
+      + "Shorten the list, or correct the number of slots.",
+  ]
+}
+
+test "a job that was saved before zones keeps its plan, unless its list has several" {
+  set_time_limit(120s)
+  saved = `{"visitors":{"list":"Zone,Name,RX,TX\nA,X,151\nSECOND,Y,152"},"host":{"list":"NEW,155"},"slot_count":3,`
+    + `"plan":{"changes":[{"slot":3,"after":{"name":"NEW","tuning":{"rx":{"frequency":155000000}}}}]}}`
+  tab = open_at("Settle")
+  tab.store(:local, "fire-radio-job", saved.replace("SECOND", "A"))
+  expect slots_of(tab) == ["X", "Y", "NEW"]
+  tab.store(:local, "fire-radio-job", saved.replace("SECOND", "B"))
+  expect tab.count(css(".no-zone")) == 1
+  tab.type("Incident zone", "A")
+  expect slots_of(tab) == ["X", "Empty", "Empty"] and tab.count(css(".outdated")) == 0
 }
