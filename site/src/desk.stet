@@ -24,6 +24,12 @@ pub live host_listing = listing.read_host(@host_text)
 
 pub live incident_zone = @current.incident_zone(@visitor_listing)
 
+pub live zone_title: Text? = if @incident_zone is some(zone) and zone != "" {
+  "Zone {zone}"
+} else {
+  none
+}
+
 pub live visitors_in_all_zones = job.with_locks(@visitor_listing.channels, @locked_names)
 
 pub live visitors =

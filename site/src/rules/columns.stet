@@ -43,7 +43,14 @@ pub fn usual() -> Layout {
 }
 
 // The columns of the finished list's file.
-pub fn downloaded() -> Layout {
+pub fn downloaded(has_zones: Bool) -> Layout {
+  if has_zones {
+    return Layout {
+      columns: [:zone, :number, :name, :rx, :rx_tone, :tx, :tx_tone, :kind, :purpose],
+      headings: ["Zone", "Slot", "Name", "RX", "RX tone", "TX", "TX tone", "Kind", "Use"],
+    }
+  }
+
   Layout {
     columns: [:number, :name, :rx, :rx_tone, :tx, :tx_tone, :kind, :purpose],
     headings: ["Slot", "Name", "RX", "RX tone", "TX", "TX tone", "Kind", "Use"],

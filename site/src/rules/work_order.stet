@@ -6,6 +6,7 @@ import ./columns
 import ./listing
 import ./radio { Change, Radio }
 import ./row { Row }
+import ./zones { Zone }
 
 pub table Task | label: Str {
   add          | "Add"
@@ -106,11 +107,17 @@ table note_for(is_changed: Bool, is_locked: Bool) -> Str {
 }
 
 // A file that a spreadsheet can open, and that this page can read back.
-pub fn to_csv(channels: [Listed]) -> Text {
+pub fn to_csv(all: [Zone]) -> Text {
+  has_zones = all.any(zone => zone.name != "")
   var writer = csv.Writer.for_people(',')
-  writer.write_row(columns.downloaded().headings)
-  for listed in channels {
-    writer.write_row(cells_of(listed).map(cell => guarded(cell)))
+  writer.write_row(columns.downloaded(has_zones).headings)
+  for zone in all {
+    // An empty slot keeps an empty zone in the file.
+    if has_zones and zone.channels.is_empty() { writer.write_row([guarded(zone.name), "1"]) }
+    for listed in zone.channels {
+      cells = cells_of(listed, zone: if has_zones { zone.name } else { none })
+      writer.write_row(cells.map(cell => guarded(cell)))
+    }
   }
 
   // Excel takes a file for UTF-8 only if it begins with this mark.
@@ -123,19 +130,34 @@ fn guarded(cell: Str) -> Text {
   if listing.follows_a_ditto_mark(cell, ',') { "\u{a0}{cell}" } else { cell }
 }
 
-fn cells_of(listed: Listed) -> List<Text> {
+fn cells_of(listed: Listed, zone: Text?) -> List<Text> {
   (channel, it) = (listed.channel, settings_of(listed.channel.tuning))
   kind = if channel.is_locked { "locked" } else { "" }
-  ["{listed.number}", channel.name, it.rx, it.rx_tone, it.tx, it.tx_tone, kind, channel.purpose]
+  var cells: List<Text> = [
+    "{listed.number}",
+    channel.name,
+    it.rx,
+    it.rx_tone,
+    it.tx,
+    it.tx_tone,
+    kind,
+    channel.purpose,
+  ]
+  if zone is some(name) { cells.insert(0, name) }
+  cells
 }
 
 // A line of the file is accepted, as the same slot, name, frequencies, tones and lock.
-pub proof fn line_reads_back(listed: Listed, line: Size, after: Int) {
+pub proof fn line_reads_back(listed: Listed, zone: Text?, line: Size, after: Int) {
   require 1 <= listed.number <= 999 and listed.channel.name != ""
   require listed.channel.tuning.has_standard_tones()
   require not row.looks_like_a_setting(listed.channel.purpose)
-  claim Row { line, cells: cells_of(listed), layout: columns.downloaded() }.read(after)
-      is :channel(found)
+  require if zone is some(name) { row.can_name_a_zone(name) }
+  claim Row {
+    line,
+    cells: cells_of(listed, zone),
+    layout: columns.downloaded(zone is not none),
+  }.read(after) is :channel(found)
     and found.number == listed.number
     and found.channel.name == listed.channel.name
     and found.channel.tuning == listed.channel.tuning

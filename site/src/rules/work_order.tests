@@ -27,7 +27,8 @@ test "the finished list reads back from its file" (tunings: List<(Tuning, Bool)>
     Listed { number: at * 2 + 1, channel: Channel { name, tuning, purpose: name, is_locked } }
   })
 
-  expect listing.read_visitors(to_csv(channels)) == listing.Listing { channels }
+  expect listing.read_visitors(to_csv([Zone { name: "", channels }]))
+    == listing.Listing { channels }
 }
 
 // This covers what the proof doesn't, which is the file's quoting and its row of headings.
@@ -39,7 +40,7 @@ test "no name or purpose makes the file read back as something else" (sketches: 
     Listed { number: 999 - at, channel: Channel { ..it, name, purpose, tuning } }
   })
 
-  found = listing.read_visitors(to_csv(channels))
+  found = listing.read_visitors(to_csv([Zone { name: "", channels }]))
   expect found.channels.all(listed => channels.has(listed))
 
   // A note that looks like a setting, or like another line, may be refused but never misread.
@@ -64,4 +65,23 @@ test "what a slot held is described with each setting in its own place" {
       note: "CMD, RX 170.9750 / D023I, TX 168.70625 / 110.9",
     },
   ]
+}
+
+type ZoneSketches = List<List<(Tuning, Bool)>> where 1 <= it.size <= 6
+
+test "every zone reads back from the file, even if it's empty" (sketches: ZoneSketches) {
+  names: List<Text> = ["RX", "A, \"B\"; C", "=SUM(1)", ", and B", "Cañón\t2", "1"]
+  all = List.filled_by(sketches.size, index => {
+    (name, tunings) = (names[index], sketches[index])
+    channels = List.filled_by(tunings.size, at => {
+      (drawn, is_locked) = tunings[at]
+      channel = Channel { name: "TAC", tuning: with_standard_tones(drawn), is_locked }
+      Listed { number: at * 2 + 1, channel, zone: name }
+    })
+
+    Zone { name, channels }
+  })
+
+  expect listing.read_visitors(to_csv(all))
+    == listing.Listing { channels: all.flat_map(zone => zone.channels), zones: names[..all.size] }
 }

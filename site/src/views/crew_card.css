@@ -14,6 +14,7 @@
 header { padding: 0.6rem 0.75rem; background: #111 }
 header :is(h2, p) { margin: 0; color: white }
 h2 { font-size: 1.1rem }
+.zone { font-size: 1.6rem; font-weight: 800 }
 
 ol { margin: 0; padding: 0; list-style: none }
 

@@ -11,6 +11,7 @@ pub view CrewCard() {
   <article class="crew-card light" aria-label="Crew card">
     <header>
       <h2>"Crew radio card"</h2>
+      if desk.zone_title is some(title) { <p class="zone">{title}</p> }
       <p>{desk.current.heading()}</p>
       if desk.current.has_example_list() { <p>"Made-up example"</p> }
     </header>

@@ -10,6 +10,7 @@ pub view Handset(radio: Radio, on.edit: Int) {
     <div class="case dark">
       <header>
         <h2>{desk.current.name_of(:visitors)}</h2>
+        if desk.zone_title is some(title) { <p>{title}</p> }
         <p class="usage">
           "{planning.channels.size} of {radio.slots.size} slots used, {planning.changes.size} changed"
         </p>

@@ -59,5 +59,7 @@ fn host_channels(count: Int) -> Text { count.with_noun("host channel", "host cha
 
 fn download() {
   name = "{desk.current.name_of(:visitors)} channels.csv"
-  Files.download(File([work_order.to_csv(planning.channels)], name))
+  all = desk.current.finished_zones(desk.visitor_listing, desk.host_listing)
+    else panic("this step is drawn only for a finished radio")
+  Files.download(File([work_order.to_csv(all)], name))
 }

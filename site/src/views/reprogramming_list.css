@@ -2,6 +2,7 @@
 header { padding-bottom: 0.5rem; border-bottom: 3px solid #111 }
 header :is(h2, p) { margin: 0 }
 h2 { font-size: 1.4rem }
+.zone { font-size: 1.8rem; font-weight: 800; line-height: 1.2 }
 h3 { margin: 1.1rem 0 0.2rem; font-size: 1rem; break-after: avoid }
 .notes { margin: 1rem 0 0; padding-inline-start: 1.1rem }
 .notes li { margin: 0 }

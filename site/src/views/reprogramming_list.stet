@@ -25,6 +25,7 @@ pub view ReprogrammingList(radio: Radio) {
   <article class="sheet light" aria-label="Reprogramming list">
     <header>
       <h2>"Reprogramming list"</h2>
+      if desk.zone_title is some(title) { <p class="zone">{title}</p> }
       <p>{desk.current.heading()}</p>
       if desk.current.has_example_list() {
         <p><strong>"Made-up example. Don't program a radio from it."</strong></p>

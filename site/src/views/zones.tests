@@ -153,3 +153,26 @@ test "a job that was saved before zones keeps its plan, unless its list has seve
   tab.type("Incident zone", "A")
   expect slots_of(tab) == ["X", "Empty", "Empty"] and tab.count(css(".outdated")) == 0
 }
+
+// The number and name of each slot on the sheet, which the card has to agree with.
+fn printed_slots(tab: BrowserTab) -> Text {
+  on_sheet = tab.texts(css(".finished td:nth-child(-n+2)"))
+  expect on_card(tab, ":is(.slot, .name)") == on_sheet
+  on_sheet.join(" ")
+}
+
+test "the printouts have just the incident zone, and the download has every zone" {
+  set_time_limit(120s)
+  tab = open_zone("FIRE", "{head}\nCOAST,3,{crew}\nFIRE,1,{tac_2}\nSPARE,2", tac)
+  tab.click("Add in slot 2")
+  tab.click("Print")
+  expect tab.texts(css("header .zone")) == ["Zone FIRE", "Zone FIRE"]
+  expect printed_slots(tab) == "1 TAC 2 2 TAC 1"
+  expect download(tab).lines() == [
+    "{head},Use",
+    "COAST,3,CREW,163.7125,none,163.7125,none,,",
+    "FIRE,1,TAC 2,168.2000,none,168.2000,none,,",
+    "FIRE,2,TAC 1,168.0500,none,168.0500,none,,",
+    "SPARE,1",
+  ]
+}
