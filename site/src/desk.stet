@@ -35,6 +35,7 @@ pub live visitors_in_all_zones = job.with_locks(@visitor_listing.channels, @lock
 pub live visitors =
   @incident_zone.map(zone => zones.channels_in(zone, @visitors_in_all_zones)) else []
 
+pub live elsewhere = @visitors_in_all_zones.filter(listed => @incident_zone != listed.zone)
 pub live hosts = @host_listing.channels
 
 pub live has_both_lists = not @visitor_listing.is_empty() and not @hosts.is_empty()

@@ -3,7 +3,7 @@ import ./desk
 import ./rules/advice { Scene }
 import ./rules/air { Repeater }
 import ./rules/card
-import ./rules/channel { Channel }
+import ./rules/channel { Channel, Listed }
 import ./rules/job { Plan }
 import ./rules/lifeline
 import ./rules/pairing
@@ -22,13 +22,25 @@ pub live entries = card.entries(@channels, desk.hosts, desk.on_air)
 // The saved changes that no longer apply, because the list was edited after they were planned.
 pub live outdated = @plan.changes.filter(change => not @changes.has(change))
 
-live scene = Scene { hosts: desk.hosts, on_air: desk.on_air, known: desk.repeaters }
+live scene = Scene {
+  hosts: desk.hosts,
+  on_air: desk.on_air,
+  known: desk.repeaters,
+  elsewhere: desk.elsewhere,
+  zones: desk.visitor_listing.zones,
+}
 
 pub live missing = if @finished is some(it) {
   shortfall.of(it, @plan.not_needed, @scene)
 } else {
   Shortfall {}
 }
+
+pub live missing_names = @missing.names(@scene)
+pub live missing_notes = @missing.notes(@scene)
+pub live direct_note = @missing.direct_note(@scene)
+
+pub fn slot_elsewhere(host: Listed) -> Listed? { advice.slot_elsewhere(host, @scene) }
 
 // Each is a slot and a name, as in "15 MEDICAL".
 pub live strays: List<Text> = if @finished is some(it) {

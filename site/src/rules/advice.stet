@@ -21,7 +21,15 @@ pub type Remedy =
 pub data Gap { host: Listed, remedy: Remedy, direct_slot: Int? }
 
 // The host's channels, and the repeaters that are on the air among all those that are known.
-pub data Scene { hosts: List<Listed>, on_air: List<Repeater>, known: List<Repeater> }
+// `elsewhere` has the crew's channels outside the incident zone. They and its `zones` are in list
+// order.
+pub data Scene {
+  hosts: List<Listed>,
+  on_air: List<Repeater>,
+  known: List<Repeater>,
+  elsewhere: List<Listed> = [],
+  zones: List<Text> = [],
+}
 
 pub fn Gap.slot_to_program(self) -> Int? {
   match @remedy {
@@ -113,6 +121,29 @@ pub fn settles(content: Channel?, host: Listed, scene: Scene) -> Bool {
   talks_with(content, host, scene)
     and content is some(channel)
     and not is_direct_only(channel.tuning, host.channel.tuning, scene.on_air)
+}
+
+// The lowest slot that would settle the host's channel, in the first other zone that has one.
+pub fn slot_elsewhere(host: Listed, scene: Scene) -> Listed? {
+  claim if result is some(found) {
+    scene.elsewhere.has(found) and settles(found.channel, host, scene)
+  }
+
+  claim every other in scene.elsewhere {
+    if settles(other.channel, host, scene) {
+      result is some(found)
+        and scene.rank_of(found.zone) <= scene.rank_of(other.zone)
+        and (if found.zone == other.zone { found.number <= other.number })
+    }
+  }
+
+  scene.elsewhere
+    .filter(listed => settles(listed.channel, host, scene))
+    .min_by(listed => (scene.rank_of(listed.zone), listed.number))
+}
+
+fn Scene.rank_of(self, zone: Str) -> Size {
+  @zones.find(zone) else panic("a channel's zone is listed")
 }
 
 // Whether they'd talk with every known repeater on the air.

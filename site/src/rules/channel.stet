@@ -18,6 +18,8 @@ pub fn Listed.id(self) -> Text {
 
 pub fn Listed.is_at(self, other: Listed) -> Bool { @number == other.number and @zone == other.zone }
 
+pub fn Listed.whereabouts(self) -> Text { "in zone {@zone}, slot {@number}" }
+
 pub fn is_same_zone(a: Str, b: Str) -> Bool { unicode.name_key(a) == unicode.name_key(b) }
 
 // The zone with this name, as `zones` spells it.

@@ -76,57 +76,75 @@ spec fn Shortfall.has(self, host: Listed) -> Bool {
 pub data Note { key label: Text, names: List<Text> }
 
 // The reprogramming list's notes on the channels that the crew can't talk on.
-pub fn Shortfall.notes(self) -> List<Note> {
+pub fn Shortfall.notes(self, scene: Scene) -> List<Note> {
   [
-    Note { label: "Still no two-way link", names: @unlinked_names(@gaps.map(gap => gap.host)) },
-    Note { label: "Left out as not needed", names: @unlinked_names(@set_aside) },
-    Note { label: "The host only listens on", names: names_of(@listen_only) },
+    Note {
+      label: "Still no two-way link",
+      names: @unlinked_names(@gaps.map(gap => gap.host), scene),
+    },
+    Note { label: "Left out as not needed", names: @unlinked_names(@set_aside, scene) },
+    Note { label: "The host only listens on", names: names_of(@listen_only, scene) },
   ]
 }
 
 // What the crew card lists after "You can't talk on the host's".
-pub fn Shortfall.names(self) -> List<Text> {
-  @unlinked_names(@gaps.map(gap => gap.host)) + @unlinked_names(@set_aside) + names_of(@listen_only)
+pub fn Shortfall.names(self, scene: Scene) -> List<Text> {
+  @unlinked_names(@gaps.map(gap => gap.host), scene)
+    + @unlinked_names(@set_aside, scene)
+    + names_of(@listen_only, scene)
 }
 
 // Both printouts have this note.
-pub fn Shortfall.direct_note(self) -> Note {
-  Note { label: "Direct only, not through the repeater", names: names_of(@direct_only) }
+pub fn Shortfall.direct_note(self, scene: Scene) -> Note {
+  Note { label: "Direct only, not through the repeater", names: names_of(@direct_only, scene) }
 }
 
-fn Shortfall.unlinked_names(self, hosts: [Listed]) -> List<Text> {
-  names_of(hosts.filter(host => not @direct_only.has(host)))
+fn Shortfall.unlinked_names(self, hosts: [Listed], scene: Scene) -> List<Text> {
+  names_of(hosts.filter(host => not @direct_only.has(host)), scene)
 }
 
-fn names_of(hosts: [Listed]) -> List<Text> { hosts.map(host => host.channel.name) }
+fn names_of(hosts: [Listed], scene: Scene) -> List<Text> {
+  hosts.map(host => printed_name(host, scene))
+}
+
+fn printed_name(host: Listed, scene: Scene) -> Text {
+  claim result.starts_with(host.channel.name)
+  claim if advice.slot_elsewhere(host, scene) is none { result == host.channel.name }
+
+  slot = advice.slot_elsewhere(host, scene) else return host.channel.name
+  "{host.channel.name} ({slot.whereabouts()})"
+}
 
 // Both printouts name each host channel that no slot can talk with, needed or not, and no other.
 pub proof fn is_printed(radio: Radio, not_needed: [Channel], scene: Scene, name: Text) {
   spec is_missing = any host in scene.hosts {
-    host.channel.name == name and is_unlinked(host, radio, scene)
+    printed_name(host, scene) == name and is_unlinked(host, radio, scene)
   }
 
-  claim of(radio, not_needed, scene).names().has(name) == is_missing
-  claim of(radio, not_needed, scene).notes().any(note => note.names.has(name)) == is_missing
+  claim of(radio, not_needed, scene).names(scene).has(name) == is_missing
+  claim of(radio, not_needed, scene).notes(scene).any(note => note.names.has(name)) == is_missing
 
-  names_the_unreached(of(radio, not_needed, scene), name)
+  names_the_unreached(of(radio, not_needed, scene), scene, name)
 }
 
 spec fn Shortfall.is_unreached(self, host: Listed) -> Bool {
   @has(host) and not @direct_only.has(host)
 }
 
-proof fn names_the_unreached(found: Shortfall, name: Text) {
+proof fn names_the_unreached(found: Shortfall, scene: Scene, name: Text) {
   require every host in found.listen_only { not found.direct_only.has(host) }
 
-  spec is_named = any host: Listed { found.is_unreached(host) and host.channel.name == name }
-  claim found.names().has(name) == is_named
-  claim found.notes().any(note => note.names.has(name)) == is_named
+  spec is_named = any host: Listed {
+    found.is_unreached(host) and printed_name(host, scene) == name
+  }
+
+  claim found.names(scene).has(name) == is_named
+  claim found.notes(scene).any(note => note.names.has(name)) == is_named
 }
 
 // They name each that's reached only directly in a note of its own, needed or not, and no other.
 pub proof fn direct_is_printed(radio: Radio, not_needed: [Channel], scene: Scene, name: Text) {
-  claim of(radio, not_needed, scene).direct_note().names.has(name) == any host in scene.hosts {
-    host.channel.name == name and is_only_direct(host, radio, scene)
+  claim of(radio, not_needed, scene).direct_note(scene).names.has(name) == any host in scene.hosts {
+    printed_name(host, scene) == name and is_only_direct(host, radio, scene)
   }
 }

@@ -5,8 +5,8 @@ import ../rules/card { Entry }
 
 pub view CrewCard() {
   live emergency = planning.entries.filter(entry => entry.is_emergency())
-  live missing = planning.missing.names()
-  live direct = planning.missing.direct_note()
+  live missing = planning.missing_names
+  live direct = planning.direct_note
 
   <article class="crew-card light" aria-label="Crew card">
     <header>

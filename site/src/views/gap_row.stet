@@ -3,7 +3,7 @@ import icons { Icon }
 import widgets/menus
 import ../planning
 import ../rules/advice { Gap }
-import ../rules/channel { Channel, differences }
+import ../rules/channel { Channel, Listed, differences }
 import ../rules/radio { Radio }
 
 pub view GapRow(gap: Gap, radio: Radio) {
@@ -19,6 +19,7 @@ pub view GapRow(gap: Gap, radio: Radio) {
       if gap.direct_slot is some(slot) {
         <p>"Slot {slot} talks with it only within direct range, and not through the repeater."</p>
       }
+      <Elsewhere host={gap.host}/>
       <Explanation gap={gap} radio={radio}/>
     </div>
     <div class="row" style.gap="0.25rem">
@@ -48,6 +49,12 @@ pub view GapRow(gap: Gap, radio: Radio) {
       </button>
     </div>
   </li>
+}
+
+pub view Elsewhere(host: Listed) {
+  if planning.slot_elsewhere(host) is some(slot) {
+    <p class="elsewhere">"The crew has it {slot.whereabouts()}."</p>
+  }
 }
 
 view Explanation(gap: Gap, radio: Radio) {

@@ -29,3 +29,8 @@ pub const peak = "Bald Peak,168.7,110.9,170.975,,repeater"
 pub fn on_card(tab: BrowserTab, part: Str) -> List<Text> {
   tab.texts(css(".cards > :first-child {part}"))
 }
+
+// What the sheet and then the card say at the foot, without the sheet's standing note.
+pub fn footnotes(tab: BrowserTab) -> List<Text> {
+  tab.texts(css(".notes li:not(:last-child)")) + on_card(tab, "footer p")
+}

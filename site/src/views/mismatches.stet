@@ -3,7 +3,7 @@ import icons { Icon }
 import ../planning
 import ../rules/advice { Gap, Misnomer }
 import ../rules/radio { Radio }
-import ./gap_row { GapRow }
+import ./gap_row { Elsewhere, GapRow }
 
 pub view Mismatches(radio: Radio) {
   <div class="stack" tabindex="-1">
@@ -93,7 +93,10 @@ view SetAside() {
     <ul class="todo">
       for host in planning.set_aside key host.id() {
         <li>
-          <h3>{host.channel.name}</h3>
+          <div>
+            <h3>{host.channel.name}</h3>
+            <Elsewhere host={host}/>
+          </div>
           <button
             class="ghost small"
             aria-label="{host.channel.name} is needed after all"

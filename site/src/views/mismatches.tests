@@ -1,5 +1,5 @@
-import test_tabs { BrowserTab, css }
-import ./helpers { cmd, crew, on_card, open_at, open_job, peak }
+import test_tabs { css }
+import ./helpers { cmd, crew, footnotes, on_card, open_at, open_job, peak }
 
 with test_tabs
 
@@ -78,11 +78,6 @@ test "a repeater that the host didn't list counts only while it's assumed" {
 
 const talkaround = "CMD DIR,170.975,,170.975"
 const direct_warning = "This reaches CMD only within direct range."
-
-// What the sheet and then the card say of the host's channels, without the sheet's standing note.
-fn footnotes(tab: BrowserTab) -> List<Text> {
-  tab.texts(css(".notes li:not(:last-child)")) + on_card(tab, "footer p")
-}
 
 test "the crew gets the repeater's channel and not its talkaround, whichever is listed first" {
   set_time_limit(120s)

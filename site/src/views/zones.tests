@@ -1,5 +1,5 @@
 import test_tabs { BrowserTab, css }
-import ./helpers { crew, on_card, open_at, open_job, tac }
+import ./helpers { cmd, crew, footnotes, on_card, open_at, open_job, peak, tac }
 
 with test_tabs
 
@@ -175,4 +175,44 @@ test "the printouts have just the incident zone, and the download has every zone
     "FIRE,2,TAC 1,168.0500,none,168.0500,none,,",
     "SPARE,1",
   ]
+}
+
+fn is_all_settled(tab: BrowserTab) -> Bool { tab.count(css(".all-settled")) == 1 }
+
+test "a host's channel is given the lowest slot of the first zone that has it, needed or not" {
+  set_time_limit(120s)
+  list = "{head}\nZ,1\nA,1,{tac}\nZ,4,{tac}\nZ,3,MY {tac}\nFIRE,1,{crew}"
+  tab = open_zone("FIRE", list, "{tac}\n{tac_2}")
+  expect tab.texts(css(".gaps .elsewhere")) == ["The crew has it in zone Z, slot 3."]
+  tab.click("TAC 1 is not needed")
+  expect tab.texts(css(".set-aside .elsewhere")) == ["The crew has it in zone Z, slot 3."]
+  tab.click("Print")
+  expect footnotes(tab) == [
+    "Still no two-way link: TAC 2",
+    "Left out as not needed: TAC 1 (in zone Z, slot 3)",
+    "You can't talk on the host's: TAC 2, TAC 1 (in zone Z, slot 3)",
+  ]
+}
+
+test "a channel that's direct only is given the other zone's slot that goes through the repeater" {
+  set_time_limit(120s)
+  direct = "DIR,170.975,,170.975"
+  list = "{head}\nCOAST,1,{direct}\nCOAST,2,{cmd}\nFIRE,1,{direct}\nFIRE,2,{crew}"
+  tab = open_zone("FIRE", list, "{cmd}\n{peak}", slots: 2)
+  expect tab.texts(css(".gaps h3")) == ["CMD"] and not is_all_settled(tab)
+  tab.click("Print")
+  expect footnotes(tab)
+    == List<Text>.filled(2, "Direct only, not through the repeater: CMD (in zone COAST, slot 2)")
+  tab.click("Settle")
+  tab.type("Incident zone", "COAST")
+  expect is_all_settled(tab)
+}
+
+test "“Not needed” marks and assumed repeaters stay when another zone is picked" {
+  set_time_limit(120s)
+  tab = open_zone("A", "{head}\nA,1,{crew}\nB,1,{cmd}", "{cmd}\n{tac}")
+  tab.click("Assume a repeater for CMD")
+  tab.click("TAC 1 is not needed")
+  tab.type("Incident zone", "B")
+  expect is_all_settled(tab) and linked(tab) == "1 of 2"
 }
