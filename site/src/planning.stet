@@ -4,6 +4,7 @@ import ./rules/advice { Scene }
 import ./rules/air { Repeater }
 import ./rules/card
 import ./rules/channel { Channel, Listed }
+import ./rules/emergency
 import ./rules/job { Plan }
 import ./rules/lifeline
 import ./rules/pairing
@@ -81,8 +82,19 @@ pub fn program(slot: Int, content: Channel?) {
   if lifeline.program(edit next, slot, content, @scene) { keep(next) }
 }
 
-// Names the host's emergency channels for which this change would be refused, if there are any.
+// Names the emergency channels for which this change would be refused, if there are any.
 pub fn kept_for(radio: Radio, slot: Int, content: Channel?) -> Text? {
+  match (kept_for_host(radio, slot, content), kept_for_crew(radio, slot, content)) {
+    (some(theirs), some(ours)) if theirs != ours => "{theirs}, {ours}"
+    (theirs, ours) => theirs else ours
+  }
+}
+
+pub fn kept_for_crew(radio: Radio, slot: Int, content: Channel?) -> Text? {
+  emergency.kept_for(radio, slot, content, desk.elsewhere)?.channel.name
+}
+
+pub fn kept_for_host(radio: Radio, slot: Int, content: Channel?) -> Text? {
   hosts = lifeline.kept_for(radio, slot, content, @scene)
   if hosts.is_empty() { none } else { hosts.map(host => host.channel.name).join(", ") }
 }

@@ -4,6 +4,7 @@ import ./air {
   Receiver, Repeater, Signal, can_reach, can_talk, is_direct_only, is_repeater_channel,
 }
 import ./channel { Channel, Listed }
+import ./emergency
 import ./pairing { Pair, compare }
 import ./radio { Radio }
 import ./tracing { Trace }
@@ -184,6 +185,7 @@ fn best_lookalike(radio: Radio, host: Listed, scene: Scene) -> Int? {
       and (pair.has_same_name or not radio.is_changed(slot))
       and not scene.hosts.any(other => talks_with(channel, other, scene))
       and costs_no_link(channel, host.channel, scene)
+      and emergency.kept_for(radio, slot, host.channel, scene.elsewhere) is none
   })
 
   spare.min_by(pair => (not pair.is_one_way(), not pair.has_same_name))?.visitor.number
@@ -256,6 +258,9 @@ pub fn suggestions(open_gaps: [Gap], open_misnomers: [Misnomer]) -> List<Suggest
 pub fn accept_all(edit radio: Radio, suggested: [Suggestion], scene: Scene) {
   claim radio.arrived == old radio.arrived and loses_no_link(old radio.slots, radio.slots, scene)
 
+  // Nor is the last slot with the settings of one of the crew's emergency channels lost.
+  claim emergency.are_kept(old radio.slots, radio.slots, scene.elsewhere)
+
   // Nor is a slot lost that lacks only a repeater, which may be there after all.
   claim every at, before in old radio.slots {
     every host in scene.hosts {
@@ -277,10 +282,12 @@ pub fn accept_all(edit radio: Radio, suggested: [Suggestion], scene: Scene) {
   }
 
   for suggestion in suggested {
-    if not radio.has_slot(suggestion.slot) { continue }
+    (slot, channel) = (suggestion.slot, suggestion.channel)
+    if not radio.has_slot(slot) { continue }
 
-    if costs_no_link(radio.slots[suggestion.slot - 1], suggestion.channel, scene) {
-      _ = radio.program(suggestion.slot, suggestion.channel)
+    if costs_no_link(radio.slots[slot - 1], channel, scene)
+        and emergency.kept_for(radio, slot, channel, scene.elsewhere) is none {
+      _ = radio.program(slot, channel)
     }
   }
 }
@@ -295,12 +302,21 @@ fn costs_no_link(before: Channel?, after: Channel?, scene: Scene) -> Bool {
 
 spec fn is_harmless(suggestion: Suggestion, slots: [Channel?], scene: Scene) -> Bool {
   at = suggestion.slot - 1
-  0 <= at < slots.size and not radio.is_locked(slots[at]) and every host in scene.hosts {
-    (if talks_with(slots[at], host, scene) { talks_with(suggestion.channel, host, scene) })
-      and (if could_talk_with(slots[at], host, scene) {
-        could_talk_with(suggestion.channel, host, scene)
-      })
-      and (if uses_repeater_of(slots[at], host) { uses_repeater_of(suggestion.channel, host) })
+  0 <= at < slots.size
+    and not radio.is_locked(slots[at])
+    and not retunes_an_emergency(slots[at], suggestion.channel, scene)
+    and every host in scene.hosts {
+      (if talks_with(slots[at], host, scene) { talks_with(suggestion.channel, host, scene) })
+        and (if could_talk_with(slots[at], host, scene) {
+          could_talk_with(suggestion.channel, host, scene)
+        })
+        and (if uses_repeater_of(slots[at], host) { uses_repeater_of(suggestion.channel, host) })
+    }
+}
+
+spec fn retunes_an_emergency(before: Channel?, after: Channel, scene: Scene) -> Bool {
+  before?.tuning != after.tuning and any listed in scene.elsewhere {
+    listed.channel.is_locked and before?.tuning == listed.channel.tuning
   }
 }
 

@@ -140,6 +140,14 @@ test "a talkaround is never renamed for the repeater's channel" {
   expect settled(loaded, scene).slots[0]?.name == name
 }
 
+test "of two lookalikes with the settings of the crew's emergency channel, only one is retuned" {
+  (loaded, alone) = set_up("A, 153, , 153\nB, 153, , 153", "A, 155, , 155\nB, 156, , 156", 3)
+  scene = Scene { ..alone, elsewhere: listing.read("SOS, 153, , 153, , locked").channels }
+  expect remedies(loaded, alone) == [("A", :retune(1)), ("B", :retune(2))]
+  expect remedies(loaded, scene) == [("A", :retune(1)), ("B", :add(3))]
+  expect settled(loaded, scene).channels().map(it => it.channel.name) == ["A", "HOME B", "B"]
+}
+
 // With so few frequencies, tones and names, generated channels keep colliding.
 type Band = low | middle | high
 

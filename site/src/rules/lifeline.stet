@@ -1,20 +1,24 @@
-// The crew's links to the host's locked channels, which no change to a slot may cut.
+// The crew's links to the host's locked channels, and the slots that stand for its own in other
+// zones. No change to a slot may cost the last of either.
 import ./advice { Scene, is_settled, settles, talks_with }
 import ./channel { Channel, Listed }
+import ./emergency
 import ./radio { Radio }
 
 // Gives up, empties or edits a slot. Returns false, and changes nothing, if that's refused.
 pub fn program(edit radio: Radio, slot: Int, content: Channel?, scene: Scene) -> Bool {
   // The crew can still call for help wherever they could before, and from as far away.
   claim keeps_lifelines(old radio.slots, radio.slots, scene)
+  claim emergency.are_kept(old radio.slots, radio.slots, scene.elsewhere)
 
   // Any other change to an unlocked slot is made.
   claim result
     == ((old radio).can_program(slot)
-      and keeps_lifelines(
+      and keeps_lifelines(old radio.slots, (old radio.slots).with_item_at(slot - 1, content), scene)
+      and emergency.are_kept(
         old radio.slots,
         (old radio.slots).with_item_at(slot - 1, content),
-        scene,
+        scene.elsewhere,
       ))
   claim radio.arrived == old radio.arrived
   claim if result {
@@ -25,6 +29,7 @@ pub fn program(edit radio: Radio, slot: Int, content: Channel?, scene: Scene) ->
 
   radio.can_program(slot)
     and kept_for(radio, slot, content, scene).is_empty()
+    and emergency.kept_for(radio, slot, content, scene.elsewhere) is none
     and radio.program(slot, content)
 }
 

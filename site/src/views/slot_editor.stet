@@ -51,10 +51,16 @@ pub view SlotEditor(radio: Radio, slot: Int, on.close) {
   <dialog.AlertDialog aria-label="Slot {slot}" on.close={on.close()}>
     <form on.submit={if @draft is :valid(chosen) and @refused_for is none { save(chosen) }}>
       <h2>"Slot {slot}"</h2>
-      if @kept_for is some(names) {
+      if planning.kept_for_host(radio, slot, none) is some(names) {
         <p class="kept muted">
           "It's kept for the host's {names}, which is for emergencies. No other slot has as good a "
           "link there, so this one can't be emptied."
+        </p>
+      }
+      if planning.kept_for_crew(radio, slot, none) is some(original) {
+        <p class="kept muted">
+          "It's kept for the crew's {original}, which is for emergencies. No other slot in this zone "
+          "has its settings, so this one can't be emptied or retuned."
         </p>
       }
       <label>

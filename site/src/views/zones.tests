@@ -216,3 +216,33 @@ test "“Not needed” marks and assumed repeaters stay when another zone is pic
   tab.type("Incident zone", "B")
   expect is_all_settled(tab) and linked(tab) == "1 of 2"
 }
+
+test "the incident zone's last link to a host's locked channel is kept, whatever other zones have" {
+  set_time_limit(120s)
+  link = "AG,168.625,,168.625,110.9"
+  list = "{head}\nCOAST,1,{link}\nFIRE,1,{link}\nFIRE,2,{crew}"
+  tab = open_zone("FIRE", list, "AIR {guard}\n{tac}", slots: 2)
+  tab.click("Choose a slot for TAC 1")
+  expect tab.texts(css("[role=menuitem] small")) == ["Kept for AIR GUARD", "Crew only"]
+}
+
+const mayday_list = "{head}\nCOAST,1,MAYDAY,153.83,,153.83,,locked\nFIRE,1,FG,153.83,,153.83"
+
+test "the last slot with the settings of the crew's emergency channel can only be renamed" {
+  set_time_limit(120s)
+  tab = open_zone("FIRE", mayday_list, "FG,154.28,,154.28")
+  tab.click("Choose a slot for FG")
+  expect tab.is_disabled(css("[role=menuitem]", text: "1 · FG Kept for MAYDAY"))
+  tab.press("escape")
+  tab.click("Edit slot 1: FG")
+  expect tab.is_disabled("Empty the slot") and tab.has_text(css("p.kept"), "the crew's MAYDAY")
+  expect not tab.is_disabled("Save")
+  tab.type("TX tone", "100.0")
+  expect tab.is_disabled("Save") and tab.has_text(css(".outlook"), "kept for MAYDAY")
+  tab.click("Cancel")
+  tab.click("Take all 2 suggestions")
+  expect is_all_settled(tab)
+  tab.click("Print")
+  expect tab.texts(css(".finished tbody tr"))
+    == ["1 HOME FG 153.8300 none 153.8300 none Changed", "2 FG 154.2800 none 154.2800 none Changed"]
+}
