@@ -32,7 +32,7 @@ live scene = Scene {
 }
 
 pub live missing = if @finished is some(it) {
-  shortfall.of(it, @plan.not_needed, @scene)
+  shortfall.of(it, @plan.not_needed, @plan.own_not_needed, @scene)
 } else {
   Shortfall {}
 }
@@ -52,8 +52,13 @@ pub live strays: List<Text> = if @finished is some(it) {
 
 pub live gaps = @missing.gaps
 pub live set_aside = @missing.set_aside
+pub live transfers = @missing.transfers
+
+pub live own_set_aside =
+  @missing.left_behind.filter(it => @plan.own_not_needed.has(it.channel.tuning))
+
 pub live misnomers = advice.misnomers(@pairs, @gaps, @scene)
-pub live suggestions = advice.suggestions(@gaps, @misnomers)
+pub live suggestions = advice.suggestions(@gaps, @misnomers, ahead: @transfers)
 
 pub fn pick_zone(zone: Choice) {
   if desk.incident_zone != zone.name { desk.decide(@plan.picking(zone)) }
@@ -69,6 +74,12 @@ pub fn set_needed(host: Channel, is_needed: Bool) {
   var not_needed = @plan.not_needed.filter(other => other != host)
   if not is_needed { not_needed.push(host) }
   desk.decide(Plan { ..@plan, not_needed })
+}
+
+pub fn set_own_needed(own: Channel, is_needed: Bool) {
+  var own_not_needed = @plan.own_not_needed.filter(other => other != own.tuning)
+  if not is_needed { own_not_needed.push(own.tuning) }
+  desk.decide(Plan { ..@plan, own_not_needed })
 }
 
 pub fn set_assumed(repeater: Repeater, is_assumed: Bool) {

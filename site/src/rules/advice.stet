@@ -4,7 +4,7 @@ import ./air {
   Receiver, Repeater, Signal, can_reach, can_talk, is_direct_only, is_repeater_channel,
 }
 import ./channel { Channel, Listed }
-import ./emergency
+import ./emergency { Transfer }
 import ./pairing { Pair, compare }
 import ./radio { Radio }
 import ./tracing { Trace }
@@ -40,8 +40,8 @@ pub fn Gap.slot_to_program(self) -> Int? {
 }
 
 // The gaps among the `wanted` channels, in the order that they get any empty slots. No two remedies
-// use the same slot.
-pub fn gaps(radio: Radio, wanted: [Listed], scene: Scene) -> List<Gap> {
+// use the same slot, or one that's suggested for a transfer `ahead` of them.
+pub fn gaps(radio: Radio, wanted: [Listed], scene: Scene, ahead: [Transfer] = []) -> List<Gap> {
   claim every host in wanted {
     if host.channel.tuning.tx is not none and not is_settled(host, radio, scene) {
       any gap in result { gap.host == host }
@@ -58,6 +58,10 @@ pub fn gaps(radio: Radio, wanted: [Listed], scene: Scene) -> List<Gap> {
   open =
     wanted.filter(host => host.channel.tuning.tx is not none and not is_settled(host, radio, scene))
   var planned = copy radio, found = List<Gap>()
+  for transfer in ahead {
+    if transfer.slot is some(slot) { _ = planned.program(slot, transfer.original.channel) }
+  }
+
   for host in in_order_of_need(open, scene) {
     direct_slot = slot_linked_to(radio, host, scene)
     gap = Gap { host, remedy: remedy_for(planned, host, scene), direct_slot }
@@ -234,6 +238,7 @@ pub fn strays(radio: Radio, scene: Scene) -> List<Listed> {
   radio.channels().filter(listed => {
     tuning = listed.channel.tuning
     not radio.arrived.any(content => content is some(it) and it.tuning == tuning)
+      and not scene.elsewhere.any(other => other.channel.tuning == tuning)
       and not scene.hosts.any(
         host => host.channel.tuning == tuning or talks_with(listed.channel, host, scene)
       )
@@ -243,11 +248,16 @@ pub fn strays(radio: Radio, scene: Scene) -> List<Listed> {
 // What to put in one slot.
 pub data Suggestion { slot: Int, channel: Channel }
 
-pub fn suggestions(open_gaps: [Gap], open_misnomers: [Misnomer]) -> List<Suggestion> {
-  open_gaps.filter_map(gap => Suggestion {
-    slot: try gap.slot_to_program(),
-    channel: gap.host.channel,
-  })
+pub fn suggestions(
+  open_gaps: [Gap],
+  open_misnomers: [Misnomer],
+  ahead: [Transfer] = [],
+) -> List<Suggestion> {
+  ahead.filter_map(it => Suggestion { slot: try it.slot, channel: it.original.channel })
+    + open_gaps.filter_map(gap => Suggestion {
+      slot: try gap.slot_to_program(),
+      channel: gap.host.channel,
+    })
     + open_misnomers.filter_map(it => Suggestion {
       slot: it.pair.visitor.number,
       channel: try it.renamed(),

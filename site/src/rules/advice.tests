@@ -233,3 +233,31 @@ test "locked channels are placed first, and then no talkaround before its repeat
     }
   }
 }
+
+test "with other zones too, each suggestion is taken and does what it's offered for" (
+  visitors: List<Sketch>,
+  others: List<Sketch>,
+  hosts: List<Sketch>,
+  repeaters: List<Sketch>,
+  spare: Band,
+) {
+  host_list = list_of(hosts) + list_of(repeaters, kind: "repeater")
+  (loaded, alone) = set_up(list_of(visitors), host_list, visitors.size + Int(spare) * 2)
+  scene = Scene { ..alone, elsewhere: listing.read(list_of(others)).channels }
+  ahead = emergency.transfers(loaded, emergency.left_behind(loaded, scene.elsewhere))
+  open_gaps = gaps(loaded, scene.hosts, scene, ahead: ahead)
+  pairs = compare(loaded.channels(), scene.hosts, scene.on_air)
+  suggested = suggestions(open_gaps, misnomers(pairs, open_gaps, scene), ahead: ahead)
+  var after = copy loaded
+  accept_all(edit after, suggested, scene)
+  for it in suggested { expect after.slots[it.slot - 1] == it.channel }
+
+  for gap in open_gaps {
+    if gap.remedy is :retune(slot) | :add(slot) | :shares(slot) {
+      expect settles(after.slots[slot - 1], gap.host, scene)
+    }
+
+    // No host's channel gets an empty slot that one of the crew's emergency channels went without.
+    if gap.remedy is :add(_) { expect ahead.all(transfer => transfer.slot is not none) }
+  }
+}

@@ -1,6 +1,6 @@
 // Everything that the technician has entered. The rest of the page is worked out from this.
 import json { Json }
-import ./air { Repeater }
+import ./air { Repeater, Tuning }
 import ./channel { Channel, Listed, is_same_zone, name_key, zone_named }
 import ./columns { Unreadable }
 import ./example
@@ -27,6 +27,8 @@ pub data Plan is Json {
   changes: List<Change> = [],
   // The host's channels that this crew can do without.
   not_needed: List<Channel> = [],
+  // The settings of the crew's own emergency channels that can stay in their other zones.
+  own_not_needed: List<Tuning> = [],
   // Repeaters that neither list has, but that the technician says are there.
   assumed: List<Repeater> = [],
 }

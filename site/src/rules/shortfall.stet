@@ -1,7 +1,9 @@
-// The host's channels that the finished radio doesn't settle, and how the printouts name them.
+// The host's channels that the finished radio doesn't settle, the crew's emergency channels that it
+// lacks, and how the printouts name them.
 import ./advice { Gap, Scene, is_settled, is_unlinked }
-import ./air { Route, can_talk, carries }
+import ./air { Route, Tuning, can_talk, carries }
 import ./channel { Channel, Listed }
+import ./emergency { Transfer }
 import ./radio { Radio }
 
 // `gaps` are still to be settled. The crew can do without those that are `set_aside`, and nobody
@@ -12,9 +14,19 @@ pub data Shortfall {
   set_aside: List<Listed> = [],
   listen_only: List<Listed> = [],
   direct_only: List<Listed> = [],
+  // The crew's own, each of which has a transfer unless it's marked as not needed.
+  left_behind: List<Listed> = [],
+  transfers: List<Transfer> = [],
 }
 
-pub fn of(radio: Radio, not_needed: [Channel], scene: Scene) -> Shortfall {
+pub fn Shortfall.is_all_settled(self) -> Bool { @gaps.is_empty() and @transfers.is_empty() }
+
+pub fn of(
+  radio: Radio,
+  not_needed: [Channel],
+  own_not_needed: [Tuning],
+  scene: Scene,
+) -> Shortfall {
   claim every host in scene.hosts { result.has(host) == not is_settled(host, radio, scene) }
   claim every host: Listed {
     result.direct_only.has(host) == (scene.hosts.has(host) and is_only_direct(host, radio, scene))
@@ -24,12 +36,23 @@ pub fn of(radio: Radio, not_needed: [Channel], scene: Scene) -> Shortfall {
     if result.has(host) { scene.hosts.has(host) }
   }
 
-  // The page says that all is settled when there are no gaps.
+  // All is settled just when there are no gaps, and the incident zone lacks no needed emergency
+  // channel of the crew's.
+  claim result.is_all_settled()
+    == (result.gaps.is_empty() and every listed in scene.elsewhere {
+      if listed.channel.is_locked and not own_not_needed.has(listed.channel.tuning) {
+        any content in radio.slots {
+          content is some(ours) and ours.tuning == listed.channel.tuning
+        }
+      }
+    })
+
+  claim result.left_behind == emergency.left_behind(radio, scene.elsewhere)
   claim result.gaps.is_empty() == every host in scene.hosts {
     not_needed.has(host.channel) or host.channel.tuning.tx is none or is_settled(host, radio, scene)
   }
 
-  // It never says so while the crew's calls on a needed channel would bypass the host's repeater.
+  // There's a gap while the crew's calls on a needed channel would bypass the host's repeater.
   claim if result.gaps.is_empty() {
     every host in scene.hosts {
       not_needed.has(host.channel) or keeps_repeater_range(host, radio, scene)
@@ -41,8 +64,13 @@ pub fn of(radio: Radio, not_needed: [Channel], scene: Scene) -> Shortfall {
 
   wanted = scene.hosts.filter(host => not not_needed.has(host.channel))
   unsettled = scene.hosts.filter(host => not is_settled(host, radio, scene))
+  left_behind = emergency.left_behind(radio, scene.elsewhere)
+  transfers =
+    emergency.transfers(radio, left_behind.filter(it => not own_not_needed.has(it.channel.tuning)))
   Shortfall {
-    gaps: advice.gaps(radio, wanted, scene),
+    left_behind,
+    transfers,
+    gaps: advice.gaps(radio, wanted, scene, ahead: transfers),
     set_aside: unsettled.filter(host => not_needed.has(host.channel)),
     listen_only: wanted.filter(host => host.channel.tuning.tx is none),
     direct_only: unsettled.filter(host => advice.slot_linked_to(radio, host, scene) is not none),
@@ -116,15 +144,22 @@ fn printed_name(host: Listed, scene: Scene) -> Text {
 }
 
 // Both printouts name each host channel that no slot can talk with, needed or not, and no other.
-pub proof fn is_printed(radio: Radio, not_needed: [Channel], scene: Scene, name: Text) {
+pub proof fn is_printed(
+  radio: Radio,
+  not_needed: [Channel],
+  own_not_needed: [Tuning],
+  scene: Scene,
+  name: Text,
+) {
   spec is_missing = any host in scene.hosts {
     printed_name(host, scene) == name and is_unlinked(host, radio, scene)
   }
 
-  claim of(radio, not_needed, scene).names(scene).has(name) == is_missing
-  claim of(radio, not_needed, scene).notes(scene).any(note => note.names.has(name)) == is_missing
+  claim of(radio, not_needed, own_not_needed, scene).names(scene).has(name) == is_missing
+  claim of(radio, not_needed, own_not_needed, scene).notes(scene).any(note => note.names.has(name))
+    == is_missing
 
-  names_the_unreached(of(radio, not_needed, scene), scene, name)
+  names_the_unreached(of(radio, not_needed, own_not_needed, scene), scene, name)
 }
 
 spec fn Shortfall.is_unreached(self, host: Listed) -> Bool {
@@ -143,8 +178,15 @@ proof fn names_the_unreached(found: Shortfall, scene: Scene, name: Text) {
 }
 
 // They name each that's reached only directly in a note of its own, needed or not, and no other.
-pub proof fn direct_is_printed(radio: Radio, not_needed: [Channel], scene: Scene, name: Text) {
-  claim of(radio, not_needed, scene).direct_note(scene).names.has(name) == any host in scene.hosts {
-    printed_name(host, scene) == name and is_only_direct(host, radio, scene)
-  }
+pub proof fn direct_is_printed(
+  radio: Radio,
+  not_needed: [Channel],
+  own_not_needed: [Tuning],
+  scene: Scene,
+  name: Text,
+) {
+  claim of(radio, not_needed, own_not_needed, scene).direct_note(scene).names.has(name)
+    == any host in scene.hosts {
+      printed_name(host, scene) == name and is_only_direct(host, radio, scene)
+    }
 }

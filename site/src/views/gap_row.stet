@@ -38,7 +38,12 @@ pub view GapRow(gap: Gap, radio: Radio) {
         </button>
       }
       if gap.remedy is not :unworkable(_) {
-        <SlotMenu host={host} radio={radio} is_only_way={gap.remedy is :no_room}/>
+        <SlotMenu
+          channel={host}
+          title={host.name}
+          radio={radio}
+          is_only_way={gap.remedy is :no_room}
+        />
       }
       <button
         class="ghost small"
@@ -83,20 +88,16 @@ view Explanation(gap: Gap, radio: Radio) {
 }
 
 // Every slot that isn't locked, with what would be lost by using it, or why it can't be used.
-view SlotMenu(host: Channel, radio: Radio, is_only_way: Bool) {
-  <menus.Menu
-    aria-label="Choose a slot for {host.name}"
-    class="small"
-    class.ghost={not is_only_way}
-  >
+pub view SlotMenu(channel: Channel, title: Str, radio: Radio, is_only_way: Bool) {
+  <menus.Menu aria-label="Choose a slot for {title}" class="small" class.ghost={not is_only_way}>
     view label() {
       if is_only_way { "Give up a channel" } else { "Other slot" }
       <Icon name={icons.chevron_down}/>
     }
     for slot in 1..=radio.slots.size {
       if not radio.can_program(slot) { continue }
-      kept_for = planning.kept_for(radio, slot, host)
-      <menus.MenuItem disabled={kept_for is not none} on.click={planning.program(slot, host)}>
+      kept_for = planning.kept_for(radio, slot, channel)
+      <menus.MenuItem disabled={kept_for is not none} on.click={planning.program(slot, channel)}>
         if planning.entries.first_where(entry => entry.slot == slot) is some(entry) {
           <span>"{slot} · {entry.channel.name}"</span>
           if kept_for is some(names) {

@@ -4,10 +4,11 @@ import ../planning
 import ../rules/advice { Gap, Misnomer }
 import ../rules/radio { Radio }
 import ./gap_row { Elsewhere, GapRow }
+import ./transfer_row { TransferRow }
 
 pub view Mismatches(radio: Radio) {
   <div class="stack" tabindex="-1">
-    if planning.gaps.is_empty() {
+    if planning.missing.is_all_settled() {
       <div class="card all-settled">
         <Icon name={icons.circle_check}/>
         <p>"The crew can talk both ways on every host channel that they need."</p>
@@ -20,6 +21,16 @@ pub view Mismatches(radio: Radio) {
       </p>
     }
     if not planning.suggestions.is_empty() { <AcceptAll count={planning.suggestions.size}/> }
+    if not planning.transfers.is_empty() {
+      <section class="card transfers">
+        <h2>"The crew's emergency channels that this zone lacks"</h2>
+        <ul class="todo">
+          for transfer in planning.transfers key transfer.original.id() {
+            <TransferRow transfer={transfer} radio={radio}/>
+          }
+        </ul>
+      </section>
+    }
     <Gaps
       title="Host channels that the crew can't talk on"
       gaps={planning.gaps.filter(gap => gap.direct_slot is none)}
@@ -91,6 +102,21 @@ view SetAside() {
   <section class="card set-aside">
     <h2>"Not needed by this crew"</h2>
     <ul class="todo">
+      for own in planning.own_set_aside key own.id() {
+        <li>
+          <div>
+            <h3>{own.channel.name}</h3>
+            <p>"It's the crew's emergency channel {own.whereabouts()}."</p>
+          </div>
+          <button
+            class="ghost small"
+            aria-label="The crew's {own.channel.name} is needed after all"
+            on.click={planning.set_own_needed(own.channel, true)}
+          >
+            "Needed after all"
+          </button>
+        </li>
+      }
       for host in planning.set_aside key host.id() {
         <li>
           <div>

@@ -246,3 +246,84 @@ test "the last slot with the settings of the crew's emergency channel can only b
   expect tab.texts(css(".finished tbody tr"))
     == ["1 HOME FG 153.8300 none 153.8300 none Changed", "2 FG 154.2800 none 154.2800 none Changed"]
 }
+
+test "the crew's emergency channel comes along, and the download leaves nothing to settle" {
+  set_time_limit(120s)
+  tab = open_zone("FIRE", visitors, host)
+  expect tab.texts(css(".gaps :is(h3, p)")) == [
+    "AIR GUARD Emergency",
+    "The crew has it in zone COAST, slot 4.",
+    "The change that's suggested for slot 4 settles this one too.",
+    "TAC 1",
+    "The crew has it in zone COAST, slot 2.",
+    "It can go in an empty slot.",
+  ]
+
+  tab.click("Take all 2 suggestions")
+  expect is_all_settled(tab)
+  tab.click("Print")
+  expect tab.texts(css("header .zone")) == ["Zone FIRE", "Zone FIRE"]
+  expect printed_slots(tab) == "1 TAC 2 2 TAC 1 4 GUARD"
+    and footnotes(tab) == ["Emergency: 4 GUARD"]
+  file = download(tab)
+  expect file.lines()[1..] == [
+    "COAST,1,CREW,163.7125,none,163.7125,none,,",
+    "COAST,2,TAC 1,168.0500,none,168.0500,none,,",
+    "COAST,4,GUARD,168.6250,none,168.6250,110.9,locked,",
+    "FIRE,1,TAC 2,168.2000,none,168.2000,none,,",
+    "FIRE,2,TAC 1,168.0500,none,168.0500,none,,",
+    "FIRE,4,GUARD,168.6250,none,168.6250,110.9,locked,",
+  ]
+
+  tab.click("Load the example")
+  tab.click("Erase")
+  again = open_zone("FIRE", file, host)
+  expect is_all_settled(again) and again.is_visible("3 of 4 slots used, 0 changed")
+}
+
+test "picking another zone drops the changes in one step, and the choice is saved" {
+  set_time_limit(120s)
+  tab = open_zone("FIRE", visitors, host)
+  tab.click("Take all 2 suggestions")
+  tab.type("Incident zone", "COAST")
+  expect tab.is_visible("3 of 4 slots used, 0 changed") and tab.count(css(".outdated")) == 0
+  expect linked(tab) == "2 of 3" and tab.texts(css(".gaps h3")) == ["TAC 2"]
+  expect tab.is_visible("Add in slot 3")
+  tab.click("Undo")
+  tab.reload()
+  tab.click("Settle")
+  expect tab.value("Incident zone") == "FIRE" and tab.is_visible("3 of 4 slots used, 2 changed")
+  enter(tab, "Visiting crew's list", visitors.replace("FIRE", "WILD"))
+  tab.click("Print")
+  expect tab.has_text(css(".no-zone"), "Zone FIRE is no longer") and tab.count(css(".sheet")) == 0
+  expect tab.value("Incident zone") == ""
+  tab.type("Incident zone", "WILD")
+  expect printed_slots(tab) == "1 TAC 2"
+}
+
+test "a new zone is filled from the host's list and the crew's emergency channels" {
+  set_time_limit(120s)
+  tab = open_job("Settle", visitors, host, slots: 4)
+  enter(tab, "Zones in the visitors' radios", "3")
+  tab.type("New zone's name", "GRANITE")
+  tab.click("Start the zone")
+  tab.click("Take all 3 suggestions")
+  tab.click("Print")
+  expect printed_slots(tab) == "1 TAC 1 2 TAC 2 4 GUARD"
+  expect download(tab).lines()[1..].map(line => line.cut(',').0).join(" ")
+    == "COAST COAST COAST FIRE GRANITE GRANITE GRANITE"
+}
+
+test "a channel can be given up for a ticked one's copy, which is locked until it's put back" {
+  set_time_limit(120s)
+  tab = open_zone("FIRE", "{head}\nCOAST,1,{crew}\nFIRE,1,{tac_2}", tac, slots: 1)
+  tab.click("Lists")
+  tab.click("Lock CREW")
+  tab.click("Settle")
+  expect tab.texts(css(".transfers button")) == ["Give up a channel", "Not needed"]
+  tab.click("Choose a slot for the crew's CREW")
+  tab.click(css("[role=menuitem]"))
+  expect slots_of(tab) == ["CREW"] and tab.count(css("button.slot, .transfers, .strays")) == 0
+  tab.click("Put slot 1 back to TAC 2")
+  expect tab.texts(css(".transfers h3")) == ["CREW Emergency"]
+}
