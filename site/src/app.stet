@@ -36,7 +36,7 @@ view Page() {
             // Undoing the pick of a zone can leave no radio, and that has to be redoable.
             if planning.finished is none and desk.history.can_redo() { <UndoAndRedo/> }
             <WithRadio>
-              view ready(radio) { <Settle radio={radio}/> }
+              view ready(radio) { <Settle key={desk.incident_zone} radio={radio}/> }
             </WithRadio>
           }
           :print => <WithRadio>

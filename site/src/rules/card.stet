@@ -56,8 +56,11 @@ pub fn Entry.purpose(self) -> Text {
   @partners.first_where(host => host.channel.purpose != "")?.channel.purpose else @channel.purpose
 }
 
-pub fn Entry.is_emergency(self) -> Bool {
-  @channel.is_locked or @partners.any(host => host.channel.is_locked)
+// A slot stands for a locked channel `elsewhere` in the radio if it has the same settings.
+pub fn Entry.is_emergency(self, elsewhere: [Listed]) -> Bool {
+  @channel.is_locked
+    or @partners.any(host => host.channel.is_locked)
+    or elsewhere.any(own => own.channel.is_locked and own.channel.tuning == @channel.tuning)
 }
 
 // Someone in trouble mustn't be sent to a slot without being told that the host won't answer there.

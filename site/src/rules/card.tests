@@ -33,7 +33,7 @@ test "a channel that talks can still need a warning" {
 
 test "the host's purpose and emergency mark carry over to the channel that reaches it" {
   entry = entry_for("A, 155, , 155, , , Beach patrol", "B, 155, , 155, , locked, Medevac")
-  expect entry.purpose() == "Medevac" and entry.is_emergency()
+  expect entry.purpose() == "Medevac" and entry.is_emergency([])
 }
 
 test "a slot that sends straight to a repeater channel's radios is warned of" {

@@ -127,6 +127,14 @@ pub fn Shortfall.direct_note(self, scene: Scene) -> Note {
   Note { label: "Direct only, not through the repeater", names: names_of(@direct_only, scene) }
 }
 
+// The sheet has this note, and the card has its names on the emergency line.
+pub fn Shortfall.emergency_note(self) -> Note {
+  Note {
+    label: "The crew's emergency channels outside this zone",
+    names: @left_behind.map(own => "{own.channel.name} ({own.whereabouts()})"),
+  }
+}
+
 fn Shortfall.unlinked_names(self, hosts: [Listed], scene: Scene) -> List<Text> {
   names_of(hosts.filter(host => not @direct_only.has(host)), scene)
 }

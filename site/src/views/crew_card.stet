@@ -4,7 +4,10 @@ import ../planning
 import ../rules/card { Entry }
 
 pub view CrewCard() {
-  live emergency = planning.entries.filter(entry => entry.is_emergency())
+  live emergency = planning.entries
+      .filter(entry => entry.is_emergency(desk.elsewhere))
+      .map(entry => entry.emergency_label())
+    + planning.missing.emergency_note().names
   live missing = planning.missing_names
   live direct = planning.direct_note
 
@@ -22,7 +25,7 @@ pub view CrewCard() {
       if not @emergency.is_empty() {
         <p class="emergencies">
           <strong>"Emergency: "</strong>
-          {@emergency.map(entry => entry.emergency_label()).join(" · ")}
+          {@emergency.join(" · ")}
         </p>
       }
       if not @missing.is_empty() {
@@ -44,7 +47,7 @@ pub view CrewCard() {
 }
 
 view CardLine(entry: Entry) {
-  <li class.emergency={entry.is_emergency()}>
+  <li class.emergency={entry.is_emergency(desk.elsewhere)}>
     <span class="slot">"{entry.slot}"</span>
     <span>
       <strong class="name">{entry.channel.name}</strong>

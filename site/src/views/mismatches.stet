@@ -51,7 +51,7 @@ pub view Mismatches(radio: Radio) {
         </ul>
       </section>
     }
-    if not planning.set_aside.is_empty() { <SetAside/> }
+    if not planning.set_aside.is_empty() or not planning.own_set_aside.is_empty() { <SetAside/> }
   </div>
 }
 

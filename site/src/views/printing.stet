@@ -3,8 +3,8 @@ import browser
 import icons { Icon }
 import ../desk
 import ../planning
-import ../rules/advice { Gap }
 import ../rules/radio { Radio }
+import ../rules/shortfall { Shortfall }
 import ../rules/work_order
 import ../steps
 import ./crew_card { CrewCard }
@@ -28,10 +28,10 @@ pub view Printing(radio: Radio) {
       <Icon name={icons.download}/>"Download the finished list"
     </button>
   </div>
-  if not planning.gaps.is_empty() {
+  if not planning.missing.is_all_settled() {
     <p class="alert warning screen-only">
       <span>
-        "The crew still {what_is_open(planning.gaps)}, and both printouts say so. "
+        "The crew still {what_is_open(planning.missing)}, and both printouts say so. "
         <button class="link" on.click={steps.go_to(:settle)}>"Go back and settle"</button>
       </span>
     </p>
@@ -44,9 +44,14 @@ pub view Printing(radio: Radio) {
   </div>
 }
 
-fn what_is_open(gaps: [Gap]) -> Text {
+fn what_is_open(missing: Shortfall) -> Text {
+  (gaps, lacking) = (missing.gaps, missing.transfers.size)
   direct = gaps.count(gap => gap.direct_slot is not none)
   var parts = List<Text>()
+  if lacking > 0 {
+    parts.push("lacks {lacking} of its own emergency channels in this zone")
+  }
+
   if direct < gaps.size {
     parts.push("can't talk on {host_channels(gaps.size - direct)}")
   }

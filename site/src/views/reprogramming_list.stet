@@ -64,7 +64,7 @@ view Lines(label: Str, lines: List<Line>, columns: [Column]) {
 view Notes() {
   <ul class="notes">
     <Note label="In neither list, so check before programming" names={planning.strays}/>
-    for note in [planning.direct_note] + planning.missing_notes {
+    for note in [planning.missing.emergency_note(), planning.direct_note] + planning.missing_notes {
       <Note label={note.label} names={note.names}/>
     }
     <Note label="Assumed, so confirm with the host" names={desk.assumed.map(it => it.name)}/>

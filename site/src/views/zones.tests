@@ -245,6 +245,7 @@ test "the last slot with the settings of the crew's emergency channel can only b
   tab.click("Print")
   expect tab.texts(css(".finished tbody tr"))
     == ["1 HOME FG 153.8300 none 153.8300 none Changed", "2 FG 154.2800 none 154.2800 none Changed"]
+  expect footnotes(tab) == ["Emergency: 1 HOME FG (crew only)"]
 }
 
 test "the crew's emergency channel comes along, and the download leaves nothing to settle" {
@@ -326,4 +327,82 @@ test "a channel can be given up for a ticked one's copy, which is locked until i
   expect slots_of(tab) == ["CREW"] and tab.count(css("button.slot, .transfers, .strays")) == 0
   tab.click("Put slot 1 back to TAC 2")
   expect tab.texts(css(".transfers h3")) == ["CREW Emergency"]
+}
+
+const guard_at_home = "{head}\nCOAST,1,{guard}\nCOAST,2,{tac}\nFIRE,1,{crew}"
+
+const guard_on_sheet =
+  "The crew's emergency channels outside this zone: GUARD (in zone COAST, slot 1)"
+
+const guard_on_card = "Emergency: GUARD (in zone COAST, slot 1)"
+
+test "all isn't settled while the crew's emergency channel is left out" {
+  set_time_limit(120s)
+  tab = open_zone("FIRE", guard_at_home, tac)
+  expect tab.texts(css(".transfers button")) == ["Add in slot 4", "Other slot", "Not needed"]
+  tab.click("Add in slot 2")
+  expect linked(tab) == "1 of 1" and not is_all_settled(tab)
+  tab.click("Print")
+  expect tab.has_text(
+    css(".alert"),
+    "still lacks 1 of its own emergency channels in this zone, and",
+  )
+  expect footnotes(tab) == [guard_on_sheet, guard_on_card]
+  tab.click("Settle")
+  tab.click("Add in slot 4")
+  expect slots_of(tab) == ["CREW", "TAC 1", "Empty", "GUARD"] and is_all_settled(tab)
+}
+
+test "the crew's emergency channel gets the last slot, unless it's marked as not needed" {
+  set_time_limit(120s)
+  tab = open_zone("FIRE", guard_at_home, tac, slots: 2)
+  expect tab.texts(css(".transfers button"))[0] == "Add in slot 2"
+  expect tab.has_text(css(".gaps"), "No slot is left for it.")
+  tab.click("Print")
+  expect footnotes(tab) == [
+    guard_on_sheet,
+    "Still no two-way link: TAC 1 (in zone COAST, slot 2)",
+    guard_on_card,
+    "You can't talk on the host's: TAC 1 (in zone COAST, slot 2)",
+  ]
+
+  tab.click("Settle")
+  tab.click("The crew's GUARD is not needed")
+  tab.click("Take the suggestion")
+  expect slots_of(tab) == ["CREW", "TAC 1"] and is_all_settled(tab)
+  tab.click("Print")
+  expect footnotes(tab) == [guard_on_sheet, guard_on_card] and tab.count(css(".alert")) == 0
+  tab.click("Settle")
+  tab.click("The crew's GUARD is needed after all")
+  expect not is_all_settled(tab)
+}
+
+test "doing without the host's channel doesn't set aside the crew's own, however alike they are" {
+  set_time_limit(120s)
+  tab = open_zone("FIRE", guard_at_home, guard)
+  tab.click("GUARD is not needed")
+  expect tab.texts(css(".transfers h3")) == ["GUARD Emergency"] and not is_all_settled(tab)
+}
+
+test "a slot's form closes if another tab picks another zone" {
+  set_time_limit(120s)
+  first = open_zone("FIRE", visitors, host)
+  second = open_at("Settle")
+  first.click("Edit slot 1: TAC 2")
+  expect first.is_visible("Save")
+  second.type("Incident zone", "COAST")
+  expect not first.is_visible("Save") and slots_of(first) == ["CREW", "TAC 1", "Empty", "GUARD"]
+}
+
+test "clicking and typing at random breaks nothing in a radio with zones, which fits a phone" {
+  set_time_limit(120s)
+  tab = open_zone("FIRE", "{visitors}\nSPARE,1", zoned_host)
+  enter(tab, "Zones in the visitors' radios", "4")
+  tab.resize(360, 740)
+  for step in ["Lists", "Compare", "Print", "Settle"] {
+    tab.click(step)
+    expect not tab.overflows_horizontally(css("html"))
+  }
+
+  tab.run_random_steps(30)
 }
