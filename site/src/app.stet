@@ -33,8 +33,10 @@ view Page() {
           :lists => <Lists/>
           :compare => <Compare/>
           :settle => {
-            // Undoing the pick of a zone can leave no radio, and that has to be redoable.
-            if planning.finished is none and desk.history.can_redo() { <UndoAndRedo/> }
+            // A zone can be picked while there's no radio to settle, and that can be undone too.
+            if planning.finished is none and not desk.visitor_listing.zones.is_empty() {
+              <UndoAndRedo/>
+            }
             <WithRadio>
               view ready(radio) { <Settle key={desk.incident_zone} radio={radio}/> }
             </WithRadio>

@@ -26,11 +26,9 @@ pub view ZonePicker() {
       </select>
     </label>
     if desk.current.has_room_for_a_zone(@listing) { <NewZone/> }
-    if not planning.changes.is_empty() {
-      <small class="muted">
-        "Picking another zone drops the planned changes. Undo, under Settle, brings them back."
-      </small>
-    }
+    <small class="muted">
+      "Picking another zone drops any planned changes. Undo, under Settle, brings them back."
+    </small>
   </section>
 }
 

@@ -135,7 +135,9 @@ test "a new zone needs room and a name of its own, and too many zones stop the p
 
 test "another zone that doesn't fit stops the planning, and is named" {
   set_time_limit(120s)
-  expect open_zone("FIRE", visitors, host, slots: 3).texts(css(".empty p")) == [
+  tab = open_zone("FIRE", visitors, host, slots: 3)
+  expect not tab.is_disabled("Undo")
+  expect tab.texts(css(".empty p")) == [
     "The visitors' zone COAST goes up to slot 4, but their radios have only 3. "
       + "Shorten the list, or correct the number of slots.",
   ]
