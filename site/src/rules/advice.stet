@@ -135,20 +135,18 @@ pub fn slot_elsewhere(host: Listed, scene: Scene) -> Listed? {
   }
 
   claim every other in scene.elsewhere {
-    if settles(other.channel, host, scene) {
-      result is some(found)
-        and scene.rank_of(found.zone) <= scene.rank_of(other.zone)
-        and (if found.zone == other.zone { found.number <= other.number })
+    every at, zone in scene.zones {
+      if other.zone == zone and settles(other.channel, host, scene) {
+        result is some(found)
+          and scene.zones[..at + 1].has(found.zone)
+          and (if found.zone == zone { found.number <= other.number })
+      }
     }
   }
 
-  scene.elsewhere
-    .filter(listed => settles(listed.channel, host, scene))
-    .min_by(listed => (scene.rank_of(listed.zone), listed.number))
-}
-
-fn Scene.rank_of(self, zone: Str) -> Size {
-  @zones.find(zone) else panic("a channel's zone is listed")
+  useful = scene.elsewhere.filter(listed => settles(listed.channel, host, scene))
+  first = try scene.zones.first_where(zone => useful.any(listed => listed.zone == zone))
+  useful.filter(listed => listed.zone == first).min_by(listed => listed.number)
 }
 
 // Whether they'd talk with every known repeater on the air.

@@ -196,6 +196,19 @@ pub fn Job.overfull_zones(self, visitors: Listing) -> List<Text> {
 }
 
 pub fn Job.arrived_in(self, zone: Str, visitors: Listing) -> List<Listed> {
+  claim result == with_locks(visitors.channels.filter(it => it.zone == zone), @locked_names)
+
+  // A tick locks by name, in every zone.
+  claim every listed in visitors.channels {
+    if listed.zone == zone and @locked_names.has(name_key(listed.channel.name)) {
+      any found in result {
+        found.number == listed.number
+          and found.channel.name == listed.channel.name
+          and found.channel.is_locked
+      }
+    }
+  }
+
   with_locks(channels_in(zone, visitors.channels), @locked_names)
 }
 
@@ -246,6 +259,10 @@ pub fn Job.finished_radio(self, visitors: Listing, host: Listing) -> Radio? {
   if @has_too_many_zones(visitors) or not @overfull_zones(visitors).is_empty() { return none }
 
   zone = try @incident_zone(visitors)
+  prove every key in @locked_names {
+    any listed in visitors.channels { name_key(listed.channel.name) == key }
+  }
+
   radio.reprogrammed(@arrived_in(zone, visitors), @slot_count, @plan.changes_for(zone))
 }
 

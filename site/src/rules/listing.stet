@@ -1,8 +1,8 @@
 // Reads a pasted list. A line that can't be read exactly is reported, and is never guessed at.
 import csv
 import unicode
-import ./air { Repeater }
-import ./channel { Channel, Listed, name_key, zone_named }
+import ./air { Repeater, Tuning }
+import ./channel { Listed, name_key, zone_named }
 import ./columns
 import ./frequency
 import ./row { Row }
@@ -45,37 +45,57 @@ pub fn read_host(text: Str) -> Listing {
 
 // A channel that's in several zones counts as first listed, and is locked if any of them is.
 fn counted_once(channels: [Listed]) -> List<Listed> {
-  // No channel is lost, and no lock.
-  claim every listed in channels {
-    any kept in result {
-      are_twins(kept, listed) and (if listed.channel.is_locked { kept.channel.is_locked })
-    }
+  // No channel or lock is lost, and none is made up.
+  claim every listed in channels { is_among(listed, result) }
+  claim every kept in result { is_among(kept, channels) }
+
+  var zones_with = Map<(Text, Tuning), Set<Text>>()
+  for listed in channels {
+    _ = zones_with.get_or_insert(identity_of(listed), Set()).add(listed.zone)
   }
 
-  // Nor is either made up.
-  claim every kept in result {
-    any listed in channels {
-      are_twins(kept, listed) and kept.channel.is_locked == listed.channel.is_locked
-    }
-  }
-
-  keyed = channels.map(listed => (name_key(listed.channel.name), listed))
   var found = List<Listed>()
-  for (key, listed) in keyed {
-    twins = keyed.filter(it => it.0 == key and it.1.channel.tuning == listed.channel.tuning)
-    if twins.all(it => it.1.zone == listed.zone) {
-      found.push(listed)
-    } else if twins[0].1 == listed {
-      is_locked = twins.any(it => it.1.channel.is_locked)
-      found.push(Listed { ..listed, channel: Channel { ..listed.channel, is_locked } })
+
+  // Where `found` has each channel that's in several zones.
+  var merged = Map<(Text, Tuning), Size>()
+  for at, listed in channels {
+    invariant every done in channels[..at] { is_among(done, found) }
+    invariant every kept in found { is_among(kept, channels) }
+    invariant every identity, first in merged {
+      first < found.size and identity == identity_of(found[first])
     }
+
+    identity = identity_of(listed)
+    if merged.get(identity) is some(first) {
+      spec before = found
+      if listed.channel.is_locked { found[first].channel.is_locked = true }
+      prove every index, was in before {
+        identity_of(found[index]) == identity_of(was)
+          and (if was.channel.is_locked { found[index].channel.is_locked })
+      }
+
+      prove is_among(listed, found)
+      prove is_among(found[first], channels)
+      continue
+    }
+
+    if zones_with.get(identity) is some(zones) and zones.size > 1 { merged[identity] = found.size }
+    found.push(listed)
   }
 
   found
 }
 
-spec fn are_twins(a: Listed, b: Listed) -> Bool {
-  a.channel.tuning == b.channel.tuning and a.channel.is_named_like(b.channel)
+fn identity_of(listed: Listed) -> (Text, Tuning) {
+  (name_key(listed.channel.name), listed.channel.tuning)
+}
+
+// One of them has its name and settings, and is locked if it is.
+spec fn is_among(listed: Listed, channels: [Listed]) -> Bool {
+  any other in channels {
+    identity_of(other) == identity_of(listed)
+      and (if listed.channel.is_locked { other.channel.is_locked })
+  }
 }
 
 // In the visitors' list, a channel's number is its slot in the radio.

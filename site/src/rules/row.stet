@@ -16,6 +16,7 @@ type Kind = channel | locked | repeater
 // `after` is the last slot above this line in its zone, which a channel with no number follows.
 pub fn Row.read(self, after: Int) -> Content {
   claim if succeeds { @says(result) }
+  claim if succeeds and result is :blank | :empty_slot(_) { @is_vacant() }
   claim if succeeds and result is :channel(listed) and @lacks(:number) {
     listed.number == after + 1
   }

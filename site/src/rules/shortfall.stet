@@ -140,7 +140,17 @@ fn Shortfall.unlinked_names(self, hosts: [Listed], scene: Scene) -> List<Text> {
 }
 
 fn names_of(hosts: [Listed], scene: Scene) -> List<Text> {
+  claim every name: Text {
+    result.has(name) == any host in hosts { is_printed_as(host, scene, name) }
+  }
+
   hosts.map(host => printed_name(host, scene))
+}
+
+spec fn is_printed_as(host: Listed, scene: Scene, name: Text) -> Bool {
+  opaque
+
+  printed_name(host, scene) == name
 }
 
 fn printed_name(host: Listed, scene: Scene) -> Text {
@@ -160,7 +170,7 @@ pub proof fn is_printed(
   name: Text,
 ) {
   spec is_missing = any host in scene.hosts {
-    printed_name(host, scene) == name and is_unlinked(host, radio, scene)
+    is_printed_as(host, scene, name) and is_unlinked(host, radio, scene)
   }
 
   claim of(radio, not_needed, own_not_needed, scene).names(scene).has(name) == is_missing
@@ -178,7 +188,7 @@ proof fn names_the_unreached(found: Shortfall, scene: Scene, name: Text) {
   require every host in found.listen_only { not found.direct_only.has(host) }
 
   spec is_named = any host: Listed {
-    found.is_unreached(host) and printed_name(host, scene) == name
+    found.is_unreached(host) and is_printed_as(host, scene, name)
   }
 
   claim found.names(scene).has(name) == is_named
@@ -195,6 +205,6 @@ pub proof fn direct_is_printed(
 ) {
   claim of(radio, not_needed, own_not_needed, scene).direct_note(scene).names.has(name)
     == any host in scene.hosts {
-      printed_name(host, scene) == name and is_only_direct(host, radio, scene)
+      is_printed_as(host, scene, name) and is_only_direct(host, radio, scene)
     }
 }
