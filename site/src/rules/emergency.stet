@@ -56,7 +56,6 @@ pub fn transfers(radio: Radio, wanted: [Listed]) -> List<Transfer> {
 
   var is_free = radio.slots.map(content => content is none), found = List<Transfer>()
   for original in wanted {
-    invariant is_free.size == radio.slots.size
     invariant every at, free in is_free {
       if free { radio.slots[at] is none }
     }

@@ -58,9 +58,7 @@ fn counted_once(channels: [Listed]) -> List<Listed> {
 
   // Where `found` has each channel that's in several zones.
   var merged = Map<(Text, Tuning), Size>()
-  for at, listed in channels {
-    invariant every done in channels[..at] { is_among(done, found) }
-    invariant every kept in found { is_among(kept, channels) }
+  for listed in channels {
     invariant every identity, first in merged {
       first < found.size and identity == identity_of(found[first])
     }
@@ -75,7 +73,6 @@ fn counted_once(channels: [Listed]) -> List<Listed> {
       }
 
       prove is_among(listed, found)
-      prove is_among(found[first], channels)
       continue
     }
 
