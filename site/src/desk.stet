@@ -2,6 +2,7 @@
 import storage
 import extra/undo
 import ./rules/air { Repeater }
+import ./rules/channel { zone_label }
 import ./rules/job { Job, LostMarks, Plan, Side, SlotCount, ZoneCount }
 import ./rules/listing { Listing }
 import ./rules/pairing
@@ -25,7 +26,7 @@ pub live host_listing = listing.read_host(@host_text)
 pub live incident_zone = @current.incident_zone(@visitor_listing)
 
 pub live zone_title: Text? = if @incident_zone is some(zone) and zone != "" {
-  "Zone {zone}"
+  zone_label("Zone", zone)
 } else {
   none
 }

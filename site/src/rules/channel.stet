@@ -18,7 +18,14 @@ pub fn Listed.id(self) -> Text {
 
 pub fn Listed.is_at(self, other: Listed) -> Bool { @number == other.number and @zone == other.zone }
 
-pub fn Listed.whereabouts(self) -> Text { "in zone {@zone}, slot {@number}" }
+pub fn Listed.whereabouts(self) -> Text { "in {zone_label("zone", @zone)}, slot {@number}" }
+
+// A zone's name with `word` in front, which is "zone" as the sentence spells it. A name such as
+// "Zone 2" has that already.
+pub fn zone_label(word: Str, name: Str) -> Text {
+  (first_word, _) = unicode.split_prefix_where(name, unicode.is_word_char)
+  if unicode.equals_no_case(first_word, word) { name } else { "{word} {name}" }
+}
 
 pub fn is_same_zone(a: Str, b: Str) -> Bool { unicode.name_key(a) == unicode.name_key(b) }
 

@@ -1,7 +1,7 @@
 // Everything that the technician has entered. The rest of the page is worked out from this.
 import json { Json }
 import ./air { Repeater, Tuning }
-import ./channel { Channel, Listed, is_same_zone, name_key, zone_named }
+import ./channel { Channel, Listed, is_same_zone, name_key, zone_label, zone_named }
 import ./columns { Unreadable }
 import ./example
 import ./listing { Listing }
@@ -187,7 +187,7 @@ pub fn Job.has_room_for_a_zone(self, visitors: Listing) -> Bool {
 pub fn require_new_zone_name(name: Str, visitors: Listing) {
   row.require_zone_name(name, "Zone")
   if zone_named(name, visitors.zones) is some(listed) {
-    fail Unreadable { reason: "The list already has a zone {listed}." }
+    fail Unreadable { reason: "The list already has a {zone_label("zone", listed)}." }
   }
 }
 

@@ -1,5 +1,6 @@
 import ../desk
 import ../planning
+import ../rules/channel { zone_label }
 import ../rules/job { Job }
 import ../rules/listing { Listing }
 import ../rules/radio { Radio }
@@ -36,8 +37,8 @@ pub view WithRadio(ready: view(Radio)) {
 fn misfits_of(job: Job, visitors: Listing) -> List<Text> {
   var found: List<Text> = job.overfull_zones(visitors).map(zone => {
     highest = zones.channels_in(zone, visitors.channels).map(listed => listed.number).max() else 0
-    subject = if zone == "" { "The visitors' list" } else { "The visitors' zone {zone}" }
-    "{subject} goes up to slot {highest}, but their radios have only {job.slot_count}."
+    subject: Text = if zone == "" { "list" } else { zone_label("zone", zone) }
+    "The visitors' {subject} goes up to slot {highest}, but their radios have only {job.slot_count}."
   })
 
   if not found.is_empty() {

@@ -2,6 +2,7 @@
 import unicode
 import ../desk
 import ../planning
+import ../rules/channel { zone_label }
 import ../rules/job
 import ../rules/listing { Listing }
 import ../rules/zones { Choice }
@@ -61,7 +62,7 @@ pub view NoZoneYet() {
 
   <div class="card empty no-zone">
     <p>
-      if choice.how == :listed { "Zone {choice.name} is no longer in the visitors' list. " }
+      if choice.how == :listed { "{zone_label("Zone", choice.name)} is no longer in the visitors' list. " }
       "Pick the zone that the crew will work this fire from. Nothing is compared or planned until then."
     </p>
   </div>

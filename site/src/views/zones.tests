@@ -386,6 +386,28 @@ test "doing without the host's channel doesn't set aside the crew's own, however
   expect tab.texts(css(".transfers h3")) == ["GUARD Emergency"] and not is_all_settled(tab)
 }
 
+test "a zone whose name starts with Zone isn't called “Zone Zone” anywhere" {
+  set_time_limit(120s)
+  list = "{head}\nZONE 1,1,{tac}\nZONE 1,4,{guard}\nZone 2,1,{crew}"
+  tab = open_zone("Zone 2", list, tac)
+  expect tab.texts(css(".handset header p"))[0] == "Zone 2"
+  expect tab.texts(css(".gaps .elsewhere")) == ["The crew has it in ZONE 1, slot 1."]
+  tab.click("Print")
+  expect tab.texts(css("header .zone")) == ["Zone 2", "Zone 2"]
+  expect on_card(tab, "footer p") == [
+    "Emergency: GUARD (in ZONE 1, slot 4)",
+    "You can't talk on the host's: TAC 1 (in ZONE 1, slot 1)",
+  ]
+
+  enter(tab, "Visiting crew's list", list.replace("Zone 2", "Zone 3"))
+  expect tab.texts(css(".no-zone p"))[0].starts_with("Zone 2 is no longer")
+  enter(tab, "Zones in the visitors' radios", "3")
+  tab.type("New zone's name", "zone 3")
+  expect tab.is_visible("The list already has a Zone 3.")
+  enter(tab, "Slots in the visitors' radios", "3")
+  expect tab.has_text(css(".empty"), "The visitors' ZONE 1 goes up to slot 4")
+}
+
 test "a slot's form closes if another tab picks another zone" {
   set_time_limit(120s)
   first = open_zone("FIRE", visitors, host)
