@@ -87,6 +87,16 @@ pub fn Radio.restore(edit self, slot: Int) {
   @slots[slot - 1] = @arrived[slot - 1]
 }
 
+// Puts the same channels in another order, in which each locked one still has its slot.
+pub fn Radio.rearrange(edit self, take order: List<Channel?>) {
+  proved require order.size == @slots.size and is_permutation(order, @slots)
+  proved require every at, content in @slots {
+    if is_locked(content) { order[at] == content }
+  }
+
+  @slots = order
+}
+
 pub fn Radio.is_changed(self, slot: Int) -> Bool {
   @has_slot(slot) and @slots[slot - 1] != @arrived[slot - 1]
 }
