@@ -7,6 +7,7 @@ import ./rules/channel { Channel, Listed }
 import ./rules/emergency
 import ./rules/job { Plan }
 import ./rules/lifeline
+import ./rules/numbering
 import ./rules/pairing
 import ./rules/radio { Radio }
 import ./rules/shortfall { Shortfall }
@@ -59,6 +60,11 @@ pub live own_set_aside =
 
 pub live misnomers = advice.misnomers(@pairs, @gaps, @scene)
 pub live suggestions = advice.suggestions(@gaps, @misnomers, ahead: @transfers)
+
+live renumbered = @finished.map(it => numbering.matched(it, desk.hosts, desk.on_air))
+pub live can_match_numbers = @renumbered != @finished
+
+pub fn match_numbers() { keep(@renumbered else return) }
 
 pub fn pick_zone(zone: Choice) {
   if desk.incident_zone != zone.name { desk.decide(@plan.picking(zone)) }

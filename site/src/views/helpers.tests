@@ -34,3 +34,19 @@ pub fn on_card(tab: BrowserTab, part: Str) -> List<Text> {
 pub fn footnotes(tab: BrowserTab) -> List<Text> {
   tab.texts(css(".notes li:not(:last-child)")) + on_card(tab, "footer p")
 }
+
+pub fn download(tab: BrowserTab) -> Text {
+  tab.click("Download the finished list")
+  tab.downloads()[0].text().replace("\u{feff}", "")
+}
+
+pub fn slots_of(tab: BrowserTab) -> List<Text> { tab.texts(css(".handset .name")) }
+
+// The number and name of each slot on the sheet, which the card has to agree with.
+pub fn printed_slots(tab: BrowserTab) -> Text {
+  on_sheet = tab.texts(css(".finished td:nth-child(-n+2)"))
+  expect on_card(tab, ":is(.slot, .name)") == on_sheet
+  on_sheet.join(" ")
+}
+
+pub fn is_all_settled(tab: BrowserTab) -> Bool { tab.count(css(".all-settled")) == 1 }

@@ -19,12 +19,24 @@ pub view Settle(radio: Radio) {
   </div>
   <div class="bench">
     <Mismatches radio={radio}/>
-    <Handset radio={radio} on.edit={@editing = value}/>
+    <div class="stack">
+      <MatchNumbers/>
+      <Handset radio={radio} on.edit={@editing = value}/>
+    </div>
   </div>
   <NextStep to={:print}>"See the printouts"</NextStep>
   if @editing is some(slot) and radio.can_program(slot) {
     <SlotEditor key={slot} radio={radio} slot={slot} on.close={@editing = none}/>
   }
+}
+
+view MatchNumbers() {
+  <div class="row">
+    <button disabled={not planning.can_match_numbers} on.click={planning.match_numbers()}>
+      <Icon name={icons.list_ordered}/>"Match the host's numbers"
+    </button>
+    <span class="muted">"Locked channels stay put."</span>
+  </div>
 }
 
 pub view UndoAndRedo() {

@@ -1,5 +1,8 @@
 import test_tabs { BrowserTab, css }
-import ./helpers { cmd, crew, footnotes, on_card, open_at, open_job, peak, tac }
+import ./helpers {
+  cmd, crew, download, footnotes, is_all_settled, on_card, open_at, open_job, peak, printed_slots,
+  slots_of, tac,
+}
 
 with test_tabs
 
@@ -8,11 +11,6 @@ const tac_2 = "TAC 2,168.2,,168.2"
 const guard = "GUARD,168.625,,168.625,110.9,locked"
 
 fn linked(tab: BrowserTab) -> Text { tab.texts(css(".totals strong"))[0] }
-
-fn download(tab: BrowserTab) -> Text {
-  tab.click("Download the finished list")
-  tab.downloads()[0].text().replace("\u{feff}", "")
-}
 
 const zoned_host = """
   {head}
@@ -68,8 +66,6 @@ fn enter(tab: BrowserTab, label: Str, text: Str) {
   tab.type(label, text)
   tab.click("Settle")
 }
-
-fn slots_of(tab: BrowserTab) -> List<Text> { tab.texts(css(".handset .name")) }
 
 test "nothing is compared, settled or printed until one of several zones is picked" {
   set_time_limit(120s)
@@ -156,13 +152,6 @@ test "a job that was saved before zones keeps its plan, unless its list has seve
   expect slots_of(tab) == ["X", "Empty", "Empty"] and tab.count(css(".outdated")) == 0
 }
 
-// The number and name of each slot on the sheet, which the card has to agree with.
-fn printed_slots(tab: BrowserTab) -> Text {
-  on_sheet = tab.texts(css(".finished td:nth-child(-n+2)"))
-  expect on_card(tab, ":is(.slot, .name)") == on_sheet
-  on_sheet.join(" ")
-}
-
 test "the printouts have just the incident zone, and the download has every zone" {
   set_time_limit(120s)
   tab = open_zone("FIRE", "{head}\nCOAST,3,{crew}\nFIRE,1,{tac_2}\nSPARE,2", tac)
@@ -178,8 +167,6 @@ test "the printouts have just the incident zone, and the download has every zone
     "SPARE,1",
   ]
 }
-
-fn is_all_settled(tab: BrowserTab) -> Bool { tab.count(css(".all-settled")) == 1 }
 
 test "a host's channel is given the lowest slot of the first zone that has it, needed or not" {
   set_time_limit(120s)
