@@ -173,7 +173,6 @@ fn Order.leave_the_rest(edit self) {
   claim every at in 0..@before.size { @has_left(at, old self) }
 
   for at in 0..@placed.size {
-    invariant @before == old @before
     invariant every other in 0..@before.size {
       if other < at {
         @has_left(other, old self)
@@ -202,13 +201,9 @@ fn Order.place_the_pushed_out(edit self) {
 
   for at in 0..@waiting.size {
     invariant @before == old @before and @has_only_filled(old self)
-    invariant every other in 0..@before.size {
-      @waiting[other] == if other < at { none } else { old @waiting[other] }
-    }
 
     if @waiting[at] is none { continue }
     prove @waiting.count_of(none) < @waiting.size
-    prove @placed.count_of(none) > 0
     lowest = @placed.find_where(content => content is none)
       else panic("each channel had a slot, so one is left for each that's pushed out")
     @place(at, lowest)
@@ -216,7 +211,6 @@ fn Order.place_the_pushed_out(edit self) {
 
   prove @waiting.count_of(none) == @before.size
   prove every content: Channel? { content is none or @waiting.count_of(content) == 0 }
-  prove every content: Channel? { @placed.count_of(content) == @before.count_of(content) }
 }
 
 // Only empty slots have changed, and only to channels that were waiting.

@@ -1,6 +1,4 @@
-import ./air { Receiver, Signal, Tuning }
 import ./listing
-import ./tone { Tone }
 
 const head = "Slot,Name,RX,RX tone,TX,TX tone,Kind"
 const crew = "CREW,163.7125,,163.7125"
