@@ -62,7 +62,9 @@ pub view NoZoneYet() {
 
   <div class="card empty no-zone">
     <p>
-      if choice.how == :listed { "{zone_label("Zone", choice.name)} is no longer in the visitors' list. " }
+      if choice.how == :listed {
+        "{zone_label("Zone", choice.name)} is no longer in the visitors' list. "
+      }
       "Pick the zone that the crew will work this fire from. Nothing is compared or planned until then."
     </p>
   </div>
