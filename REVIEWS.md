@@ -101,3 +101,105 @@ Each follows README.md's rules, and each was tried.
 - A PDF of a full 48-slot radio, from dark mode. Nothing is cut off, though the card takes two pages.
 - Files with CR or CRLF, a byte-order mark or semicolons, and one that isn't UTF-8. Odd spellings of
   frequencies, tones and slot counts. Two tabs, matching twice, Undo, Redo and reloading.
+
+## 2027-01-09, second review, at fb62ae8
+
+Three more bugs, each seen in the released page in Chromium. The code is the same as above, so those
+four are still open. The shorthand is the same too, with 4 slots, and these as well:
+
+    NORTH   CMD N,170.975,,168.7,110.9,,North flank
+    SOUTH   CMD S,170.975,,168.7,123.0,,South flank
+    OWL     Owl Ridge,168.7,123.0,170.975,,repeater
+
+### Bugs, worst first
+
+**1. After a repeater is assumed, a tone that's added to the host's channel never reaches the radio.**
+
+- Input: visitors CREW, and host `CMD,170.975,,168.7`, as on an ICS 205 whose tone isn't filled in yet.
+  Under Settle, assume a repeater, and take the suggestion. Then add the tone to the host's line, to
+  give `CMD,170.975,,168.7,110.9`.
+- Right: slot 2 is shown as one way, and Settle suggests TX tone 110.9, or the page asks her to check
+  the assumption. She said only that a repeater is there, and not that it needs no tone. The same
+  clicks on the corrected list do give 110.9. SPEC.md counts a link only if the required tones work.
+- Seen: no notice, and all is settled. The sheet says to program slot 2 with no TX tone, so the crew
+  can't open the command repeater. The card says "Host's CMD", and "Emergency: 2 CMD" if the host's is
+  locked. Both printouts call the repeater unconfirmed, but in the same words as for the right plan.
+- Adding PEAK to the host's list, which says outright that 110.9 is required, changes nothing. Only
+  removing the assumed repeater under Compare shows the fault.
+- Likewise, with both lists CMD, assume a repeater, list PEAK, and switch it off. All is still settled,
+  and the card promises the link, while the sheet says "Taken to be off the air: Bald Peak".
+
+**2. The card can give a channel another channel's use.**
+
+- Input: visitors SOUTH / NORTH, and host NORTH / SOUTH / PEAK / OWL. These are two repeaters on one
+  pair of frequencies, chosen by tone. Go to Print.
+- Right: slot 1, CMD S, is for "South flank". Both lists say so, for that name and those settings.
+- Seen: the card says "North flank" under both slots, which points a crew in the north to the south's
+  repeater.
+- It happens to the page's own copies too. Take visitors CREW, and host
+  `DIR,170.975,,170.975,,,Only if the repeater is down` / `CMD,170.975,,168.7,110.9,,Incident command` /
+  PEAK. After the suggestion, the card says "2 CMD, Only if the repeater is down". With host
+  `SUPPLY,155.34,,155.34,156.7,,Food orders` / `MEDICAL,155.34,156.7,155.34,156.7,locked,Medevac`, it
+  says "2 MEDICAL, Food orders".
+
+**3. Some ditto marks under Zone start a zone, so the sheet overwrites a locked channel.**
+
+- Input: visitors `Zone,Name,RX,RX tone,TX,TX tone,Kind` / `A,`CREW / `'',MAYDAY,153.83,,153.83,,locked`,
+  and host TAC 1. The mark is two apostrophes. Unicode's own ditto mark, `〃`, does the same. Pick zone
+  A, and take the suggestions.
+- Right: README.md says that a zone cell that looks like a ditto mark is reported, as `"` and `”` are.
+- Seen: no line is reported. The sheet says to add TAC 1 in slot 2, which "Was Empty", though MAYDAY is
+  there. MAYDAY is copied to slot 4. The only sign is an extra zone, named `''`, in the preview and the
+  picker, and in Settle's line for the copy.
+
+### For the owner to decide
+
+Each follows README.md's rules, or the ticket's, and each was tried.
+
+1. **Should one repeater's tone settle another's channel?** With visitors CREW, and the host of bug 2,
+   the suggestions add only CMD N, and all is settled with two slots empty. The crew can't open Owl
+   Ridge, and nothing says so. If the south's channel is locked, the card gives the north's slot as the
+   emergency one.
+2. **Should matching prefer the channel with the host's own tones?** With visitors CREW / SOUTH / NORTH
+   and that host, it gives 1 CMD S and 2 CMD N, the reverse of the host's. With SOUTH / NORTH, the button
+   is disabled. So "go to channel 1" picks the wrong repeater.
+3. **Should a link that rests on a repeater in the visitors' list say so?** Visitors
+   `CMD,170.975,,168.7,100.0` / `Home Hill,168.7,100.0,170.975,,repeater`, and host CMD / PEAK. All is
+   settled, and neither printout names Home Hill. At the fire, the crew's tone opens nothing.
+4. **Should a suggestion overwrite the crew's own net while slots are empty?** Visitors
+   `CREW,163.7125,156.7,163.7125,156.7`, and host `LOGS,163.7125,110.9,163.7125,110.9`. The suggestion
+   replaces CREW, with three slots free. Settle and the sheet do say what's replaced.
+5. **How should two host channels with one name be told apart?** Visitors `TAC,168.05,,168.05`, and host
+   ZHEAD / `North,1,TAC,168.05,,168.05` / `South,1,TAC,168.2,,168.2`. With the second marked as not
+   needed, the card says "Host's TAC", "This doesn't reach the host's TAC" and "You can't talk on the
+   host's: TAC". Neither Settle nor the printouts give the host's zone.
+6. **Should "HOME" be put on a channel that has the host's frequency?** If the host lists
+   `AIR GUARD,168.625,,,,locked` with no TX, the suggestion renames the crew's unlocked
+   `AIR GUARD,168.625,,168.625,110.9` to HOME AIR GUARD.
+7. **Should these be reported, and not split a zone?** Each gives the sheet of bug 3.
+   - A zone cell of `-`.
+   - "Zone 1" written once with two spaces. The picker then has two entries that look the same.
+   - A Group column that holds "Operations" and "Safety". README.md admits to this one.
+8. **Should there be a way back after a file replaces a list?** Paste the visitors' list and then the
+   host's, open a CSV for the visitors, and press Ctrl+Z in their box. The old list doesn't come back.
+   Chromium undoes the last paste, which empties the *host's* list, and that's saved. Redo brings it
+   back only until she leaves Lists.
+9. **Do these small things matter?**
+   - A tab-separated note such as `"Big Red" crew` stops the whole list.
+   - "168.0500 N" with a no-break space is refused, by a message in which it looks right.
+   - A line with 88.5 under Unused is refused, though README.md says that the column is passed over.
+   - Two neighboring names in Arabic or Hebrew are reordered on the card's emergency line, so that the
+     first one's slot number stands beside the second.
+
+### What else was tried, with no bug found
+
+- 216 random sessions of 40 steps, which mixed edits to both lists, zones, ticks, repeaters, the slot's
+  form, the slot menus, matching, Undo and Redo. Nothing panicked, and 395 reloads along the way showed
+  the same page, apart from an open menu. In the 195 that ended with a sheet, making its changes to the
+  arrived radio gave the finished list and the download.
+- Radios of 128, 300 and 999 slots. The sheet, the card and the download have every row.
+- Full or blocked storage, both of which the page reports. Reloading straight after typing, double
+  clicks, and slot and zone counts that are invalid or huge.
+- An ICS 205 with line breaks in its headings, headings that are repeated, notes with semicolons or
+  bars, NUL, markup in a name, and a UTF-16 file.
+- Long names in the print layout at A4's width, and each step at a phone's width.
