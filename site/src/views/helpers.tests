@@ -18,12 +18,20 @@ pub fn open_job(step: Str, visitors: Str, host: Str, slots: Int = 16) -> Browser
   tab
 }
 
+// Fills in a field under Lists, and comes back to Settle.
+pub fn enter(tab: BrowserTab, label: Str, text: Str) {
+  tab.click("Lists")
+  tab.type(label, text)
+  tab.click("Settle")
+}
+
 // Lines that several tests build their lists from.
 pub const crew = "CREW,163.7125,,163.7125"
 pub const guard = "GUARD,168.625,,168.625,110.9"
 pub const tac = "TAC 1,168.05,,168.05"
 pub const cmd = "CMD,170.975,,168.7,110.9"
 pub const peak = "Bald Peak,168.7,110.9,170.975,,repeater"
+pub const owl = "Owl Ridge,168.7,123.0,170.975,,repeater"
 
 // The text of these parts of the first crew card.
 pub fn on_card(tab: BrowserTab, part: Str) -> List<Text> {

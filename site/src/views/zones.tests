@@ -1,6 +1,6 @@
 import test_tabs { BrowserTab, css }
 import ./helpers {
-  cmd, crew, download, footnotes, is_all_settled, on_card, open_at, open_job, peak, printed_slots,
+  cmd, crew, download, enter, footnotes, is_all_settled, on_card, open_at, open_job, peak, printed_slots,
   slots_of, tac,
 }
 
@@ -58,13 +58,6 @@ fn open_zone(zone: Str, visitor_list: Str, host_list: Str, slots: Int = 4) -> Br
   tab = open_job("Settle", visitor_list, host_list, slots: slots)
   tab.type("Incident zone", zone)
   tab
-}
-
-// Fills in a field under Lists, and comes back to Settle.
-fn enter(tab: BrowserTab, label: Str, text: Str) {
-  tab.click("Lists")
-  tab.type(label, text)
-  tab.click("Settle")
 }
 
 test "nothing is compared, settled or printed until one of several zones is picked" {

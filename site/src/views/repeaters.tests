@@ -1,0 +1,69 @@
+import test_tabs { BrowserTab, css }
+import ./helpers { cmd, crew, enter, footnotes, is_all_settled, on_card, open_job, owl, peak }
+
+with test_tabs
+
+const host_list = "Host agency's list"
+const assume = "Assume a repeater for CMD"
+const toneless_cmd = "CMD,170.975,,168.7"
+const cmd_on_sheet = "2 Add CMD 170.9750 none 168.7000 110.9 Empty"
+
+const unconfirmed: List<Text> = [
+  "Assumed, so confirm with the host: CMD repeater",
+  "Not confirmed: CMD repeater",
+]
+
+// The host's list had no TX tone yet when CMD was copied from it.
+fn settled_without_a_tone() -> BrowserTab {
+  tab = open_job("Settle", crew, toneless_cmd, slots: 4)
+  tab.click(assume)
+  tab.click("Take the suggestion")
+  expect is_all_settled(tab)
+  tab
+}
+
+test "a tone that's added to the host's channel reaches the radio, though a repeater was assumed" {
+  set_time_limit(120s)
+  tab = settled_without_a_tone()
+  enter(tab, host_list, cmd)
+  expect tab.texts(css(".gaps h3")) == ["CMD"] and not is_all_settled(tab)
+  tab.click(assume)
+  tab.click("Take the suggestion")
+  tab.click("Print")
+  expect tab.texts(css(".changes tbody tr")) == [cmd_on_sheet] and footnotes(tab) == unconfirmed
+}
+
+test "the real repeater's tone is suggested once it's listed, and the assumed one is gone" {
+  set_time_limit(120s)
+  tab = settled_without_a_tone()
+  enter(tab, host_list, "{cmd}\n{peak}")
+  expect tab.texts(css(".handset .audience")) == ["Crew only", "One way only"]
+  expect tab.texts(css(".difference")) == ["TX tone none → 110.9"]
+  tab.click("Compare")
+  expect tab.texts(css(".repeater strong")) == ["Bald Peak"]
+  tab.click("Print")
+  expect not tab.screen().contains("CMD repeater")
+}
+
+test "an assumed repeater outlasts a note, a name and another tone's repeater" {
+  set_time_limit(120s)
+  tab = open_job("Settle", cmd, cmd, slots: 4)
+  tab.click(assume)
+  enter(tab, host_list, each("{cmd},,Command", "FIRE {cmd}", "{cmd}\n{owl}"))
+  expect is_all_settled(tab)
+  tab.click("Print")
+  expect footnotes(tab) == unconfirmed
+}
+
+test "an assumed repeater doesn't stand in for one that's listed and switched off" {
+  set_time_limit(120s)
+  tab = open_job("Settle", cmd, cmd, slots: 4)
+  tab.click(assume)
+  enter(tab, each(host_list, "Visiting crew's list"), "{cmd}\n{owl}\n{peak}")
+  tab.click("Compare")
+  tab.click("Bald Peak is on the air")
+  tab.click("Settle")
+  expect tab.texts(css(".gaps h3")) == ["CMD"] and not is_all_settled(tab)
+  tab.click("Print")
+  expect on_card(tab, "footer p") == ["You can't talk on the host's: CMD"]
+}
