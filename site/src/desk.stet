@@ -2,6 +2,7 @@
 import storage
 import extra/undo
 import ./rules/air { Repeater }
+import ./rules/assumption
 import ./rules/channel { zone_label }
 import ./rules/job { Job, LostMarks, Plan, Side, SlotCount, ZoneCount }
 import ./rules/listing { Listing }
@@ -49,9 +50,11 @@ pub live lost_marks = if @has_both_lists and @problem_count == 0 {
   LostMarks {}
 }
 
+live listed_repeaters = @host_listing.repeaters + @visitor_listing.repeaters
+pub live assumed = assumption.that_count(@current.plan.assumed, @hosts, @listed_repeaters)
+
 // A repeater that's in both lists is one repeater.
-pub live repeaters = Set.of(@host_listing.repeaters + @visitor_listing.repeaters + @assumed).keys()
-pub live assumed = @current.plan.assumed
+pub live repeaters = Set.of(@listed_repeaters + @assumed).keys()
 live off_air = @current.off_air
 pub live on_air = @repeaters.filter(repeater => not @off_air.has(repeater))
 

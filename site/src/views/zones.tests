@@ -1,7 +1,7 @@
 import test_tabs { BrowserTab, css }
 import ./helpers {
-  cmd, crew, download, enter, footnotes, is_all_settled, on_card, open_at, open_job, peak, printed_slots,
-  slots_of, tac,
+  cmd, crew, download, enter, footnotes, is_all_settled, on_card, open_at, open_job, peak,
+  printed_slots, slots_of, tac,
 }
 
 with test_tabs
