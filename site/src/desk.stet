@@ -50,7 +50,7 @@ pub live lost_marks = if @has_both_lists and @problem_count == 0 {
   LostMarks {}
 }
 
-live listed_repeaters = @host_listing.repeaters + @visitor_listing.repeaters
+pub live listed_repeaters = @host_listing.repeaters + @visitor_listing.repeaters
 pub live assumed = assumption.that_count(@current.plan.assumed, @hosts, @listed_repeaters)
 
 // A repeater that's in both lists is one repeater.

@@ -1,7 +1,8 @@
 // The radio as it will be after reprogramming, and the decisions that change it.
 import ./desk
-import ./rules/advice { Scene }
+import ./rules/advice { Gap, Scene }
 import ./rules/air { Repeater }
+import ./rules/assumption
 import ./rules/card
 import ./rules/channel { Channel, Listed }
 import ./rules/emergency
@@ -86,6 +87,11 @@ pub fn set_own_needed(own: Channel, is_needed: Bool) {
   var own_not_needed = @plan.own_not_needed.filter(other => other != own.tuning)
   if not is_needed { own_not_needed.push(own.tuning) }
   desk.decide(Plan { ..@plan, own_not_needed })
+}
+
+// None is offered that wouldn't count.
+pub fn repeater_to_assume(gap: Gap) -> Repeater? {
+  assumption.that_count([try gap.implied_repeater()], [gap.host], desk.listed_repeaters).first()
 }
 
 pub fn set_assumed(repeater: Repeater, is_assumed: Bool) {

@@ -1,6 +1,6 @@
 // An assumed repeater is the technician's word about one of the host's channels. It stays in the
 // plan, but counts only while the lists leave room for it.
-import ./air { Receiver, Repeater, Route, carries }
+import ./air { Receiver, Repeater, Route, Signal, Tuning, carries, find_route }
 import ./channel { Listed }
 
 // `listed` has the repeaters of both lists, whether they're on the air or not.
@@ -10,7 +10,7 @@ pub fn that_count(assumed: [Repeater], hosts: [Listed], listed: [Repeater]) -> L
       == (assumed.has(repeater) and any host in hosts { stands_in(repeater, host, listed) })
   }
 
-  // A guess never hides the tone that a real repeater sends, or that it's off the air.
+  // On its own channel, a guess never hides a real repeater's tone, or that it's off the air.
   claim every guess in result {
     every real in listed {
       real.input.frequency != guess.input.frequency
@@ -19,7 +19,12 @@ pub fn that_count(assumed: [Repeater], hosts: [Listed], listed: [Repeater]) -> L
     }
   }
 
-  assumed
+  assumed.filter(repeater => {
+    sent = Signal { frequency: repeater.input.frequency, tone: repeater.input.tone }
+    rx = Receiver { frequency: repeater.output.frequency, tone: repeater.output.tone }
+    hosts.any(host => host.channel.tuning == Tuning { rx, tx: sent })
+      and find_route(sent, Receiver { frequency: rx.frequency }, listed) is none
+  })
 }
 
 // It has just this channel's frequencies and tones, and the listed repeaters don't carry the

@@ -28,7 +28,7 @@ pub view GapRow(gap: Gap, radio: Radio) {
           if gap.remedy is :retune(_) { "Reprogram slot {slot}" } else { "Add in slot {slot}" }
         </button>
       }
-      if gap.implied_repeater() is some(repeater) {
+      if planning.repeater_to_assume(gap) is some(repeater) {
         <button
           class="small"
           aria-label="Assume a repeater for {host.name}"
@@ -77,7 +77,7 @@ view Explanation(gap: Gap, radio: Radio) {
     :no_room => <p class="verdict no-link">
       "No slot is left for it. Give up a channel, or do without."
     </p>
-    :unworkable(_) if gap.implied_repeater() is not none => <p>
+    :unworkable(_) if planning.repeater_to_assume(gap) is not none => <p>
       "It sends on one frequency and listens on another, but no listed repeater joins the two. "
       "Ask the host whether there is one."
     </p>

@@ -67,3 +67,27 @@ test "an assumed repeater doesn't stand in for one that's listed and switched of
   tab.click("Print")
   expect on_card(tab, "footer p") == ["You can't talk on the host's: CMD"]
 }
+
+test "nor does it stand in for two that relay the calls in turn, and none is offered" {
+  set_time_limit(120s)
+  tab = open_job("Settle", cmd, cmd, slots: 4)
+  tab.click(assume)
+  enter(tab, host_list, "{cmd}\nUp,168.7,,460,,repeater\nDown,460,,170.975,,repeater")
+  tab.click("Compare")
+  tab.click("Up is on the air")
+  tab.click("Down is on the air")
+  tab.click("Settle")
+  expect tab.texts(css(".gaps h3")) == ["CMD"] and not tab.is_visible(assume)
+}
+
+test "one that doesn't count isn't mentioned, and is still switched off when it counts again" {
+  set_time_limit(120s)
+  tab = settled_without_a_tone()
+  tab.click("Compare")
+  tab.click("CMD repeater is on the air")
+  enter(tab, host_list, cmd)
+  tab.click("Print")
+  expect tab.count(css(".sheet")) == 1 and not tab.screen().contains("CMD repeater")
+  enter(tab, host_list, toneless_cmd)
+  expect tab.has_text(css(".gaps"), "It needs CMD repeater, which is off the air.")
+}
