@@ -1,12 +1,7 @@
 // The crew's emergency channels in other zones, which come along to the incident zone. They go by
 // their frequencies and tones, whatever a slot is called.
-import ./air { Tuning }
 import ./channel { Channel, Listed }
-import ./radio { Radio }
-
-pub fn has_settings(slots: [Channel?], tuning: Tuning) -> Bool {
-  slots.any(content => content is some(channel) and channel.tuning == tuning)
-}
+import ./radio { Radio, has_settings }
 
 // The locked channels whose settings no incident slot has. Those with equal settings count once, as
 // first listed.

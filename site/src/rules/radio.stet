@@ -1,6 +1,7 @@
 // The incident zone of the visitors' radio. Every finished list is one of these, so it keeps the
 // two rules below.
 import json { Json }
+import ./air { Tuning }
 import ./channel { Channel, Listed }
 
 // Each list has an entry for every slot, which is none if the slot is empty.
@@ -16,6 +17,10 @@ pub type Radio { pub readonly arrived: List<Channel?>, pub readonly slots: List<
 pub data Change is Json { slot: Int, before: Channel?, after: Channel? }
 
 pub fn is_locked(content: Channel?) -> Bool { content is some(channel) and channel.is_locked }
+
+pub fn has_settings(slots: [Channel?], tuning: Tuning) -> Bool {
+  slots.any(content => content is some(channel) and channel.tuning == tuning)
+}
 
 // Returns none unless each channel has a slot to itself, since none may be dropped to make room.
 pub fn load(channels: [Listed], slot_count: Size) -> Radio? {
@@ -84,7 +89,17 @@ pub fn Radio.restore(edit self, slot: Int) {
   claim @slots == (old @slots).with_item_at(slot - 1, @arrived[slot - 1])
   claim @arrived == old @arrived
 
+  // The crew loses none of its own channels by it.
+  claim every content in old @slots { not @has_lost(content) }
+
   @slots[slot - 1] = @arrived[slot - 1]
+}
+
+// The zone arrived with these frequencies and tones, and no slot has them now.
+spec fn Radio.has_lost(self, content: Channel?) -> Bool {
+  content is some(channel)
+    and has_settings(@arrived, channel.tuning)
+    and not has_settings(@slots, channel.tuning)
 }
 
 // Puts the same channels in another order, in which each locked one still has its slot.
@@ -173,6 +188,11 @@ pub fn reprogrammed(channels: [Listed], slot_count: Size, changes: [Change]) -> 
     every listed in channels {
       if listed.channel.is_locked { radio.slots[listed.number - 1] == listed.channel }
     }
+  }
+
+  // However the list was edited, a channel that was moved is still somewhere in the zone.
+  claim if result is some(radio) {
+    every change in changes { not radio.has_lost(change.after) }
   }
 
   var radio = try load(channels, slot_count)
