@@ -83,16 +83,89 @@ pub fn Radio.program(edit self, slot: Int, content: Channel?) -> Bool {
   true
 }
 
-// Takes back whatever was planned for a slot.
+// Takes back whatever was planned for a slot, and the rest of any move that it was part of.
 pub fn Radio.restore(edit self, slot: Int) {
   require @has_slot(slot)
-  claim @slots == (old @slots).with_item_at(slot - 1, @arrived[slot - 1])
-  claim @arrived == old @arrived
+  claim @slots[slot - 1] == @arrived[slot - 1] and @arrived == old @arrived
+  claim every at, content in old @slots {
+    at == slot - 1 or @slots[at] == content or @is_sent_back(at, old @slots, [])
+  }
 
   // The crew loses none of its own channels by it.
   claim every content in old @slots { not @has_lost(content) }
 
-  @slots[slot - 1] = @arrived[slot - 1]
+  displaced = replace(edit @slots[slot - 1], @arrived[slot - 1])
+  @send_back([displaced])
+}
+
+// If the zone has lost the settings of one of these, each slot that arrived with them goes back.
+// That can displace another channel in turn.
+fn Radio.send_back(edit self, displaced: [Channel?]) {
+  claim @arrived == old @arrived
+  claim every content in displaced { not @has_lost(content) }
+  claim every content in old @slots { not @has_lost(content) }
+  claim every at, content in old @slots {
+    @slots[at] == content or @is_sent_back(at, old @slots, displaced)
+  }
+
+  claim if every content in displaced { not (old self).has_lost(content) } { self == old self }
+
+  var waiting: List<Channel?> = displaced
+  while not waiting.is_empty() {
+    invariant @arrived == old @arrived
+    invariant every tuning: Tuning {
+      if has_settings(@arrived, tuning)
+          and (has_settings(displaced, tuning) or has_settings(old @slots, tuning)) {
+        has_settings(@slots, tuning) or has_settings(waiting, tuning)
+      }
+    }
+
+    invariant every content in waiting { displaced.has(content) or (old @slots).has(content) }
+    invariant every at, content in old @slots {
+      @slots[at] == content or @is_sent_back(at, old @slots, displaced)
+    }
+
+    invariant if every content in displaced { not (old self).has_lost(content) } {
+      self == old self
+    }
+
+    channel = waiting.remove(waiting.size - 1) else continue
+    if not has_settings(@slots, channel.tuning) { waiting += @put_back(channel.tuning) }
+  }
+}
+
+// Puts back each slot that arrived with these settings, and returns what those slots held.
+fn Radio.put_back(edit self, tuning: Tuning) -> List<Channel?> {
+  claim @arrived == old @arrived
+  claim every at, content in old @slots {
+    if @arrived[at]?.tuning == tuning {
+      @slots[at] == @arrived[at] and result.has(content)
+    } else {
+      @slots[at] == content
+    }
+  }
+
+  claim every content in result {
+    any at, home in @arrived { home?.tuning == tuning and content == old @slots[at] }
+  }
+
+  var displaced = List<Channel?>()
+  for at, home in @arrived {
+    if home?.tuning == tuning { displaced.push(replace(edit @slots[at], home)) }
+  }
+
+  displaced
+}
+
+// The slot is as it arrived, with settings that were in the zone `before`, or were `planned` for
+// it. None of the slots that had them before has them now.
+spec fn Radio.is_sent_back(self, at: Size, before: [Channel?], planned: [Channel?]) -> Bool {
+  @arrived[at] is some(channel)
+    and @slots[at] == channel
+    and (has_settings(before, channel.tuning) or has_settings(planned, channel.tuning))
+    and every other, content in before {
+      if content?.tuning == channel.tuning { @slots[other]?.tuning != channel.tuning }
+    }
 }
 
 // The zone arrived with these frequencies and tones, and no slot has them now.
@@ -162,9 +235,41 @@ fn Radio.change_at(self, at: Size) -> Change {
   Change { slot: at + 1, before: @arrived[at], after: @slots[at] }
 }
 
-// The radio with the saved changes made. The list may have been edited since they were planned, so
-// one is made only if its slot still holds what it was meant to replace.
+// The radio with the saved changes made. The list may have been edited since they were planned, and
+// if that leaves out part of a move, the rest of it is left out too.
 pub fn reprogrammed(channels: [Listed], slot_count: Size, changes: [Change]) -> Radio? {
+  claim (result is not none) == fits(channels, slot_count)
+  claim if result is some(radio) {
+    radio.slots.size == slot_count and holds_just(radio.arrived, channels)
+  }
+
+  // The rest of the plan stays.
+  claim if result is some(radio) and slot_by_slot(channels, slot_count, changes) is some(saved) {
+    (every at, content in saved.slots {
+      radio.slots[at] == content
+        or radio.is_sent_back(at, saved.slots, changes.map(change => change.after))
+    }) and (if every change in changes { not saved.has_lost(change.after) } { radio == saved })
+  }
+
+  // Whatever was saved, the crew can still turn the knob to each emergency channel that they know.
+  claim if result is some(radio) {
+    every listed in channels {
+      if listed.channel.is_locked { radio.slots[listed.number - 1] == listed.channel }
+    }
+  }
+
+  // However the list was edited, a channel that was moved is still somewhere in the zone.
+  claim if result is some(radio) {
+    every change in changes { not radio.has_lost(change.after) }
+  }
+
+  var radio = try slot_by_slot(channels, slot_count, changes)
+  radio.send_back(changes.map(change => change.after))
+  radio
+}
+
+// Makes each change whose slot still holds what it was meant to replace.
+fn slot_by_slot(channels: [Listed], slot_count: Size, changes: [Change]) -> Radio? {
   claim (result is not none) == fits(channels, slot_count)
   claim if result is some(radio) {
     radio.slots.size == slot_count and holds_just(radio.arrived, channels)
@@ -181,18 +286,6 @@ pub fn reprogrammed(channels: [Listed], slot_count: Size, changes: [Change]) -> 
         content == radio.arrived[at]
       }
     }
-  }
-
-  // Whatever was saved, the crew can still turn the knob to each emergency channel that they know.
-  claim if result is some(radio) {
-    every listed in channels {
-      if listed.channel.is_locked { radio.slots[listed.number - 1] == listed.channel }
-    }
-  }
-
-  // However the list was edited, a channel that was moved is still somewhere in the zone.
-  claim if result is some(radio) {
-    every change in changes { not radio.has_lost(change.after) }
   }
 
   var radio = try load(channels, slot_count)

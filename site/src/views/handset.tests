@@ -168,7 +168,14 @@ test "a talkaround doesn't stand in for the last slot that goes through the repe
 
 test "a change that was planned before the host's lock stays, and a link can be taken back" {
   set_time_limit(120s)
-  tab = open_job("Settle", guard, "AIR {guard}", slots: 2)
+  (own, step, left) = each(
+    (guard, "Undo", "Empty"),
+    // The copy has the very settings that slot 1 arrived with, so that counts as a move.
+    (guard, "Put slot 2 back to empty", "GUARD"),
+    ("GUARD,168.625,,168.625", "Put slot 2 back to empty", "Empty"),
+  )
+
+  tab = open_job("Settle", own, "AIR {guard}", slots: 2)
   tab.click("Edit slot 1: GUARD")
   tab.click("Empty the slot")
   tab.click("Edit slot 2: empty")
@@ -178,6 +185,6 @@ test "a change that was planned before the host's lock stays, and a link can be 
   tab.type("Host agency's list", air_guard)
   tab.click("Settle")
   expect names(tab) == ["Empty", "AIR GUARD"]
-  tab.click(each("Undo", "Put slot 2 back to empty"))
-  expect names(tab) == ["Empty", "Empty"]
+  tab.click(step)
+  expect names(tab) == [left, "Empty"]
 }
