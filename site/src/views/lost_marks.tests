@@ -1,0 +1,96 @@
+import test_tabs { BrowserTab, css }
+import ./helpers { cmd, download, enter, is_all_settled, on_card, open_at, open_job, peak, tac }
+
+with test_tabs
+
+const visitors_list = "Visiting crew's list"
+const head = "Zone,Slot,Name,RX,RX tone,TX,TX tone,Kind"
+const mayday = "MAYDAY,153.83,,153.83"
+const one_zone = "{head}\nA,1,{mayday}\nA,2,{tac}"
+const two_zones = "{one_zone}\nB,1,{mayday}"
+const renamed = "{head}\nA,1,CREW {mayday}\nA,2,{tac}\nB,1,{mayday}"
+
+fn tick_row(tab: BrowserTab, row: Int) {
+  tab.click("Lists")
+  tab.click(css(".side-visitors tbody tr:nth-child({row}) input"))
+  tab.click("Settle")
+}
+
+fn with_mayday_ticked() -> BrowserTab {
+  tab = open_job("Settle", two_zones, tac, slots: 4)
+  tab.type("Incident zone", "A")
+  tick_row(tab, 1)
+  tab
+}
+
+fn asks_about(tab: BrowserTab, name: Str) -> Bool {
+  tab.count(css(".handset, .sheet")) == 0
+    and tab.texts(css(".lost-marks")).any(notice => notice.contains(name))
+}
+
+test "renaming a ticked channel stops the planning, though another zone has the old name" {
+  set_time_limit(120s)
+  tab = with_mayday_ticked()
+  enter(tab, visitors_list, "{head},Use\nA,1,{mayday},,,Team emergency\nA,2,{tac}\nB,1,{mayday}")
+  expect is_all_settled(tab)
+  enter(tab, visitors_list, renamed)
+  expect asks_about(tab, "“MAYDAY”")
+  tab.reload()
+  tab.click("Print")
+  expect asks_about(tab, "“MAYDAY”")
+
+  tick_row(tab, 1)
+  tab.click("I've checked")
+  expect is_all_settled(tab) and tab.is_visible("2 of 4 slots used, 0 changed")
+  expect tab.is_disabled("Match the host's numbers")
+  tab.click("Print")
+  expect download(tab).lines()[1..] == [
+    "A,1,CREW MAYDAY,153.8300,none,153.8300,none,locked,",
+    "A,2,TAC 1,168.0500,none,168.0500,none,,",
+    "B,1,MAYDAY,153.8300,none,153.8300,none,locked,",
+  ]
+}
+
+test "so does removing one, even if its line was added after the tick" {
+  set_time_limit(120s)
+  tab = open_job("Settle", one_zone, tac, slots: 4)
+  tick_row(tab, 1)
+  enter(tab, visitors_list, two_zones)
+  enter(tab, visitors_list, one_zone)
+  expect asks_about(tab, "“MAYDAY”")
+}
+
+test "unticking the line that kept the name doesn't answer for the one that lost it" {
+  set_time_limit(120s)
+  tab = with_mayday_ticked()
+  enter(tab, visitors_list, renamed)
+  tick_row(tab, 3)
+  expect asks_about(tab, "“MAYDAY”")
+}
+
+test "a tick in a job that an older page saved is kept, and is watched in the same way" {
+  set_time_limit(120s)
+  saved = `{"visitors":{"list":"LIST"},"host":{"list":"TAC 1,168.05,,168.05"},"slot_count":4,`
+    + `"locked_names":["mayday"],"plan":{"zone":{"name":"A","how":"listed"}}}`
+  tab = open_at("Settle")
+  tab.store(:local, "fire-radio-job", saved.replace("LIST", two_zones.replace("\n", `\n`)))
+  tab.reload()
+  tab.click("Settle")
+  expect is_all_settled(tab) and tab.is_disabled("Match the host's numbers")
+  enter(tab, visitors_list, renamed)
+  expect asks_about(tab, "“MAYDAY”")
+}
+
+test "correcting a repeater that's switched off stops it too, though the other list has it still" {
+  set_time_limit(120s)
+  tab = open_job("Compare", "{cmd}\n{peak}", "{cmd}\n{peak}", slots: 4)
+  tab.click("Bald Peak is on the air")
+  corrected = "{cmd}\nBald Peak,168.7,110.9,170.975,103.5,repeater"
+  enter(tab, each(visitors_list, "Host agency's list"), corrected)
+  expect asks_about(tab, "Bald Peak")
+  tab.click("Compare")
+  tab.click(css(".repeater input:checked"))
+  tab.click("I've checked")
+  tab.click("Print")
+  expect on_card(tab, "footer p") == ["You can't talk on the host's: CMD"]
+}
