@@ -73,7 +73,10 @@ pub fn set_incident(name: Str) { @saved.change(it => it.incident = name) }
 
 pub fn set_name(side: Side, name: Str) { @saved.change(it => it.agency(side).name = name) }
 
-pub fn set_list(side: Side, text: Str) { @saved.change(it => it.agency(side).list = text) }
+pub fn set_list(side: Side, text: Str) {
+  (visitors_now, host_now) = (copy @visitor_listing, copy @host_listing)
+  @saved.change(it => it.set_list(side, text, visitors_now, host_now))
+}
 
 pub fn set_slot_count(count: SlotCount) { @saved.change(it => it.slot_count = count) }
 

@@ -99,6 +99,39 @@ pub fn Job.has_example_list(self) -> Bool {
   @host.list == example.host_list or @visitors.list == example.visitor_list
 }
 
+// `visitors` and `host` are the lists as they read before this edit.
+pub fn Job.set_list(edit self, side: Side, text: Str, visitors: Listing, host: Listing) {
+  claim @agency(side).list == text
+  claim @locked_names == old @locked_names and @off_air == old @off_air and @plan == old @plan
+
+  // However the lists read afterwards, the page asks if a tick or a switch has lost a line.
+  claim every lists: (Listing, Listing) {
+    if (old self).loses_a_marked_line((visitors, host), lists) {
+      not @lost_marks(lists.0, lists.1).is_empty()
+    }
+  }
+
+  // An edit that changes no line neither raises that question nor answers it.
+  claim @lost_marks(visitors, host).is_empty() == (old self).lost_marks(visitors, host).is_empty()
+
+  @agency(side).list = text
+}
+
+spec fn Job.loses_a_marked_line(
+  self,
+  before: (Listing, Listing),
+  after: (Listing, Listing),
+) -> Bool {
+  (any key in @locked_names {
+    after.0.channels.count(it => name_key(it.channel.name) == key)
+      < before.0.channels.count(it => name_key(it.channel.name) == key)
+  })
+    or any repeater in @off_air {
+      after.0.repeaters.count_of(repeater) + after.1.repeaters.count_of(repeater)
+        < before.0.repeaters.count_of(repeater) + before.1.repeaters.count_of(repeater)
+    }
+}
+
 pub fn Job.set_locked(edit self, name: Str, is_locked: Bool) {
   claim every key: Text {
     @locked_names.has(key)
