@@ -60,6 +60,12 @@ fn Plan.changes_for(self, zone: Str) -> List<Change> {
   if @zone.name == "" or is_same_zone(zone, @zone.name) { @changes } else { [] }
 }
 
+// A tick goes by the name key of a visitors' channel, and an off-air switch by a whole repeater.
+pub type Mark = tick(Text) | off_air(Repeater)
+pub Mark is Json
+
+pub data LineCount is Json { mark: Mark, lines: Int }
+
 pub data Job is Json {
   incident: Text = "",
   visitors: Agency = Agency {},
@@ -71,6 +77,9 @@ pub data Job is Json {
   // The name keys of the visitors' channels that were locked on the page, and not in their list.
   locked_names: List<Text> = [],
   off_air: List<Repeater> = [],
+  // How many lines each mark had before the last edit, or before it lost one that's still
+  // unchecked.
+  line_counts: List<LineCount> = [],
   plan: Plan = Plan {},
 }
 
@@ -106,30 +115,65 @@ pub fn Job.set_list(edit self, side: Side, text: Str, visitors: Listing, host: L
 
   // However the lists read afterwards, the page asks if a tick or a switch has lost a line.
   claim every lists: (Listing, Listing) {
-    if (old self).loses_a_marked_line((visitors, host), lists) {
-      not @lost_marks(lists.0, lists.1).is_empty()
+    every mark: Mark {
+      if @has(mark) and lines_with(mark, lists.0, lists.1) < lines_with(mark, visitors, host) {
+        @has_to_ask(lists.0, lists.1)
+      }
     }
   }
 
   // An edit that changes no line neither raises that question nor answers it.
-  claim @lost_marks(visitors, host).is_empty() == (old self).lost_marks(visitors, host).is_empty()
+  claim @has_to_ask(visitors, host) == (old self).has_to_ask(visitors, host)
 
+  @line_counts = @counts_in(visitors, host)
   @agency(side).list = text
 }
 
-spec fn Job.loses_a_marked_line(
-  self,
-  before: (Listing, Listing),
-  after: (Listing, Listing),
-) -> Bool {
-  (any key in @locked_names {
-    after.0.channels.count(it => name_key(it.channel.name) == key)
-      < before.0.channels.count(it => name_key(it.channel.name) == key)
-  })
-    or any repeater in @off_air {
-      after.0.repeaters.count_of(repeater) + after.1.repeaters.count_of(repeater)
-        < before.0.repeaters.count_of(repeater) + before.1.repeaters.count_of(repeater)
+// A count that the lists fall short of stays, even if its mark has been taken off since.
+fn Job.counts_in(self, visitors: Listing, host: Listing) -> List<LineCount> {
+  claim every mark: Mark {
+    if @has(mark) {
+      any count in result {
+        count.mark == mark and count.lines >= lines_with(mark, visitors, host)
+      }
     }
+  }
+
+  claim every count: LineCount {
+    if lines_with(count.mark, visitors, host) < count.lines {
+      result.has(count) == @line_counts.has(count)
+    }
+  }
+
+  lines = marks_of_lines(visitors, host)
+  unchecked = @line_counts.filter(count => count.is_short(lines))
+  unchecked
+    + marks_of(@locked_names, @off_air)
+      .filter(mark => not unchecked.any(count => count.mark == mark))
+      .map(mark => LineCount { mark, lines: lines.count(line => line == mark) })
+}
+
+spec fn Job.has(self, mark: Mark) -> Bool {
+  match mark {
+    :tick(key) => @locked_names.has(key)
+    :off_air(repeater) => @off_air.has(repeater)
+  }
+}
+
+spec fn lines_with(mark: Mark, visitors: Listing, host: Listing) -> Int {
+  match mark {
+    :tick(key) => visitors.channels.count(it => name_key(it.channel.name) == key)
+    :off_air(repeater) => (visitors.repeaters + host.repeaters).count(it => it == repeater)
+  }
+}
+
+// A mark has no line, or has fewer than it had.
+spec fn Job.has_to_ask(self, visitors: Listing, host: Listing) -> Bool {
+  (any key in @locked_names { lines_with(:tick(key), visitors, host) == 0 })
+    or (any repeater in @off_air {
+      lines_with(:off_air(repeater), visitors, host) == 0 and not @plan.assumed.has(repeater)
+    })
+    or any count in @line_counts { lines_with(count.mark, visitors, host) < count.lines }
 }
 
 pub fn Job.set_locked(edit self, name: Str, is_locked: Bool) {
@@ -172,24 +216,54 @@ pub fn with_locks(channels: [Listed], locked_names: [Text]) -> List<Listed> {
   })
 }
 
-// The ticks and off-air switches whose lines have been edited or removed since. There's no telling
-// which, so the technician has to say that they can go.
-pub data LostMarks { locked_names: List<Text> = [], off_air: List<Repeater> = [] }
-
-pub fn Job.lost_marks(self, visitors: Listing, host: Listing) -> LostMarks {
-  keys = visitors.channels.map(listed => name_key(listed.channel.name))
-  known = visitors.repeaters + host.repeaters + @plan.assumed
-  LostMarks {
-    locked_names: @locked_names.filter(key => not keys.has(key)),
-    off_air: @off_air.filter(repeater => not known.has(repeater)),
-  }
+fn marks_of(name_keys: [Text], repeaters: [Repeater]) -> List<Mark> {
+  name_keys.map(key => Mark.tick(key)) + repeaters.map(repeater => Mark.off_air(repeater))
 }
 
-pub fn LostMarks.is_empty(self) -> Bool { @locked_names.is_empty() and @off_air.is_empty() }
+// The mark that would go on each line of the lists.
+fn marks_of_lines(visitors: Listing, host: Listing) -> List<Mark> {
+  claim every mark: Mark {
+    result.count(line => line == mark) == lines_with(mark, visitors, host)
+  }
+
+  keys = visitors.channels.map(listed => name_key(listed.channel.name))
+  marks_of(keys, visitors.repeaters + host.repeaters)
+}
+
+fn LineCount.is_short(self, lines: [Mark]) -> Bool { lines.count(line => line == @mark) < @lines }
+
+// The ticks and off-air switches whose lines have been edited or removed since. There's no telling
+// which, so the technician has to say that they can go. Those that are `thinned` have lost only
+// some of their lines, and stay on the rest.
+pub data LostMarks {
+  locked_names: List<Text> = [],
+  off_air: List<Repeater> = [],
+  thinned: List<Mark> = [],
+}
+
+pub fn Job.lost_marks(self, visitors: Listing, host: Listing) -> LostMarks {
+  claim result.is_empty() == not @has_to_ask(visitors, host)
+
+  lines = marks_of_lines(visitors, host)
+  locked_names = @locked_names.filter(key => not lines.has(:tick(key)))
+  off_air = @off_air.filter(it => not lines.has(:off_air(it)) and not @plan.assumed.has(it))
+  gone = marks_of(locked_names, off_air)
+  thinned = @line_counts.filter(count => count.is_short(lines) and not gone.has(count.mark))
+  LostMarks { locked_names, off_air, thinned: thinned.map(count => count.mark) }
+}
+
+pub fn LostMarks.is_empty(self) -> Bool {
+  @locked_names.is_empty() and @off_air.is_empty() and @thinned.is_empty()
+}
 
 pub fn Job.forget(edit self, lost: LostMarks) {
+  // The lines that are left keep their ticks and switches.
+  claim every key in old @locked_names { @locked_names.has(key) or lost.locked_names.has(key) }
+  claim every repeater in old @off_air { @off_air.has(repeater) or lost.off_air.has(repeater) }
+
   @locked_names.retain(key => not lost.locked_names.has(key))
   @off_air.retain(repeater => not lost.off_air.has(repeater))
+  @line_counts.clear()
 }
 
 pub fn Job.incident_zone(self, visitors: Listing) -> Text? { @plan.zone.zone_among(visitors.zones) }

@@ -94,3 +94,29 @@ test "correcting a repeater that's switched off stops it too, though the other l
   tab.click("Print")
   expect on_card(tab, "footer p") == ["You can't talk on the host's: CMD"]
 }
+
+test "a line that gets its name back, or loses it after the tick was taken off, asks nothing" {
+  set_time_limit(120s)
+  tab = with_mayday_ticked()
+  enter(tab, visitors_list, renamed)
+  expect tab.texts(css(".lost-marks p")) == [
+    "You locked “MAYDAY”, but fewer channels have that name now. "
+      + "If one was renamed, lock it again under Lists.",
+    "Nothing is planned until you've checked. I've checked",
+  ]
+
+  enter(tab, visitors_list, two_zones)
+  expect is_all_settled(tab)
+  tick_row(tab, 1)
+  enter(tab, visitors_list, renamed)
+  expect is_all_settled(tab)
+}
+
+test "a line that's renamed in one tab is asked about in another, whatever that one edits" {
+  set_time_limit(120s)
+  first = with_mayday_ticked()
+  second = open_at("Settle")
+  enter(first, visitors_list, renamed)
+  enter(second, "Host agency's list", "{tac}\n{mayday}")
+  expect asks_about(first, "“MAYDAY”") and asks_about(second, "“MAYDAY”")
+}
