@@ -410,3 +410,42 @@ test "clicking and typing at random breaks nothing in a radio with zones, which 
 
   tab.run_random_steps(30)
 }
+
+// MAYDAY follows CREW, with this under Zone.
+fn below_zone_a(cell: Str) -> Text {
+  "Zone,Name,RX,RX tone,TX,TX tone,Kind\nA,{crew}\n{cell},MAYDAY,153.83,,153.83,,locked"
+}
+
+test "a mark under Zone is reported, so that a locked channel's slot isn't called empty" {
+  set_time_limit(120s)
+  tab = open_zone("A", below_zone_a(""), tac)
+  expect tab.is_visible("Add in slot 3")
+  for mark in ["''", "\u{3003}", "-"] {
+    enter(tab, "Visiting crew's list", below_zone_a(mark))
+    expect tab.has_text(css(".empty"), "1 line couldn't be read.") and slots_of(tab) == []
+    tab.click("Lists")
+    expect tab.texts(css(".problems strong")) == ["Line 3:"]
+  }
+}
+
+test "a zone can be named in any script, and the host's by a mark" {
+  set_time_limit(120s)
+  tab = open_job("Lists", below_zone_a("北"), "{head}\n-,1,{tac}", slots: 4)
+  expect tab.count(css(".problems")) == 0
+  expect tab.texts(css(".count"))
+    == ["Read as 2 channels and 0 repeaters, in 2 zones", "Read as 1 channel and 0 repeaters"]
+}
+
+test "a new zone can't be named by a mark" {
+  set_time_limit(120s)
+  tab = open_zone("FIRE", visitors, host)
+  enter(tab, "Zones in the visitors' radios", "3")
+  expect tab.count(css(".zone-picker .danger:not(:empty)")) == 0
+  for mark in ["''", "\u{3003}", "-"] {
+    tab.type("New zone's name", mark)
+    expect tab.is_disabled("Start the zone")
+  }
+
+  tab.type("New zone's name", "北")
+  expect not tab.is_disabled("Start the zone")
+}
