@@ -1,4 +1,5 @@
 import random
+import unicode { Category }
 import ./air { Receiver, Signal, Tuning }
 import ./channel { Channel, settings_of }
 import ./helpers { standard_tone, with_standard_tones }
@@ -577,6 +578,39 @@ test zones_and_problems {
   "A\n,,X,155"                           => (["A"], [2])
   "110.9,1,X,155\nlocked,1"              => (["110.9", "locked"], [2, 3])
   "A,1,X,155\n\"\"\"\",2,Y,156"          => (["A", "\""], [3])
+}
+
+// Each is a kind of character, and which one of that kind.
+type Characters = List<(Category, u16)> where 1 <= it.size <= 3
+
+fn spelled(characters: Characters) -> Text {
+  var text = ""
+  for (kind, pick) in characters {
+    ranges = unicode.category_ranges(kind.label) else panic("each kind has characters")
+    at = pick % (ranges.size / 2) * 2
+    code = ranges[at] + pick / (ranges.size / 2) % (ranges[at + 1] - ranges[at] + 1)
+    text.push_char(Char.of(u32(code)) else '-')
+  }
+
+  text
+}
+
+// Modifier letters include look-alikes of the apostrophe and the ditto mark.
+fn is_letter_or_digit(kind: Category) -> Bool {
+  kind.label is "Lu" | "Ll" | "Lt" | "Lo" | "Nd" | "Nl" | "No"
+}
+
+test "whatever is under Zone, it names one only if it has a letter or a digit" (drawn: Characters) {
+  cell = spelled(drawn)
+  line = each("2,MAYDAY,153.83,,153.83,,locked", "2")
+  text =
+    "Zone,Slot,Name,RX,RX tone,TX,TX tone,Kind\nNorth,1\n\"{cell.replace("\"", "\"\"")}\",{line}"
+  found = read_visitors(text)
+  if is_letter_or_digit(drawn[0].0) {
+    expect found.problems == [] and found.zones.size == 2
+  } else if not unicode.trim(cell).is_empty() and not drawn.any(it => is_letter_or_digit(it.0)) {
+    expect found.problems.map(problem => problem.line) == [3]
+  }
 }
 
 type ZoneCell = blank | north | north_in_capitals | south
