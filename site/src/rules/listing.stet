@@ -100,12 +100,26 @@ pub fn read_visitors(text: Str) -> Listing {
   sheet = sheet_of(text)
   var listing = read_sheet(sheet)
   listing.problems += misleading_blanks(sheet.rows)
+  listing.problems += marks_for_zones(sheet.rows, listing.problems)
   if not sheet.zones.is_empty() {
     listing.problems += channels_in_no_zone(sheet.rows, listing.problems)
   }
 
   listing.problems.sort_by(problem => problem.line)
   listing
+}
+
+fn marks_for_zones(rows: [Row], reported: [Problem]) -> List<Problem> {
+  var found = List<Problem>()
+  for it in rows {
+    row.require_letter_or_digit(it.named_zone() else continue) catch e {
+      if not reported.any(problem => problem.line == it.line) {
+        found.push(Problem { line: it.line, reason: "{e.reason} Write the zone's name out." })
+      }
+    }
+  }
+
+  found
 }
 
 fn channels_in_no_zone(rows: [Row], reported: [Problem]) -> List<Problem> {

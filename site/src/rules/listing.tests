@@ -567,17 +567,22 @@ fn zones_and_problems(lines: Str) -> (List<Text>, List<Int>) {
 test zones_and_problems {
   "A,1,CREW,163.7125,,163.7125\na,1,TAC 1,168.05,,168.05" => (["A"], [3])
   ",1,CREW,163.7125,,163.7125\nA,2,TAC 1,168.05,,168.05" => (["A"], [2])
-  "A,1,CREW,163.7125,,163.7125\nB,1"     => (["A", "B"], [])
-  ",1,X,155\n,1,Y,156\nA,1"              => (["A"], [2, 3])
-  ",1,X,155\nZ,,Peak,168,,170,,repeater" => ([], [])
-  "Cañón,1,X,155\nCAÑÓN,2,Y,156"         => (["Cañón"], [])
-  "1-1,1,X,155\n11,1,Y,156"              => (["1-1", "11"], [])
-  "A,1,X,155\nB,1,Y,15e\n,1,Z,157"       => (["A", "B"], [3])
-  "A,1,X,155\n\nB,,Y,156"                => (["A", "B"], [3])
-  "A,1,X,155\n\nB,1,Y,156"               => (["A", "B"], [])
-  "A\n,,X,155"                           => (["A"], [2])
-  "110.9,1,X,155\nlocked,1"              => (["110.9", "locked"], [2, 3])
-  "A,1,X,155\n\"\"\"\",2,Y,156"          => (["A", "\""], [3])
+  "A,1,CREW,163.7125,,163.7125\nB,1"      => (["A", "B"], [])
+  ",1,X,155\n,1,Y,156\nA,1"               => (["A"], [2, 3])
+  ",1,X,155\nZ,,Peak,168,,170,,repeater"  => ([], [])
+  "Cañón,1,X,155\nCAÑÓN,2,Y,156"          => (["Cañón"], [])
+  "1-1,1,X,155\n11,1,Y,156"               => (["1-1", "11"], [])
+  "A,1,X,155\nB,1,Y,15e\n,1,Z,157"        => (["A", "B"], [3])
+  "A,1,X,155\n\nB,,Y,156"                 => (["A", "B"], [3])
+  "A,1,X,155\n\nB,1,Y,156"                => (["A", "B"], [])
+  "A\n,,X,155"                            => (["A"], [2])
+  "A,1,X,155\n',2,Y,156\n,3,Z,157"        => (["A", "'"], [3])
+  "A,1,X,155\n\u{2bc}\u{2bc},2,Y,156"     => (["A", "\u{2bc}\u{2bc}"], [3])
+  "A,1,X,155\n-,2,Y,15e\n--,1\n---"       => (["A", "-", "--", "---"], [3, 4, 5])
+  "A,1,X,155\n-,,Peak,168,,170,,repeater" => (["A"], [])
+  "-A-,1,X,155\n#2,1,Y,156"               => (["-A-", "#2"], [])
+  "110.9,1,X,155\nlocked,1"               => (["110.9", "locked"], [2, 3])
+  "A,1,X,155\n\"\"\"\",2,Y,156"           => (["A", "\""], [3])
 }
 
 // Each is a kind of character, and which one of that kind.

@@ -1,4 +1,5 @@
 // Reads one line of a list. Each tone, slot and lock in it is used, or else the line is refused.
+import unicode
 import ./air { Receiver, Repeater, Signal, Tuning }
 import ./channel { Channel, Listed, Settings, settings_of }
 import ./columns { Column, Layout, Unreadable }
@@ -376,6 +377,20 @@ pub spec fn can_name_a_zone(name: Str) -> Bool {
 }
 
 fn is_ditto_mark(cell: Str) -> Bool { cell is "\"" | "“" | "”" }
+
+// People write "the same as above" with all sorts of marks, so the visitors' zones, whose slots are
+// at stake, can't be named by any.
+pub fn require_letter_or_digit(zone: Str) {
+  if not zone.chars.any(character => is_letter_or_digit(character)) {
+    fail Unreadable { reason: "“{zone}” can't name a zone, since it has no letter or digit." }
+  }
+}
+
+// Modifier letters are left out, since some look just like an apostrophe or a ditto mark.
+fn is_letter_or_digit(character: Char) -> Bool {
+  kind = unicode.category(character)
+  kind != :modifier_letter and kind.label[0] is 'L' | 'N'
+}
 
 // "D1" and "100" could be tones, but are far likelier to be a division and a unit.
 pub fn looks_like_a_setting(note: Str) -> Bool {

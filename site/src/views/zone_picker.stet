@@ -36,7 +36,7 @@ pub view ZonePicker() {
 view NewZone() {
   var typed = ""
   live name: Text = unicode.trim(@typed)
-  live refusal = refusal_of(@name, desk.visitor_listing)
+  live refusal = if @name == "" { none } else { refusal_of(@name, desk.visitor_listing) }
   live can_start = @name != "" and @refusal is none
 
   fn start() {
