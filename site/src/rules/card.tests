@@ -43,3 +43,17 @@ test "a slot that sends straight to a repeater channel's radios is warned of" {
   expect wording("A, 170, , 168", host) == ("Host's CMD, DIRECT", [])
   expect wording("REVERSE, 168, , 170", host).1.has(warning)
 }
+
+// The use of a slot that's called B, and is on 155 with no tones.
+fn use_among(host_list: Str) -> Text { entry_for("B,155,,155,,,Own", host_list).purpose() }
+
+test use_among {
+  "B,156,,156,,,Deaf"                            => "Own"
+  "A,155,,155,100,,Only"                         => "Only"
+  "B,155,,155,100,,Named\nA,155,,155,,,Same"     => "Same"
+  "B,155,,155,100,,Named\nA,155,,155,123,,Other" => "Own"
+  "A,155,,155,,,First\nb,155,,155,,,Named"       => "Named"
+  "B,155,,155,100,,Toned\nA,155,,155,,,First\nC,155,,155,,,Second" => "First"
+  "A,155,,155,,,First\nB,155,,155"               => "Own"
+  "A,155,,155\nC,155,,155,,,Second"              => "Own"
+}
