@@ -53,7 +53,32 @@ pub fn Entry.audience(self) -> Text {
 
 // The host's word on what a channel is for comes first, since this is the host's incident.
 pub fn Entry.purpose(self) -> Text {
+  claim every at, host in @partners {
+    if @stands_for(at) and host.channel.purpose != "" { result == host.channel.purpose }
+  }
+
+  // Nobody is sent to a slot for what some other channel is for.
+  claim result == @channel.purpose or any at, host in @partners {
+    @stands_for(at) and result == host.channel.purpose and result != ""
+  }
+
   @partners.first_where(host => host.channel.purpose != "")?.channel.purpose else @channel.purpose
+}
+
+// This partner is the only one, or else has the slot's settings and beats each other that does, by
+// having its name or else by coming first.
+spec fn Entry.stands_for(self, at: Size) -> Bool {
+  chosen = @partners[at].channel
+  @partners.size == 1
+    or (chosen.tuning == @channel.tuning and every other, rival in @partners {
+      if rival.channel.tuning == @channel.tuning {
+        if chosen.is_named_like(@channel) == rival.channel.is_named_like(@channel) {
+          at <= other
+        } else {
+          chosen.is_named_like(@channel)
+        }
+      }
+    })
 }
 
 // A slot stands for a locked channel `elsewhere` in the radio if it has the same settings.
