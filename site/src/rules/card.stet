@@ -62,7 +62,18 @@ pub fn Entry.purpose(self) -> Text {
     @stands_for(at) and result == host.channel.purpose and result != ""
   }
 
-  @partners.first_where(host => host.channel.purpose != "")?.channel.purpose else @channel.purpose
+  theirs = @counterpart()?.channel.purpose else ""
+  if theirs != "" { theirs } else { @channel.purpose }
+}
+
+// The host's channel that this slot is, among those that it talks with.
+fn Entry.counterpart(self) -> Listed? {
+  if @partners.size == 1 { return @partners[0] }
+
+  tuning = @channel.tuning
+  @partners.first_where(
+    host => host.channel.tuning == tuning and host.channel.is_named_like(@channel)
+  ) else @partners.first_where(host => host.channel.tuning == tuning)
 }
 
 // This partner is the only one, or else has the slot's settings and beats each other that does, by
