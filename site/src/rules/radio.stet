@@ -112,7 +112,6 @@ fn Radio.send_back(edit self, displaced: [Channel?]) {
 
   var waiting: List<Channel?> = displaced
   while not waiting.is_empty() {
-    invariant @arrived == old @arrived
     invariant every tuning: Tuning {
       if has_settings(@arrived, tuning)
           and (has_settings(displaced, tuning) or has_settings(old @slots, tuning)) {
@@ -123,10 +122,6 @@ fn Radio.send_back(edit self, displaced: [Channel?]) {
     invariant every content in waiting { displaced.has(content) or (old @slots).has(content) }
     invariant every at, content in old @slots {
       @slots[at] == content or @is_sent_back(at, old @slots, displaced)
-    }
-
-    invariant if every content in displaced { not (old self).has_lost(content) } {
-      self == old self
     }
 
     channel = waiting.remove(waiting.size - 1) else continue
