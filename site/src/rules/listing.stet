@@ -114,7 +114,7 @@ fn marks_for_zones(rows: [Row], reported: [Problem]) -> List<Problem> {
   for it in rows {
     row.require_letter_or_digit(it.named_zone() else continue) catch e {
       if not reported.any(problem => problem.line == it.line) {
-        found.push(Problem { line: it.line, reason: "{e.reason} Write the zone's name out." })
+        found.push(Problem { line: it.line, reason: e.reason })
       }
     }
   }

@@ -382,7 +382,7 @@ fn is_ditto_mark(cell: Str) -> Bool { cell is "\"" | "“" | "”" }
 // at stake, can't be named by any.
 pub fn require_letter_or_digit(zone: Str) {
   if not zone.chars.any(character => is_letter_or_digit(character)) {
-    fail Unreadable { reason: "“{zone}” can't name a zone, since it has no letter or digit." }
+    fail Unreadable { reason: "A zone's name needs a letter or a digit. Write the name out." }
   }
 }
 

@@ -424,7 +424,8 @@ test "a mark under Zone is reported, so that a locked channel's slot isn't calle
     enter(tab, "Visiting crew's list", below_zone_a(mark))
     expect tab.has_text(css(".empty"), "1 line couldn't be read.") and slots_of(tab) == []
     tab.click("Lists")
-    expect tab.texts(css(".problems strong")) == ["Line 3:"]
+    expect tab.texts(css(".problems li"))
+      == ["Line 3: A zone's name needs a letter or a digit. Write the name out."]
   }
 }
 
