@@ -4,7 +4,7 @@ import ./rules/air { Receiver, Repeater, Signal, Tuning }
 import ./rules/channel { Channel }
 import ./rules/job { Agency, Job, Plan }
 import ./rules/radio { Change }
-import ./views/helpers { open_at, open_job }
+import ./views/helpers { host_field, open_at, open_job, slots_of }
 
 with test_tabs
 
@@ -45,7 +45,7 @@ test "a saved job that was tampered with can't displace a locked channel or add 
     saved.replace("ALL", changes.join(",").replace("OLD", sos).replace("NEW", other)),
   )
   tab.click("Settle")
-  expect tab.texts(css(".handset .name")) == ["SOS", "OTHER"]
+  expect slots_of(tab) == ["SOS", "OTHER"]
 }
 
 test "Undo doesn't erase another tab's decision, and a form closes if that tab locks its slot" {
@@ -98,7 +98,7 @@ test "a saved job that has a tone which isn't standard still opens" {
   tab.reload()
   tab.click("Lists")
   expect tab.has_text(css(".side-host .problems"), "“110.0” isn't a standard tone.")
-  tab.type("Host agency's list", "ODD, 156, 110.9, 156, 110.9")
+  tab.type(host_field, "ODD, 156, 110.9, 156, 110.9")
   tab.click("Print")
   expect tab.texts(css(".changes tbody tr")) == ["2 Add ODD 156.0000 110.0 156.0000 110.0 Empty"]
   tab.click("Settle")

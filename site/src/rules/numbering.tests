@@ -1,15 +1,8 @@
 import ./listing
+import ./samples { cmd, crew, dir, peak, slot_head, tac_1, tac_2, tac_3, zone_slot_head }
 
-const head = "Slot,Name,RX,RX tone,TX,TX tone,Kind"
-const crew = "CREW,163.7125,,163.7125"
-const tac_1 = "TAC 1,168.05,,168.05"
-const tac_2 = "TAC 2,168.2,,168.2"
-const tac_3 = "TAC 3,168.6,,168.6"
 const red = "RED,168.05,,168.05"
 const blue = "BLUE,168.05,,168.05"
-const cmd = "CMD,170.975,,168.7,110.9"
-const dir = "DIR,170.975,,170.975"
-const peak = "Bald Peak,168.7,110.9,170.975,,repeater"
 
 // What four slots are called after matching. A slash separates a list's lines.
 fn order_for(visitor_list: Str, host_list: Str) -> Text {
@@ -22,52 +15,52 @@ fn order_for(visitor_list: Str, host_list: Str) -> Text {
 
 test "each match gets the host's number, and what's pushed out takes the lowest empty slots" {
   expect order_for("{crew} / {tac_2} / {tac_1}", "{tac_1} / {tac_2}") == "TAC 1, TAC 2, CREW, -"
-  expect order_for("{tac_1} / {crew}", "{head} / 4,{tac_1}") == "-, CREW, -, TAC 1"
-  expect order_for("{tac_1} / {tac_2} / {crew} / {tac_3}", "{head} / 4,{tac_1} / 3,{tac_2}")
+  expect order_for("{tac_1} / {crew}", "{slot_head} / 4,{tac_1}") == "-, CREW, -, TAC 1"
+  expect order_for("{tac_1} / {tac_2} / {crew} / {tac_3}", "{slot_head} / 4,{tac_1} / 3,{tac_2}")
     == "CREW, TAC 3, TAC 2, TAC 1"
 }
 
 test "a number that's beyond the slots, or has been given already, is passed over" {
-  expect order_for("{tac_1} / {crew}", "{head} / 5,{tac_1}") == "TAC 1, CREW, -, -"
-  expect order_for("{tac_1} / {crew}", "{head} / 5,{tac_1} / 3,{red}") == "-, CREW, TAC 1, -"
+  expect order_for("{tac_1} / {crew}", "{slot_head} / 5,{tac_1}") == "TAC 1, CREW, -, -"
+  expect order_for("{tac_1} / {crew}", "{slot_head} / 5,{tac_1} / 3,{red}") == "-, CREW, TAC 1, -"
   expect order_for(
     "{tac_3} / {tac_2} / {tac_1}",
-    "Zone,{head} / A,1,{tac_1} / B,1,{tac_2} / B,2,{tac_3}",
+    "{zone_slot_head} / A,1,{tac_1} / B,1,{tac_2} / B,2,{tac_3}",
   ) == "TAC 1, TAC 3, TAC 2, -"
 }
 
 test "a host's channel with no match leaves its number for a later one" {
-  expect order_for("{crew} / {tac_2}", "Zone,{head} / A,1,{tac_1} / B,1,{tac_2}")
+  expect order_for("{crew} / {tac_2}", "{zone_slot_head} / A,1,{tac_1} / B,1,{tac_2}")
     == "TAC 2, CREW, -, -"
 }
 
 test "names don't count, and a link that works one way isn't a match" {
-  host = "{head} / 1,{tac_1} / 2,{tac_2} / 4,TAC 3,168.6,110.9,168.6,110.9"
+  host = "{slot_head} / 1,{tac_1} / 2,{tac_2} / 4,TAC 3,168.6,110.9,168.6,110.9"
   expect order_for("TAC 1,168.2,,168.2 / {blue} / {tac_3}", host) == "BLUE, TAC 1, TAC 3, -"
 }
 
 test "tones may differ if they talk, but a channel that only receives matches nothing" {
-  expect order_for("{tac_1},110.9", "{head} / 2,{tac_1}") == "-, TAC 1, -, -"
-  expect order_for("WX,162.55", "{head} / 2,WX,162.55") == "WX, -, -, -"
+  expect order_for("{tac_1},110.9", "{slot_head} / 2,{tac_1}") == "-, TAC 1, -, -"
+  expect order_for("WX,162.55", "{slot_head} / 2,WX,162.55") == "WX, -, -, -"
 }
 
 test "a talkaround and its repeater channel don't match each other, though they talk" {
-  host = "{head} / 3,{dir} / 4,{cmd}"
+  host = "{slot_head} / 3,{dir} / 4,{cmd}"
   expect order_for("{cmd} / {dir}", "{host} / ,{peak}") == "-, -, DIR, CMD"
   expect order_for("{cmd} / {dir}", host) == "CMD, -, DIR, -"
 }
 
 test "of several matches, the one that's already there is chosen, or else the lowest" {
   visitors = "{red} / {crew} / {blue}"
-  expect order_for(visitors, "{head} / 3,{tac_1}") == "RED, CREW, BLUE, -"
-  expect order_for(visitors, "{head} / 2,{tac_1}") == "CREW, RED, BLUE, -"
-  expect order_for(visitors, "{head} / 4,{tac_1} / 1,{red}") == "BLUE, CREW, -, RED"
+  expect order_for(visitors, "{slot_head} / 3,{tac_1}") == "RED, CREW, BLUE, -"
+  expect order_for(visitors, "{slot_head} / 2,{tac_1}") == "CREW, RED, BLUE, -"
+  expect order_for(visitors, "{slot_head} / 4,{tac_1} / 1,{red}") == "BLUE, CREW, -, RED"
 }
 
 test "a locked channel is neither pushed out nor given a number" {
   expect order_for("{crew},,locked / {tac_1}", tac_1) == "CREW, TAC 1, -, -"
   expect order_for("{crew} / {tac_1},,locked", tac_1) == "CREW, TAC 1, -, -"
-  expect order_for("{red},,locked / {blue}", "{head} / 4,{tac_1}") == "RED, -, -, BLUE"
+  expect order_for("{red},,locked / {blue}", "{slot_head} / 4,{tac_1}") == "RED, -, -, BLUE"
   expect order_for("{red},,locked / {crew} / {tac_2}", "{tac_1} / {tac_2}") == "RED, TAC 2, CREW, -"
 }
 

@@ -1,5 +1,5 @@
 import test_tabs { css, open_tab }
-import ./helpers { open_job }
+import ./helpers { host_field, open_job }
 
 with test_tabs
 
@@ -40,7 +40,7 @@ test "a comparison says what it leaves out" {
 test "with a list missing, it asks for one" {
   tab = open_job("Compare", "A, 155, , 155", "")
   tab.click("Go to the lists")
-  expect tab.is_visible("Host agency's list")
+  expect tab.is_visible(host_field)
 }
 
 test "the findings put the dangerous pairs first, and give the settings that differ" {

@@ -1,5 +1,6 @@
 import test_tabs
-import ./helpers { cmd, crew, on_card, open_job, owl, peak }
+import ../rules/samples { cmd, crew, owl, peak }
+import ./helpers { on_card, open_job }
 
 with test_tabs
 

@@ -1,12 +1,11 @@
-import test_tabs { BrowserTab, css }
-import ./helpers { cmd, crew, guard, open_job, peak, tac }
+import test_tabs { css }
+import ../rules/samples { cmd, crew, dir, guard, peak, tac_1 }
+import ./helpers { enter, host_field, open_job, slots_of }
 
 with test_tabs
 
 const visitors = "A, 155, , 155\nSOS, 153, , 153, , locked"
 const host = "B, 155, 100, 155, 100"
-
-fn names(tab: BrowserTab) -> List<Text> { tab.texts(css(".handset .name")) }
 
 test "a slot that's edited by hand shows who it would reach, and is kept" {
   set_time_limit(120s)
@@ -34,7 +33,7 @@ test "a form that's abandoned changes nothing, and a locked slot has no form" {
   expect tab.value("RX tone") == "100.0"
   tab.press("escape")
   tab.click("Edit slot 3: empty")
-  expect tab.value("Name") == "" and names(tab) == ["A", "SOS", "Empty"]
+  expect tab.value("Name") == "" and slots_of(tab) == ["A", "SOS", "Empty"]
 }
 
 test "a change can be put back, undone and redone" {
@@ -43,13 +42,13 @@ test "a change can be put back, undone and redone" {
   tab.click("Edit slot 1: A")
   tab.click("Empty the slot")
   tab.click("Put slot 1 back to A")
-  expect names(tab) == ["A", "SOS", "Empty"]
+  expect slots_of(tab) == ["A", "SOS", "Empty"]
   tab.click("Undo")
-  expect names(tab) == ["Empty", "SOS", "Empty"]
+  expect slots_of(tab) == ["Empty", "SOS", "Empty"]
   tab.click("Undo")
-  expect names(tab) == ["A", "SOS", "Empty"] and tab.is_disabled("Undo")
+  expect slots_of(tab) == ["A", "SOS", "Empty"] and tab.is_disabled("Undo")
   tab.click("Redo")
-  expect names(tab) == ["Empty", "SOS", "Empty"]
+  expect slots_of(tab) == ["Empty", "SOS", "Empty"]
 }
 
 test "locking a channel brings it back, even after it was planned away" {
@@ -60,7 +59,7 @@ test "locking a channel brings it back, even after it was planned away" {
   tab.click("Lists")
   tab.click("Lock A")
   tab.click("Settle")
-  expect names(tab) == ["A", "SOS", "Empty"]
+  expect slots_of(tab) == ["A", "SOS", "Empty"]
   expect tab.has_text(css(".outdated"), "what you planned for slot 1 is left out")
   tab.click("Dismiss")
   expect tab.count(css(".outdated")) == 0
@@ -84,7 +83,7 @@ test "a host's emergency channel that's copied by hand is locked too" {
   tab.click("Edit slot 3: empty")
   tab.type("Copy from the host", "1")
   tab.click("Save")
-  expect names(tab) == ["A", "SOS", "MED"] and tab.texts(css("button.slot .name")) == ["A"]
+  expect slots_of(tab) == ["A", "SOS", "MED"] and tab.texts(css("button.slot .name")) == ["A"]
 }
 
 test "the form refuses what a list would, so that the download can be read back" {
@@ -119,17 +118,17 @@ const air_guard = "AIR {guard},locked"
 
 test "the crew's only link to a host's emergency channel can't be given up, but another slot can" {
   set_time_limit(120s)
-  tab = open_job("Settle", "{guard}\n{crew}", "{air_guard}\n{tac}", slots: 2)
+  tab = open_job("Settle", "{guard}\n{crew}", "{air_guard}\n{tac_1}", slots: 2)
   tab.click("Choose a slot for TAC 1")
   expect tab.texts(css("[role=menuitem] small")) == ["Kept for AIR GUARD", "Crew only"]
   expect tab.is_disabled(css("[role=menuitem]", text: "1 · GUARD Kept for AIR GUARD"))
   tab.click(css("[role=menuitem] > span", text: "2 · CREW"))
-  expect names(tab) == ["GUARD", "TAC 1"]
+  expect slots_of(tab) == ["GUARD", "TAC 1"]
 }
 
 test "that slot can't be emptied or tuned away, but it can be renamed" {
   set_time_limit(120s)
-  tab = open_job("Settle", "{guard}\n{crew}", "{air_guard}\n{tac}", slots: 2)
+  tab = open_job("Settle", "{guard}\n{crew}", "{air_guard}\n{tac_1}", slots: 2)
   tab.click("Edit slot 1: GUARD")
   expect tab.is_disabled("Empty the slot") and tab.has_text(css(".kept"), "AIR GUARD")
   tab.type("RX (MHz)", "168.65")
@@ -139,14 +138,14 @@ test "that slot can't be emptied or tuned away, but it can be renamed" {
   tab.type("RX (MHz)", "168.625")
   tab.type("Name", "MAYDAY")
   tab.click("Save")
-  expect names(tab) == ["MAYDAY", "CREW"]
+  expect slots_of(tab) == ["MAYDAY", "CREW"]
 }
 
 test "either of two links to an emergency channel can be emptied, but then the other can't" {
   set_time_limit(120s)
   (first, second) = each(("1: GUARD", "2: GUARD 2"), ("2: GUARD 2", "1: GUARD"))
   both = "{guard}\nGUARD 2,168.625,,168.625,110.9"
-  tab = open_job("Settle", both, "{air_guard}\n{tac}", slots: 2)
+  tab = open_job("Settle", both, "{air_guard}\n{tac_1}", slots: 2)
   tab.click("Edit slot {first}")
   tab.click("Empty the slot")
   expect tab.is_visible("1 of 2 slots used, 1 changed")
@@ -156,14 +155,14 @@ test "either of two links to an emergency channel can be emptied, but then the o
 
 test "a talkaround doesn't stand in for the last slot that goes through the repeater" {
   set_time_limit(120s)
-  tab = open_job("Settle", "{cmd}\nDIR,170.975,,170.975", "{cmd},locked\n{peak}", slots: 2)
+  tab = open_job("Settle", "{cmd}\n{dir}", "{cmd},locked\n{peak}", slots: 2)
   tab.click("Edit slot 1: CMD")
   tab.type("TX (MHz)", "170.975")
   expect tab.is_disabled("Empty the slot") and tab.is_disabled("Save")
   tab.click("Cancel")
   tab.click("Edit slot 2: DIR")
   tab.click("Empty the slot")
-  expect names(tab) == ["CMD", "Empty"]
+  expect slots_of(tab) == ["CMD", "Empty"]
 }
 
 test "a change that was planned before the host's lock stays, and a link can be taken back" {
@@ -181,10 +180,8 @@ test "a change that was planned before the host's lock stays, and a link can be 
   tab.click("Edit slot 2: empty")
   tab.type("Copy from the host", "1")
   tab.click("Save")
-  tab.click("Lists")
-  tab.type("Host agency's list", air_guard)
-  tab.click("Settle")
-  expect names(tab) == ["Empty", "AIR GUARD"]
+  enter(tab, host_field, air_guard)
+  expect slots_of(tab) == ["Empty", "AIR GUARD"]
   tab.click(step)
-  expect names(tab) == [left, "Empty"]
+  expect slots_of(tab) == [left, "Empty"]
 }

@@ -1,5 +1,11 @@
 import test_tabs { BrowserTab, css, open_tab }
 
+// The labels of the fields under Lists.
+pub const visitors_field = "Visiting crew's list"
+pub const host_field = "Host agency's list"
+pub const slots_field = "Slots in the visitors' radios"
+pub const zones_field = "Zones in the visitors' radios"
+
 // Opens the example at one of its steps.
 pub fn open_at(step: Str) -> BrowserTab {
   tab = open_tab("/")
@@ -11,10 +17,17 @@ pub fn open_at(step: Str) -> BrowserTab {
 pub fn open_job(step: Str, visitors: Str, host: Str, slots: Int = 16) -> BrowserTab {
   tab = open_tab("/")
   tab.click("Paste my own lists")
-  tab.type("Slots in the visitors' radios", "{slots}")
-  tab.type("Visiting crew's list", visitors)
-  tab.type("Host agency's list", host)
+  tab.type(slots_field, "{slots}")
+  tab.type(visitors_field, visitors)
+  tab.type(host_field, host)
   tab.click(step)
+  tab
+}
+
+// Starts a job, and picks its incident zone under Settle.
+pub fn open_zone(zone: Str, visitors: Str, host: Str, slots: Int = 4) -> BrowserTab {
+  tab = open_job("Settle", visitors, host, slots: slots)
+  tab.type("Incident zone", zone)
   tab
 }
 
@@ -24,14 +37,6 @@ pub fn enter(tab: BrowserTab, label: Str, text: Str) {
   tab.type(label, text)
   tab.click("Settle")
 }
-
-// Lines that several tests build their lists from.
-pub const crew = "CREW,163.7125,,163.7125"
-pub const guard = "GUARD,168.625,,168.625,110.9"
-pub const tac = "TAC 1,168.05,,168.05"
-pub const cmd = "CMD,170.975,,168.7,110.9"
-pub const peak = "Bald Peak,168.7,110.9,170.975,,repeater"
-pub const owl = "Owl Ridge,168.7,123.0,170.975,,repeater"
 
 // The text of these parts of the first crew card.
 pub fn on_card(tab: BrowserTab, part: Str) -> List<Text> {
@@ -45,7 +50,7 @@ pub fn footnotes(tab: BrowserTab) -> List<Text> {
 
 pub fn download(tab: BrowserTab) -> Text {
   tab.click("Download the finished list")
-  tab.downloads()[0].text().replace("\u{feff}", "")
+  tab.downloads()[0].text()
 }
 
 pub fn slots_of(tab: BrowserTab) -> List<Text> { tab.texts(css(".handset .name")) }
@@ -58,3 +63,6 @@ pub fn printed_slots(tab: BrowserTab) -> Text {
 }
 
 pub fn is_all_settled(tab: BrowserTab) -> Bool { tab.count(css(".all-settled")) == 1 }
+
+// How many of the host's channels work both ways, as in "1 of 3".
+pub fn linked(tab: BrowserTab) -> Text { tab.texts(css(".totals strong"))[0] }

@@ -1,14 +1,14 @@
 import test_tabs { BrowserTab, css }
-import ./helpers { cmd, download, enter, is_all_settled, on_card, open_at, open_job, peak, tac }
+import ../rules/samples { cmd, mayday, peak, tac_1, zone_slot_head }
+import ./helpers {
+  download, enter, host_field, is_all_settled, on_card, open_at, open_job, visitors_field,
+}
 
 with test_tabs
 
-const visitors_list = "Visiting crew's list"
-const head = "Zone,Slot,Name,RX,RX tone,TX,TX tone,Kind"
-const mayday = "MAYDAY,153.83,,153.83"
-const one_zone = "{head}\nA,1,{mayday}\nA,2,{tac}"
+const one_zone = "{zone_slot_head}\nA,1,{mayday}\nA,2,{tac_1}"
 const two_zones = "{one_zone}\nB,1,{mayday}"
-const renamed = "{head}\nA,1,CREW {mayday}\nA,2,{tac}\nB,1,{mayday}"
+const renamed = "{zone_slot_head}\nA,1,CREW {mayday}\nA,2,{tac_1}\nB,1,{mayday}"
 
 fn tick_row(tab: BrowserTab, row: Int) {
   tab.click("Lists")
@@ -17,7 +17,7 @@ fn tick_row(tab: BrowserTab, row: Int) {
 }
 
 fn with_mayday_ticked() -> BrowserTab {
-  tab = open_job("Settle", two_zones, tac, slots: 4)
+  tab = open_job("Settle", two_zones, tac_1, slots: 4)
   tab.type("Incident zone", "A")
   tick_row(tab, 1)
   tab
@@ -31,9 +31,13 @@ fn asks_about(tab: BrowserTab, name: Str) -> Bool {
 test "renaming a ticked channel stops the planning, though another zone has the old name" {
   set_time_limit(120s)
   tab = with_mayday_ticked()
-  enter(tab, visitors_list, "{head},Use\nA,1,{mayday},,,Team emergency\nA,2,{tac}\nB,1,{mayday}")
+  enter(
+    tab,
+    visitors_field,
+    "{zone_slot_head},Use\nA,1,{mayday},,,Team emergency\nA,2,{tac_1}\nB,1,{mayday}",
+  )
   expect is_all_settled(tab)
-  enter(tab, visitors_list, renamed)
+  enter(tab, visitors_field, renamed)
   expect asks_about(tab, "“MAYDAY”")
   tab.reload()
   tab.click("Print")
@@ -53,17 +57,17 @@ test "renaming a ticked channel stops the planning, though another zone has the 
 
 test "so does removing one, even if its line was added after the tick" {
   set_time_limit(120s)
-  tab = open_job("Settle", one_zone, tac, slots: 4)
+  tab = open_job("Settle", one_zone, tac_1, slots: 4)
   tick_row(tab, 1)
-  enter(tab, visitors_list, two_zones)
-  enter(tab, visitors_list, one_zone)
+  enter(tab, visitors_field, two_zones)
+  enter(tab, visitors_field, one_zone)
   expect asks_about(tab, "“MAYDAY”")
 }
 
 test "unticking the line that kept the name doesn't answer for the one that lost it" {
   set_time_limit(120s)
   tab = with_mayday_ticked()
-  enter(tab, visitors_list, renamed)
+  enter(tab, visitors_field, renamed)
   tick_row(tab, 3)
   expect asks_about(tab, "“MAYDAY”")
 }
@@ -77,7 +81,7 @@ test "a tick in a job that an older page saved is kept, and is watched in the sa
   tab.reload()
   tab.click("Settle")
   expect is_all_settled(tab) and tab.is_disabled("Match the host's numbers")
-  enter(tab, visitors_list, renamed)
+  enter(tab, visitors_field, renamed)
   expect asks_about(tab, "“MAYDAY”")
 }
 
@@ -86,7 +90,7 @@ test "correcting a repeater that's switched off stops it too, though the other l
   tab = open_job("Compare", "{cmd}\n{peak}", "{cmd}\n{peak}", slots: 4)
   tab.click("Bald Peak is on the air")
   corrected = "{cmd}\nBald Peak,168.7,110.9,170.975,103.5,repeater"
-  enter(tab, each(visitors_list, "Host agency's list"), corrected)
+  enter(tab, each(visitors_field, host_field), corrected)
   expect asks_about(tab, "Bald Peak")
   tab.click("Compare")
   tab.click(css(".repeater input:checked"))
@@ -98,17 +102,17 @@ test "correcting a repeater that's switched off stops it too, though the other l
 test "a line that gets its name back, or loses it after the tick was taken off, asks nothing" {
   set_time_limit(120s)
   tab = with_mayday_ticked()
-  enter(tab, visitors_list, renamed)
+  enter(tab, visitors_field, renamed)
   expect tab.texts(css(".lost-marks p")) == [
     "You locked “MAYDAY”, but fewer channels have that name now. "
       + "If one was renamed, lock it again under Lists.",
     "Nothing is planned until you've checked. I've checked",
   ]
 
-  enter(tab, visitors_list, two_zones)
+  enter(tab, visitors_field, two_zones)
   expect is_all_settled(tab)
   tick_row(tab, 1)
-  enter(tab, visitors_list, renamed)
+  enter(tab, visitors_field, renamed)
   expect is_all_settled(tab)
 }
 
@@ -116,7 +120,7 @@ test "a line that's renamed in one tab is asked about in another, whatever that 
   set_time_limit(120s)
   first = with_mayday_ticked()
   second = open_at("Settle")
-  enter(first, visitors_list, renamed)
-  enter(second, "Host agency's list", "{tac}\n{mayday}")
+  enter(first, visitors_field, renamed)
+  enter(second, host_field, "{tac_1}\n{mayday}")
   expect asks_about(first, "“MAYDAY”") and asks_about(second, "“MAYDAY”")
 }

@@ -1,5 +1,6 @@
 import test_tabs { css }
-import ./helpers { cmd, crew, footnotes, on_card, open_at, open_job, peak }
+import ../rules/samples { cmd, crew, peak }
+import ./helpers { footnotes, on_card, open_at, open_job, slots_of }
 
 with test_tabs
 
@@ -18,7 +19,7 @@ test "the example is settled by the suggestions and one hard choice" {
   expect offered == [1, 2, 3, 4, 5, 6, 7, 8, 9, 10, 11, 12, 16]
   tab.click(css("[role=menuitem] > span", text: "11 · HARBOR"))
   expect tab.is_visible(settled) and tab.is_visible("16 of 16 slots used, 9 changed")
-  expect tab.texts(css(".handset .name")).join(", ")
+  expect slots_of(tab).join(", ")
     == "COAST DISP, CREW NET, FED CMD 1, CMD NORTH, TAC 1, HOME TAC 2, TAC 2, VFIRE21, "
       + "AIR-GROUND, WATER, STAGING, WEATHER, COAST MAYDAY, AIR GUARD, MEDICAL, TAC 3"
 }
@@ -52,7 +53,7 @@ test "a channel that isn't needed leaves its slot to the next" {
   tab = open_job("Settle", "A, 151, , 151", "X, 155, , 155\nY, 156, , 156", slots: 2)
   tab.click("X is not needed")
   tab.click("Add in slot 2")
-  expect tab.texts(css(".handset .name")) == ["A", "Y"] and tab.is_visible(settled)
+  expect slots_of(tab) == ["A", "Y"] and tab.is_visible(settled)
   tab.click("X is needed after all")
   expect tab.texts(css(".gaps h3")) == ["X"]
 }
@@ -60,7 +61,7 @@ test "a channel that isn't needed leaves its slot to the next" {
 test "a second press doesn't take the suggestion that moves up into the first one's place" {
   tab = open_job("Settle", "A, 151, , 151", "X, 155, , 155\nY, 156, , 156", slots: 3)
   tab.double_click("Add in slot 2")
-  expect tab.texts(css(".handset .name")) == ["A", "X", "Empty"]
+  expect slots_of(tab) == ["A", "X", "Empty"]
 }
 
 test "a repeater that the host didn't list counts only while it's assumed" {

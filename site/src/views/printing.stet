@@ -24,7 +24,7 @@ pub view Printing(radio: Radio) {
         <option value="{count}">{count.with_noun("card", "cards")}</option>
       }
     </select>
-    <button class="ghost end" on.click={download()}>
+    <button class="ghost end" on.click={download_finished_list()}>
       <Icon name={icons.download}/>"Download the finished list"
     </button>
   </div>
@@ -62,7 +62,7 @@ fn what_is_open(missing: Shortfall) -> Text {
 
 fn host_channels(count: Int) -> Text { count.with_noun("host channel", "host channels") }
 
-fn download() {
+fn download_finished_list() {
   name = "{desk.current.name_of(:visitors)} channels.csv"
   all = desk.current.finished_zones(desk.visitor_listing, desk.host_listing)
     else panic("this step is drawn only for a finished radio")

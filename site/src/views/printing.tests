@@ -1,7 +1,7 @@
 import json
 import test_tabs { BrowserTab, css, open_tab }
 import ../rules/job { Agency, Job }
-import ./helpers { on_card, open_job }
+import ./helpers { download, host_field, linked, on_card, open_job, visitors_field }
 
 with test_tabs
 
@@ -80,8 +80,7 @@ test "both printouts own up to what was assumed or left out" {
 test "the download is the finished list" {
   set_time_limit(120s)
   tab = settled()
-  tab.click("Download the finished list")
-  expect tab.downloads()[0].text().lines()[1..] == [
+  expect download(tab).lines()[1..] == [
     "1,FIRE,155.1000,100.0,155.1000,100.0,,Division A",
     "2,TAC,151.0000,none,151.0000,none,locked,Mayday",
     "3,LOCAL,157.0000,none,157.0000,none,,",
@@ -107,7 +106,7 @@ test "a repeater that's off the air is off for every step" {
   tab.click("Peak is on the air")
   expect tab.texts(css(".direction p"))[0] == "It needs Peak, which is off the air."
   tab.click("Settle")
-  expect tab.texts(css(".totals strong"))[0] == "0 of 1" and tab.texts(css(".gaps h3")) == ["CMD"]
+  expect linked(tab) == "0 of 1" and tab.texts(css(".gaps h3")) == ["CMD"]
   tab.click("Print")
   expect on_card(tab, "li") == ["1 A No link here"]
 }
@@ -131,7 +130,7 @@ test "nothing is printed while a column that might hold a lock isn't understood"
   tab = open_job("Print", list, "GUARD,168.625,110.9,168.625,110.9")
   expect tab.has_text(css(".empty"), "1 line couldn't be read.") and tab.count(css(".sheet")) == 0
   tab.click("Go to the lists")
-  tab.type("Visiting crew's list", list.replace("Type", "Kind"))
+  tab.type(visitors_field, list.replace("Type", "Kind"))
   tab.click("Settle")
   expect tab.is_visible("Add in slot 2") and not tab.is_visible("Reprogram slot 1")
 }
@@ -191,18 +190,17 @@ test "a lock that's ticked on the page keeps its slot, and is printed and downlo
     "2 A 151.0000 none none none",
     "3 GUARD 168.6250 110.9 168.6250 110.9 Changed",
   ]
-  tab.click("Download the finished list")
-  expect tab.downloads()[0].text().lines()[1] == "1,GUARD,168.6250,none,168.6250,none,locked,"
+  expect download(tab).lines()[1] == "1,GUARD,168.6250,none,168.6250,none,locked,"
 }
 
 test "the download can be pasted back as the same radio" {
   set_time_limit(120s)
   tab = settled()
-  tab.click("Download the finished list")
+  file = download(tab)
   again = open_tab("/", browser: "other")
   again.click("Paste my own lists")
-  again.type("Visiting crew's list", tab.downloads()[0].text())
-  again.type("Host agency's list", host)
+  again.type(visitors_field, file)
+  again.type(host_field, host)
   again.click("Print")
   expect again.texts(css(".finished tbody tr")) == [
     "1 FIRE 155.1000 100.0 155.1000 100.0",
@@ -222,7 +220,7 @@ test "correcting a name doesn't quietly unlock a channel that was ticked" {
   set_time_limit(120s)
   tab = open_job("Lists", "GAURD, 168.625, , 168.625", "GUARD, 168.625, 110.9, 168.625, 110.9")
   tab.click("Lock GAURD")
-  tab.type("Visiting crew's list", "GUARD, 168.625, , 168.625")
+  tab.type(visitors_field, "GUARD, 168.625, , 168.625")
   tab.click("Settle")
   expect not tab.is_visible("Reprogram slot 1")
   expect tab.has_text(css(".lost-marks"), "You locked “GAURD”, but no channel has that name now.")
@@ -238,7 +236,7 @@ test "correcting a repeater's line doesn't quietly put it back on the air" {
   tab = open_job("Compare", "A, 170, , 168", "CMD, 170, , 168\nPeek, 168, , 170, , repeater")
   tab.click("Peek is on the air")
   tab.click("Lists")
-  tab.type("Host agency's list", "CMD, 170, , 168\nPeak, 168, , 170, , repeater")
+  tab.type(host_field, "CMD, 170, , 168\nPeak, 168, , 170, , repeater")
   tab.click("Print")
   expect not on_card(tab, "li").has("1 A Host's CMD")
   tab.click("Compare")
@@ -255,8 +253,8 @@ test "the example's made-up channels don't pass unremarked onto a real reprogram
   tab.click("Settle")
   tab.click("Add in slot 15")
   tab.click("Lists")
-  tab.type("Visiting crew's list", "A, 155, , 155")
-  tab.type("Host agency's list", "B, 155, , 155")
+  tab.type(visitors_field, "A, 155, , 155")
+  tab.type(host_field, "B, 155, , 155")
   tab.click("Print")
   expect tab.has_text(css(".changes"), "MEDICAL")
   expect tab.has_text(css(".notes"), "15 MEDICAL")
@@ -279,7 +277,7 @@ test "however the host's list changes, the sheet points out just the copies that
   tab = open_job("Settle", "A, 155, , 155", copied)
   tab.click("Add in slot 2")
   tab.click("Lists")
-  tab.type("Host agency's list", edited)
+  tab.type(host_field, edited)
   tab.click("Print")
   expect tab.has_text(css(".notes"), "2 MED") == not still_has_it
 }
@@ -289,7 +287,7 @@ test "a long name doesn't push the sheet's settings off the paper" {
   tab = open_job("Settle", "A, 155, , 155", "")
   tab.click("Go to the lists")
   name = "Sierra National Forest Command Net North via Shuteye Peak (Tone 4)"
-  tab.paste("Host agency's list", "{name}, 156.00625, D023, 156.00625, D023")
+  tab.paste(host_field, "{name}, 156.00625, D023, 156.00625, D023")
   tab.click("Settle")
   tab.click("Take the suggestion")
   tab.click("Print")

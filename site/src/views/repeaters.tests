@@ -1,9 +1,9 @@
 import test_tabs { BrowserTab, css }
-import ./helpers { cmd, crew, enter, footnotes, is_all_settled, on_card, open_job, owl, peak }
+import ../rules/samples { cmd, crew, owl, peak }
+import ./helpers { enter, footnotes, host_field, is_all_settled, on_card, open_job, visitors_field }
 
 with test_tabs
 
-const host_list = "Host agency's list"
 const assume = "Assume a repeater for CMD"
 const toneless_cmd = "CMD,170.975,,168.7"
 const cmd_on_sheet = "2 Add CMD 170.9750 none 168.7000 110.9 Empty"
@@ -25,7 +25,7 @@ fn settled_without_a_tone() -> BrowserTab {
 test "a tone that's added to the host's channel reaches the radio, though a repeater was assumed" {
   set_time_limit(120s)
   tab = settled_without_a_tone()
-  enter(tab, host_list, cmd)
+  enter(tab, host_field, cmd)
   expect tab.texts(css(".gaps h3")) == ["CMD"] and not is_all_settled(tab)
   tab.click(assume)
   tab.click("Take the suggestion")
@@ -36,7 +36,7 @@ test "a tone that's added to the host's channel reaches the radio, though a repe
 test "the real repeater's tone is suggested once it's listed, and the assumed one is gone" {
   set_time_limit(120s)
   tab = settled_without_a_tone()
-  enter(tab, host_list, "{cmd}\n{peak}")
+  enter(tab, host_field, "{cmd}\n{peak}")
   expect tab.texts(css(".handset .audience")) == ["Crew only", "One way only"]
   expect tab.texts(css(".difference")) == ["TX tone none → 110.9"]
   tab.click("Compare")
@@ -49,7 +49,7 @@ test "an assumed repeater outlasts a note, a name and another tone's repeater" {
   set_time_limit(120s)
   tab = open_job("Settle", cmd, cmd, slots: 4)
   tab.click(assume)
-  enter(tab, host_list, each("{cmd},,Command", "FIRE {cmd}", "{cmd}\n{owl}"))
+  enter(tab, host_field, each("{cmd},,Command", "FIRE {cmd}", "{cmd}\n{owl}"))
   expect is_all_settled(tab)
   tab.click("Print")
   expect footnotes(tab) == unconfirmed
@@ -59,7 +59,7 @@ test "an assumed repeater doesn't stand in for one that's listed and switched of
   set_time_limit(120s)
   tab = open_job("Settle", cmd, cmd, slots: 4)
   tab.click(assume)
-  enter(tab, each(host_list, "Visiting crew's list"), "{cmd}\n{owl}\n{peak}")
+  enter(tab, each(host_field, visitors_field), "{cmd}\n{owl}\n{peak}")
   tab.click("Compare")
   tab.click("Bald Peak is on the air")
   tab.click("Settle")
@@ -72,7 +72,7 @@ test "nor does it stand in for two that relay the calls in turn, and none is off
   set_time_limit(120s)
   tab = open_job("Settle", cmd, cmd, slots: 4)
   tab.click(assume)
-  enter(tab, host_list, "{cmd}\nUp,168.7,,460,,repeater\nDown,460,,170.975,,repeater")
+  enter(tab, host_field, "{cmd}\nUp,168.7,,460,,repeater\nDown,460,,170.975,,repeater")
   tab.click("Compare")
   tab.click("Up is on the air")
   tab.click("Down is on the air")
@@ -85,9 +85,9 @@ test "one that doesn't count isn't mentioned, and is still switched off when it 
   tab = settled_without_a_tone()
   tab.click("Compare")
   tab.click("CMD repeater is on the air")
-  enter(tab, host_list, cmd)
+  enter(tab, host_field, cmd)
   tab.click("Print")
   expect tab.count(css(".sheet")) == 1 and not tab.screen().contains("CMD repeater")
-  enter(tab, host_list, toneless_cmd)
+  enter(tab, host_field, toneless_cmd)
   expect tab.has_text(css(".gaps"), "It needs CMD repeater, which is off the air.")
 }

@@ -1,25 +1,18 @@
 import test_tabs { BrowserTab, css }
+import ../rules/samples {
+  cmd, crew, dir, guard, peak, slot_head, tac_1, tac_2, tac_3, zone_slot_head,
+}
 import ./helpers {
-  cmd, crew, download, enter, guard, is_all_settled, on_card, open_at, open_job, peak,
-  printed_slots, slots_of, tac,
+  download, enter, host_field, is_all_settled, on_card, open_at, open_job, printed_slots,
+  slots_field, slots_of, visitors_field,
 }
 
 with test_tabs
 
 const match_numbers = "Match the host's numbers"
-const head = "Slot,Name,RX,RX tone,TX,TX tone,Kind"
-const tac_2 = "TAC 2,168.2,,168.2"
-const tac_3 = "TAC 3,168.6,,168.6"
-const dir = "DIR,170.975,,170.975"
 
 fn open_lists(visitors: [Str], host: [Str]) -> BrowserTab {
   open_job("Settle", visitors.join("\n"), host.join("\n"), slots: 4)
-}
-
-fn set_host_list(tab: BrowserTab, lines: [Str]) {
-  tab.click("Lists")
-  tab.type("Host agency's list", lines.join("\n"))
-  tab.click("Settle")
 }
 
 // The slot and the task of each line of the reprogramming list.
@@ -27,7 +20,7 @@ fn to_do(tab: BrowserTab) -> Text { tab.texts(css(".changes td:nth-child(-n+2)")
 
 test "the host's numbers are printed, downloaded and saved" {
   set_time_limit(120s)
-  tab = open_lists([crew, tac_2, tac], [tac, tac_2])
+  tab = open_lists([crew, tac_2, tac_1], [tac_1, tac_2])
   tab.click(match_numbers)
   expect tab.is_disabled(match_numbers)
   tab.click("Print")
@@ -45,7 +38,7 @@ test "the host's numbers are printed, downloaded and saved" {
 
 test "matching rearranges what's planned so far, in one step for Undo" {
   set_time_limit(120s)
-  tab = open_lists([crew, tac_2], [tac, tac_3, tac_2])
+  tab = open_lists([crew, tac_2], [tac_1, tac_3, tac_2])
   tab.click("Take all 2 suggestions")
   expect slots_of(tab) == ["CREW", "TAC 2", "TAC 1", "TAC 3"]
   tab.click(match_numbers)
@@ -56,9 +49,9 @@ test "matching rearranges what's planned so far, in one step for Undo" {
 
 test "a channel can move to an empty slot, but not beyond the last" {
   set_time_limit(120s)
-  tab = open_lists([tac, crew], [head, "5,{tac}"])
+  tab = open_lists([tac_1, crew], [slot_head, "5,{tac_1}"])
   expect tab.is_disabled(match_numbers)
-  set_host_list(tab, [head, "4,{tac}"])
+  enter(tab, host_field, "{slot_head}\n4,{tac_1}")
   tab.click(match_numbers)
   tab.click("Print")
   expect printed_slots(tab) == "2 CREW 4 TAC 1" and to_do(tab) == "1 Erase 4 Add"
@@ -68,7 +61,7 @@ test "channels are matched by their settings, and one that works one way stays" 
   set_time_limit(120s)
   tab = open_lists(
     ["TAC 1,168.2,,168.2", "BLUE,168.05,,168.05", tac_3],
-    [head, "1,{tac}", "2,{tac_2}", "4,TAC 3,168.6,110.9,168.6,110.9"],
+    [slot_head, "1,{tac_1}", "2,{tac_2}", "4,TAC 3,168.6,110.9,168.6,110.9"],
   )
 
   tab.click(match_numbers)
@@ -79,7 +72,7 @@ test "channels are matched by their settings, and one that works one way stays" 
 
 test "a repeater channel is matched only while its repeater is on the air" {
   set_time_limit(120s)
-  tab = open_lists([cmd, dir], [head, "3,{dir}", "4,{cmd}", ",{peak}"])
+  tab = open_lists([cmd, dir], [slot_head, "3,{dir}", "4,{cmd}", ",{peak}"])
   tab.click(match_numbers)
   expect slots_of(tab) == ["Empty", "Empty", "DIR", "CMD"]
   tab.click("Undo")
@@ -92,9 +85,9 @@ test "a repeater channel is matched only while its repeater is on the air" {
 
 test "a match that has the number already keeps it, and otherwise the lowest gets it" {
   set_time_limit(120s)
-  tab = open_lists(["RED,168.05,,168.05", crew, "BLUE,168.05,,168.05"], [head, "3,{tac}"])
+  tab = open_lists(["RED,168.05,,168.05", crew, "BLUE,168.05,,168.05"], [slot_head, "3,{tac_1}"])
   expect tab.is_disabled(match_numbers)
-  set_host_list(tab, [head, "2,{tac}"])
+  enter(tab, host_field, "{slot_head}\n2,{tac_1}")
   tab.click(match_numbers)
   expect slots_of(tab) == ["CREW", "RED", "BLUE", "Empty"]
 }
@@ -103,14 +96,14 @@ test "only the incident zone is rearranged, by the numbers of all the host's zon
   set_time_limit(120s)
   tab = open_lists(
     [
-      "Zone,{head}",
+      zone_slot_head,
       "Zone 1,1,{tac_2}",
-      "Zone 1,2,{tac}",
+      "Zone 1,2,{tac_1}",
       "Zone 2,1,{tac_3}",
       "Zone 2,2,{tac_2}",
-      "Zone 2,3,{tac}",
+      "Zone 2,3,{tac_1}",
     ],
-    ["Zone,{head}", "A,1,{tac}", "B,1,{tac_2}", "B,2,{tac_3}"],
+    [zone_slot_head, "A,1,{tac_1}", "B,1,{tac_2}", "B,2,{tac_3}"],
   )
 
   tab.type("Incident zone", "Zone 2")
@@ -129,7 +122,7 @@ test "only the incident zone is rearranged, by the numbers of all the host's zon
 
 test "a host's channel that's not needed still gives its number, and one slot can be put back" {
   set_time_limit(120s)
-  tab = open_lists([crew], [tac, tac_2])
+  tab = open_lists([crew], [tac_1, tac_2])
   tab.click("TAC 1 is not needed")
   tab.click("Edit slot 3: empty")
   tab.type("Copy from the host", "TAC 1")
@@ -142,7 +135,7 @@ test "a host's channel that's not needed still gives its number, and one slot ca
 
 test "a ticked channel and a locked copy stay put, while the others move around them" {
   set_time_limit(120s)
-  tab = open_lists([crew, tac_2], [tac, "{guard},locked", tac_3, tac_2])
+  tab = open_lists([crew, tac_2], [tac_1, "{guard},locked", tac_3, tac_2])
   tab.click("Lists")
   tab.click("Lock CREW")
   tab.click("Settle")
@@ -155,7 +148,7 @@ test "a ticked channel and a locked copy stay put, while the others move around 
 test "a slot that's only kept for an emergency channel moves, and the card says where to" {
   set_time_limit(120s)
   tab = open_lists(
-    ["Zone,{head}", "A,1,{crew},,locked", "B,1,{crew}", "B,2,{guard}"],
+    [zone_slot_head, "A,1,{crew},,locked", "B,1,{crew}", "B,2,{guard}"],
     ["{guard},locked"],
   )
 
@@ -168,7 +161,7 @@ test "a slot that's only kept for an emergency channel moves, and the card says 
 
 test "matching in one tab includes what another has just planned" {
   set_time_limit(120s)
-  first = open_lists([crew, tac_2], [tac, tac_2])
+  first = open_lists([crew, tac_2], [tac_1, tac_2])
   second = open_at("Settle")
   expect first.is_disabled(match_numbers)
   second.click("Add in slot 3")
@@ -187,9 +180,9 @@ fn open_matched(visitors: [Str], host: [Str]) -> BrowserTab {
 
 test "a line that's added where a channel had moved to sends it back, and those it displaces" {
   set_time_limit(120s)
-  tab = open_matched([crew, tac_2], [tac_2, tac])
+  tab = open_matched([crew, tac_2], [tac_2, tac_1])
   expect slots_of(tab) == ["TAC 2", "TAC 1", "CREW", "Empty"]
-  enter(tab, "Visiting crew's list", "{crew}\n{tac_2}\nWEATHER,162.55")
+  enter(tab, visitors_field, "{crew}\n{tac_2}\nWEATHER,162.55")
   expect slots_of(tab) == ["CREW", "TAC 2", "WEATHER", "Empty"]
   expect tab.has_text(css(".outdated"), "planned for slot 1, slot 2, slot 3 is left out.")
   expect tab.texts(css(".gaps h3")) == ["TAC 1"] and tab.is_visible("Add in slot 4")
@@ -197,8 +190,8 @@ test "a line that's added where a channel had moved to sends it back, and those 
 
 test "so does taking away the slot that it had moved to" {
   set_time_limit(120s)
-  tab = open_matched([crew, tac_2], [tac_2, tac])
-  enter(tab, "Slots in the visitors' radios", "2")
+  tab = open_matched([crew, tac_2], [tac_2, tac_1])
+  enter(tab, slots_field, "2")
   expect slots_of(tab) == ["CREW", "TAC 2"]
   expect tab.has_text(css(".outdated"), "planned for slot 1, slot 2, slot 3 is left out.")
   expect tab.texts(css(".gaps h3")) == ["TAC 1"]
@@ -207,7 +200,7 @@ test "so does taking away the slot that it had moved to" {
 
 // Slots 1 and 3 have changed places, and TAC 3 is new.
 fn open_swapped() -> BrowserTab {
-  tab = open_matched([crew, tac_2, tac], [head, "1,{tac}", "2,{tac_2}", "4,{tac_3}"])
+  tab = open_matched([crew, tac_2, tac_1], [slot_head, "1,{tac_1}", "2,{tac_2}", "4,{tac_3}"])
   expect slots_of(tab) == ["TAC 1", "TAC 2", "CREW", "TAC 3"]
   tab
 }
@@ -226,7 +219,7 @@ test "a note or a tick on a moved channel takes back its whole move, and nothing
   if each(true, false) {
     tab.click("Lock TAC 1")
   } else {
-    tab.type("Visiting crew's list", "{crew}\n{tac_2}\n{tac},,,Division A")
+    tab.type(visitors_field, "{crew}\n{tac_2}\n{tac_1},,,Division A")
   }
 
   tab.click("Settle")

@@ -1,23 +1,20 @@
-import test_tabs { BrowserTab, css }
+import test_tabs { css }
+import ../rules/samples {
+  cmd, crew, dir, guard, mayday, peak, slot_head, tac_1, tac_2, zone_head, zone_slot_head,
+}
 import ./helpers {
-  cmd, crew, download, enter, footnotes, is_all_settled, on_card, open_at, open_job, peak,
-  printed_slots, slots_of, tac,
+  download, enter, footnotes, is_all_settled, linked, on_card, open_at, open_job, open_zone,
+  printed_slots, slots_field, slots_of, visitors_field, zones_field,
 }
 
 with test_tabs
 
-const head = "Zone,Slot,Name,RX,RX tone,TX,TX tone,Kind"
-const tac_2 = "TAC 2,168.2,,168.2"
-const guard = "GUARD,168.625,,168.625,110.9,locked"
-
-fn linked(tab: BrowserTab) -> Text { tab.texts(css(".totals strong"))[0] }
-
 const zoned_host = """
-  {head}
-  1,1,{tac}
-  1,16,AIR GUARD,168.625,,168.625,110.9
+  {zone_slot_head}
+  1,1,{tac_1}
+  1,16,AIR {guard}
   2,1,{tac_2}
-  2,16,AIR {guard}
+  2,16,AIR {guard},locked
   """
 
 test "a channel in two of the host's zones counts once, and is locked if either is" {
@@ -28,7 +25,7 @@ test "a channel in two of the host's zones counts once, and is locked if either 
   tab.click("Print")
   expect on_card(tab, "li")[1] == "2 AIR GUARD Host's AIR GUARD"
   expect download(tab).lines() == [
-    "Slot,Name,RX,RX tone,TX,TX tone,Kind,Use",
+    "{slot_head},Use",
     "1,CREW,163.7125,none,163.7125,none,,",
     "2,AIR GUARD,168.6250,none,168.6250,110.9,locked,",
     "3,TAC 1,168.0500,none,168.0500,none,,",
@@ -51,14 +48,10 @@ test "two of the host's channels with one number are counted, traced and copied 
   expect tab.value("RX (MHz)") == "168.2000"
 }
 
-const visitors = "{head}\nCOAST,1,{crew}\nCOAST,2,{tac}\nCOAST,4,{guard}\nFIRE,1,{tac_2}"
-const host = "{tac}\n{tac_2}\nAIR {guard}"
+const visitors =
+  "{zone_slot_head}\nCOAST,1,{crew}\nCOAST,2,{tac_1}\nCOAST,4,{guard},locked\nFIRE,1,{tac_2}"
 
-fn open_zone(zone: Str, visitor_list: Str, host_list: Str, slots: Int = 4) -> BrowserTab {
-  tab = open_job("Settle", visitor_list, host_list, slots: slots)
-  tab.type("Incident zone", zone)
-  tab
-}
+const host = "{tac_1}\n{tac_2}\nAIR {guard},locked"
 
 test "nothing is compared, settled or printed until one of several zones is picked" {
   set_time_limit(120s)
@@ -75,9 +68,9 @@ test "nothing is compared, settled or printed until one of several zones is pick
 
 test "a lone zone is picked automatically, and keeps its plan when it's picked from two" {
   set_time_limit(120s)
-  tab = open_job("Settle", "{head}\nA,1,{crew}", tac, slots: 2)
+  tab = open_job("Settle", "{zone_slot_head}\nA,1,{crew}", tac_1, slots: 2)
   tab.click("Add in slot 2")
-  enter(tab, "Visiting crew's list", "{head}\nA,1,{crew}\nB,1")
+  enter(tab, visitors_field, "{zone_slot_head}\nA,1,{crew}\nB,1")
   expect tab.count(css(".no-zone")) == 1
   tab.type("Incident zone", "A")
   expect slots_of(tab) == ["CREW", "TAC 1"]
@@ -89,7 +82,7 @@ test "a lone zone is picked automatically, and keeps its plan when it's picked f
 
 test "an empty zone can be picked and compared" {
   set_time_limit(120s)
-  tab = open_zone("B", "{head}\nA,1,{crew}\nB,1", tac, slots: 2)
+  tab = open_zone("B", "{zone_slot_head}\nA,1,{crew}\nB,1", tac_1, slots: 2)
   expect slots_of(tab) == ["Empty", "Empty"] and tab.is_visible("Add in slot 1")
   tab.click("Compare")
   tab.click(css(".side-host .jack"))
@@ -100,12 +93,12 @@ test "a new zone needs room and a name of its own, and too many zones stop the p
   set_time_limit(120s)
   tab = open_zone("FIRE", visitors, host)
   expect not tab.is_visible("Start the zone")
-  enter(tab, "Zones in the visitors' radios", "2")
+  enter(tab, zones_field, "2")
   expect not tab.is_visible("Start the zone") and linked(tab) == "1 of 3"
-  enter(tab, "Zones in the visitors' radios", "1")
+  enter(tab, zones_field, "1")
   expect tab.has_text(css(".empty"), "2 zones (COAST, FIRE), but the visitors' radios hold only 1.")
 
-  enter(tab, "Zones in the visitors' radios", "3")
+  enter(tab, zones_field, "3")
   for name in [" ", "110.9", "coast"] {
     tab.type("New zone's name", name)
     expect tab.is_disabled("Start the zone")
@@ -115,7 +108,7 @@ test "a new zone needs room and a name of its own, and too many zones stop the p
   tab.type("New zone's name", " GRANITE")
   tab.click("Start the zone")
   expect tab.value("Incident zone") == "GRANITE" and tab.is_visible("0 of 4 slots used, 0 changed")
-  enter(tab, "Zones in the visitors' radios", "")
+  enter(tab, zones_field, "")
   expect tab.has_text(
     css(".empty"),
     "(COAST, FIRE, GRANITE), but the visitors' radios hold only 2.",
@@ -147,13 +140,13 @@ test "a job that was saved before zones keeps its plan, unless its list has seve
 
 test "the printouts have just the incident zone, and the download has every zone" {
   set_time_limit(120s)
-  tab = open_zone("FIRE", "{head}\nCOAST,3,{crew}\nFIRE,1,{tac_2}\nSPARE,2", tac)
+  tab = open_zone("FIRE", "{zone_slot_head}\nCOAST,3,{crew}\nFIRE,1,{tac_2}\nSPARE,2", tac_1)
   tab.click("Add in slot 2")
   tab.click("Print")
   expect tab.texts(css("header .zone")) == ["Zone FIRE", "Zone FIRE"]
   expect printed_slots(tab) == "1 TAC 2 2 TAC 1"
   expect download(tab).lines() == [
-    "{head},Use",
+    "{zone_slot_head},Use",
     "COAST,3,CREW,163.7125,none,163.7125,none,,",
     "FIRE,1,TAC 2,168.2000,none,168.2000,none,,",
     "FIRE,2,TAC 1,168.0500,none,168.0500,none,,",
@@ -163,8 +156,8 @@ test "the printouts have just the incident zone, and the download has every zone
 
 test "a host's channel is given the lowest slot of the first zone that has it, needed or not" {
   set_time_limit(120s)
-  list = "{head}\nZ,1\nA,1,{tac}\nZ,4,{tac}\nZ,3,MY {tac}\nFIRE,1,{crew}"
-  tab = open_zone("FIRE", list, "{tac}\n{tac_2}")
+  list = "{zone_slot_head}\nZ,1\nA,1,{tac_1}\nZ,4,{tac_1}\nZ,3,MY {tac_1}\nFIRE,1,{crew}"
+  tab = open_zone("FIRE", list, "{tac_1}\n{tac_2}")
   expect tab.texts(css(".gaps .elsewhere")) == ["The crew has it in zone Z, slot 3."]
   tab.click("TAC 1 is not needed")
   expect tab.texts(css(".set-aside .elsewhere")) == ["The crew has it in zone Z, slot 3."]
@@ -178,8 +171,7 @@ test "a host's channel is given the lowest slot of the first zone that has it, n
 
 test "a channel that's direct only is given the other zone's slot that goes through the repeater" {
   set_time_limit(120s)
-  direct = "DIR,170.975,,170.975"
-  list = "{head}\nCOAST,1,{direct}\nCOAST,2,{cmd}\nFIRE,1,{direct}\nFIRE,2,{crew}"
+  list = "{zone_slot_head}\nCOAST,1,{dir}\nCOAST,2,{cmd}\nFIRE,1,{dir}\nFIRE,2,{crew}"
   tab = open_zone("FIRE", list, "{cmd}\n{peak}", slots: 2)
   expect tab.texts(css(".gaps h3")) == ["CMD"] and not is_all_settled(tab)
   tab.click("Print")
@@ -192,7 +184,7 @@ test "a channel that's direct only is given the other zone's slot that goes thro
 
 test "“Not needed” marks and assumed repeaters stay when another zone is picked" {
   set_time_limit(120s)
-  tab = open_zone("A", "{head}\nA,1,{crew}\nB,1,{cmd}", "{cmd}\n{tac}")
+  tab = open_zone("A", "{zone_slot_head}\nA,1,{crew}\nB,1,{cmd}", "{cmd}\n{tac_1}")
   tab.click("Assume a repeater for CMD")
   tab.click("TAC 1 is not needed")
   tab.type("Incident zone", "B")
@@ -202,13 +194,13 @@ test "“Not needed” marks and assumed repeaters stay when another zone is pic
 test "the incident zone's last link to a host's locked channel is kept, whatever other zones have" {
   set_time_limit(120s)
   link = "AG,168.625,,168.625,110.9"
-  list = "{head}\nCOAST,1,{link}\nFIRE,1,{link}\nFIRE,2,{crew}"
-  tab = open_zone("FIRE", list, "AIR {guard}\n{tac}", slots: 2)
+  list = "{zone_slot_head}\nCOAST,1,{link}\nFIRE,1,{link}\nFIRE,2,{crew}"
+  tab = open_zone("FIRE", list, "AIR {guard},locked\n{tac_1}", slots: 2)
   tab.click("Choose a slot for TAC 1")
   expect tab.texts(css("[role=menuitem] small")) == ["Kept for AIR GUARD", "Crew only"]
 }
 
-const mayday_list = "{head}\nCOAST,1,MAYDAY,153.83,,153.83,,locked\nFIRE,1,FG,153.83,,153.83"
+const mayday_list = "{zone_slot_head}\nCOAST,1,{mayday},,locked\nFIRE,1,FG,153.83,,153.83"
 
 test "the last slot with the settings of the crew's emergency channel can only be renamed" {
   set_time_limit(120s)
@@ -276,7 +268,7 @@ test "picking another zone drops the changes in one step, and the choice is save
   tab.reload()
   tab.click("Settle")
   expect tab.value("Incident zone") == "FIRE" and tab.is_visible("3 of 4 slots used, 2 changed")
-  enter(tab, "Visiting crew's list", visitors.replace("FIRE", "WILD"))
+  enter(tab, visitors_field, visitors.replace("FIRE", "WILD"))
   tab.click("Print")
   expect tab.has_text(css(".no-zone"), "Zone FIRE is no longer") and tab.count(css(".sheet")) == 0
   expect tab.value("Incident zone") == ""
@@ -287,7 +279,7 @@ test "picking another zone drops the changes in one step, and the choice is save
 test "a new zone is filled from the host's list and the crew's emergency channels" {
   set_time_limit(120s)
   tab = open_job("Settle", visitors, host, slots: 4)
-  enter(tab, "Zones in the visitors' radios", "3")
+  enter(tab, zones_field, "3")
   tab.type("New zone's name", "GRANITE")
   tab.click("Start the zone")
   tab.click("Take all 3 suggestions")
@@ -299,7 +291,7 @@ test "a new zone is filled from the host's list and the crew's emergency channel
 
 test "a channel can be given up for a ticked one's copy, which is locked until it's put back" {
   set_time_limit(120s)
-  tab = open_zone("FIRE", "{head}\nCOAST,1,{crew}\nFIRE,1,{tac_2}", tac, slots: 1)
+  tab = open_zone("FIRE", "{zone_slot_head}\nCOAST,1,{crew}\nFIRE,1,{tac_2}", tac_1, slots: 1)
   tab.click("Lists")
   tab.click("Lock CREW")
   tab.click("Settle")
@@ -311,7 +303,7 @@ test "a channel can be given up for a ticked one's copy, which is locked until i
   expect tab.texts(css(".transfers h3")) == ["CREW Emergency"]
 }
 
-const guard_at_home = "{head}\nCOAST,1,{guard}\nCOAST,2,{tac}\nFIRE,1,{crew}"
+const guard_at_home = "{zone_slot_head}\nCOAST,1,{guard},locked\nCOAST,2,{tac_1}\nFIRE,1,{crew}"
 
 const guard_on_sheet =
   "The crew's emergency channels outside this zone: GUARD (in zone COAST, slot 1)"
@@ -320,7 +312,7 @@ const guard_on_card = "Emergency: GUARD (in zone COAST, slot 1)"
 
 test "all isn't settled while the crew's emergency channel is left out" {
   set_time_limit(120s)
-  tab = open_zone("FIRE", guard_at_home, tac)
+  tab = open_zone("FIRE", guard_at_home, tac_1)
   expect tab.texts(css(".transfers button")) == ["Add in slot 4", "Other slot", "Not needed"]
   tab.click("Add in slot 2")
   expect linked(tab) == "1 of 1" and not is_all_settled(tab)
@@ -337,7 +329,7 @@ test "all isn't settled while the crew's emergency channel is left out" {
 
 test "the crew's emergency channel gets the last slot, unless it's marked as not needed" {
   set_time_limit(120s)
-  tab = open_zone("FIRE", guard_at_home, tac, slots: 2)
+  tab = open_zone("FIRE", guard_at_home, tac_1, slots: 2)
   expect tab.texts(css(".transfers button"))[0] == "Add in slot 2"
   expect tab.has_text(css(".gaps"), "No slot is left for it.")
   tab.click("Print")
@@ -361,15 +353,15 @@ test "the crew's emergency channel gets the last slot, unless it's marked as not
 
 test "doing without the host's channel doesn't set aside the crew's own, however alike they are" {
   set_time_limit(120s)
-  tab = open_zone("FIRE", guard_at_home, guard)
+  tab = open_zone("FIRE", guard_at_home, "{guard},locked")
   tab.click("GUARD is not needed")
   expect tab.texts(css(".transfers h3")) == ["GUARD Emergency"] and not is_all_settled(tab)
 }
 
 test "a zone whose name starts with Zone isn't called “Zone Zone” anywhere" {
   set_time_limit(120s)
-  list = "{head}\nZONE 1,1,{tac}\nZONE 1,4,{guard}\nZone 2,1,{crew}"
-  tab = open_zone("Zone 2", list, tac)
+  list = "{zone_slot_head}\nZONE 1,1,{tac_1}\nZONE 1,4,{guard},locked\nZone 2,1,{crew}"
+  tab = open_zone("Zone 2", list, tac_1)
   expect tab.texts(css(".handset header p"))[0] == "Zone 2"
   expect tab.texts(css(".gaps .elsewhere")) == ["The crew has it in ZONE 1, slot 1."]
   tab.click("Print")
@@ -379,12 +371,12 @@ test "a zone whose name starts with Zone isn't called “Zone Zone” anywhere" 
     "You can't talk on the host's: TAC 1 (in ZONE 1, slot 1)",
   ]
 
-  enter(tab, "Visiting crew's list", list.replace("Zone 2", "Zone 3"))
+  enter(tab, visitors_field, list.replace("Zone 2", "Zone 3"))
   expect tab.texts(css(".no-zone p"))[0].starts_with("Zone 2 is no longer")
-  enter(tab, "Zones in the visitors' radios", "3")
+  enter(tab, zones_field, "3")
   tab.type("New zone's name", "zone 3")
   expect tab.is_visible("The list already has a Zone 3.")
-  enter(tab, "Slots in the visitors' radios", "3")
+  enter(tab, slots_field, "3")
   expect tab.has_text(css(".empty"), "The visitors' ZONE 1 goes up to slot 4")
 }
 
@@ -401,7 +393,7 @@ test "a slot's form closes if another tab picks another zone" {
 test "clicking and typing at random breaks nothing in a radio with zones, which fits a phone" {
   set_time_limit(120s)
   tab = open_zone("FIRE", "{visitors}\nSPARE,1", zoned_host)
-  enter(tab, "Zones in the visitors' radios", "4")
+  enter(tab, zones_field, "4")
   tab.resize(360, 740)
   for step in ["Lists", "Compare", "Print", "Settle"] {
     tab.click(step)
@@ -412,16 +404,14 @@ test "clicking and typing at random breaks nothing in a radio with zones, which 
 }
 
 // MAYDAY follows CREW, with this under Zone.
-fn below_zone_a(cell: Str) -> Text {
-  "Zone,Name,RX,RX tone,TX,TX tone,Kind\nA,{crew}\n{cell},MAYDAY,153.83,,153.83,,locked"
-}
+fn below_zone_a(cell: Str) -> Text { "{zone_head}\nA,{crew}\n{cell},{mayday},,locked" }
 
 test "a mark under Zone is reported, so that a locked channel's slot isn't called empty" {
   set_time_limit(120s)
-  tab = open_zone("A", below_zone_a(""), tac)
+  tab = open_zone("A", below_zone_a(""), tac_1)
   expect tab.is_visible("Add in slot 3")
   for mark in ["''", "\u{3003}", "-"] {
-    enter(tab, "Visiting crew's list", below_zone_a(mark))
+    enter(tab, visitors_field, below_zone_a(mark))
     expect tab.has_text(css(".empty"), "1 line couldn't be read.") and slots_of(tab) == []
     tab.click("Lists")
     expect tab.texts(css(".problems li"))
@@ -431,7 +421,7 @@ test "a mark under Zone is reported, so that a locked channel's slot isn't calle
 
 test "a zone can be named in any script, and the host's by a mark" {
   set_time_limit(120s)
-  tab = open_job("Lists", below_zone_a("北"), "{head}\n-,1,{tac}", slots: 4)
+  tab = open_job("Lists", below_zone_a("北"), "{zone_slot_head}\n-,1,{tac_1}", slots: 4)
   expect tab.count(css(".problems")) == 0
   expect tab.texts(css(".count"))
     == ["Read as 2 channels and 0 repeaters, in 2 zones", "Read as 1 channel and 0 repeaters"]
@@ -440,7 +430,7 @@ test "a zone can be named in any script, and the host's by a mark" {
 test "a new zone can't be named by a mark" {
   set_time_limit(120s)
   tab = open_zone("FIRE", visitors, host)
-  enter(tab, "Zones in the visitors' radios", "3")
+  enter(tab, zones_field, "3")
   expect tab.count(css(".zone-picker .danger:not(:empty)")) == 0
   for mark in ["''", "\u{3003}", "-"] {
     tab.type("New zone's name", mark)

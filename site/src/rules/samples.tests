@@ -1,0 +1,20 @@
+// The lines that tests build their lists from. None has a slot, a zone or a lock.
+
+// Name, RX, RX tone, TX and any TX tone.
+pub const crew = "CREW,163.7125,,163.7125"
+pub const mayday = "MAYDAY,153.83,,153.83"
+pub const guard = "GUARD,168.625,,168.625,110.9"
+pub const tac_1 = "TAC 1,168.05,,168.05"
+pub const tac_2 = "TAC 2,168.2,,168.2"
+pub const tac_3 = "TAC 3,168.6,,168.6"
+
+// CMD opens Bald Peak but not Owl Ridge, and DIR is its talkaround.
+pub const cmd = "CMD,170.975,,168.7,110.9"
+pub const dir = "DIR,170.975,,170.975"
+pub const peak = "Bald Peak,168.7,110.9,170.975,,repeater"
+pub const owl = "Owl Ridge,168.7,123.0,170.975,,repeater"
+
+// Headings, each named for the columns that come before a line's own.
+pub const slot_head = "Slot,Name,RX,RX tone,TX,TX tone,Kind"
+pub const zone_head = "Zone,Name,RX,RX tone,TX,TX tone,Kind"
+pub const zone_slot_head = "Zone,Slot,Name,RX,RX tone,TX,TX tone,Kind"
