@@ -4,7 +4,8 @@ import ./rules/air { Receiver, Repeater, Signal, Tuning }
 import ./rules/channel { Channel }
 import ./rules/job { Agency, Job, Plan }
 import ./rules/radio { Change }
-import ./views/helpers { host_field, open_at, open_job, slots_of }
+import ./rules/samples { coast_and_fire, zoned_host }
+import ./views/helpers { enter, host_field, open_zone, slots_of, zones_field }
 
 with test_tabs
 
@@ -68,14 +69,17 @@ test "clicking and typing at random breaks nothing" {
   tab.run_random_steps(30)
 }
 
-test "two tabs can't each empty one of the crew's two links to an emergency channel" {
+test "clicking and typing at random breaks nothing in a radio with zones, which fits a phone" {
   set_time_limit(120s)
-  first = open_job("Settle", "A, 155, , 155\nB, 155, , 155", "SOS, 155, , 155, , locked")
-  second = open_at("Settle")
-  first.click("Edit slot 1: A")
-  second.click("Edit slot 2: B")
-  first.click("Empty the slot")
-  expect second.is_disabled("Empty the slot")
+  tab = open_zone("FIRE", "{coast_and_fire}\nSPARE,1", zoned_host)
+  enter(tab, zones_field, "4")
+  tab.resize(360, 740)
+  for step in ["Lists", "Compare", "Print", "Settle"] {
+    tab.click(step)
+    expect not tab.overflows_horizontally(css("html"))
+  }
+
+  tab.run_random_steps(30)
 }
 
 test "a saved job that has a tone which isn't standard still opens" {

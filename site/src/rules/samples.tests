@@ -1,6 +1,6 @@
-// The lines that tests build their lists from. None has a slot, a zone or a lock.
+// The lines and lists that several tests use.
 
-// Name, RX, RX tone, TX and any TX tone.
+// Each has a name, RX, RX tone, TX and any TX tone, but no slot, zone or lock.
 pub const crew = "CREW,163.7125,,163.7125"
 pub const mayday = "MAYDAY,153.83,,153.83"
 pub const guard = "GUARD,168.625,,168.625,110.9"
@@ -18,3 +18,23 @@ pub const owl = "Owl Ridge,168.7,123.0,170.975,,repeater"
 pub const slot_head = "Slot,Name,RX,RX tone,TX,TX tone,Kind"
 pub const zone_head = "Zone,Name,RX,RX tone,TX,TX tone,Kind"
 pub const zone_slot_head = "Zone,Slot,Name,RX,RX tone,TX,TX tone,Kind"
+
+// A visitors' list whose emergency channel isn't in zone FIRE, and a host's list to go with it.
+pub const coast_and_fire = """
+  {zone_slot_head}
+  COAST,1,{crew}
+  COAST,2,{tac_1}
+  COAST,4,{guard},locked
+  FIRE,1,{tac_2}
+  """
+
+pub const tacs_and_guard = "{tac_1}\n{tac_2}\nAIR {guard},locked"
+
+// The same host's channels in two zones, which both have AIR GUARD.
+pub const zoned_host = """
+  {zone_slot_head}
+  1,1,{tac_1}
+  1,16,AIR {guard}
+  2,1,{tac_2}
+  2,16,AIR {guard},locked
+  """

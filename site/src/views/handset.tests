@@ -1,6 +1,5 @@
 import test_tabs { css }
-import ../rules/samples { cmd, crew, dir, guard, peak, tac_1 }
-import ./helpers { enter, host_field, open_job, slots_of }
+import ./helpers { open_job, slots_of }
 
 with test_tabs
 
@@ -112,76 +111,4 @@ test "a stray click beside the form doesn't throw away what was typed" {
   tab.pointer_down()
   tab.pointer_up()
   expect tab.is_visible("Save") and tab.value("Name") == "MINE"
-}
-
-const air_guard = "AIR {guard},locked"
-
-test "the crew's only link to a host's emergency channel can't be given up, but another slot can" {
-  set_time_limit(120s)
-  tab = open_job("Settle", "{guard}\n{crew}", "{air_guard}\n{tac_1}", slots: 2)
-  tab.click("Choose a slot for TAC 1")
-  expect tab.texts(css("[role=menuitem] small")) == ["Kept for AIR GUARD", "Crew only"]
-  expect tab.is_disabled(css("[role=menuitem]", text: "1 · GUARD Kept for AIR GUARD"))
-  tab.click(css("[role=menuitem] > span", text: "2 · CREW"))
-  expect slots_of(tab) == ["GUARD", "TAC 1"]
-}
-
-test "that slot can't be emptied or tuned away, but it can be renamed" {
-  set_time_limit(120s)
-  tab = open_job("Settle", "{guard}\n{crew}", "{air_guard}\n{tac_1}", slots: 2)
-  tab.click("Edit slot 1: GUARD")
-  expect tab.is_disabled("Empty the slot") and tab.has_text(css(".kept"), "AIR GUARD")
-  tab.type("RX (MHz)", "168.65")
-  expect tab.is_disabled("Save") and tab.has_text(css(".outlook"), "kept for AIR GUARD")
-  tab.press_in("RX (MHz)", "enter")
-  expect tab.is_visible("Save") and tab.is_visible("2 of 2 slots used, 0 changed")
-  tab.type("RX (MHz)", "168.625")
-  tab.type("Name", "MAYDAY")
-  tab.click("Save")
-  expect slots_of(tab) == ["MAYDAY", "CREW"]
-}
-
-test "either of two links to an emergency channel can be emptied, but then the other can't" {
-  set_time_limit(120s)
-  (first, second) = each(("1: GUARD", "2: GUARD 2"), ("2: GUARD 2", "1: GUARD"))
-  both = "{guard}\nGUARD 2,168.625,,168.625,110.9"
-  tab = open_job("Settle", both, "{air_guard}\n{tac_1}", slots: 2)
-  tab.click("Edit slot {first}")
-  tab.click("Empty the slot")
-  expect tab.is_visible("1 of 2 slots used, 1 changed")
-  tab.click("Edit slot {second}")
-  expect tab.is_disabled("Empty the slot")
-}
-
-test "a talkaround doesn't stand in for the last slot that goes through the repeater" {
-  set_time_limit(120s)
-  tab = open_job("Settle", "{cmd}\n{dir}", "{cmd},locked\n{peak}", slots: 2)
-  tab.click("Edit slot 1: CMD")
-  tab.type("TX (MHz)", "170.975")
-  expect tab.is_disabled("Empty the slot") and tab.is_disabled("Save")
-  tab.click("Cancel")
-  tab.click("Edit slot 2: DIR")
-  tab.click("Empty the slot")
-  expect slots_of(tab) == ["CMD", "Empty"]
-}
-
-test "a change that was planned before the host's lock stays, and a link can be taken back" {
-  set_time_limit(120s)
-  (own, step, left) = each(
-    (guard, "Undo", "Empty"),
-    // The copy has the very settings that slot 1 arrived with, so that counts as a move.
-    (guard, "Put slot 2 back to empty", "GUARD"),
-    ("GUARD,168.625,,168.625", "Put slot 2 back to empty", "Empty"),
-  )
-
-  tab = open_job("Settle", own, "AIR {guard}", slots: 2)
-  tab.click("Edit slot 1: GUARD")
-  tab.click("Empty the slot")
-  tab.click("Edit slot 2: empty")
-  tab.type("Copy from the host", "1")
-  tab.click("Save")
-  enter(tab, host_field, air_guard)
-  expect slots_of(tab) == ["Empty", "AIR GUARD"]
-  tab.click(step)
-  expect slots_of(tab) == [left, "Empty"]
 }

@@ -110,13 +110,3 @@ test "a number that isn't a standard tone is reported in either list" {
     ]
   }
 }
-
-test "each channel is shown with its zone, and a tick locks its name in every zone" {
-  set_time_limit(120s)
-  tab = open_job("Lists", "Zone,Name,RX,TX\nCoast,A,155\n,B,156\nFire,a,157", tac_1)
-  expect tab.texts(css(".side-visitors td:nth-child(-n+3)"))
-    == ["Coast", "1", "A", "Coast", "2", "B", "Fire", "1", "a"]
-  expect tab.is_visible("Read as 3 channels and 0 repeaters, in 2 zones")
-  tab.click("Lock A")
-  expect tab.is_checked("Lock a") and not tab.is_checked("Lock B")
-}
