@@ -38,3 +38,7 @@ pub const zoned_host = """
   2,1,{tac_2}
   2,16,AIR {guard},locked
   """
+
+// A visitors' list whose second slot is locked, and a host's channel that can't hear their first.
+pub const a_and_sos = "A, 155, , 155\nSOS, 153, , 153, , locked"
+pub const toned_b = "B, 155, 100, 155, 100"

@@ -6,6 +6,8 @@ pub const host_field = "Host agency's list"
 pub const slots_field = "Slots in the visitors' radios"
 pub const zones_field = "Zones in the visitors' radios"
 
+pub const match_numbers = "Match the host's numbers"
+
 // Opens the example at one of its steps.
 pub fn open_at(step: Str) -> BrowserTab {
   tab = open_tab("/")
@@ -22,6 +24,11 @@ pub fn open_job(step: Str, visitors: Str, host: Str, slots: Int = 16) -> Browser
   tab.type(host_field, host)
   tab.click(step)
   tab
+}
+
+// Starts a job of four slots with these lines, and goes on to Settle.
+pub fn open_lists(visitors: [Str], host: [Str]) -> BrowserTab {
+  open_job("Settle", visitors.join("\n"), host.join("\n"), slots: 4)
 }
 
 // Starts a job, and picks its incident zone under Settle.
@@ -61,6 +68,9 @@ pub fn printed_slots(tab: BrowserTab) -> Text {
   expect on_card(tab, ":is(.slot, .name)") == on_sheet
   on_sheet.join(" ")
 }
+
+// The slot and the task of each line of the reprogramming list.
+pub fn to_do(tab: BrowserTab) -> Text { tab.texts(css(".changes td:nth-child(-n+2)")).join(" ") }
 
 pub fn is_all_settled(tab: BrowserTab) -> Bool { tab.count(css(".all-settled")) == 1 }
 

@@ -124,3 +124,34 @@ test "a line that's renamed in one tab is asked about in another, whatever that 
   enter(second, host_field, "{tac_1}\n{mayday}")
   expect asks_about(first, "“MAYDAY”") and asks_about(second, "“MAYDAY”")
 }
+
+test "correcting a name doesn't quietly unlock a channel that was ticked" {
+  set_time_limit(120s)
+  tab = open_job("Lists", "GAURD, 168.625, , 168.625", "GUARD, 168.625, 110.9, 168.625, 110.9")
+  tab.click("Lock GAURD")
+  tab.type(visitors_field, "GUARD, 168.625, , 168.625")
+  tab.click("Settle")
+  expect not tab.is_visible("Reprogram slot 1")
+  expect tab.has_text(css(".lost-marks"), "You locked “GAURD”, but no channel has that name now.")
+  tab.click("Lists")
+  tab.click("Lock GUARD")
+  tab.click("Settle")
+  tab.click("I've checked")
+  expect tab.is_visible("Add in slot 2") and not tab.is_visible("Reprogram slot 1")
+}
+
+test "correcting a repeater's line doesn't quietly put it back on the air" {
+  set_time_limit(120s)
+  tab = open_job("Compare", "A, 170, , 168", "CMD, 170, , 168\nPeek, 168, , 170, , repeater")
+  tab.click("Peek is on the air")
+  tab.click("Lists")
+  tab.type(host_field, "CMD, 170, , 168\nPeak, 168, , 170, , repeater")
+  tab.click("Print")
+  expect not on_card(tab, "li").has("1 A Host's CMD")
+  tab.click("Compare")
+  expect tab.has_text(css(".lost-marks"), "You switched off Peek, which has since been edited")
+  tab.click("Peak is on the air")
+  tab.click("I've checked")
+  tab.click("Print")
+  expect on_card(tab, "li") == ["1 A No link here"]
+}

@@ -64,19 +64,6 @@ test "a second press doesn't take the suggestion that moves up into the first on
   expect slots_of(tab) == ["A", "X", "Empty"]
 }
 
-test "a repeater that the host didn't list counts only while it's assumed" {
-  tab = open_job("Settle", "A, 170.975, , 168.7, 100", "CMD, 170.975, 103.5, 168.7, 110.9")
-  expect tab.texts(css(".totals strong")) == ["0 of 1", "0", "0"]
-  tab.click("Assume a repeater for CMD")
-  expect tab.texts(css(".totals strong")) == ["0 of 1", "1", "0"]
-  tab.click("Take the suggestion")
-  tab.click("Compare")
-  expect tab.texts(css(".totals strong")) == ["1 of 1", "0", "0"]
-  expect tab.texts(css(".repeater small")) == ["168.7000, tone 110.9 → 170.9750, tone 103.5"]
-  tab.click("Remove CMD repeater")
-  expect tab.texts(css(".totals strong")) == ["0 of 1", "0", "1"]
-}
-
 const talkaround = "CMD DIR,170.975,,170.975"
 const direct_warning = "This reaches CMD only within direct range."
 

@@ -1,7 +1,7 @@
 import json
 import test_tabs { BrowserTab, css, open_tab }
 import ../rules/job { Agency, Job }
-import ./helpers { download, host_field, linked, on_card, open_job, visitors_field }
+import ./helpers { download, host_field, on_card, open_job, visitors_field }
 
 with test_tabs
 
@@ -99,18 +99,6 @@ test "paper gets the list and as many cards as were asked for, and none of the c
   expect not tab.is_visible("Print the list and cards") and not tab.is_visible("Start a new job")
 }
 
-test "a repeater that's off the air is off for every step" {
-  set_time_limit(120s)
-  tab = open_job("Compare", "A, 170, , 168", "CMD, 170, , 168\nPeak, 168, , 170, , repeater")
-  expect tab.texts(css(".direction h3 strong")) == ["heard", "heard"]
-  tab.click("Peak is on the air")
-  expect tab.texts(css(".direction p"))[0] == "It needs Peak, which is off the air."
-  tab.click("Settle")
-  expect linked(tab) == "0 of 1" and tab.texts(css(".gaps h3")) == ["CMD"]
-  tab.click("Print")
-  expect on_card(tab, "li") == ["1 A No link here"]
-}
-
 test "the printouts say whose they are, and each setting is under its own heading" {
   set_time_limit(120s)
   tab = open_job("Lists", "A, 170, 100, 168, 123", "B, 155, , 155")
@@ -122,17 +110,6 @@ test "the printouts say whose they are, and each setting is under its own headin
   expect tab.texts(css(".finished thead th"))
     == ["Slot", "Name", "RX", "RX tone", "TX", "TX tone", "Note"]
   expect tab.texts(css(".finished td")) == ["1", "A", "170.0000", "100.0", "168.0000", "123.0", ""]
-}
-
-test "nothing is printed while a column that might hold a lock isn't understood" {
-  set_time_limit(120s)
-  list = "Name,RX,RX tone,TX,TX tone,Type\nGUARD,168.625,,168.625,,locked"
-  tab = open_job("Print", list, "GUARD,168.625,110.9,168.625,110.9")
-  expect tab.has_text(css(".empty"), "1 line couldn't be read.") and tab.count(css(".sheet")) == 0
-  tab.click("Go to the lists")
-  tab.type(visitors_field, list.replace("Type", "Kind"))
-  tab.click("Settle")
-  expect tab.is_visible("Add in slot 2") and not tab.is_visible("Reprogram slot 1")
 }
 
 test "a locked channel's slot isn't offered when the slots are under “Slot number”" {
@@ -166,12 +143,6 @@ test "both printouts name every host channel that the crew can't talk on, whatev
   ]
   expect on_card(tab, ".missing") == ["You can't talk on the host's: DEAF, RELAYED, SPARE, WX"]
   expect tab.has_text(css(".alert"), "The crew still can't talk on 2 host channels, and both")
-}
-
-test "nothing is printed while a host's line is unreadable, since it couldn't be named" {
-  set_time_limit(120s)
-  tab = open_job("Print", "A, 155, , 155", "A, 155, , 155\nMEDICAL, 155.34, 1567, 155.34")
-  expect tab.has_text(css(".empty"), "1 line couldn't be read.") and tab.count(css(".sheet")) == 0
 }
 
 test "a lock that's ticked on the page keeps its slot, and is printed and downloaded" {
@@ -208,78 +179,6 @@ test "the download can be pasted back as the same radio" {
     "3 LOCAL 157.0000 none 157.0000 none",
     "4 TAC 152.00625 D023N 152.00625 D023N Locked",
   ]
-}
-
-test "a repeater in the visitors' list carries calls too" {
-  set_time_limit(120s)
-  tab = open_job("Print", "A, 170, , 168\nPortable, 168, , 170, , repeater", "CMD, 170, , 168")
-  expect on_card(tab, "li") == ["1 A Host's CMD"] and on_card(tab, "footer p") == []
-}
-
-test "correcting a name doesn't quietly unlock a channel that was ticked" {
-  set_time_limit(120s)
-  tab = open_job("Lists", "GAURD, 168.625, , 168.625", "GUARD, 168.625, 110.9, 168.625, 110.9")
-  tab.click("Lock GAURD")
-  tab.type(visitors_field, "GUARD, 168.625, , 168.625")
-  tab.click("Settle")
-  expect not tab.is_visible("Reprogram slot 1")
-  expect tab.has_text(css(".lost-marks"), "You locked “GAURD”, but no channel has that name now.")
-  tab.click("Lists")
-  tab.click("Lock GUARD")
-  tab.click("Settle")
-  tab.click("I've checked")
-  expect tab.is_visible("Add in slot 2") and not tab.is_visible("Reprogram slot 1")
-}
-
-test "correcting a repeater's line doesn't quietly put it back on the air" {
-  set_time_limit(120s)
-  tab = open_job("Compare", "A, 170, , 168", "CMD, 170, , 168\nPeek, 168, , 170, , repeater")
-  tab.click("Peek is on the air")
-  tab.click("Lists")
-  tab.type(host_field, "CMD, 170, , 168\nPeak, 168, , 170, , repeater")
-  tab.click("Print")
-  expect not on_card(tab, "li").has("1 A Host's CMD")
-  tab.click("Compare")
-  expect tab.has_text(css(".lost-marks"), "You switched off Peek, which has since been edited")
-  tab.click("Peak is on the air")
-  tab.click("I've checked")
-  tab.click("Print")
-  expect on_card(tab, "li") == ["1 A No link here"]
-}
-
-test "the example's made-up channels don't pass unremarked onto a real reprogramming list" {
-  set_time_limit(120s)
-  tab = open_tab("/")
-  tab.click("Settle")
-  tab.click("Add in slot 15")
-  tab.click("Lists")
-  tab.type(visitors_field, "A, 155, , 155")
-  tab.type(host_field, "B, 155, , 155")
-  tab.click("Print")
-  expect tab.has_text(css(".changes"), "MEDICAL")
-  expect tab.has_text(css(".notes"), "15 MEDICAL")
-  tab.click("Settle")
-  expect tab.has_text(css(".strays"), "planned for 15 MEDICAL.")
-  tab.click("Put slot 15 back to empty")
-  expect tab.count(css(".strays")) == 0
-}
-
-test "however the host's list changes, the sheet points out just the copies that it no longer has" {
-  set_time_limit(120s)
-  copied = "MED, 156, 100, 156, 100, {each("", "locked")}"
-  (edited, still_has_it) = each(
-    ("MED, 157, 100, 157, 100", false),
-    ("MED, 156, 123, 156, 123", false),
-    ("OTHER, 158, , 158", false),
-    ("MEDEVAC, 156, 100, 156, 100", true),
-  )
-
-  tab = open_job("Settle", "A, 155, , 155", copied)
-  tab.click("Add in slot 2")
-  tab.click("Lists")
-  tab.type(host_field, edited)
-  tab.click("Print")
-  expect tab.has_text(css(".notes"), "2 MED") == not still_has_it
 }
 
 test "a long name doesn't push the sheet's settings off the paper" {

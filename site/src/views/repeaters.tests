@@ -1,6 +1,8 @@
 import test_tabs { BrowserTab, css }
 import ../rules/samples { cmd, crew, owl, peak }
-import ./helpers { enter, footnotes, host_field, is_all_settled, on_card, open_job, visitors_field }
+import ./helpers {
+  enter, footnotes, host_field, is_all_settled, linked, on_card, open_job, visitors_field,
+}
 
 with test_tabs
 
@@ -90,4 +92,35 @@ test "one that doesn't count isn't mentioned, and is still switched off when it 
   expect tab.count(css(".sheet")) == 1 and not tab.screen().contains("CMD repeater")
   enter(tab, host_field, toneless_cmd)
   expect tab.has_text(css(".gaps"), "It needs CMD repeater, which is off the air.")
+}
+
+test "a repeater that's off the air is off for every step" {
+  set_time_limit(120s)
+  tab = open_job("Compare", "A, 170, , 168", "CMD, 170, , 168\nPeak, 168, , 170, , repeater")
+  expect tab.texts(css(".direction h3 strong")) == ["heard", "heard"]
+  tab.click("Peak is on the air")
+  expect tab.texts(css(".direction p"))[0] == "It needs Peak, which is off the air."
+  tab.click("Settle")
+  expect linked(tab) == "0 of 1" and tab.texts(css(".gaps h3")) == ["CMD"]
+  tab.click("Print")
+  expect on_card(tab, "li") == ["1 A No link here"]
+}
+
+test "a repeater in the visitors' list carries calls too" {
+  set_time_limit(120s)
+  tab = open_job("Print", "A, 170, , 168\nPortable, 168, , 170, , repeater", "CMD, 170, , 168")
+  expect on_card(tab, "li") == ["1 A Host's CMD"] and on_card(tab, "footer p") == []
+}
+
+test "a repeater that the host didn't list counts only while it's assumed" {
+  tab = open_job("Settle", "A, 170.975, , 168.7, 100", "CMD, 170.975, 103.5, 168.7, 110.9")
+  expect tab.texts(css(".totals strong")) == ["0 of 1", "0", "0"]
+  tab.click("Assume a repeater for CMD")
+  expect tab.texts(css(".totals strong")) == ["0 of 1", "1", "0"]
+  tab.click("Take the suggestion")
+  tab.click("Compare")
+  expect tab.texts(css(".totals strong")) == ["1 of 1", "0", "0"]
+  expect tab.texts(css(".repeater small")) == ["168.7000, tone 110.9 → 170.9750, tone 103.5"]
+  tab.click("Remove CMD repeater")
+  expect tab.texts(css(".totals strong")) == ["0 of 1", "0", "1"]
 }

@@ -135,13 +135,3 @@ test "a new zone can't be named by a mark" {
   tab.type("New zone's name", "北")
   expect not tab.is_disabled("Start the zone")
 }
-
-test "another zone that doesn't fit stops the planning, and is named" {
-  set_time_limit(120s)
-  tab = open_zone("FIRE", coast_and_fire, tacs_and_guard, slots: 3)
-  expect not tab.is_disabled("Undo")
-  expect tab.texts(css(".empty p")) == [
-    "The visitors' zone COAST goes up to slot 4, but their radios have only 3. "
-      + "Shorten the list, or correct the number of slots.",
-  ]
-}

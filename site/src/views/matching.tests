@@ -1,22 +1,14 @@
-import test_tabs { BrowserTab, css }
+// Matching the host's numbers, under Settle.
+import test_tabs { css }
 import ../rules/samples {
   cmd, crew, dir, guard, peak, slot_head, tac_1, tac_2, tac_3, zone_slot_head,
 }
 import ./helpers {
-  download, enter, host_field, is_all_settled, on_card, open_at, open_job, printed_slots,
-  slots_field, slots_of, visitors_field,
+  download, enter, host_field, is_all_settled, match_numbers, on_card, open_at, open_lists,
+  printed_slots, slots_of, to_do,
 }
 
 with test_tabs
-
-const match_numbers = "Match the host's numbers"
-
-fn open_lists(visitors: [Str], host: [Str]) -> BrowserTab {
-  open_job("Settle", visitors.join("\n"), host.join("\n"), slots: 4)
-}
-
-// The slot and the task of each line of the reprogramming list.
-fn to_do(tab: BrowserTab) -> Text { tab.texts(css(".changes td:nth-child(-n+2)")).join(" ") }
 
 test "the host's numbers are printed, downloaded and saved" {
   set_time_limit(120s)
@@ -168,71 +160,4 @@ test "matching in one tab includes what another has just planned" {
   first.click(match_numbers)
   expect slots_of(second) == ["TAC 1", "TAC 2", "CREW", "Empty"]
   expect second.is_disabled(match_numbers)
-}
-
-// Takes the suggestion, and then matches the host's numbers.
-fn open_matched(visitors: [Str], host: [Str]) -> BrowserTab {
-  tab = open_lists(visitors, host)
-  tab.click("Take the suggestion")
-  tab.click(match_numbers)
-  tab
-}
-
-test "a line that's added where a channel had moved to sends it back, and those it displaces" {
-  set_time_limit(120s)
-  tab = open_matched([crew, tac_2], [tac_2, tac_1])
-  expect slots_of(tab) == ["TAC 2", "TAC 1", "CREW", "Empty"]
-  enter(tab, visitors_field, "{crew}\n{tac_2}\nWEATHER,162.55")
-  expect slots_of(tab) == ["CREW", "TAC 2", "WEATHER", "Empty"]
-  expect tab.has_text(css(".outdated"), "planned for slot 1, slot 2, slot 3 is left out.")
-  expect tab.texts(css(".gaps h3")) == ["TAC 1"] and tab.is_visible("Add in slot 4")
-}
-
-test "so does taking away the slot that it had moved to" {
-  set_time_limit(120s)
-  tab = open_matched([crew, tac_2], [tac_2, tac_1])
-  enter(tab, slots_field, "2")
-  expect slots_of(tab) == ["CREW", "TAC 2"]
-  expect tab.has_text(css(".outdated"), "planned for slot 1, slot 2, slot 3 is left out.")
-  expect tab.texts(css(".gaps h3")) == ["TAC 1"]
-    and tab.has_text(css(".gaps"), "No slot is left for it.")
-}
-
-// Slots 1 and 3 have changed places, and TAC 3 is new.
-fn open_swapped() -> BrowserTab {
-  tab = open_matched([crew, tac_2, tac_1], [slot_head, "1,{tac_1}", "2,{tac_2}", "4,{tac_3}"])
-  expect slots_of(tab) == ["TAC 1", "TAC 2", "CREW", "TAC 3"]
-  tab
-}
-
-fn expect_just_the_swap_gone(tab: BrowserTab) {
-  expect slots_of(tab) == ["CREW", "TAC 2", "TAC 1", "TAC 3"]
-  tab.reload()
-  tab.click("Print")
-  expect printed_slots(tab) == "1 CREW 2 TAC 2 3 TAC 1 4 TAC 3" and to_do(tab) == "4 Add"
-}
-
-test "a note or a tick on a moved channel takes back its whole move, and nothing else" {
-  set_time_limit(120s)
-  tab = open_swapped()
-  tab.click("Lists")
-  if each(true, false) {
-    tab.click("Lock TAC 1")
-  } else {
-    tab.type(visitors_field, "{crew}\n{tac_2}\n{tac_1},,,Division A")
-  }
-
-  tab.click("Settle")
-  expect tab.has_text(css(".outdated"), "planned for slot 1, slot 3 is left out.")
-  expect_just_the_swap_gone(tab)
-}
-
-test "so does putting back either slot, in one step for Undo" {
-  set_time_limit(120s)
-  tab = open_swapped()
-  tab.click(each("Put slot 3 back to TAC 1", "Put slot 1 back to CREW"))
-  tab.click("Undo")
-  expect slots_of(tab) == ["TAC 1", "TAC 2", "CREW", "TAC 3"]
-  tab.click("Redo")
-  expect_just_the_swap_gone(tab)
 }

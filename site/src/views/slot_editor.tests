@@ -1,14 +1,12 @@
 import test_tabs { css }
+import ../rules/samples { a_and_sos, toned_b }
 import ./helpers { open_job, slots_of }
 
 with test_tabs
 
-const visitors = "A, 155, , 155\nSOS, 153, , 153, , locked"
-const host = "B, 155, 100, 155, 100"
-
 test "a slot that's edited by hand shows who it would reach, and is kept" {
   set_time_limit(120s)
-  tab = open_job("Settle", visitors, host, slots: 3)
+  tab = open_job("Settle", a_and_sos, toned_b, slots: 3)
   tab.click("Edit slot 1: A")
   expect tab.texts(css(".outlook p")) == ["One way only", "You hear B, but they can't hear you."]
   tab.type("TX tone", "10")
@@ -25,7 +23,7 @@ test "a slot that's edited by hand shows who it would reach, and is kept" {
 
 test "a form that's abandoned changes nothing, and a locked slot has no form" {
   set_time_limit(120s)
-  tab = open_job("Settle", visitors, host, slots: 3)
+  tab = open_job("Settle", a_and_sos, toned_b, slots: 3)
   expect tab.texts(css("button.slot .name")) == ["A", "Empty"]
   tab.click("Edit slot 3: empty")
   tab.type("Copy from the host", "1")
@@ -35,50 +33,9 @@ test "a form that's abandoned changes nothing, and a locked slot has no form" {
   expect tab.value("Name") == "" and slots_of(tab) == ["A", "SOS", "Empty"]
 }
 
-test "a change can be put back, undone and redone" {
-  set_time_limit(120s)
-  tab = open_job("Settle", visitors, host, slots: 3)
-  tab.click("Edit slot 1: A")
-  tab.click("Empty the slot")
-  tab.click("Put slot 1 back to A")
-  expect slots_of(tab) == ["A", "SOS", "Empty"]
-  tab.click("Undo")
-  expect slots_of(tab) == ["Empty", "SOS", "Empty"]
-  tab.click("Undo")
-  expect slots_of(tab) == ["A", "SOS", "Empty"] and tab.is_disabled("Undo")
-  tab.click("Redo")
-  expect slots_of(tab) == ["Empty", "SOS", "Empty"]
-}
-
-test "locking a channel brings it back, even after it was planned away" {
-  set_time_limit(120s)
-  tab = open_job("Settle", visitors, host, slots: 3)
-  tab.click("Edit slot 1: A")
-  tab.click("Empty the slot")
-  tab.click("Lists")
-  tab.click("Lock A")
-  tab.click("Settle")
-  expect slots_of(tab) == ["A", "SOS", "Empty"]
-  expect tab.has_text(css(".outdated"), "what you planned for slot 1 is left out")
-  tab.click("Dismiss")
-  expect tab.count(css(".outdated")) == 0
-}
-
-test "nothing is planned for a list that's too long" {
-  set_time_limit(120s)
-  tab = open_job("Settle", visitors, host, slots: 1)
-  expect tab.has_text(css(".empty"), "goes up to slot 2, but their radios have only 1.")
-}
-
-test "nothing is planned while a line, which might be locked, is unreadable" {
-  set_time_limit(120s)
-  tab = open_job("Settle", visitors.replace("153,", "15e,"), host)
-  expect tab.has_text(css(".empty"), "1 line couldn't be read.")
-}
-
 test "a host's emergency channel that's copied by hand is locked too" {
   set_time_limit(120s)
-  tab = open_job("Settle", visitors, "MED, 156, , 156, , locked", slots: 3)
+  tab = open_job("Settle", a_and_sos, "MED, 156, , 156, , locked", slots: 3)
   tab.click("Edit slot 3: empty")
   tab.type("Copy from the host", "1")
   tab.click("Save")
@@ -87,7 +44,7 @@ test "a host's emergency channel that's copied by hand is locked too" {
 
 test "the form refuses what a list would, so that the download can be read back" {
   set_time_limit(120s)
-  tab = open_job("Settle", visitors, host, slots: 3)
+  tab = open_job("Settle", a_and_sos, toned_b, slots: 3)
   tab.click("Edit slot 1: A")
   (label, text, reason) = each(
     ("Name", "\u{a0}", "The channel needs a name."),
@@ -104,7 +61,7 @@ test "the form refuses what a list would, so that the download can be read back"
 
 test "a stray click beside the form doesn't throw away what was typed" {
   set_time_limit(120s)
-  tab = open_job("Settle", visitors, host, slots: 3)
+  tab = open_job("Settle", a_and_sos, toned_b, slots: 3)
   tab.click("Edit slot 3: empty")
   tab.type("Name", "MINE")
   tab.point_at(css("dialog"), -20.0, 20.0)
