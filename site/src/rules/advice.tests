@@ -234,7 +234,7 @@ test "locked channels are placed first, and then no talkaround before its repeat
   }
 }
 
-test "with other zones too, each suggestion is taken and does what it's offered for" (
+test "in a radio with other zones, each suggestion is taken and does what it's offered for" (
   visitors: List<Sketch>,
   others: List<Sketch>,
   hosts: List<Sketch>,

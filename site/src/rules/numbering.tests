@@ -64,8 +64,8 @@ test "a locked channel is neither pushed out nor given a number" {
   expect order_for("{red},,locked / {crew} / {tac_2}", "{tac_1} / {tac_2}") == "RED, TAC 2, CREW, -"
 }
 
-// The ticket's steps, one at a time, with locked channels left out of them.
-fn by_the_ticket(slots: [Channel?], hosts: [Listed], on_air: [Repeater]) -> List<Channel?> {
+// A plain model, which takes README.md's rules for matching one at a time.
+fn step_by_step(slots: [Channel?], hosts: [Listed], on_air: [Repeater]) -> List<Channel?> {
   var ours = List<Listed>(), new_slots = Map<Int, Int>()
   for at, content in slots {
     channel = content else continue
@@ -128,7 +128,7 @@ fn drawn_channel(name: Str, draw: u8) -> Channel {
   Channel { name, tuning, is_locked: draw % 6 == 5 }
 }
 
-test "matching follows the ticket's steps, and leaves nothing more to move" (
+test "matching agrees with a plain model, and leaves nothing more to move" (
   ours: List<u8>,
   theirs: List<(u8, u8)>,
   is_peak_on: Bool,
@@ -148,6 +148,6 @@ test "matching follows the ticket's steps, and leaves nothing more to move" (
   on_air = settings.repeaters.filter(_ => is_peak_on)
   before = radio.load(channels, ours.size) else panic("the list fits")
   after = matched(before, hosts, on_air)
-  expect after.slots == by_the_ticket(before.slots, hosts, on_air)
+  expect after.slots == step_by_step(before.slots, hosts, on_air)
   expect matched(after, hosts, on_air) == after
 }

@@ -125,7 +125,7 @@ test "putting a slot back takes back just the slots whose channels would be lost
   }
 }
 
-test "so does an edit to the list, or to the number of slots" (
+test "editing the list or the slot count takes back just the slots whose channels would be lost" (
   zone: Zone,
   overwritten: List<(u8, Sketch?)>,
   seed: u32,

@@ -37,7 +37,7 @@ test "a comparison says what it leaves out" {
   expect tab.has_text(css(".alert"), "This leaves out 1 line that couldn't be read.")
 }
 
-test "with a list missing, it asks for one" {
+test "with a list missing, Compare asks for one" {
   tab = open_job("Compare", "A, 155, , 155", "")
   tab.click("Go to the lists")
   expect tab.is_visible(host_field)

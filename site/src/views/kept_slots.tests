@@ -19,7 +19,7 @@ test "the crew's only link to a host's emergency channel can't be given up, but 
   expect slots_of(tab) == ["GUARD", "TAC 1"]
 }
 
-test "that slot can't be emptied or tuned away, but it can be renamed" {
+test "the only link to a host's emergency channel can be renamed, but not emptied or tuned away" {
   set_time_limit(120s)
   tab = open_job("Settle", "{guard}\n{crew}", "{air_guard}\n{tac_1}", slots: 2)
   tab.click("Edit slot 1: GUARD")

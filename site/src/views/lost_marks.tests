@@ -55,7 +55,7 @@ test "renaming a ticked channel stops the planning, though another zone has the 
   ]
 }
 
-test "so does removing one, even if its line was added after the tick" {
+test "removing a ticked channel stops the planning, even if its line was added after the tick" {
   set_time_limit(120s)
   tab = open_job("Settle", one_zone, tac_1, slots: 4)
   tick_row(tab, 1)
@@ -72,7 +72,7 @@ test "unticking the line that kept the name doesn't answer for the one that lost
   expect asks_about(tab, "“MAYDAY”")
 }
 
-test "a tick in a job that an older page saved is kept, and is watched in the same way" {
+test "a tick in a job that an older page saved is kept, and a rename is still asked about" {
   set_time_limit(120s)
   saved = `{"visitors":{"list":"LIST"},"host":{"list":"TAC 1,168.05,,168.05"},"slot_count":4,`
     + `"locked_names":["mayday"],"plan":{"zone":{"name":"A","how":"listed"}}}`
@@ -85,7 +85,7 @@ test "a tick in a job that an older page saved is kept, and is watched in the sa
   expect asks_about(tab, "“MAYDAY”")
 }
 
-test "correcting a repeater that's switched off stops it too, though the other list has it still" {
+test "correcting a switched-off repeater stops the planning, though the other list still has it" {
   set_time_limit(120s)
   tab = open_job("Compare", "{cmd}\n{peak}", "{cmd}\n{peak}", slots: 4)
   tab.click("Bald Peak is on the air")
@@ -99,7 +99,7 @@ test "correcting a repeater that's switched off stops it too, though the other l
   expect on_card(tab, "footer p") == ["You can't talk on the host's: CMD"]
 }
 
-test "a line that gets its name back, or loses it after the tick was taken off, asks nothing" {
+test "a ticked line that gets its name back, or is renamed after it's unticked, asks nothing" {
   set_time_limit(120s)
   tab = with_mayday_ticked()
   enter(tab, visitors_field, renamed)
@@ -116,7 +116,7 @@ test "a line that gets its name back, or loses it after the tick was taken off, 
   expect is_all_settled(tab)
 }
 
-test "a line that's renamed in one tab is asked about in another, whatever that one edits" {
+test "a ticked line that's renamed in one tab is asked about in another, whatever that one edits" {
   set_time_limit(120s)
   first = with_mayday_ticked()
   second = open_at("Settle")

@@ -125,7 +125,7 @@ test "a base station and its mobiles need no repeater" {
   expect footnotes(tab) == [] and not tab.screen().lower_ascii().contains("direct")
 }
 
-test "an assumed repeater counts too, and the card's emergency line says direct only" {
+test "a talkaround is direct only under an assumed repeater, and the emergency line says so" {
   set_time_limit(120s)
   tab = open_job("Settle", talkaround, "{cmd},locked", slots: 1)
   tab.click("Assume a repeater for CMD")

@@ -41,7 +41,7 @@ test "a line that's added where a channel had moved to sends it back, and those 
   expect tab.texts(css(".gaps h3")) == ["TAC 1"] and tab.is_visible("Add in slot 4")
 }
 
-test "so does taking away the slot that it had moved to" {
+test "taking away the slot that a channel had moved to sends it back, and those it displaces" {
   set_time_limit(120s)
   tab = open_matched([crew, tac_2], [tac_2, tac_1])
   enter(tab, slots_field, "2")
@@ -80,7 +80,7 @@ test "a note or a tick on a moved channel takes back its whole move, and nothing
   expect_just_the_swap_gone(tab)
 }
 
-test "so does putting back either slot, in one step for Undo" {
+test "putting back either slot of a swap takes back just the swap, in one step for Undo" {
   set_time_limit(120s)
   tab = open_swapped()
   tab.click(each("Put slot 3 back to TAC 1", "Put slot 1 back to CREW"))

@@ -70,7 +70,7 @@ test "an assumed repeater doesn't stand in for one that's listed and switched of
   expect on_card(tab, "footer p") == ["You can't talk on the host's: CMD"]
 }
 
-test "nor does it stand in for two that relay the calls in turn, and none is offered" {
+test "an assumed repeater doesn't stand in for two that relay in turn, and none is offered" {
   set_time_limit(120s)
   tab = open_job("Settle", cmd, cmd, slots: 4)
   tab.click(assume)
@@ -82,7 +82,7 @@ test "nor does it stand in for two that relay the calls in turn, and none is off
   expect tab.texts(css(".gaps h3")) == ["CMD"] and not tab.is_visible(assume)
 }
 
-test "one that doesn't count isn't mentioned, and is still switched off when it counts again" {
+test "a lapsed assumed repeater isn't mentioned, and is still switched off when it counts again" {
   set_time_limit(120s)
   tab = settled_without_a_tone()
   tab.click("Compare")

@@ -33,7 +33,7 @@ test "a form that's abandoned changes nothing, and a locked slot has no form" {
   expect tab.value("Name") == "" and slots_of(tab) == ["A", "SOS", "Empty"]
 }
 
-test "a host's emergency channel that's copied by hand is locked too" {
+test "a host's emergency channel that's copied by hand is locked" {
   set_time_limit(120s)
   tab = open_job("Settle", a_and_sos, "MED, 156, , 156, , locked", slots: 3)
   tab.click("Edit slot 3: empty")

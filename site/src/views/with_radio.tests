@@ -17,7 +17,7 @@ test "nothing is planned while a line, which might be locked, is unreadable" {
   expect tab.has_text(css(".empty"), "1 line couldn't be read.")
 }
 
-test "another zone that doesn't fit stops the planning, and is named" {
+test "a zone that doesn't fit stops the planning and is named, though another is picked" {
   set_time_limit(120s)
   tab = open_zone("FIRE", coast_and_fire, tacs_and_guard, slots: 3)
   expect not tab.is_disabled("Undo")
