@@ -1,7 +1,7 @@
 // The crew's emergency channels in other zones, which are copied into the incident zone.
 import test_tabs { css }
 import ../rules/samples {
-  coast_and_fire, crew, guard, tac_1, tac_2, tacs_and_guard, zone_slot_head,
+  coast_and_fire, crew, guard, mayday, tac_1, tac_2, tacs_and_guard, zone_slot_head,
 }
 import ./helpers {
   download, enter, footnotes, is_all_settled, linked, open_job, open_zone, printed_slots, slots_of,
@@ -124,4 +124,31 @@ test "doing without the host's channel doesn't set aside the crew's own, however
   tab = open_zone("FIRE", guard_at_home, "{guard},locked")
   tab.click("GUARD is not needed")
   expect tab.texts(css(".transfers h3")) == ["GUARD Emergency"] and not is_all_settled(tab)
+}
+
+test "with no slot left, the crew's emergency channel is listed ahead of the host's, needed or not" {
+  list = "{zone_slot_head}\nA,1,{mayday},,locked\nB,1,{crew}"
+  tab = open_zone("B", list, "MEDICAL,155.34,,155.34,,locked,Medevac", slots: 1)
+  no_room = "No slot is left for it. Give up a channel, or do without."
+  expect tab.texts(css(".todo :is(h3, p, button)")) == [
+    "MAYDAY Emergency",
+    "It's locked in zone A, slot 1, and its copy will be locked too.",
+    no_room,
+    "Give up a channel",
+    "Not needed",
+    "MEDICAL Emergency Medevac",
+    no_room,
+    "Give up a channel",
+    "Not needed",
+  ]
+
+  tab.click("MEDICAL is not needed")
+  tab.click("The crew's MAYDAY is not needed")
+  expect is_all_settled(tab)
+  expect tab.texts(css(".set-aside :is(h2, h3, p)")) == [
+    "Not needed by this crew",
+    "MAYDAY",
+    "It's the crew's emergency channel in zone A, slot 1.",
+    "MEDICAL",
+  ]
 }

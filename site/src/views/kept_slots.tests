@@ -119,3 +119,20 @@ test "the last slot with the settings of the crew's emergency channel can only b
     == ["1 HOME FG 153.8300 none 153.8300 none Changed", "2 FG 154.2800 none 154.2800 none Changed"]
   expect footnotes(tab) == ["Emergency: 1 HOME FG (crew only)"]
 }
+
+test "a slot that's kept for both the host's and the crew's emergency channel says so" {
+  (theirs, in_menu) = each(("AIR GUARD", "Kept for AIR GUARD, GUARD"), ("GUARD", "Kept for GUARD"))
+  list = "{zone_slot_head}\nA,1,{guard},locked\nB,1,{guard.replace("GUARD", "AG")}"
+  tab = open_zone("B", list, "{guard.replace("GUARD", theirs)},locked\n{tac_1}")
+  tab.click("Choose a slot for TAC 1")
+  expect tab.is_disabled(css("[role=menuitem]", text: "1 · AG {in_menu}"))
+  expect tab.texts(css("[role=menuitem] small")) == [in_menu]
+  tab.press("escape")
+  tab.click("Edit slot 1: AG")
+  expect tab.texts(css("p.kept")) == [
+    "It's kept for the host's {theirs}, which is for emergencies. "
+      + "No other slot has as good a link there, so this one can't be emptied.",
+    "It's kept for the crew's GUARD, which is for emergencies. "
+      + "No other slot in this zone has its settings, so this one can't be emptied or retuned.",
+  ]
+}

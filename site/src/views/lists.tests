@@ -110,3 +110,12 @@ test "a number that isn't a standard tone is reported in either list" {
     ]
   }
 }
+
+test "Lists shows the first six bad lines and counts the rest, and Settle counts them all" {
+  tab = open_job("Lists", "X,oops\n".repeat(8), tac_1, slots: 4)
+  reason = "RX “oops” isn't a frequency in MHz, such as 168.0500."
+  expect tab.texts(css(".problems li"))
+    == List.filled_by(6, at => "Line {at + 1}: {reason}") + ["…and 2 more."]
+  tab.click("Settle")
+  expect tab.texts(css(".empty p"))[0].starts_with("8 lines couldn't be read.")
+}

@@ -1,7 +1,8 @@
 import test_tabs { BrowserTab, css }
-import ../rules/samples { cmd, mayday, peak, tac_1, zone_slot_head }
+import ../rules/samples { cmd, crew, mayday, peak, tac_1, zone_slot_head }
 import ./helpers {
-  download, enter, host_field, is_all_settled, on_card, open_at, open_job, visitors_field,
+  download, enter, host_field, is_all_settled, on_card, open_at, open_job, open_zone, slots_of,
+  visitors_field,
 }
 
 with test_tabs
@@ -154,4 +155,49 @@ test "correcting a repeater's line doesn't quietly put it back on the air" {
   tab.click("I've checked")
   tab.click("Print")
   expect on_card(tab, "li") == ["1 A No link here"]
+}
+
+test "one notice lists every lost mark, and checking forgets just those with no line left" {
+  list = "{zone_slot_head}\nA,1,{mayday}\nA,2,{crew}\nB,1,{mayday}"
+  tab = open_zone("A", list, "{cmd}\n{peak}")
+  tick_row(tab, 1)
+  tick_row(tab, 2)
+  tab.click("Compare")
+  tab.click("Bald Peak is on the air")
+  enter(tab, visitors_field, list.replace("A,1,", "A,1,OUR ").replace("A,2,", "A,2,OUR "))
+  enter(tab, host_field, cmd)
+  expect tab.count(css(".lost-marks")) == 1
+  expect tab.texts(css(".lost-marks p")) == [
+    "You locked “CREW”, but no channel has that name now. "
+      + "If it was renamed, lock it again under Lists.",
+    "You switched off Bald Peak, which has since been edited or removed. "
+      + "If it's still down, switch it off again under Compare.",
+    "You locked “MAYDAY”, but fewer channels have that name now. "
+      + "If one was renamed, lock it again under Lists.",
+    "Nothing is planned until you've checked. I've checked",
+  ]
+
+  tab.click("I've checked")
+  tab.click("Lists")
+  tab.type(visitors_field, list.replace("A,1,", "A,1,OUR "))
+  tab.type(host_field, "{cmd}\n{peak}")
+  expect tab.is_checked("Lock MAYDAY")
+  expect not tab.is_checked("Lock OUR MAYDAY") and not tab.is_checked("Lock CREW")
+  tab.click("Compare")
+  expect tab.is_checked("Bald Peak is on the air")
+}
+
+test "a ticked line that's unreadable for a while keeps its tick, and nothing is asked" {
+  list = "{crew}\n{mayday}"
+  tab = open_job("Lists", list, tac_1, slots: 4)
+  tab.click("Lock MAYDAY")
+  tab.type(visitors_field, list.replace("MAYDAY,153.83", "MAYDAY,15x"))
+  tab.click("Compare")
+  expect tab.texts(css(".alert"))
+    == ["This leaves out 1 line that couldn't be read. Mend the lists"]
+  tab.click("Lists")
+  tab.type(visitors_field, list.replace("MAYDAY,153.83", "MAYDAY,153.86"))
+  expect tab.is_checked("Lock MAYDAY")
+  tab.click("Settle")
+  expect slots_of(tab) == ["CREW", "MAYDAY", "Empty", "Empty"] and tab.count(css(".alert")) == 0
 }

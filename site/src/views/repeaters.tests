@@ -124,3 +124,13 @@ test "a repeater that the host didn't list counts only while it's assumed" {
   tab.click("Remove CMD repeater")
   expect tab.texts(css(".totals strong")) == ["0 of 1", "0", "1"]
 }
+
+test "no repeater is offered to assume while one on the same frequencies needs another tone" {
+  tab = open_job("Settle", crew, "{cmd}\n{owl}", slots: 4)
+  expect tab.texts(css(".gaps :is(h3, p, button)")) == [
+    "CMD",
+    "Copying it wouldn't help, since two radios with the host's own settings can't talk. "
+      + "Owl Ridge opens only for tone 123.0, but the sender sends tone 110.9.",
+    "Not needed",
+  ]
+}

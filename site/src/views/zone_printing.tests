@@ -1,6 +1,6 @@
 // What the printouts and the download say of zones.
 import test_tabs { css }
-import ../rules/samples { cmd, crew, dir, guard, peak, tac_1, tac_2, zone_slot_head }
+import ../rules/samples { cmd, crew, dir, guard, mayday, peak, tac_1, tac_2, zone_slot_head }
 import ./helpers {
   download, enter, footnotes, is_all_settled, on_card, open_zone, printed_slots, slots_field,
   visitors_field, zones_field,
@@ -72,4 +72,26 @@ test "a zone whose name starts with Zone isn't called “Zone Zone” anywhere" 
   expect tab.is_visible("The list already has a Zone 3.")
   enter(tab, slots_field, "3")
   expect tab.has_text(css(".empty"), "The visitors' ZONE 1 goes up to slot 4")
+}
+
+test "the warning, the sheet and the card each give every kind of shortfall, in their order" {
+  list = "{zone_slot_head}\nA,1,{mayday},,locked\nB,1,{dir}"
+  tab = open_zone("B", list, "{cmd}\n{tac_1}\n{tac_2}\nWX,162.55\n{peak}")
+  tab.click("TAC 2 is not needed")
+  tab.click("Print")
+  expect tab.texts(css(".alert")) == [
+    "The crew still lacks 1 of its own emergency channels in this zone and can't talk on "
+      + "1 host channel and reaches 1 host channel only directly, and both printouts say so. "
+      + "Go back and settle",
+  ]
+  expect footnotes(tab) == [
+    "The crew's emergency channels outside this zone: MAYDAY (in zone A, slot 1)",
+    "Direct only, not through the repeater: CMD",
+    "Still no two-way link: TAC 1",
+    "Left out as not needed: TAC 2",
+    "The host only listens on: WX",
+    "Emergency: MAYDAY (in zone A, slot 1)",
+    "You can't talk on the host's: TAC 1, TAC 2, WX",
+    "Direct only, not through the repeater: CMD",
+  ]
 }

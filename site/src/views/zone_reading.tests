@@ -1,7 +1,7 @@
 // How the page reads each list's Zone column.
 import test_tabs { css }
 import ../rules/samples {
-  crew, mayday, slot_head, tac_1, tac_2, zone_head, zone_slot_head, zoned_host,
+  cmd, crew, mayday, peak, slot_head, tac_1, tac_2, zone_head, zone_slot_head, zoned_host,
 }
 import ./helpers { download, enter, linked, on_card, open_job, open_zone, slots_of, visitors_field }
 
@@ -70,4 +70,26 @@ test "a zone can be named in any script, and the host's by a mark" {
   expect tab.count(css(".problems")) == 0
   expect tab.texts(css(".count"))
     == ["Read as 2 channels and 0 repeaters, in 2 zones", "Read as 1 channel and 0 repeaters"]
+}
+
+test "a line with a fault under Zone is reported once, for the first thing that's wrong with it" {
+  visitors = """
+    {zone_head}
+    ,{tac_1}
+    -,CREW,16x,,163.7125
+    ”,{tac_2}
+    110.9,{mayday}
+    -,{cmd}
+    -,{peak}
+    """
+  tab = open_job("Lists", visitors, "{zone_head}\n-,{tac_1}\n”,{tac_2}", slots: 4)
+  expect tab.texts(css(".side-visitors .problems li")) == [
+    "Line 2: This channel is above the first zone. Say which zone it's in.",
+    "Line 3: RX “16x” isn't a frequency in MHz, such as 168.0500.",
+    "Line 4: A ditto mark can't name a zone. Write the name out.",
+    "Line 5: “110.9” looks like a tone or a lock, but it's under “Zone”. Move it, or reword it.",
+    "Line 6: A zone's name needs a letter or a digit. Write the name out.",
+  ]
+  expect tab.texts(css(".side-host .problems li"))
+    == ["Line 3: A ditto mark can't name a zone. Write the name out."]
 }
