@@ -10,7 +10,6 @@ import ./views/helpers { enter, host_field, open_zone, slots_of, zones_field }
 with test_tabs
 
 test "every step fits a phone" {
-  set_time_limit(120s)
   tab = open_tab("/")
   tab.resize(360, 740)
   tab.click("Settle")
@@ -22,7 +21,6 @@ test "every step fits a phone" {
 }
 
 test "a saved job that can't be read is reported" {
-  set_time_limit(120s)
   tab = open_tab("/")
   tab.store(:local, "fire-radio-job", `{"slot_count": 0}`)
   tab.reload()
@@ -30,7 +28,6 @@ test "a saved job that can't be read is reported" {
 }
 
 test "a saved job that was tampered with can't displace a locked channel or add a slot" {
-  set_time_limit(120s)
   sos = `{"name":"SOS","tuning":{"rx":{"frequency":153000000}},"is_locked":true}`
   other = `{"name":"OTHER","tuning":{"rx":{"frequency":155000000}}}`
   changes = [
@@ -50,7 +47,6 @@ test "a saved job that was tampered with can't displace a locked channel or add 
 }
 
 test "Undo doesn't erase another tab's decision, and a form closes if that tab locks its slot" {
-  set_time_limit(120s)
   (first, second) = (open_tab("/"), open_tab("/"))
   first.click("Settle")
   second.click("Settle")
@@ -63,14 +59,14 @@ test "Undo doesn't erase another tab's decision, and a form closes if that tab l
 }
 
 test "clicking and typing at random breaks nothing" {
-  set_time_limit(120s)
+  set_time_limit(120s)  // It takes thirty random steps, on the large example.
   tab = open_tab("/")
   tab.click(each("Lists", "Compare", "Settle"))
   tab.run_random_steps(30)
 }
 
 test "clicking and typing at random breaks nothing in a radio with zones, which fits a phone" {
-  set_time_limit(120s)
+  set_time_limit(120s)  // It takes thirty random steps, after laying out each screen.
   tab = open_zone("FIRE", "{coast_and_fire}\nSPARE,1", zoned_host)
   enter(tab, zones_field, "4")
   tab.resize(360, 740)
@@ -83,7 +79,6 @@ test "clicking and typing at random breaks nothing in a radio with zones, which 
 }
 
 test "a saved job that has a tone which isn't standard still opens" {
-  set_time_limit(120s)
   rx = Receiver { frequency: 156_000_000, tone: :ctcss(1100) }
   tx = Signal { frequency: 156_000_000, tone: :ctcss(1100) }
   odd = Channel { name: "ODD", tuning: Tuning { rx, tx } }

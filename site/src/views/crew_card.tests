@@ -12,17 +12,14 @@ fn uses(visitors: [Str], host: [Str]) -> List<Text> {
 }
 
 test "of two channels that differ only by tone, each has its own use" {
-  set_time_limit(120s)
   expect uses([south, north], [north, south, peak, owl]) == ["South flank", "North flank"]
 }
 
 test "a slot gets the use that goes with its settings, whatever it's called" {
-  set_time_limit(120s)
   expect uses(["BLUE,170.975,,168.7,123.0"], [north, south, peak, owl]) == ["South flank"]
 }
 
 test "a copy of the host's channel keeps that channel's use" {
-  set_time_limit(120s)
   host =
     "SUPPLY,155.34,,155.34,156.7,,Food orders\nMEDICAL,155.34,156.7,155.34,156.7,locked,Medevac"
   tab = open_job("Settle", crew, host, slots: 4)
@@ -32,13 +29,11 @@ test "a copy of the host's channel keeps that channel's use" {
 }
 
 test "a slot keeps its own use if the host's channel has none" {
-  set_time_limit(120s)
   direct = "DIR,170.975,,170.975,,,Only if the repeater is down"
   expect uses(["{cmd},,Our command"], [direct, cmd, peak]) == ["Our command"]
 }
 
 test "a slot that talks with only one channel gets its use, though their tones differ" {
-  set_time_limit(120s)
   expect uses(["TAC 1,168.05,,168.05,110.9,,Home net"], ["TAC 1,168.05,,168.05,,,Division A"])
     == ["Division A"]
 }

@@ -11,7 +11,7 @@ import ./helpers {
 with test_tabs
 
 test "the crew's emergency channel comes along, and the download leaves nothing to settle" {
-  set_time_limit(120s)
+  set_time_limit(120s)  // It goes through two jobs.
   tab = open_zone("FIRE", coast_and_fire, tacs_and_guard)
   expect tab.texts(css(".gaps :is(h3, p)")) == [
     "AIR GUARD Emergency",
@@ -45,7 +45,6 @@ test "the crew's emergency channel comes along, and the download leaves nothing 
 }
 
 test "a new zone is filled from the host's list and the crew's emergency channels" {
-  set_time_limit(120s)
   tab = open_job("Settle", coast_and_fire, tacs_and_guard, slots: 4)
   enter(tab, zones_field, "3")
   tab.type("New zone's name", "GRANITE")
@@ -58,7 +57,6 @@ test "a new zone is filled from the host's list and the crew's emergency channel
 }
 
 test "a channel can be given up for a ticked one's copy, which is locked until it's put back" {
-  set_time_limit(120s)
   tab = open_zone("FIRE", "{zone_slot_head}\nCOAST,1,{crew}\nFIRE,1,{tac_2}", tac_1, slots: 1)
   tab.click("Lists")
   tab.click("Lock CREW")
@@ -79,7 +77,6 @@ const guard_on_sheet =
 const guard_on_card = "Emergency: GUARD (in zone COAST, slot 1)"
 
 test "all isn't settled while the crew's emergency channel is left out" {
-  set_time_limit(120s)
   tab = open_zone("FIRE", guard_at_home, tac_1)
   expect tab.texts(css(".transfers button")) == ["Add in slot 4", "Other slot", "Not needed"]
   tab.click("Add in slot 2")
@@ -96,7 +93,6 @@ test "all isn't settled while the crew's emergency channel is left out" {
 }
 
 test "the crew's emergency channel gets the last slot, unless it's marked as not needed" {
-  set_time_limit(120s)
   tab = open_zone("FIRE", guard_at_home, tac_1, slots: 2)
   expect tab.texts(css(".transfers button"))[0] == "Add in slot 2"
   expect tab.has_text(css(".gaps"), "No slot is left for it.")
@@ -120,7 +116,6 @@ test "the crew's emergency channel gets the last slot, unless it's marked as not
 }
 
 test "doing without the host's channel doesn't set aside the crew's own, however alike they are" {
-  set_time_limit(120s)
   tab = open_zone("FIRE", guard_at_home, "{guard},locked")
   tab.click("GUARD is not needed")
   expect tab.texts(css(".transfers h3")) == ["GUARD Emergency"] and not is_all_settled(tab)

@@ -1,3 +1,5 @@
+// What the page tests share. Each run of a test gets 30 s, and most take under five. The few long
+// ones ask for more with `set_time_limit`, since they took half of that on a busy machine.
 import test_tabs { BrowserTab, css, open_tab }
 
 // The labels of the fields under Lists.

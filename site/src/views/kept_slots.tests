@@ -10,7 +10,6 @@ with test_tabs
 const air_guard = "AIR {guard},locked"
 
 test "the crew's only link to a host's emergency channel can't be given up, but another slot can" {
-  set_time_limit(120s)
   tab = open_job("Settle", "{guard}\n{crew}", "{air_guard}\n{tac_1}", slots: 2)
   tab.click("Choose a slot for TAC 1")
   expect tab.texts(css("[role=menuitem] small")) == ["Kept for AIR GUARD", "Crew only"]
@@ -20,7 +19,6 @@ test "the crew's only link to a host's emergency channel can't be given up, but 
 }
 
 test "the only link to a host's emergency channel can be renamed, but not emptied or tuned away" {
-  set_time_limit(120s)
   tab = open_job("Settle", "{guard}\n{crew}", "{air_guard}\n{tac_1}", slots: 2)
   tab.click("Edit slot 1: GUARD")
   expect tab.is_disabled("Empty the slot") and tab.has_text(css(".kept"), "AIR GUARD")
@@ -35,7 +33,6 @@ test "the only link to a host's emergency channel can be renamed, but not emptie
 }
 
 test "either of two links to an emergency channel can be emptied, but then the other can't" {
-  set_time_limit(120s)
   (first, second) = each(("1: GUARD", "2: GUARD 2"), ("2: GUARD 2", "1: GUARD"))
   both = "{guard}\nGUARD 2,168.625,,168.625,110.9"
   tab = open_job("Settle", both, "{air_guard}\n{tac_1}", slots: 2)
@@ -47,7 +44,6 @@ test "either of two links to an emergency channel can be emptied, but then the o
 }
 
 test "two tabs can't each empty one of the crew's two links to an emergency channel" {
-  set_time_limit(120s)
   first = open_job("Settle", "A, 155, , 155\nB, 155, , 155", "SOS, 155, , 155, , locked")
   second = open_at("Settle")
   first.click("Edit slot 1: A")
@@ -57,7 +53,6 @@ test "two tabs can't each empty one of the crew's two links to an emergency chan
 }
 
 test "a talkaround doesn't stand in for the last slot that goes through the repeater" {
-  set_time_limit(120s)
   tab = open_job("Settle", "{cmd}\n{dir}", "{cmd},locked\n{peak}", slots: 2)
   tab.click("Edit slot 1: CMD")
   tab.type("TX (MHz)", "170.975")
@@ -69,7 +64,6 @@ test "a talkaround doesn't stand in for the last slot that goes through the repe
 }
 
 test "a change that was planned before the host's lock stays, and a link can be taken back" {
-  set_time_limit(120s)
   (own, step, left) = each(
     (guard, "Undo", "Empty"),
     // The copy has the very settings that slot 1 arrived with, so that counts as a move.
@@ -90,7 +84,6 @@ test "a change that was planned before the host's lock stays, and a link can be 
 }
 
 test "the incident zone's last link to a host's locked channel is kept, whatever other zones have" {
-  set_time_limit(120s)
   link = "AG,168.625,,168.625,110.9"
   list = "{zone_slot_head}\nCOAST,1,{link}\nFIRE,1,{link}\nFIRE,2,{crew}"
   tab = open_zone("FIRE", list, "AIR {guard},locked\n{tac_1}", slots: 2)
@@ -101,7 +94,6 @@ test "the incident zone's last link to a host's locked channel is kept, whatever
 const mayday_list = "{zone_slot_head}\nCOAST,1,{mayday},,locked\nFIRE,1,FG,153.83,,153.83"
 
 test "the last slot with the settings of the crew's emergency channel can only be renamed" {
-  set_time_limit(120s)
   tab = open_zone("FIRE", mayday_list, "FG,154.28,,154.28")
   tab.click("Choose a slot for FG")
   expect tab.is_disabled(css("[role=menuitem]", text: "1 · FG Kept for MAYDAY"))

@@ -74,7 +74,6 @@ test "a list is still read when the browser has no room to save it" {
 }
 
 test "a blank row that might be an empty slot is reported, and nothing is printed" {
-  set_time_limit(120s)
   tab = open_job("Lists", "{crew}\n{each(",,,", "")}\n{guard},locked", tac_1, slots: 3)
   expect tab.texts(css(".side-visitors .problems li"))
     == ["Line 2: This blank row might be an empty slot. Remove the row, or number the slots."]
@@ -83,14 +82,12 @@ test "a blank row that might be an empty slot is reported, and nothing is printe
 }
 
 test "a blank row in the host's list is passed over" {
-  set_time_limit(120s)
   tab = open_job("Lists", tac_1, "{crew}\n{each(",,,", "")}\n{guard},locked", slots: 3)
   expect tab.texts(css(".side-host .count")) == ["Read as 2 channels and 0 repeaters"]
   expect tab.count(css(".problems")) == 0
 }
 
 test "a blank row that can't move a channel is passed over" {
-  set_time_limit(120s)
   list = each("{slot_head}\n1,{crew}\n\n3,{guard},locked", "\n{crew}\n\n{peak}")
 
   tab = open_job("Lists", list, tac_1, slots: 3)
@@ -100,7 +97,6 @@ test "a blank row that can't move a channel is passed over" {
 }
 
 test "a number that isn't a standard tone is reported in either list" {
-  set_time_limit(120s)
   list = "CMD, 170.9, 168.7, 110.9\nTAC,168.05,110.0,168.05,110.0"
   tab = open_job("Lists", list, list)
   for side in ["visitors", "host"] {

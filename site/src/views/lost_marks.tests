@@ -30,7 +30,7 @@ fn asks_about(tab: BrowserTab, name: Str) -> Bool {
 }
 
 test "renaming a ticked channel stops the planning, though another zone has the old name" {
-  set_time_limit(120s)
+  set_time_limit(120s)  // It edits the lists, reloads and prints.
   tab = with_mayday_ticked()
   enter(
     tab,
@@ -57,7 +57,6 @@ test "renaming a ticked channel stops the planning, though another zone has the 
 }
 
 test "removing a ticked channel stops the planning, even if its line was added after the tick" {
-  set_time_limit(120s)
   tab = open_job("Settle", one_zone, tac_1, slots: 4)
   tick_row(tab, 1)
   enter(tab, visitors_field, two_zones)
@@ -66,7 +65,6 @@ test "removing a ticked channel stops the planning, even if its line was added a
 }
 
 test "unticking the line that kept the name doesn't answer for the one that lost it" {
-  set_time_limit(120s)
   tab = with_mayday_ticked()
   enter(tab, visitors_field, renamed)
   tick_row(tab, 3)
@@ -74,7 +72,6 @@ test "unticking the line that kept the name doesn't answer for the one that lost
 }
 
 test "a tick in a job that an older page saved is kept, and a rename is still asked about" {
-  set_time_limit(120s)
   saved = `{"visitors":{"list":"LIST"},"host":{"list":"TAC 1,168.05,,168.05"},"slot_count":4,`
     + `"locked_names":["mayday"],"plan":{"zone":{"name":"A","how":"listed"}}}`
   tab = open_at("Settle")
@@ -87,7 +84,6 @@ test "a tick in a job that an older page saved is kept, and a rename is still as
 }
 
 test "correcting a switched-off repeater stops the planning, though the other list still has it" {
-  set_time_limit(120s)
   tab = open_job("Compare", "{cmd}\n{peak}", "{cmd}\n{peak}", slots: 4)
   tab.click("Bald Peak is on the air")
   corrected = "{cmd}\nBald Peak,168.7,110.9,170.975,103.5,repeater"
@@ -101,7 +97,7 @@ test "correcting a switched-off repeater stops the planning, though the other li
 }
 
 test "a ticked line that gets its name back, or is renamed after it's unticked, asks nothing" {
-  set_time_limit(120s)
+  set_time_limit(120s)  // It edits the lists many times.
   tab = with_mayday_ticked()
   enter(tab, visitors_field, renamed)
   expect tab.texts(css(".lost-marks p")) == [
@@ -118,7 +114,6 @@ test "a ticked line that gets its name back, or is renamed after it's unticked, 
 }
 
 test "a ticked line that's renamed in one tab is asked about in another, whatever that one edits" {
-  set_time_limit(120s)
   first = with_mayday_ticked()
   second = open_at("Settle")
   enter(first, visitors_field, renamed)
@@ -127,7 +122,6 @@ test "a ticked line that's renamed in one tab is asked about in another, whateve
 }
 
 test "correcting a name doesn't quietly unlock a channel that was ticked" {
-  set_time_limit(120s)
   tab = open_job("Lists", "GAURD, 168.625, , 168.625", "GUARD, 168.625, 110.9, 168.625, 110.9")
   tab.click("Lock GAURD")
   tab.type(visitors_field, "GUARD, 168.625, , 168.625")
@@ -142,7 +136,6 @@ test "correcting a name doesn't quietly unlock a channel that was ticked" {
 }
 
 test "correcting a repeater's line doesn't quietly put it back on the air" {
-  set_time_limit(120s)
   tab = open_job("Compare", "A, 170, , 168", "CMD, 170, , 168\nPeek, 168, , 170, , repeater")
   tab.click("Peek is on the air")
   tab.click("Lists")
@@ -158,6 +151,7 @@ test "correcting a repeater's line doesn't quietly put it back on the air" {
 }
 
 test "one notice lists every lost mark, and checking forgets just those with no line left" {
+  set_time_limit(120s)  // It edits the lists many times.
   list = "{zone_slot_head}\nA,1,{mayday}\nA,2,{crew}\nB,1,{mayday}"
   tab = open_zone("A", list, "{cmd}\n{peak}")
   tick_row(tab, 1)

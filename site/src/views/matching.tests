@@ -11,7 +11,6 @@ import ./helpers {
 with test_tabs
 
 test "the host's numbers are printed, downloaded and saved" {
-  set_time_limit(120s)
   tab = open_lists([crew, tac_2, tac_1], [tac_1, tac_2])
   tab.click(match_numbers)
   expect tab.is_disabled(match_numbers)
@@ -29,7 +28,6 @@ test "the host's numbers are printed, downloaded and saved" {
 }
 
 test "matching rearranges what's planned so far, in one step for Undo" {
-  set_time_limit(120s)
   tab = open_lists([crew, tac_2], [tac_1, tac_3, tac_2])
   tab.click("Take all 2 suggestions")
   expect slots_of(tab) == ["CREW", "TAC 2", "TAC 1", "TAC 3"]
@@ -40,7 +38,6 @@ test "matching rearranges what's planned so far, in one step for Undo" {
 }
 
 test "a channel can move to an empty slot, but not beyond the last" {
-  set_time_limit(120s)
   tab = open_lists([tac_1, crew], [slot_head, "5,{tac_1}"])
   expect tab.is_disabled(match_numbers)
   enter(tab, host_field, "{slot_head}\n4,{tac_1}")
@@ -50,7 +47,6 @@ test "a channel can move to an empty slot, but not beyond the last" {
 }
 
 test "channels are matched by their settings, and one that works one way stays" {
-  set_time_limit(120s)
   tab = open_lists(
     ["TAC 1,168.2,,168.2", "BLUE,168.05,,168.05", tac_3],
     [slot_head, "1,{tac_1}", "2,{tac_2}", "4,TAC 3,168.6,110.9,168.6,110.9"],
@@ -63,7 +59,6 @@ test "channels are matched by their settings, and one that works one way stays" 
 }
 
 test "a repeater channel is matched only while its repeater is on the air" {
-  set_time_limit(120s)
   tab = open_lists([cmd, dir], [slot_head, "3,{dir}", "4,{cmd}", ",{peak}"])
   tab.click(match_numbers)
   expect slots_of(tab) == ["Empty", "Empty", "DIR", "CMD"]
@@ -76,7 +71,6 @@ test "a repeater channel is matched only while its repeater is on the air" {
 }
 
 test "a match that has the number already keeps it, and otherwise the lowest gets it" {
-  set_time_limit(120s)
   tab = open_lists(["RED,168.05,,168.05", crew, "BLUE,168.05,,168.05"], [slot_head, "3,{tac_1}"])
   expect tab.is_disabled(match_numbers)
   enter(tab, host_field, "{slot_head}\n2,{tac_1}")
@@ -85,7 +79,6 @@ test "a match that has the number already keeps it, and otherwise the lowest get
 }
 
 test "only the incident zone is rearranged, by the numbers of all the host's zones" {
-  set_time_limit(120s)
   tab = open_lists(
     [
       zone_slot_head,
@@ -113,7 +106,6 @@ test "only the incident zone is rearranged, by the numbers of all the host's zon
 }
 
 test "a host's channel that's not needed still gives its number, and one slot can be put back" {
-  set_time_limit(120s)
   tab = open_lists([crew], [tac_1, tac_2])
   tab.click("TAC 1 is not needed")
   tab.click("Edit slot 3: empty")
@@ -126,7 +118,6 @@ test "a host's channel that's not needed still gives its number, and one slot ca
 }
 
 test "a ticked channel and a locked copy stay put, while the others move around them" {
-  set_time_limit(120s)
   tab = open_lists([crew, tac_2], [tac_1, "{guard},locked", tac_3, tac_2])
   tab.click("Lists")
   tab.click("Lock CREW")
@@ -138,7 +129,6 @@ test "a ticked channel and a locked copy stay put, while the others move around 
 }
 
 test "a slot that's only kept for an emergency channel moves, and the card says where to" {
-  set_time_limit(120s)
   tab = open_lists(
     [zone_slot_head, "A,1,{crew},,locked", "B,1,{crew}", "B,2,{guard}"],
     ["{guard},locked"],
@@ -152,7 +142,6 @@ test "a slot that's only kept for an emergency channel moves, and the card says 
 }
 
 test "matching in one tab includes what another has just planned" {
-  set_time_limit(120s)
   first = open_lists([crew, tac_2], [tac_1, tac_2])
   second = open_at("Settle")
   expect first.is_disabled(match_numbers)

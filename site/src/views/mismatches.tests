@@ -68,7 +68,6 @@ const talkaround = "CMD DIR,170.975,,170.975"
 const direct_warning = "This reaches CMD only within direct range."
 
 test "the crew gets the repeater's channel and not its talkaround, whichever is listed first" {
-  set_time_limit(120s)
   direct = "CMD DIRECT,170.975,,170.975"
   host = each("{direct}\n{cmd}\n{peak}", "{cmd}\n{direct}\n{peak}")
   tab = open_job("Settle", crew, host, slots: each(16, 2))
@@ -80,7 +79,6 @@ test "the crew gets the repeater's channel and not its talkaround, whichever is 
 }
 
 test "a talkaround talks with the repeater's channel, but doesn't settle it" {
-  set_time_limit(120s)
   tab = open_job("Compare", talkaround, "{cmd}\n{peak}", slots: 2)
   expect tab.is_visible("Talks, names differ")
   tab.click("Settle")
@@ -100,7 +98,6 @@ test "a talkaround talks with the repeater's channel, but doesn't settle it" {
 }
 
 test "both printouts name a channel that's reached only directly, needed or not" {
-  set_time_limit(120s)
   named = List<Text>.filled(2, "Direct only, not through the repeater: CMD")
   tab = open_job("Settle", talkaround, "{cmd}\n{peak}", slots: 1)
   expect tab.texts(css(".gaps h3")) == ["CMD"] and not tab.is_visible(settled)
@@ -118,7 +115,6 @@ test "both printouts name a channel that's reached only directly, needed or not"
 }
 
 test "a base station and its mobiles need no repeater" {
-  set_time_limit(120s)
   tab = open_job("Settle", "MOBILE,154.28,,153.89", "BASE,153.89,,154.28")
   expect tab.is_visible(settled)
   tab.click("Print")
@@ -126,7 +122,6 @@ test "a base station and its mobiles need no repeater" {
 }
 
 test "a talkaround is direct only under an assumed repeater, and the emergency line says so" {
-  set_time_limit(120s)
   tab = open_job("Settle", talkaround, "{cmd},locked", slots: 1)
   tab.click("Assume a repeater for CMD")
   expect not tab.is_visible(settled)

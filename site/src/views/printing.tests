@@ -26,7 +26,6 @@ fn settled() -> BrowserTab {
 }
 
 test "the reprogramming list has what to enter, what was there, and what's left over" {
-  set_time_limit(120s)
   tab = settled()
   expect tab.texts(css(".changes tbody tr")) == [
     "1 Replace FIRE 155.1000 100.0 155.1000 100.0 OLD, RX 155.1000 / none, TX 155.1000 / none",
@@ -44,7 +43,6 @@ test "the reprogramming list has what to enter, what was there, and what's left 
 }
 
 test "the card gives the host's name for each slot, and warns of one that only sounds right" {
-  set_time_limit(120s)
   tab = settled()
   expect on_card(tab, "li") == [
     "1 FIRE Division A Host's FIRE",
@@ -57,7 +55,6 @@ test "the card gives the host's name for each slot, and warns of one that only s
 }
 
 test "both printouts own up to what was assumed or left out" {
-  set_time_limit(120s)
   tab = open_job(
     "Settle",
     "A, 170, , 168",
@@ -78,7 +75,6 @@ test "both printouts own up to what was assumed or left out" {
 }
 
 test "the download is the finished list" {
-  set_time_limit(120s)
   tab = settled()
   expect download(tab).lines()[1..] == [
     "1,FIRE,155.1000,100.0,155.1000,100.0,,Division A",
@@ -89,7 +85,6 @@ test "the download is the finished list" {
 }
 
 test "paper gets the list and as many cards as were asked for, and none of the controls" {
-  set_time_limit(120s)
   tab = settled()
   tab.type("Cards to print", "4")
   expect tab.texts(css("h2")) == ["Reprogramming list", "Crew radio card"]
@@ -100,7 +95,6 @@ test "paper gets the list and as many cards as were asked for, and none of the c
 }
 
 test "the printouts say whose they are, and each setting is under its own heading" {
-  set_time_limit(120s)
   tab = open_job("Lists", "A, 170, 100, 168, 123", "B, 155, , 155")
   tab.type("Incident", "Oak Fire")
   tab.type("Visiting crew", "Engine 7")
@@ -113,7 +107,6 @@ test "the printouts say whose they are, and each setting is under its own headin
 }
 
 test "a locked channel's slot isn't offered when the slots are under “Slot number”" {
-  set_time_limit(120s)
   list = "Slot number,Name,RX,RX tone,TX,TX tone,Kind\n1,CREW,163.7125,,163.7125\n"
     + "3,GUARD,168.625,,168.625,110.9,locked"
   tab = open_job("Settle", list, "TAC 1,168.05,,168.05", slots: 3)
@@ -123,7 +116,6 @@ test "a locked channel's slot isn't offered when the slots are under “Slot num
 }
 
 test "both printouts name every host channel that the crew can't talk on, whatever the reason" {
-  set_time_limit(120s)
   hosts = """
     OK, 155, , 155
     DEAF, 155, 100, 155, 100
@@ -146,7 +138,6 @@ test "both printouts name every host channel that the crew can't talk on, whatev
 }
 
 test "a lock that's ticked on the page keeps its slot, and is printed and downloaded" {
-  set_time_limit(120s)
   tab = open_job(
     "Lists",
     "GUARD, 168.625, , 168.625\nA, 151",
@@ -165,7 +156,7 @@ test "a lock that's ticked on the page keeps its slot, and is printed and downlo
 }
 
 test "the download can be pasted back as the same radio" {
-  set_time_limit(120s)
+  set_time_limit(120s)  // It goes through two jobs.
   tab = settled()
   file = download(tab)
   again = open_tab("/", browser: "other")
@@ -182,7 +173,6 @@ test "the download can be pasted back as the same radio" {
 }
 
 test "a long name doesn't push the sheet's settings off the paper" {
-  set_time_limit(120s)
   tab = open_job("Settle", "A, 155, , 155", "")
   tab.click("Go to the lists")
   name = "Sierra National Forest Command Net North via Shuteye Peak (Tone 4)"
@@ -198,7 +188,6 @@ test "a long name doesn't push the sheet's settings off the paper" {
 }
 
 test "both printouts fit the paper, however long each thing that was typed is" {
-  set_time_limit(120s)
   long = each("Shuteye Peak ", "SHUTEYE_PEAK_").repeat(12)
   job = Job {
     incident: long,

@@ -9,7 +9,6 @@ import ./helpers {
 with test_tabs
 
 test "a change can be put back, undone and redone" {
-  set_time_limit(120s)
   tab = open_job("Settle", a_and_sos, toned_b, slots: 3)
   tab.click("Edit slot 1: A")
   tab.click("Empty the slot")
@@ -32,7 +31,6 @@ fn open_matched(visitors: [Str], host: [Str]) -> BrowserTab {
 }
 
 test "a line that's added where a channel had moved to sends it back, and those it displaces" {
-  set_time_limit(120s)
   tab = open_matched([crew, tac_2], [tac_2, tac_1])
   expect slots_of(tab) == ["TAC 2", "TAC 1", "CREW", "Empty"]
   enter(tab, visitors_field, "{crew}\n{tac_2}\nWEATHER,162.55")
@@ -42,7 +40,6 @@ test "a line that's added where a channel had moved to sends it back, and those 
 }
 
 test "taking away the slot that a channel had moved to sends it back, and those it displaces" {
-  set_time_limit(120s)
   tab = open_matched([crew, tac_2], [tac_2, tac_1])
   enter(tab, slots_field, "2")
   expect slots_of(tab) == ["CREW", "TAC 2"]
@@ -66,7 +63,6 @@ fn expect_just_the_swap_gone(tab: BrowserTab) {
 }
 
 test "a note or a tick on a moved channel takes back its whole move, and nothing else" {
-  set_time_limit(120s)
   tab = open_swapped()
   tab.click("Lists")
   if each(true, false) {
@@ -81,7 +77,6 @@ test "a note or a tick on a moved channel takes back its whole move, and nothing
 }
 
 test "putting back either slot of a swap takes back just the swap, in one step for Undo" {
-  set_time_limit(120s)
   tab = open_swapped()
   tab.click(each("Put slot 3 back to TAC 1", "Put slot 1 back to CREW"))
   tab.click("Undo")

@@ -25,7 +25,6 @@ fn settled_without_a_tone() -> BrowserTab {
 }
 
 test "a tone that's added to the host's channel reaches the radio, though a repeater was assumed" {
-  set_time_limit(120s)
   tab = settled_without_a_tone()
   enter(tab, host_field, cmd)
   expect tab.texts(css(".gaps h3")) == ["CMD"] and not is_all_settled(tab)
@@ -36,7 +35,6 @@ test "a tone that's added to the host's channel reaches the radio, though a repe
 }
 
 test "the real repeater's tone is suggested once it's listed, and the assumed one is gone" {
-  set_time_limit(120s)
   tab = settled_without_a_tone()
   enter(tab, host_field, "{cmd}\n{peak}")
   expect tab.texts(css(".handset .audience")) == ["Crew only", "One way only"]
@@ -48,7 +46,6 @@ test "the real repeater's tone is suggested once it's listed, and the assumed on
 }
 
 test "an assumed repeater outlasts a note, a name and another tone's repeater" {
-  set_time_limit(120s)
   tab = open_job("Settle", cmd, cmd, slots: 4)
   tab.click(assume)
   enter(tab, host_field, each("{cmd},,Command", "FIRE {cmd}", "{cmd}\n{owl}"))
@@ -58,7 +55,6 @@ test "an assumed repeater outlasts a note, a name and another tone's repeater" {
 }
 
 test "an assumed repeater doesn't stand in for one that's listed and switched off" {
-  set_time_limit(120s)
   tab = open_job("Settle", cmd, cmd, slots: 4)
   tab.click(assume)
   enter(tab, each(host_field, visitors_field), "{cmd}\n{owl}\n{peak}")
@@ -71,7 +67,6 @@ test "an assumed repeater doesn't stand in for one that's listed and switched of
 }
 
 test "an assumed repeater doesn't stand in for two that relay in turn, and none is offered" {
-  set_time_limit(120s)
   tab = open_job("Settle", cmd, cmd, slots: 4)
   tab.click(assume)
   enter(tab, host_field, "{cmd}\nUp,168.7,,460,,repeater\nDown,460,,170.975,,repeater")
@@ -83,7 +78,6 @@ test "an assumed repeater doesn't stand in for two that relay in turn, and none 
 }
 
 test "a lapsed assumed repeater isn't mentioned, and is still switched off when it counts again" {
-  set_time_limit(120s)
   tab = settled_without_a_tone()
   tab.click("Compare")
   tab.click("CMD repeater is on the air")
@@ -95,7 +89,6 @@ test "a lapsed assumed repeater isn't mentioned, and is still switched off when 
 }
 
 test "a repeater that's off the air is off for every step" {
-  set_time_limit(120s)
   tab = open_job("Compare", "A, 170, , 168", "CMD, 170, , 168\nPeak, 168, , 170, , repeater")
   expect tab.texts(css(".direction h3 strong")) == ["heard", "heard"]
   tab.click("Peak is on the air")
@@ -107,7 +100,6 @@ test "a repeater that's off the air is off for every step" {
 }
 
 test "a repeater in the visitors' list carries calls too" {
-  set_time_limit(120s)
   tab = open_job("Print", "A, 170, , 168\nPortable, 168, , 170, , repeater", "CMD, 170, , 168")
   expect on_card(tab, "li") == ["1 A Host's CMD"] and on_card(tab, "footer p") == []
 }

@@ -5,7 +5,6 @@ import ./helpers { open_job, slots_of }
 with test_tabs
 
 test "a slot that's edited by hand shows who it would reach, and is kept" {
-  set_time_limit(120s)
   tab = open_job("Settle", a_and_sos, toned_b, slots: 3)
   tab.click("Edit slot 1: A")
   expect tab.texts(css(".outlook p")) == ["One way only", "You hear B, but they can't hear you."]
@@ -22,7 +21,6 @@ test "a slot that's edited by hand shows who it would reach, and is kept" {
 }
 
 test "a form that's abandoned changes nothing, and a locked slot has no form" {
-  set_time_limit(120s)
   tab = open_job("Settle", a_and_sos, toned_b, slots: 3)
   expect tab.texts(css("button.slot .name")) == ["A", "Empty"]
   tab.click("Edit slot 3: empty")
@@ -34,7 +32,6 @@ test "a form that's abandoned changes nothing, and a locked slot has no form" {
 }
 
 test "a host's emergency channel that's copied by hand is locked" {
-  set_time_limit(120s)
   tab = open_job("Settle", a_and_sos, "MED, 156, , 156, , locked", slots: 3)
   tab.click("Edit slot 3: empty")
   tab.type("Copy from the host", "1")
@@ -43,7 +40,6 @@ test "a host's emergency channel that's copied by hand is locked" {
 }
 
 test "the form refuses what a list would, so that the download can be read back" {
-  set_time_limit(120s)
   tab = open_job("Settle", a_and_sos, toned_b, slots: 3)
   tab.click("Edit slot 1: A")
   (label, text, reason) = each(
@@ -60,7 +56,6 @@ test "the form refuses what a list would, so that the download can be read back"
 }
 
 test "a stray click beside the form doesn't throw away what was typed" {
-  set_time_limit(120s)
   tab = open_job("Settle", a_and_sos, toned_b, slots: 3)
   tab.click("Edit slot 3: empty")
   tab.type("Name", "MINE")

@@ -6,19 +6,16 @@ import ./helpers { host_field, open_job, open_zone, slots_of, visitors_field }
 with test_tabs
 
 test "nothing is planned for a list that's too long" {
-  set_time_limit(120s)
   tab = open_job("Settle", a_and_sos, toned_b, slots: 1)
   expect tab.has_text(css(".empty"), "goes up to slot 2, but their radios have only 1.")
 }
 
 test "nothing is planned while a line, which might be locked, is unreadable" {
-  set_time_limit(120s)
   tab = open_job("Settle", a_and_sos.replace("153,", "15e,"), toned_b)
   expect tab.has_text(css(".empty"), "1 line couldn't be read.")
 }
 
 test "a zone that doesn't fit stops the planning and is named, though another is picked" {
-  set_time_limit(120s)
   tab = open_zone("FIRE", coast_and_fire, tacs_and_guard, slots: 3)
   expect not tab.is_disabled("Undo")
   expect tab.texts(css(".empty p")) == [
@@ -28,7 +25,6 @@ test "a zone that doesn't fit stops the planning and is named, though another is
 }
 
 test "nothing is printed while a column that might hold a lock isn't understood" {
-  set_time_limit(120s)
   list = "Name,RX,RX tone,TX,TX tone,Type\nGUARD,168.625,,168.625,,locked"
   tab = open_job("Print", list, "GUARD,168.625,110.9,168.625,110.9")
   expect tab.has_text(css(".empty"), "1 line couldn't be read.") and tab.count(css(".sheet")) == 0
@@ -39,13 +35,11 @@ test "nothing is printed while a column that might hold a lock isn't understood"
 }
 
 test "nothing is printed while a host's line is unreadable, since it couldn't be named" {
-  set_time_limit(120s)
   tab = open_job("Print", "A, 155, , 155", "A, 155, , 155\nMEDICAL, 155.34, 1567, 155.34")
   expect tab.has_text(css(".empty"), "1 line couldn't be read.") and tab.count(css(".sheet")) == 0
 }
 
 test "locking a channel brings it back, even after it was planned away" {
-  set_time_limit(120s)
   tab = open_job("Settle", a_and_sos, toned_b, slots: 3)
   tab.click("Edit slot 1: A")
   tab.click("Empty the slot")
@@ -59,7 +53,6 @@ test "locking a channel brings it back, even after it was planned away" {
 }
 
 test "the example's made-up channels don't pass unremarked onto a real reprogramming list" {
-  set_time_limit(120s)
   tab = open_tab("/")
   tab.click("Settle")
   tab.click("Add in slot 15")
@@ -76,7 +69,6 @@ test "the example's made-up channels don't pass unremarked onto a real reprogram
 }
 
 test "however the host's list changes, the sheet points out just the copies that it no longer has" {
-  set_time_limit(120s)
   copied = "MED, 156, 100, 156, 100, {each("", "locked")}"
   (edited, still_has_it) = each(
     ("MED, 157, 100, 157, 100", false),

@@ -9,7 +9,6 @@ import ./helpers {
 with test_tabs
 
 test "nothing is compared, settled or printed until one of several zones is picked" {
-  set_time_limit(120s)
   tab = open_job("Lists", coast_and_fire, tacs_and_guard, slots: 4)
   expect tab.count(css(".problems")) == 0
   for step in ["Print", "Settle", "Compare"] {
@@ -22,7 +21,6 @@ test "nothing is compared, settled or printed until one of several zones is pick
 }
 
 test "a lone zone is picked automatically, and keeps its plan when it's picked from two" {
-  set_time_limit(120s)
   tab = open_job("Settle", "{zone_slot_head}\nA,1,{crew}", tac_1, slots: 2)
   tab.click("Add in slot 2")
   enter(tab, visitors_field, "{zone_slot_head}\nA,1,{crew}\nB,1")
@@ -36,7 +34,6 @@ test "a lone zone is picked automatically, and keeps its plan when it's picked f
 }
 
 test "an empty zone can be picked and compared" {
-  set_time_limit(120s)
   tab = open_zone("B", "{zone_slot_head}\nA,1,{crew}\nB,1", tac_1, slots: 2)
   expect slots_of(tab) == ["Empty", "Empty"] and tab.is_visible("Add in slot 1")
   tab.click("Compare")
@@ -45,7 +42,7 @@ test "an empty zone can be picked and compared" {
 }
 
 test "picking another zone drops the changes in one step, and the choice is saved" {
-  set_time_limit(120s)
+  set_time_limit(120s)  // It edits the lists, reloads and prints.
   tab = open_zone("FIRE", coast_and_fire, tacs_and_guard)
   tab.click("Take all 2 suggestions")
   tab.type("Incident zone", "COAST")
@@ -65,7 +62,6 @@ test "picking another zone drops the changes in one step, and the choice is save
 }
 
 test "“Not needed” marks and assumed repeaters stay when another zone is picked" {
-  set_time_limit(120s)
   tab = open_zone("A", "{zone_slot_head}\nA,1,{crew}\nB,1,{cmd}", "{cmd}\n{tac_1}")
   tab.click("Assume a repeater for CMD")
   tab.click("TAC 1 is not needed")
@@ -74,7 +70,7 @@ test "“Not needed” marks and assumed repeaters stay when another zone is pic
 }
 
 test "a slot's form closes if another tab picks another zone" {
-  set_time_limit(120s)
+  set_time_limit(120s)  // It draws each step in two tabs.
   first = open_zone("FIRE", coast_and_fire, tacs_and_guard)
   second = open_at("Settle")
   first.click("Edit slot 1: TAC 2")
@@ -84,7 +80,6 @@ test "a slot's form closes if another tab picks another zone" {
 }
 
 test "a job that was saved before zones keeps its plan, unless its list has several" {
-  set_time_limit(120s)
   saved = `{"visitors":{"list":"Zone,Name,RX,TX\nA,X,151\nSECOND,Y,152"},"host":{"list":"NEW,155"},"slot_count":3,`
     + `"plan":{"changes":[{"slot":3,"after":{"name":"NEW","tuning":{"rx":{"frequency":155000000}}}}]}}`
   tab = open_at("Settle")
@@ -97,7 +92,7 @@ test "a job that was saved before zones keeps its plan, unless its list has seve
 }
 
 test "a new zone needs room and a name of its own, and too many zones stop the planning" {
-  set_time_limit(120s)
+  set_time_limit(120s)  // It goes back to Lists many times.
   tab = open_zone("FIRE", coast_and_fire, tacs_and_guard)
   expect not tab.is_visible("Start the zone")
   enter(tab, zones_field, "2")
@@ -123,7 +118,6 @@ test "a new zone needs room and a name of its own, and too many zones stop the p
 }
 
 test "a new zone can't be named by a mark" {
-  set_time_limit(120s)
   tab = open_zone("FIRE", coast_and_fire, tacs_and_guard)
   enter(tab, zones_field, "3")
   expect tab.count(css(".zone-picker .danger:not(:empty)")) == 0

@@ -9,7 +9,6 @@ import ./helpers {
 with test_tabs
 
 test "the printouts have just the incident zone, and the download has every zone" {
-  set_time_limit(120s)
   tab = open_zone("FIRE", "{zone_slot_head}\nCOAST,3,{crew}\nFIRE,1,{tac_2}\nSPARE,2", tac_1)
   tab.click("Add in slot 2")
   tab.click("Print")
@@ -25,7 +24,6 @@ test "the printouts have just the incident zone, and the download has every zone
 }
 
 test "a host's channel is given the lowest slot of the first zone that has it, needed or not" {
-  set_time_limit(120s)
   list = "{zone_slot_head}\nZ,1\nA,1,{tac_1}\nZ,4,{tac_1}\nZ,3,MY {tac_1}\nFIRE,1,{crew}"
   tab = open_zone("FIRE", list, "{tac_1}\n{tac_2}")
   expect tab.texts(css(".gaps .elsewhere")) == ["The crew has it in zone Z, slot 3."]
@@ -40,7 +38,6 @@ test "a host's channel is given the lowest slot of the first zone that has it, n
 }
 
 test "a channel that's direct only is given the other zone's slot that goes through the repeater" {
-  set_time_limit(120s)
   list = "{zone_slot_head}\nCOAST,1,{dir}\nCOAST,2,{cmd}\nFIRE,1,{dir}\nFIRE,2,{crew}"
   tab = open_zone("FIRE", list, "{cmd}\n{peak}", slots: 2)
   expect tab.texts(css(".gaps h3")) == ["CMD"] and not is_all_settled(tab)
@@ -53,7 +50,7 @@ test "a channel that's direct only is given the other zone's slot that goes thro
 }
 
 test "a zone whose name starts with Zone isn't called “Zone Zone” anywhere" {
-  set_time_limit(120s)
+  set_time_limit(120s)  // It goes back to Lists many times.
   list = "{zone_slot_head}\nZONE 1,1,{tac_1}\nZONE 1,4,{guard},locked\nZone 2,1,{crew}"
   tab = open_zone("Zone 2", list, tac_1)
   expect tab.texts(css(".handset header p"))[0] == "Zone 2"

@@ -8,7 +8,6 @@ import ./helpers { download, enter, linked, on_card, open_job, open_zone, slots_
 with test_tabs
 
 test "each channel is shown with its zone, and a tick locks its name in every zone" {
-  set_time_limit(120s)
   tab = open_job("Lists", "Zone,Name,RX,TX\nCoast,A,155\n,B,156\nFire,a,157", tac_1)
   expect tab.texts(css(".side-visitors td:nth-child(-n+3)"))
     == ["Coast", "1", "A", "Coast", "2", "B", "Fire", "1", "a"]
@@ -18,7 +17,6 @@ test "each channel is shown with its zone, and a tick locks its name in every zo
 }
 
 test "a channel in two of the host's zones counts once, and is locked if either is" {
-  set_time_limit(120s)
   tab = open_job("Settle", crew, zoned_host, slots: 4)
   expect linked(tab) == "0 of 3" and not tab.is_visible("Incident zone")
   tab.click("Take all 3 suggestions")
@@ -34,7 +32,6 @@ test "a channel in two of the host's zones counts once, and is locked if either 
 }
 
 test "two of the host's channels with one number are counted, traced and copied apart" {
-  set_time_limit(120s)
   tab = open_job("Compare", tac_2, zoned_host, slots: 4)
   expect linked(tab) == "1 of 3" and tab.texts(css(".side-host .two-way .name")) == ["TAC 2"]
   expect tab.attribute(css(".wire .line"), "d") == "M 0 20 H 12 C 100 20 100 100 188 100 H 200"
@@ -52,7 +49,6 @@ test "two of the host's channels with one number are counted, traced and copied 
 fn below_zone_a(cell: Str) -> Text { "{zone_head}\nA,{crew}\n{cell},{mayday},,locked" }
 
 test "a mark under Zone is reported, so that a locked channel's slot isn't called empty" {
-  set_time_limit(120s)
   tab = open_zone("A", below_zone_a(""), tac_1)
   expect tab.is_visible("Add in slot 3")
   for mark in ["''", "\u{3003}", "-"] {
@@ -65,7 +61,6 @@ test "a mark under Zone is reported, so that a locked channel's slot isn't calle
 }
 
 test "a zone can be named in any script, and the host's by a mark" {
-  set_time_limit(120s)
   tab = open_job("Lists", below_zone_a("北"), "{zone_slot_head}\n-,1,{tac_1}", slots: 4)
   expect tab.count(css(".problems")) == 0
   expect tab.texts(css(".count"))
