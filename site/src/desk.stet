@@ -4,7 +4,7 @@ import extra/undo
 import ./rules/air { Repeater }
 import ./rules/assumption
 import ./rules/channel { zone_label }
-import ./rules/job { Job, LostMarks, Plan, Side, SlotCount, ZoneCount }
+import ./rules/job { Job, LostMark, Plan, Side, SlotCount, ZoneCount }
 import ./rules/listing { Listing }
 import ./rules/pairing
 import ./rules/zones
@@ -44,10 +44,10 @@ pub live has_both_lists = not @visitor_listing.is_empty() and not @hosts.is_empt
 pub live problem_count = @visitor_listing.problems.size + @host_listing.problems.size
 
 // A mark's line may only be unreadable for now.
-pub live lost_marks = if @has_both_lists and @problem_count == 0 {
+pub live lost_marks: List<LostMark> = if @has_both_lists and @problem_count == 0 {
   @current.lost_marks(@visitor_listing, @host_listing)
 } else {
-  LostMarks {}
+  []
 }
 
 pub live listed_repeaters = @host_listing.repeaters + @visitor_listing.repeaters

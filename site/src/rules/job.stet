@@ -9,6 +9,8 @@ import ./radio { Change, Radio }
 import ./row
 import ./zones { Choice, Zone, channels_in }
 
+part marks
+
 // Far more than any zone of a fire radio, and few enough to draw.
 pub type SlotCount = Int where 1 <= it <= 999, "Enter a number from 1 to 999."
 pub type ZoneCount = Int where it >= 1, "Enter a number from 1 up, or leave a blank."
@@ -60,12 +62,6 @@ fn Plan.changes_for(self, zone: Str) -> List<Change> {
   if @zone.name == "" or is_same_zone(zone, @zone.name) { @changes } else { [] }
 }
 
-// A tick goes by the name key of a visitors' channel, and an off-air switch by a whole repeater.
-pub type Mark = tick(Text) | off_air(Repeater)
-pub Mark is Json
-
-pub data LineCount is Json { mark: Mark, lines: Int }
-
 pub data Job is Json {
   incident: Text = "",
   visitors: Agency = Agency {},
@@ -106,164 +102,6 @@ pub fn Job.heading(self) -> Text {
 
 pub fn Job.has_example_list(self) -> Bool {
   @host.list == example.host_list or @visitors.list == example.visitor_list
-}
-
-// `visitors` and `host` are the lists as they read before this edit.
-pub fn Job.set_list(edit self, side: Side, text: Str, visitors: Listing, host: Listing) {
-  claim @agency(side).list == text
-  claim @locked_names == old @locked_names and @off_air == old @off_air and @plan == old @plan
-
-  // However the lists read afterwards, the page asks if a tick or a switch has lost a line.
-  claim every lists: (Listing, Listing) {
-    every mark: Mark {
-      if @has(mark) and lines_with(mark, lists.0, lists.1) < lines_with(mark, visitors, host) {
-        @has_to_ask(lists.0, lists.1)
-      }
-    }
-  }
-
-  // An edit that changes no line neither raises that question nor answers it.
-  claim @has_to_ask(visitors, host) == (old self).has_to_ask(visitors, host)
-
-  @line_counts = @counts_in(visitors, host)
-  @agency(side).list = text
-}
-
-// A count that the lists fall short of stays, even if its mark has been taken off since.
-fn Job.counts_in(self, visitors: Listing, host: Listing) -> List<LineCount> {
-  claim every mark: Mark {
-    if @has(mark) {
-      any count in result {
-        count.mark == mark and count.lines >= lines_with(mark, visitors, host)
-      }
-    }
-  }
-
-  claim every count: LineCount {
-    if lines_with(count.mark, visitors, host) < count.lines {
-      result.has(count) == @line_counts.has(count)
-    }
-  }
-
-  lines = marks_of_lines(visitors, host)
-  unchecked = @line_counts.filter(count => count.is_short(lines))
-  unchecked
-    + marks_of(@locked_names, @off_air)
-      .filter(mark => not unchecked.any(count => count.mark == mark))
-      .map(mark => LineCount { mark, lines: lines.count(line => line == mark) })
-}
-
-spec fn Job.has(self, mark: Mark) -> Bool {
-  match mark {
-    :tick(key) => @locked_names.has(key)
-    :off_air(repeater) => @off_air.has(repeater)
-  }
-}
-
-spec fn lines_with(mark: Mark, visitors: Listing, host: Listing) -> Int {
-  match mark {
-    :tick(key) => visitors.channels.count(it => name_key(it.channel.name) == key)
-    :off_air(repeater) => (visitors.repeaters + host.repeaters).count(it => it == repeater)
-  }
-}
-
-// A mark has no line, or has fewer than it had.
-spec fn Job.has_to_ask(self, visitors: Listing, host: Listing) -> Bool {
-  (any key in @locked_names { lines_with(:tick(key), visitors, host) == 0 })
-    or (any repeater in @off_air {
-      lines_with(:off_air(repeater), visitors, host) == 0 and not @plan.assumed.has(repeater)
-    })
-    or any count in @line_counts { lines_with(count.mark, visitors, host) < count.lines }
-}
-
-pub fn Job.set_locked(edit self, name: Str, is_locked: Bool) {
-  claim every key: Text {
-    @locked_names.has(key)
-      == if key == name_key(name) { is_locked } else { (old @locked_names).has(key) }
-  }
-
-  claim self == Job { ..old self, locked_names: @locked_names }
-
-  key = name_key(name)
-  @locked_names.retain(other => other != key)
-  if is_locked { @locked_names.push(key) }
-}
-
-pub fn Job.set_on_air(edit self, repeater: Repeater, is_on: Bool) {
-  claim every other: Repeater {
-    @off_air.has(other) == if other == repeater { not is_on } else { (old @off_air).has(other) }
-  }
-
-  claim self == Job { ..old self, off_air: @off_air }
-
-  @off_air.retain(other => other != repeater)
-  if not is_on { @off_air.push(repeater) }
-}
-
-// Adds the locks that were set on the page. A lock in the list itself can't be taken off there.
-pub fn with_locks(channels: [Listed], locked_names: [Text]) -> List<Listed> {
-  claim result.size == channels.size
-  claim every at, listed in channels {
-    (before, after) = (listed.channel, result[at].channel)
-    result[at].number == listed.number
-      and after == Channel { ..before, is_locked: after.is_locked }
-      and after.is_locked == (before.is_locked or locked_names.has(name_key(before.name)))
-  }
-
-  channels.map(listed => {
-    is_locked = listed.channel.is_locked or locked_names.has(name_key(listed.channel.name))
-    Listed { ..listed, channel: Channel { ..listed.channel, is_locked } }
-  })
-}
-
-fn marks_of(name_keys: [Text], repeaters: [Repeater]) -> List<Mark> {
-  name_keys.map(key => Mark.tick(key)) + repeaters.map(repeater => Mark.off_air(repeater))
-}
-
-// The mark that would go on each line of the lists.
-fn marks_of_lines(visitors: Listing, host: Listing) -> List<Mark> {
-  claim every mark: Mark {
-    result.count(line => line == mark) == lines_with(mark, visitors, host)
-  }
-
-  keys = visitors.channels.map(listed => name_key(listed.channel.name))
-  marks_of(keys, visitors.repeaters + host.repeaters)
-}
-
-fn LineCount.is_short(self, lines: [Mark]) -> Bool { lines.count(line => line == @mark) < @lines }
-
-// The ticks and off-air switches whose lines have been edited or removed since. There's no telling
-// which, so the technician has to say that they can go. Those that are `thinned` have lost only
-// some of their lines, and stay on the rest.
-pub data LostMarks {
-  locked_names: List<Text> = [],
-  off_air: List<Repeater> = [],
-  thinned: List<Mark> = [],
-}
-
-pub fn Job.lost_marks(self, visitors: Listing, host: Listing) -> LostMarks {
-  claim result.is_empty() == not @has_to_ask(visitors, host)
-
-  lines = marks_of_lines(visitors, host)
-  locked_names = @locked_names.filter(key => not lines.has(:tick(key)))
-  off_air = @off_air.filter(it => not lines.has(:off_air(it)) and not @plan.assumed.has(it))
-  gone = marks_of(locked_names, off_air)
-  thinned = @line_counts.filter(count => count.is_short(lines) and not gone.has(count.mark))
-  LostMarks { locked_names, off_air, thinned: thinned.map(count => count.mark) }
-}
-
-pub fn LostMarks.is_empty(self) -> Bool {
-  @locked_names.is_empty() and @off_air.is_empty() and @thinned.is_empty()
-}
-
-pub fn Job.forget(edit self, lost: LostMarks) {
-  // The lines that are left keep their ticks and switches.
-  claim every key in old @locked_names { @locked_names.has(key) or lost.locked_names.has(key) }
-  claim every repeater in old @off_air { @off_air.has(repeater) or lost.off_air.has(repeater) }
-
-  @locked_names.retain(key => not lost.locked_names.has(key))
-  @off_air.retain(repeater => not lost.off_air.has(repeater))
-  @line_counts.clear()
 }
 
 pub fn Job.incident_zone(self, visitors: Listing) -> Text? { @plan.zone.zone_among(visitors.zones) }

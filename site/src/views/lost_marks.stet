@@ -1,25 +1,11 @@
 // Asks about the ticks and off-air switches that have lost a line.
 import ../desk
+import ../rules/job { LostMark }
 
 pub view LostMarksNotice() {
   <div class="alert warning lost-marks">
     <div class="stack">
-      for key in desk.lost_marks.locked_names {
-        <p>
-          "You locked “{key.upper_ascii()}”, but no channel has that name now. "
-          "If it was renamed, lock it again under Lists."
-        </p>
-      }
-      for at, repeater in desk.lost_marks.off_air key at { <LostSwitch name={repeater.name}/> }
-      for at, mark in desk.lost_marks.thinned key at {
-        match mark {
-          :tick(key) => <p>
-            "You locked “{key.upper_ascii()}”, but fewer channels have that name now. "
-            "If one was renamed, lock it again under Lists."
-          </p>
-          :off_air(repeater) => <LostSwitch name={repeater.name}/>
-        }
-      }
+      for at, lost in desk.lost_marks key at { <p>{what_happened(lost)}</p> }
       <p>
         "Nothing is planned until you've checked. "
         <button class="link" on.click={desk.forget_lost_marks()}>"I've checked"</button>
@@ -28,9 +14,15 @@ pub view LostMarksNotice() {
   </div>
 }
 
-view LostSwitch(name: Str) {
-  <p>
-    "You switched off {name}, which has since been edited or removed. "
-    "If it's still down, switch it off again under Compare."
-  </p>
+fn what_happened(lost: LostMark) -> Text {
+  match lost.mark {
+    :tick(key) if lost.is_gone =>
+      "You locked “{key.upper_ascii()}”, but no channel has that name now. "
+        + "If it was renamed, lock it again under Lists."
+    :tick(key) => "You locked “{key.upper_ascii()}”, but fewer channels have that name now. "
+      + "If one was renamed, lock it again under Lists."
+    :off_air(repeater) =>
+      "You switched off {repeater.name}, which has since been edited or removed. "
+        + "If it's still down, switch it off again under Compare."
+  }
 }
