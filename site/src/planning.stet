@@ -1,6 +1,6 @@
 // The radio as it will be after reprogramming, and the decisions that change it.
 import ./desk
-import ./rules/advice { Gap, Scene }
+import ./rules/advice { Gap }
 import ./rules/air { Repeater }
 import ./rules/assumption
 import ./rules/card
@@ -11,7 +11,9 @@ import ./rules/lifeline
 import ./rules/numbering
 import ./rules/pairing
 import ./rules/radio { Radio }
+import ./rules/scene { Scene }
 import ./rules/shortfall { Shortfall }
+import ./rules/strays { strays_in }
 import ./rules/zones { Choice }
 
 live plan = desk.current.plan
@@ -43,11 +45,11 @@ pub live missing_names = @missing.names(@scene)
 pub live missing_notes = @missing.notes(@scene)
 pub live direct_note = @missing.direct_note(@scene)
 
-pub fn slot_elsewhere(host: Listed) -> Listed? { advice.slot_elsewhere(host, @scene) }
+pub fn slot_elsewhere(host: Listed) -> Listed? { shortfall.slot_elsewhere(host, @scene) }
 
 // Each is a slot and a name, as in "15 MEDICAL".
 pub live strays: List<Text> = if @finished is some(it) {
-  advice.strays(it, @scene).map(listed => "{listed.number} {listed.channel.name}")
+  strays_in(it, @scene).map(listed => "{listed.number} {listed.channel.name}")
 } else {
   []
 }

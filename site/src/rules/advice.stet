@@ -7,6 +7,9 @@ import ./channel { Channel, Listed }
 import ./emergency { Transfer }
 import ./pairing { Pair, compare }
 import ./radio { Radio }
+import ./scene {
+  Scene, could_talk_with, is_settled, is_unlinked, settles, slot_linked_to, talks_with,
+}
 import ./tracing { Trace }
 
 pub type Remedy =
@@ -20,17 +23,6 @@ pub type Remedy =
 
 // A host's channel that no slot settles. If a slot talks with it even so, that one is direct only.
 pub data Gap { host: Listed, remedy: Remedy, direct_slot: Int? }
-
-// The host's channels, and the repeaters that are on the air among all those that are known.
-// `elsewhere` has the crew's channels outside the incident zone. They and its `zones` are in list
-// order.
-pub data Scene {
-  hosts: List<Listed>,
-  on_air: List<Repeater>,
-  known: List<Repeater>,
-  elsewhere: List<Listed> = [],
-  zones: List<Text> = [],
-}
 
 pub fn Gap.slot_to_program(self) -> Int? {
   match @remedy {
@@ -95,63 +87,6 @@ fn is_talkaround_of(other: Listed, host: Listed, scene: Scene) -> Bool {
   tuning.rx.frequency == output
     and tuning.tx?.frequency == output
     and is_repeater_channel(host.channel.tuning, scene.on_air)
-}
-
-// No slot can both hear the host's channel and be heard on it.
-pub spec fn is_unlinked(host: Listed, radio: Radio, scene: Scene) -> Bool {
-  every content in radio.slots {
-    if content is some(ours) {
-      not (can_reach(ours.tuning, host.channel.tuning, scene.on_air)
-        and can_reach(host.channel.tuning, ours.tuning, scene.on_air))
-    }
-  }
-}
-
-pub fn slot_linked_to(radio: Radio, host: Listed, scene: Scene) -> Int? {
-  claim (result is none) == is_unlinked(host, radio, scene)
-
-  (try radio.slots.find_where(content => talks_with(content, host, scene))) + 1
-}
-
-pub fn talks_with(content: Channel?, host: Listed, scene: Scene) -> Bool {
-  content is some(channel) and can_talk(channel.tuning, host.channel.tuning, scene.on_air)
-}
-
-pub fn is_settled(host: Listed, radio: Radio, scene: Scene) -> Bool {
-  radio.slots.any(content => settles(content, host, scene))
-}
-
-// Whether it talks with the host's channel, and isn't direct only to it.
-pub fn settles(content: Channel?, host: Listed, scene: Scene) -> Bool {
-  talks_with(content, host, scene)
-    and content is some(channel)
-    and not is_direct_only(channel.tuning, host.channel.tuning, scene.on_air)
-}
-
-// The lowest slot that would settle the host's channel, in the first other zone that has one.
-pub fn slot_elsewhere(host: Listed, scene: Scene) -> Listed? {
-  claim if result is some(found) {
-    scene.elsewhere.has(found) and settles(found.channel, host, scene)
-  }
-
-  claim every other in scene.elsewhere {
-    every at, zone in scene.zones {
-      if other.zone == zone and settles(other.channel, host, scene) {
-        result is some(found)
-          and scene.zones[..at + 1].has(found.zone)
-          and (if found.zone == zone { found.number <= other.number })
-      }
-    }
-  }
-
-  useful = scene.elsewhere.filter(listed => settles(listed.channel, host, scene))
-  first = try scene.zones.first_where(zone => useful.any(listed => listed.zone == zone))
-  useful.filter(listed => listed.zone == first).min_by(listed => listed.number)
-}
-
-// Whether they'd talk with every known repeater on the air.
-fn could_talk_with(content: Channel?, host: Listed, scene: Scene) -> Bool {
-  content is some(channel) and can_talk(channel.tuning, host.channel.tuning, scene.known)
 }
 
 // Whether it would open the repeater that the host's channel implies, and listens on its output. A
@@ -228,19 +163,6 @@ pub fn Misnomer.renamed(self) -> Channel? {
   channel = @pair.visitor.channel
   better = Channel { ..channel, name: @partner?.channel.name else "HOME {channel.name}" }
   if channel.is_locked or better.is_named_like(channel) { none } else { better }
-}
-
-// The finished list's channels that talk with no host channel, and whose settings neither list has.
-// Each was typed by hand, or else copied from a list that has since changed, such as the example's.
-pub fn strays(radio: Radio, scene: Scene) -> List<Listed> {
-  radio.channels().filter(listed => {
-    tuning = listed.channel.tuning
-    not radio.arrived.any(content => content is some(it) and it.tuning == tuning)
-      and not scene.elsewhere.any(other => other.channel.tuning == tuning)
-      and not scene.hosts.any(
-        host => host.channel.tuning == tuning or talks_with(listed.channel, host, scene)
-      )
-  })
 }
 
 // What to put in one slot.

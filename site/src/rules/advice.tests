@@ -1,11 +1,6 @@
 import ./example
+import ./helpers { set_up }
 import ./listing
-
-fn set_up(visitor_list: Str, host_list: Str, slot_count: Size) -> (Radio, Scene) {
-  hosts = listing.read(host_list)
-  loaded = radio.load(listing.read(visitor_list).channels, slot_count) else panic("the list fits")
-  (loaded, Scene { hosts: hosts.channels, on_air: hosts.repeaters, known: hosts.repeaters })
-}
 
 fn remedies(loaded: Radio, scene: Scene) -> List<(Text, Remedy)> {
   gaps(loaded, scene.hosts, scene).map(gap => (gap.host.channel.name, gap.remedy))
@@ -87,20 +82,6 @@ test "a slot whose repeater is off the air is still retuned to one that's on" {
   repeaters = "East, 151, 100, 159, , repeater\nWest, 151, 123, 159, , repeater"
   (loaded, scene) = set_up("CMD, 159, , 151, 123", "CMD, 159, , 151, 100\n{repeaters}", 2)
   expect remedies(loaded, Scene { ..scene, on_air: scene.known[..1] }) == [("CMD", :retune(1))]
-}
-
-test "a planned channel is a stray unless a list has its settings, or it talks with the host" {
-  (loaded, scene) = set_up("HOME, 151, , 151", "A, 155, , 155\nWX, 162.55", 2)
-  (line, expected) = each(
-    ("MOVED, 151, , 151", 0),
-    ("COPY, 162.55", 0),
-    ("TALKS, 155, , 155, 100", 0),
-    ("DEAF, 155, 100, 155", 1),
-  )
-
-  var edited = copy loaded
-  expect edited.program(2, listing.read(line).channels[0].channel)
-  expect strays(edited, scene).size == expected
 }
 
 const cmd = "CMD, 170.975, , 168.7, 110.9"

@@ -1,9 +1,9 @@
 // The crew's links to the host's locked channels, and the slots that stand for its own in other
 // zones. No change to a slot may cost the last of either.
-import ./advice { Scene, is_settled, settles, talks_with }
 import ./channel { Channel, Listed }
 import ./emergency
 import ./radio { Radio }
+import ./scene { Scene, is_settled, settles, talks_with }
 
 // Gives up, empties or edits a slot. Returns false, and changes nothing, if that's refused.
 pub fn program(edit radio: Radio, slot: Int, content: Channel?, scene: Scene) -> Bool {

@@ -1,3 +1,4 @@
+import ./helpers { set_up }
 import ./listing
 
 const host_list = """
@@ -10,9 +11,7 @@ const host_list = """
 
 // The names that slot 1 is kept for, if `line` were to replace it.
 fn reasons(visitor_list: Str, line: Str) -> List<Text> {
-  hosts = listing.read(host_list)
-  scene = Scene { hosts: hosts.channels, on_air: hosts.repeaters, known: hosts.repeaters }
-  loaded = radio.load(listing.read(visitor_list).channels, 2) else panic("the list fits")
+  (loaded, scene) = set_up(visitor_list, host_list, 2)
   content = listing.read(line).channels.first()?.channel
   kept_for(loaded, 1, content, scene).map(host => host.channel.name)
 }

@@ -1,10 +1,11 @@
 // The host's channels that the finished radio doesn't settle, the crew's emergency channels that it
-// lacks, and how the printouts name them.
-import ./advice { Gap, Scene, is_settled, is_unlinked }
+// lacks, where else the crew has them, and how the printouts name them.
+import ./advice { Gap }
 import ./air { Route, Tuning, can_talk, carries }
 import ./channel { Channel, Listed }
 import ./emergency { Transfer }
 import ./radio { Radio }
+import ./scene { Scene, is_settled, is_unlinked, settles, slot_linked_to }
 
 // `gaps` are still to be settled. The crew can do without those that are `set_aside`, and nobody
 // can talk on those that the host only listens to. Those that are `direct_only` are among the gaps
@@ -73,7 +74,7 @@ pub fn of(
     gaps: advice.gaps(radio, wanted, scene, ahead: transfers),
     set_aside: unsettled.filter(host => not_needed.has(host.channel)),
     listen_only: wanted.filter(host => host.channel.tuning.tx is none),
-    direct_only: unsettled.filter(host => advice.slot_linked_to(radio, host, scene) is not none),
+    direct_only: unsettled.filter(host => slot_linked_to(radio, host, scene) is not none),
   }
 }
 
@@ -98,6 +99,27 @@ spec fn keeps_repeater_range(host: Listed, radio: Radio, scene: Scene) -> Bool {
 
 spec fn Shortfall.has(self, host: Listed) -> Bool {
   (any gap in @gaps { gap.host == host }) or @set_aside.has(host) or @listen_only.has(host)
+}
+
+// The lowest slot that would settle the host's channel, in the first other zone that has one.
+pub fn slot_elsewhere(host: Listed, scene: Scene) -> Listed? {
+  claim if result is some(found) {
+    scene.elsewhere.has(found) and settles(found.channel, host, scene)
+  }
+
+  claim every other in scene.elsewhere {
+    every at, zone in scene.zones {
+      if other.zone == zone and settles(other.channel, host, scene) {
+        result is some(found)
+          and scene.zones[..at + 1].has(found.zone)
+          and (if found.zone == zone { found.number <= other.number })
+      }
+    }
+  }
+
+  useful = scene.elsewhere.filter(listed => settles(listed.channel, host, scene))
+  first = try scene.zones.first_where(zone => useful.any(listed => listed.zone == zone))
+  useful.filter(listed => listed.zone == first).min_by(listed => listed.number)
 }
 
 // A note at the foot of the reprogramming list.
@@ -155,9 +177,9 @@ spec fn is_printed_as(host: Listed, scene: Scene, name: Text) -> Bool {
 
 fn printed_name(host: Listed, scene: Scene) -> Text {
   claim result.starts_with(host.channel.name)
-  claim if advice.slot_elsewhere(host, scene) is none { result == host.channel.name }
+  claim if slot_elsewhere(host, scene) is none { result == host.channel.name }
 
-  slot = advice.slot_elsewhere(host, scene) else return host.channel.name
+  slot = slot_elsewhere(host, scene) else return host.channel.name
   "{host.channel.name} ({slot.whereabouts()})"
 }
 
