@@ -91,9 +91,9 @@ pub fn set_own_needed(own: Channel, is_needed: Bool) {
   desk.decide(Plan { ..@plan, own_not_needed })
 }
 
-// None is offered that wouldn't count.
 pub fn repeater_to_assume(gap: Gap) -> Repeater? {
-  assumption.that_count([try gap.implied_repeater()], [gap.host], desk.listed_repeaters).first()
+  :unworkable(trace) = gap.remedy else return none
+  assumption.to_offer(gap.host, trace, desk.listed_repeaters)
 }
 
 pub fn set_assumed(repeater: Repeater, is_assumed: Bool) {

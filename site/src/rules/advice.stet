@@ -1,8 +1,7 @@
 // Suggests how to settle each mismatch. It uses only empty slots and failed lookalikes, and leaves
 // it to the technician to give up any other channel.
-import ./air {
-  Receiver, Repeater, Signal, can_reach, can_talk, is_direct_only, is_repeater_channel,
-}
+import ./air { can_talk, is_repeater_channel }
+import ./assumption { repeater_implied_by }
 import ./channel { Channel, Listed }
 import ./emergency { Transfer }
 import ./pairing { Pair, compare }
@@ -264,24 +263,5 @@ spec fn loses_no_link(before: [Channel?], after: [Channel?], scene: Scene) -> Bo
         after[at] is some(now) and can_talk(now.tuning, host.channel.tuning, scene.on_air)
       }
     }
-  }
-}
-
-// The repeater that the technician can assume, if the host's channel has none.
-pub fn Gap.implied_repeater(self) -> Repeater? {
-  :unworkable(trace) = @remedy else return none
-  if trace.ending == :wrong_frequency { repeater_implied_by(@host.channel) } else { none }
-}
-
-// Form ICS 205 lists repeater channels but not the repeaters. This is the one that such a channel
-// implies. Which tones it really uses isn't known, so it's given just the host's own.
-fn repeater_implied_by(channel: Channel) -> Repeater? {
-  (sent, rx) = (try channel.tuning.tx, channel.tuning.rx)
-  if sent.frequency == rx.frequency { return none }
-
-  Repeater {
-    name: "{channel.name} repeater",
-    input: Receiver { frequency: sent.frequency, tone: sent.tone },
-    output: Signal { frequency: rx.frequency, tone: rx.tone },
   }
 }

@@ -1,7 +1,33 @@
 // An assumed repeater is the technician's word about one of the host's channels. It stays in the
 // plan, but counts only while the lists leave room for it.
 import ./air { Receiver, Repeater, Route, Signal, Tuning, carries, find_route }
-import ./channel { Listed }
+import ./channel { Channel, Listed }
+import ./tracing { Trace }
+
+// Form ICS 205 lists repeater channels but not the repeaters. This is the one that such a channel
+// implies.
+pub fn repeater_implied_by(channel: Channel) -> Repeater? {
+  repeater_for(channel.tuning, "{channel.name} repeater")
+}
+
+// Which tones it really uses isn't known, so it's given just the channel's own.
+fn repeater_for(tuning: Tuning, name: Str) -> Repeater? {
+  (sent, rx) = (try tuning.tx, tuning.rx)
+  if sent.frequency == rx.frequency { return none }
+
+  Repeater {
+    name,
+    input: Receiver { frequency: sent.frequency, tone: sent.tone },
+    output: Signal { frequency: rx.frequency, tone: rx.tone },
+  }
+}
+
+// The repeater that the technician can assume, given the `trace` of a call between two radios on
+// the host's channel. None is offered if a known one is to blame, or if it wouldn't count.
+pub fn to_offer(host: Listed, trace: Trace, listed: [Repeater]) -> Repeater? {
+  if trace.ending != :wrong_frequency { return none }
+  that_count([try repeater_implied_by(host.channel)], [host], listed).first()
+}
 
 // `listed` has the repeaters of both lists, whether they're on the air or not.
 pub fn that_count(assumed: [Repeater], hosts: [Listed], listed: [Repeater]) -> List<Repeater> {
@@ -20,11 +46,15 @@ pub fn that_count(assumed: [Repeater], hosts: [Listed], listed: [Repeater]) -> L
   }
 
   assumed.filter(repeater => {
-    sent = Signal { frequency: repeater.input.frequency, tone: repeater.input.tone }
-    rx = Receiver { frequency: repeater.output.frequency, tone: repeater.output.tone }
-    hosts.any(host => host.channel.tuning == Tuning { rx, tx: sent })
-      and find_route(sent, Receiver { frequency: rx.frequency }, listed) is none
+    found = hosts.first_where(host => repeater_for(host.channel.tuning, repeater.name) == repeater)
+    found is some(host) and not is_relayed(host.channel.tuning, listed)
   })
+}
+
+// The listed repeaters carry the channel's calls to its RX frequency, whatever tone they send.
+fn is_relayed(tuning: Tuning, listed: [Repeater]) -> Bool {
+  tuning.tx is some(sent)
+    and find_route(sent, Receiver { frequency: tuning.rx.frequency }, listed) is not none
 }
 
 // It has just this channel's frequencies and tones, and the listed repeaters don't carry the
