@@ -4,9 +4,11 @@ import extra/undo
 import ./rules/air { Repeater }
 import ./rules/assumption
 import ./rules/channel { zone_label }
+import ./rules/host_list
 import ./rules/job { Job, LostMark, Plan, Side, SlotCount, ZoneCount }
 import ./rules/listing { Listing }
 import ./rules/pairing
+import ./rules/visitor_list
 import ./rules/zones
 
 pub var history = undo.History<Plan>.new()
@@ -21,8 +23,8 @@ pub live is_damaged = @saved.is_unreadable
 live visitor_text = @current.visitors.list
 live host_text = @current.host.list
 live locked_names = @current.locked_names
-pub live visitor_listing = listing.read_visitors(@visitor_text)
-pub live host_listing = listing.read_host(@host_text)
+pub live visitor_listing = visitor_list.read(@visitor_text)
+pub live host_listing = host_list.read(@host_text)
 
 pub live incident_zone = @current.incident_zone(@visitor_listing)
 

@@ -1,17 +1,19 @@
+import ./host_list
+import ./visitor_list
+
 const two_zones = "Zone,Slot,Name,RX,TX\nCOAST,1,A,151\nCOAST,4,B,152\nFIRE,1,C,153"
 const only_coast = "Zone,Slot,Name,RX,TX\nCOAST,1,A,151"
 const no_zones = "A,151"
-const host_list = "NEW,155"
+const host = "NEW,155"
 
 // A job that has planned the host's channel for slot 2.
 fn planned_for(zone: Choice) -> Job {
-  after = listing.read(host_list).channels[0].channel
+  after = listing.read(host).channels[0].channel
   Job { slot_count: 4, plan: Plan { zone, changes: [Change { slot: 2, before: none, after }] } }
 }
 
-fn outcome(job: Job, visitor_list: Str) -> Text {
-  all = job.finished_zones(listing.read_visitors(visitor_list), listing.read_host(host_list))
-    else return "nothing"
+fn outcome(job: Job, visitors: Str) -> Text {
+  all = job.finished_zones(visitor_list.read(visitors), host_list.read(host)) else return "nothing"
   all
     .map(zone => {
       slots = zone.channels.map(

@@ -1,13 +1,15 @@
+import ./host_list
 import ./listing
 import ./samples { cmd, crew, dir, peak, slot_head, tac_1, tac_2, tac_3, zone_slot_head }
+import ./visitor_list
 
 const red = "RED,168.05,,168.05"
 const blue = "BLUE,168.05,,168.05"
 
 // What four slots are called after matching. A slash separates a list's lines.
-fn order_for(visitor_list: Str, host_list: Str) -> Text {
-  visitors = listing.read_visitors(visitor_list.replace(" / ", "\n"))
-  host = listing.read_host(host_list.replace(" / ", "\n"))
+fn order_for(visitor_lines: Str, host_lines: Str) -> Text {
+  visitors = visitor_list.read(visitor_lines.replace(" / ", "\n"))
+  host = host_list.read(host_lines.replace(" / ", "\n"))
   expect visitors.problems == [] and host.problems == []
   loaded = radio.load(visitors.channels, 4) else panic("the list fits")
   matched(loaded, host.channels, host.repeaters).slots.map(it => it?.name else "-").join(", ")

@@ -3,9 +3,9 @@ import csv
 import fields
 import ./channel { Channel, Listed, Settings, settings_of }
 import ./columns
-import ./listing
 import ./radio { Change, Radio }
 import ./row { Row }
+import ./splitting
 import ./zones { Zone }
 
 pub table Task | label: Str {
@@ -127,7 +127,7 @@ pub fn to_csv(all: [Zone]) -> Text {
 // Once it's quoted, a cell that starts with a comma would look like a ditto mark. A no-break space
 // tells them apart, and is trimmed when the file is read.
 fn guarded(cell: Str) -> Text {
-  if listing.follows_a_ditto_mark(cell, ',') { "\u{a0}{cell}" } else { cell }
+  if splitting.follows_a_ditto_mark(cell, ',') { "\u{a0}{cell}" } else { cell }
 }
 
 fn cells_of(listed: Listed, zone: Text?) -> List<Text> {

@@ -1,6 +1,8 @@
 import unicode
 import ./air { Tuning }
 import ./helpers { with_standard_tones }
+import ./listing
+import ./visitor_list
 
 fn task_between(before: Str, after: Str) -> Task {
   task_for(Change {
@@ -27,8 +29,7 @@ test "the finished list reads back from its file" (tunings: List<(Tuning, Bool)>
     Listed { number: at * 2 + 1, channel: Channel { name, tuning, purpose: name, is_locked } }
   })
 
-  expect listing.read_visitors(to_csv([Zone { name: "", channels }]))
-    == listing.Listing { channels }
+  expect visitor_list.read(to_csv([Zone { name: "", channels }])) == listing.Listing { channels }
 }
 
 // This covers what the proof doesn't, which is the file's quoting and its row of headings.
@@ -40,7 +41,7 @@ test "no name or purpose makes the file read back as something else" (sketches: 
     Listed { number: 999 - at, channel: Channel { ..it, name, purpose, tuning } }
   })
 
-  found = listing.read_visitors(to_csv([Zone { name: "", channels }]))
+  found = visitor_list.read(to_csv([Zone { name: "", channels }]))
   expect found.channels.all(listed => channels.has(listed))
 
   // A note that looks like a setting, or like another line, may be refused but never misread.
@@ -82,6 +83,6 @@ test "every zone reads back from the file, even if it's empty" (sketches: ZoneSk
     Zone { name, channels }
   })
 
-  expect listing.read_visitors(to_csv(all))
+  expect visitor_list.read(to_csv(all))
     == listing.Listing { channels: all.flat_map(zone => zone.channels), zones: names[..all.size] }
 }
