@@ -130,8 +130,7 @@ pub fn Job.has_room_for_a_zone(self, visitors: Listing) -> Bool {
 
 // The list's own rules apply to the name, or the download wouldn't read back.
 pub fn require_new_zone_name(name: Str, visitors: Listing) {
-  row.require_zone_name(name, "Zone")
-  row.require_letter_or_digit(name)
+  row.require_zone_name(name)
   if zone_named(name, visitors.zones) is some(listed) {
     fail Unreadable { reason: "The list already has a {zone_label("zone", listed)}." }
   }

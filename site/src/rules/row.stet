@@ -112,8 +112,8 @@ spec fn Row.invents_nothing_in(self, tuning: Tuning) -> Bool {
 spec fn agrees(column: Column, cell: Str, content: Content) -> Bool {
   match content {
     :blank => false
-    :empty_slot(slot) =>
-      (column == :number and cell.to_int() == slot) or (column == :zone and can_name_a_zone(cell))
+    :empty_slot(slot) => (column == :number and cell.to_int() == slot)
+      or (column == :zone and is_plain_zone_cell(cell))
     :channel(listed) => match column {
       :number => cell.to_int() == listed.number
       :kind => if is_lock_word(cell) {
@@ -146,7 +146,7 @@ spec fn describes(column: Column, cell: Str, name: Str, tuning: Tuning) -> Bool 
     :mode => is_analog(cell)
     :nac => tone.read(cell) == Tone.off
     :purpose | :ignored => not looks_like_a_setting(cell)
-    :zone => can_name_a_zone(cell)
+    :zone => is_plain_zone_cell(cell)
     :number | :kind | :locked | :unknown => false
   }
 }
@@ -319,7 +319,7 @@ fn Row.require_nothing_hidden(self) {
     match @layout.column_at(at) {
       :unknown => fail Unreadable { reason: @why_unknown(at) }
       :purpose | :ignored => require_plain_note(cell, @layout.headings[at])
-      :zone => require_zone_name(cell, @layout.headings[at])
+      :zone => require_plain_zone_cell(cell, @layout.headings[at])
       :mode if not is_analog(cell) => fail Unreadable {
         reason: "Only analog FM can be traced, and this mode is “{cell}”.",
       }
@@ -339,7 +339,7 @@ spec fn Row.hides_nothing_at(self, at: Size) -> Bool {
   cell == ""
     or (column != :unknown
       and (if column is :purpose | :ignored { not looks_like_a_setting(cell) })
-      and (if column == :zone { can_name_a_zone(cell) })
+      and (if column == :zone { is_plain_zone_cell(cell) })
       and (if column == :mode { is_analog(cell) })
       and (if column == :nac { tone.read(cell) == Tone.off }))
 }
@@ -362,34 +362,43 @@ pub fn require_plain_note(note: Str, heading: Str) {
   }
 }
 
-// A ditto mark would start a zone of its own, and leave slots of the one above looking empty.
-pub fn require_zone_name(name: Str, heading: Str) {
+// The whole rule for naming a zone of the visitors' radio, in their list or on the page. People
+// write "the same as above" with all sorts of marks, and slots are at stake, so no mark will do.
+pub fn require_zone_name(name: Str) {
   claim succeeds == can_name_a_zone(name)
 
-  require_plain_note(name, heading)
-  if is_ditto_mark(name) {
-    fail Unreadable { reason: "A ditto mark can't name a zone. Write the name out." }
-  }
-}
-
-pub spec fn can_name_a_zone(name: Str) -> Bool {
-  not looks_like_a_setting(name) and not is_ditto_mark(name)
-}
-
-fn is_ditto_mark(cell: Str) -> Bool { cell is "\"" | "“" | "”" }
-
-// People write "the same as above" with all sorts of marks, so the visitors' zones, whose slots are
-// at stake, can't be named by any.
-pub fn require_letter_or_digit(zone: Str) {
-  if not zone.chars.any(character => is_letter_or_digit(character)) {
+  require_plain_zone_cell(name, "Zone")
+  if not has_letter_or_digit(name) {
     fail Unreadable { reason: "A zone's name needs a letter or a digit. Write the name out." }
   }
 }
 
+spec fn can_name_a_zone(name: Str) -> Bool {
+  is_plain_zone_cell(name) and has_letter_or_digit(name)
+}
+
+// No line of either list can hide a setting under Zone, or start a zone with a quotation mark.
+fn require_plain_zone_cell(cell: Str, heading: Str) {
+  claim succeeds == is_plain_zone_cell(cell)
+
+  require_plain_note(cell, heading)
+  if is_ditto_mark(cell) {
+    fail Unreadable { reason: "A ditto mark can't name a zone. Write the name out." }
+  }
+}
+
+pub spec fn is_plain_zone_cell(cell: Str) -> Bool {
+  not looks_like_a_setting(cell) and not is_ditto_mark(cell)
+}
+
+fn is_ditto_mark(cell: Str) -> Bool { cell is "\"" | "“" | "”" }
+
 // Modifier letters are left out, since some look just like an apostrophe or a ditto mark.
-fn is_letter_or_digit(character: Char) -> Bool {
-  kind = unicode.category(character)
-  kind != :modifier_letter and kind.label[0] is 'L' | 'N'
+fn has_letter_or_digit(name: Str) -> Bool {
+  name.chars.any(character => {
+    kind = unicode.category(character)
+    kind != :modifier_letter and kind.label[0] is 'L' | 'N'
+  })
 }
 
 // "D1" and "100" could be tones, but are far likelier to be a division and a unit.

@@ -2,41 +2,32 @@
 // the lines that leave a slot or a zone in doubt.
 import ./listing { Listing, read_sheet }
 import ./row { Row }
-import ./splitting { Problem, sheet_of }
+import ./splitting { Problem, Sheet, sheet_of }
 
 pub fn read(text: Str) -> Listing {
   sheet = sheet_of(text)
   var listing = read_sheet(sheet)
-  listing.problems += misleading_blanks(sheet.rows)
-  listing.problems += marks_for_zones(sheet.rows, listing.problems)
-  if not sheet.zones.is_empty() {
-    listing.problems += channels_in_no_zone(sheet.rows, listing.problems)
-  }
+  doubts = misleading_blanks(sheet.rows) + doubtful_zones(sheet)
 
+  // A line is reported once, and a fault in reading it comes before any doubt.
+  reported = Set.of(listing.problems.map(problem => problem.line))
+  listing.problems += doubts.filter(problem => not reported.has(problem.line))
   listing.problems.sort_by(problem => problem.line)
   listing
 }
 
-fn marks_for_zones(rows: [Row], reported: [Problem]) -> List<Problem> {
-  var found = List<Problem>()
-  for it in rows {
-    row.require_letter_or_digit(it.named_zone() else continue) catch e {
-      if not reported.any(problem => problem.line == it.line) {
-        found.push(Problem { line: it.line, reason: e.reason })
-      }
-    }
-  }
-
-  found
+fn doubtful_zones(sheet: Sheet) -> List<Problem> {
+  if sheet.zones.is_empty() { return [] }
+  sheet.rows.filter_map(it => Problem { line: it.line, reason: try doubt_about_zone(it) })
 }
 
-fn channels_in_no_zone(rows: [Row], reported: [Problem]) -> List<Problem> {
-  reason = "This channel is above the first zone. Say which zone it's in."
-  rows
-    .filter(
-      row => row.zone == "" and row.is_channel() and not reported.any(it => it.line == row.line)
-    )
-    .map(row => Problem { line: row.line, reason })
+fn doubt_about_zone(it: Row) -> Text? {
+  if it.zone == "" and it.is_channel() {
+    return "This channel is above the first zone. Say which zone it's in."
+  }
+
+  row.require_zone_name(try it.named_zone()) catch e { return e.reason }
+  none
 }
 
 // A blank row may or may not be an empty slot, which matters if a channel is counted on from it.

@@ -152,7 +152,7 @@ pub proof fn line_reads_back(listed: Listed, zone: Text?, line: Size, after: Int
   require 1 <= listed.number <= 999 and listed.channel.name != ""
   require listed.channel.tuning.has_standard_tones()
   require not row.looks_like_a_setting(listed.channel.purpose)
-  require if zone is some(name) { row.can_name_a_zone(name) }
+  require if zone is some(name) { row.is_plain_zone_cell(name) }
   claim Row {
     line,
     cells: cells_of(listed, zone),
