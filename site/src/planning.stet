@@ -107,26 +107,26 @@ pub fn program(slot: Int, content: Channel?) {
   if lifeline.program(edit next, slot, content, @scene) { keep(next) }
 }
 
-// Names the emergency channels for which this change would be refused, if there are any.
-pub fn kept_for(radio: Radio, slot: Int, content: Channel?) -> Text? {
-  match (kept_for_host(radio, slot, content), kept_for_crew(radio, slot, content)) {
+// The host's and the crew's emergency channels for which this change would be refused, if any.
+pub fn all_names_at_stake(radio: Radio, slot: Int, content: Channel?) -> Text? {
+  match (host_names_at_stake(radio, slot, content), crew_name_at_stake(radio, slot, content)) {
     (some(theirs), some(ours)) if theirs != ours => "{theirs}, {ours}"
     (theirs, ours) => theirs else ours
   }
 }
 
-pub fn kept_for_crew(radio: Radio, slot: Int, content: Channel?) -> Text? {
-  emergency.kept_for(radio, slot, content, desk.elsewhere)?.channel.name
+pub fn crew_name_at_stake(radio: Radio, slot: Int, content: Channel?) -> Text? {
+  emergency.crew_channel_at_stake(radio, slot, content, desk.elsewhere)?.channel.name
 }
 
-pub fn kept_for_host(radio: Radio, slot: Int, content: Channel?) -> Text? {
-  hosts = lifeline.kept_for(radio, slot, content, @scene)
+pub fn host_names_at_stake(radio: Radio, slot: Int, content: Channel?) -> Text? {
+  hosts = lifeline.host_channels_at_stake(radio, slot, content, @scene)
   if hosts.is_empty() { none } else { hosts.map(host => host.channel.name).join(", ") }
 }
 
-pub fn restore(slot: Int) {
+pub fn put_back(slot: Int) {
   var next = copy @finished else return
-  next.restore(slot)
+  next.put_back(slot)
   keep(next)
 }
 

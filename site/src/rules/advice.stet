@@ -121,7 +121,7 @@ fn best_lookalike(radio: Radio, host: Listed, scene: Scene) -> Int? {
       and (pair.has_same_name or not radio.is_changed(slot))
       and not scene.hosts.any(other => talks_with(channel, other, scene))
       and costs_no_link(channel, host.channel, scene)
-      and emergency.kept_for(radio, slot, host.channel, scene.elsewhere) is none
+      and emergency.crew_channel_at_stake(radio, slot, host.channel, scene.elsewhere) is none
   })
 
   spare.min_by(pair => (not pair.is_one_way(), not pair.has_same_name))?.visitor.number
@@ -215,7 +215,7 @@ pub fn accept_all(edit radio: Radio, suggested: [Suggestion], scene: Scene) {
     if not radio.has_slot(slot) { continue }
 
     if costs_no_link(radio.slots[slot - 1], channel, scene)
-        and emergency.kept_for(radio, slot, channel, scene.elsewhere) is none {
+        and emergency.crew_channel_at_stake(radio, slot, channel, scene.elsewhere) is none {
       _ = radio.program(slot, channel)
     }
   }

@@ -68,8 +68,14 @@ pub fn transfers(radio: Radio, wanted: [Listed]) -> List<Transfer> {
   found
 }
 
-// The first whose settings the incident zone would lose, if `content` went in this slot.
-pub fn kept_for(radio: Radio, slot: Int, content: Channel?, elsewhere: [Listed]) -> Listed? {
+// The crew's first emergency channel whose settings the incident zone would lose, if `content` went
+// in this slot.
+pub fn crew_channel_at_stake(
+  radio: Radio,
+  slot: Int,
+  content: Channel?,
+  elsewhere: [Listed],
+) -> Listed? {
   require radio.has_slot(slot)
   claim (result is none)
     == are_kept(radio.slots, radio.slots.with_item_at(slot - 1, content), elsewhere)

@@ -28,14 +28,19 @@ pub fn program(edit radio: Radio, slot: Int, content: Channel?, scene: Scene) ->
   }
 
   radio.can_program(slot)
-    and kept_for(radio, slot, content, scene).is_empty()
-    and emergency.kept_for(radio, slot, content, scene.elsewhere) is none
+    and host_channels_at_stake(radio, slot, content, scene).is_empty()
+    and emergency.crew_channel_at_stake(radio, slot, content, scene.elsewhere) is none
     and radio.program(slot, content)
 }
 
 // The host's locked channels that the crew would lose its last link to, or its last one that isn't
 // direct only, if `content` went in this slot.
-pub fn kept_for(radio: Radio, slot: Int, content: Channel?, scene: Scene) -> List<Listed> {
+pub fn host_channels_at_stake(
+  radio: Radio,
+  slot: Int,
+  content: Channel?,
+  scene: Scene,
+) -> List<Listed> {
   require radio.has_slot(slot)
 
   var after = copy radio.slots

@@ -13,7 +13,7 @@ const host_list = """
 fn reasons(visitor_list: Str, line: Str) -> List<Text> {
   (loaded, scene) = set_up(visitor_list, host_list, 2)
   content = listing.read(line).channels.first()?.channel
-  kept_for(loaded, 1, content, scene).map(host => host.channel.name)
+  host_channels_at_stake(loaded, 1, content, scene).map(host => host.channel.name)
 }
 
 test reasons {

@@ -84,7 +84,7 @@ pub fn Radio.program(edit self, slot: Int, content: Channel?) -> Bool {
 }
 
 // Takes back whatever was planned for a slot, and the rest of any move that it was part of.
-pub fn Radio.restore(edit self, slot: Int) {
+pub fn Radio.put_back(edit self, slot: Int) {
   require @has_slot(slot)
   claim @slots[slot - 1] == @arrived[slot - 1] and @arrived == old @arrived
   claim every at, content in old @slots {
@@ -95,12 +95,12 @@ pub fn Radio.restore(edit self, slot: Int) {
   claim every content in old @slots { not @has_lost(content) }
 
   displaced = replace(edit @slots[slot - 1], @arrived[slot - 1])
-  @send_back([displaced])
+  @recover_lost([displaced])
 }
 
 // If the zone has lost the settings of one of these, each slot that arrived with them goes back.
 // That can displace another channel in turn.
-fn Radio.send_back(edit self, displaced: [Channel?]) {
+fn Radio.recover_lost(edit self, displaced: [Channel?]) {
   claim @arrived == old @arrived
   claim every content in displaced { not @has_lost(content) }
   claim every content in old @slots { not @has_lost(content) }
@@ -125,12 +125,12 @@ fn Radio.send_back(edit self, displaced: [Channel?]) {
     }
 
     channel = waiting.remove(waiting.size - 1) else continue
-    if not has_settings(@slots, channel.tuning) { waiting += @put_back(channel.tuning) }
+    if not has_settings(@slots, channel.tuning) { waiting += @reset_homes_of(channel.tuning) }
   }
 }
 
-// Puts back each slot that arrived with these settings, and returns what those slots held.
-fn Radio.put_back(edit self, tuning: Tuning) -> List<Channel?> {
+// Makes each slot that arrived with these settings as it was, and returns what those slots held.
+fn Radio.reset_homes_of(edit self, tuning: Tuning) -> List<Channel?> {
   claim @arrived == old @arrived
   claim every at, content in old @slots {
     if @arrived[at]?.tuning == tuning {
@@ -259,7 +259,7 @@ pub fn reprogrammed(channels: [Listed], slot_count: Size, changes: [Change]) -> 
   }
 
   var radio = try slot_by_slot(channels, slot_count, changes)
-  radio.send_back(changes.map(change => change.after))
+  radio.recover_lost(changes.map(change => change.after))
   radio
 }
 

@@ -27,7 +27,7 @@ test "an emergency channel that's added stays until it's taken back" {
   var radio = loaded()
   expect radio.program(1, named("MEDICAL", kind: "locked"))
   expect not radio.program(1, named("TAC"))
-  radio.restore(1)
+  radio.put_back(1)
   expect radio.changes() == []
 }
 
@@ -45,7 +45,7 @@ test "a saved change is left out once its slot holds something else, or is locke
   expect replayed(list, 3, changes) == ["TAC", "", "MAYDAY"]
 }
 
-type Action = fill(u8, Channel) | empty(u8) | restore(u8)
+type Action = fill(u8, Channel) | empty(u8) | put_back(u8)
 
 test "the reprogramming list turns the radio as it arrived into the finished one" (
   actions: List<Action>,
@@ -55,7 +55,7 @@ test "the reprogramming list turns the radio as it arrived into the finished one
     match step {
       :fill(slot, channel) => _ = radio.program(slot % 6, channel)
       :empty(slot) => _ = radio.program(slot % 6, none)
-      :restore(slot) => radio.restore(slot % 4 + 1)
+      :put_back(slot) => radio.put_back(slot % 4 + 1)
     }
   }
 
@@ -119,7 +119,7 @@ test "putting a slot back takes back just the slots whose channels would be lost
   planned = planned_from(zone, overwritten, seed)
   for at, arrived in planned.arrived {
     var radio = copy planned, left = copy planned.slots
-    radio.restore(at + 1)
+    radio.put_back(at + 1)
     left[at] = arrived
     expect radio.slots == sent_back(planned.arrived, planned.slots, left)
   }

@@ -17,7 +17,7 @@ pub view Compare() {
   live shows_plan = @wants_plan and not planning.changes.is_empty()
   live visitors = if @shows_plan { planning.channels } else { desk.visitors }
   live pairs = if @shows_plan { planning.pairs } else { desk.pairs_on_arrival }
-  live focused = focus.settle(@chosen, @visitors, desk.hosts, @pairs)
+  live focused = focus.chosen_or_default(@chosen, @visitors, desk.hosts, @pairs)
 
   fn show_trace(wanted: Focus) {
     @chosen = wanted

@@ -31,7 +31,12 @@ pub fn Focus.moved_to(self, side: Side, listed: Listed, own_pairs: [Pair]) -> Fo
 
 // What was chosen, while both channels are still there. Otherwise a one-way link is the most useful
 // thing to show, since it's the hardest to notice in the field.
-pub fn settle(chosen: Focus?, visitors: [Listed], hosts: [Listed], pairs: [Pair]) -> Focus {
+pub fn chosen_or_default(
+  chosen: Focus?,
+  visitors: [Listed],
+  hosts: [Listed],
+  pairs: [Pair],
+) -> Focus {
   if chosen is some(it)
       and visitors.any(listed => listed.number == it.visitor)
       and hosts.any(listed => listed.id() == it.host) {

@@ -96,7 +96,7 @@ pub view SlotMenu(channel: Channel, title: Str, radio: Radio, is_only_way: Bool)
     }
     for slot in 1..=radio.slots.size {
       if not radio.can_program(slot) { continue }
-      kept_for = planning.kept_for(radio, slot, channel)
+      kept_for = planning.all_names_at_stake(radio, slot, channel)
       <menus.MenuItem disabled={kept_for is not none} on.click={planning.program(slot, channel)}>
         if planning.entries.first_where(entry => entry.slot == slot) is some(entry) {
           <span>"{slot} · {entry.channel.name}"</span>

@@ -36,7 +36,7 @@ pub view Handset(radio: Radio, on.edit: Int) {
                 class="ghost icon small"
                 aria-label="Put slot {slot} back to {was}"
                 data-tip="Put back to {was}"
-                on.click={planning.restore(slot)}
+                on.click={planning.put_back(slot)}
               >
                 <Icon name={icons.rotate_ccw}/>
               </button>

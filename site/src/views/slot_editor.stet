@@ -29,9 +29,9 @@ pub view SlotEditor(radio: Radio, slot: Int, on.close) {
   var settings = @content.map(it => settings_of(it.tuning)) else channel.blank_settings
   var copied: Channel? = none
   live draft = draft_of(unicode.trim(@name), @settings, unicode.trim(@purpose), @copied)
-  live kept_for = planning.kept_for(radio, slot, none)
+  live kept_for = planning.all_names_at_stake(radio, slot, none)
   live refused_for = if @draft is :valid(chosen) {
-    planning.kept_for(radio, slot, chosen)
+    planning.all_names_at_stake(radio, slot, chosen)
   } else {
     none
   }
@@ -51,13 +51,13 @@ pub view SlotEditor(radio: Radio, slot: Int, on.close) {
   <dialog.AlertDialog aria-label="Slot {slot}" on.close={on.close()}>
     <form on.submit={if @draft is :valid(chosen) and @refused_for is none { save(chosen) }}>
       <h2>"Slot {slot}"</h2>
-      if planning.kept_for_host(radio, slot, none) is some(names) {
+      if planning.host_names_at_stake(radio, slot, none) is some(names) {
         <p class="kept muted">
           "It's kept for the host's {names}, which is for emergencies. No other slot has as good a "
           "link there, so this one can't be emptied."
         </p>
       }
-      if planning.kept_for_crew(radio, slot, none) is some(original) {
+      if planning.crew_name_at_stake(radio, slot, none) is some(original) {
         <p class="kept muted">
           "It's kept for the crew's {original}, which is for emergencies. No other slot in this zone "
           "has its settings, so this one can't be emptied or retuned."
