@@ -1,28 +1,21 @@
 // One host channel that isn't settled, and what can be done about it.
-import icons { Icon }
-import widgets/menus
 import ../planning
 import ../rules/advice { Gap }
-import ../rules/channel { Channel, Listed, differences }
+import ../rules/channel { Listed, differences }
 import ../rules/radio { Radio }
+import ./channel_row { NeededRow, NoSlotLeft }
+import ./slot_menu { SlotMenu }
 
 pub view GapRow(gap: Gap, radio: Radio) {
   host = gap.host.channel
 
-  <li>
-    <div>
-      <h3>
-        "{host.name} "
-        if host.is_locked { <span class="badge danger">"Emergency"</span> " " }
-        <small>{host.purpose}</small>
-      </h3>
-      if gap.direct_slot is some(slot) {
-        <p>"Slot {slot} talks with it only within direct range, and not through the repeater."</p>
-      }
-      <Elsewhere host={gap.host}/>
-      <Explanation gap={gap} radio={radio}/>
-    </div>
-    <div class="row" style.gap="0.25rem">
+  <NeededRow channel={host} subject={host.name} on.not_needed={planning.set_needed(host, false)}>
+    if gap.direct_slot is some(slot) {
+      <p>"Slot {slot} talks with it only within direct range, and not through the repeater."</p>
+    }
+    <Elsewhere host={gap.host}/>
+    <Explanation gap={gap} radio={radio}/>
+    view remedies() {
       if gap.slot_to_program() is some(slot) {
         <button class="small" on.click={planning.program(slot, host)}>
           if gap.remedy is :retune(_) { "Reprogram slot {slot}" } else { "Add in slot {slot}" }
@@ -45,15 +38,8 @@ pub view GapRow(gap: Gap, radio: Radio) {
           is_only_way={gap.remedy is :no_room}
         />
       }
-      <button
-        class="ghost small"
-        aria-label="{host.name} is not needed"
-        on.click={planning.set_needed(host, false)}
-      >
-        "Not needed"
-      </button>
-    </div>
-  </li>
+    }
+  </NeededRow>
 }
 
 pub view Elsewhere(host: Listed) {
@@ -74,9 +60,7 @@ view Explanation(gap: Gap, radio: Radio) {
     }
     :add(_) => <p>"It can go in an empty slot."</p>
     :shares(slot) => <p>"The change that's suggested for slot {slot} settles this one too."</p>
-    :no_room => <p class="verdict no-link">
-      "No slot is left for it. Give up a channel, or do without."
-    </p>
+    :no_room => <NoSlotLeft/>
     :unworkable(_) if planning.repeater_to_assume(gap) is not none => <p>
       "It sends on one frequency and listens on another, but no listed repeater joins the two. "
       "Ask the host whether there is one."
@@ -85,32 +69,4 @@ view Explanation(gap: Gap, radio: Radio) {
       "Copying it wouldn't help, since two radios with the host's own settings can't talk. {trace.explain()}"
     </p>
   }
-}
-
-// Every slot that isn't locked, with what would be lost by using it, or why it can't be used.
-pub view SlotMenu(channel: Channel, title: Str, radio: Radio, is_only_way: Bool) {
-  <menus.Menu aria-label="Choose a slot for {title}" class="small" class.ghost={not is_only_way}>
-    view label() {
-      if is_only_way { "Give up a channel" } else { "Other slot" }
-      <Icon name={icons.chevron_down}/>
-    }
-    for slot in 1..=radio.slots.size {
-      if not radio.can_program(slot) { continue }
-      kept_for = planning.all_names_at_stake(radio, slot, channel)
-      <menus.MenuItem disabled={kept_for is not none} on.click={planning.program(slot, channel)}>
-        if planning.entries.first_where(entry => entry.slot == slot) is some(entry) {
-          <span>"{slot} · {entry.channel.name}"</span>
-          if kept_for is some(names) {
-            <small class="loss kept">"Kept for {names}"</small>
-          } else {
-            <small class="loss" class.two-way={not entry.partners.is_empty()}>
-              {entry.audience()}
-            </small>
-          }
-        } else {
-          <span>"{slot} · Empty"</span>
-        }
-      </menus.MenuItem>
-    }
-  </menus.Menu>
 }

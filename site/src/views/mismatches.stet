@@ -3,6 +3,7 @@ import icons { Icon }
 import ../planning
 import ../rules/advice { Gap, Misnomer }
 import ../rules/radio { Radio }
+import ./channel_row { SetAsideRow }
 import ./gap_row { Elsewhere, GapRow }
 import ./transfer_row { TransferRow }
 
@@ -103,34 +104,22 @@ view SetAside() {
     <h2>"Not needed by this crew"</h2>
     <ul class="todo">
       for own in planning.own_set_aside key own.id() {
-        <li>
-          <div>
-            <h3>{own.channel.name}</h3>
-            <p>"It's the crew's emergency channel {own.whereabouts()}."</p>
-          </div>
-          <button
-            class="ghost small"
-            aria-label="The crew's {own.channel.name} is needed after all"
-            on.click={planning.set_own_needed(own.channel, true)}
-          >
-            "Needed after all"
-          </button>
-        </li>
+        <SetAsideRow
+          name={own.channel.name}
+          subject="The crew's {own.channel.name}"
+          on.needed={planning.set_own_needed(own.channel, true)}
+        >
+          <p>"It's the crew's emergency channel {own.whereabouts()}."</p>
+        </SetAsideRow>
       }
       for host in planning.set_aside key host.id() {
-        <li>
-          <div>
-            <h3>{host.channel.name}</h3>
-            <Elsewhere host={host}/>
-          </div>
-          <button
-            class="ghost small"
-            aria-label="{host.channel.name} is needed after all"
-            on.click={planning.set_needed(host.channel, true)}
-          >
-            "Needed after all"
-          </button>
-        </li>
+        <SetAsideRow
+          name={host.channel.name}
+          subject={host.channel.name}
+          on.needed={planning.set_needed(host.channel, true)}
+        >
+          <Elsewhere host={host}/>
+        </SetAsideRow>
       }
     </ul>
   </section>
