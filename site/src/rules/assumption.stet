@@ -7,19 +7,17 @@ import ./tracing { Trace }
 // Form ICS 205 lists repeater channels but not the repeaters. This is the one that such a channel
 // implies.
 pub fn repeater_implied_by(channel: Channel) -> Repeater? {
-  repeater_for(channel.tuning, "{channel.name} repeater")
+  (input, output) = try input_and_output_for(channel.tuning)
+  Repeater { name: "{channel.name} repeater", input, output }
 }
 
 // Which tones it really uses isn't known, so it's given just the channel's own.
-fn repeater_for(tuning: Tuning, name: Str) -> Repeater? {
+fn input_and_output_for(tuning: Tuning) -> (Receiver, Signal)? {
   (sent, rx) = (try tuning.tx, tuning.rx)
   if sent.frequency == rx.frequency { return none }
 
-  Repeater {
-    name,
-    input: Receiver { frequency: sent.frequency, tone: sent.tone },
-    output: Signal { frequency: rx.frequency, tone: rx.tone },
-  }
+  input = Receiver { frequency: sent.frequency, tone: sent.tone }
+  (input, Signal { frequency: rx.frequency, tone: rx.tone })
 }
 
 // The repeater that the technician can assume, given the `trace` of a call between two radios on
@@ -46,7 +44,8 @@ pub fn that_count(assumed: [Repeater], hosts: [Listed], listed: [Repeater]) -> L
   }
 
   assumed.filter(repeater => {
-    found = hosts.first_where(host => repeater_for(host.channel.tuning, repeater.name) == repeater)
+    settings = some((repeater.input, repeater.output))
+    found = hosts.first_where(host => input_and_output_for(host.channel.tuning) == settings)
     found is some(host) and not is_relayed(host.channel.tuning, listed)
   })
 }

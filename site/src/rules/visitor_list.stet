@@ -18,16 +18,26 @@ pub fn read(text: Str) -> Listing {
 
 fn doubtful_zones(sheet: Sheet) -> List<Problem> {
   if sheet.zones.is_empty() { return [] }
-  sheet.rows.filter_map(it => Problem { line: it.line, reason: try doubt_about_zone(it) })
-}
 
-fn doubt_about_zone(it: Row) -> Text? {
-  if it.zone == "" and it.is_channel() {
-    return "This channel is above the first zone. Say which zone it's in."
+  var found = List<Problem>(), last_accepted = ""
+  for it in sheet.rows {
+    if it.zone == "" and it.is_channel() {
+      reason = "This channel is above the first zone. Say which zone it's in."
+      found.push(Problem { line: it.line, reason })
+    }
+
+    // A zone's name is often repeated on each of its lines, and needs checking only once.
+    name = it.named_zone() else continue
+    if name == last_accepted { continue }
+    row.require_zone_name(name) catch e {
+      found.push(Problem { line: it.line, reason: e.reason })
+      continue
+    }
+
+    last_accepted = name
   }
 
-  row.require_zone_name(try it.named_zone()) catch e { return e.reason }
-  none
+  found
 }
 
 // A blank row may or may not be an empty slot, which matters if a channel is counted on from it.
