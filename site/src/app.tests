@@ -5,9 +5,47 @@ import ./rules/channel { Channel }
 import ./rules/job { Agency, Job, Plan }
 import ./rules/radio { Change }
 import ./rules/samples { coast_and_fire, zoned_host }
-import ./views/helpers { enter, host_field, open_zone, slots_of, zones_field }
+import ./views/helpers { enter, host_field, on_card, open_job, open_zone, slots_of, zones_field }
 
 with test_tabs
+
+test "the example in README.md runs as it's shown" {
+  visitors = """
+    Name,   RX,       RX tone, TX,       TX tone, Kind
+    TAC 1,  168.0500, ,        168.0500
+    BLUE,   168.2000, ,        168.2000
+    MAYDAY, 153.8300, ,        153.8300, ,        locked
+    """
+  host = """
+    Name,      RX,       RX tone, TX,       TX tone, Kind,     Use
+    TAC 1,     168.0500, 110.9,   168.0500, 110.9,   ,         Division A
+    TAC 2,     168.2000, ,        168.2000, ,        ,         Division B
+    COMMAND,   170.9750, ,        168.7000, 110.9,   ,         Incident command
+    Bald Peak, 168.7000, 110.9,   170.9750, ,        repeater
+    """
+  tab = open_job("Compare the lists", visitors, host)
+  expect tab.texts(css(".totals li")) == [
+    "1 of 3 host channels work both ways",
+    "1 link works only one way",
+    "1 matching name can't talk",
+  ]
+
+  tab.click("Settle the mismatches")
+  tab.click("Take all 2 suggestions")
+  tab.click("See the printouts")
+  expect tab.texts(css(".sheet h3"))[0] == "Change 2 slots in each radio"
+  expect tab.texts(css(".changes tbody tr")) == [
+    "1 Retune TAC 1 168.0500 110.9 168.0500 110.9 TAC 1, RX 168.0500 / none, TX 168.0500 / none",
+    "4 Add COMMAND 170.9750 none 168.7000 110.9 Empty",
+  ]
+  expect on_card(tab, ":is(li, footer p)") == [
+    "1 TAC 1 Division A Host's TAC 1",
+    "2 BLUE Division B Host's TAC 2",
+    "3 MAYDAY Crew only",
+    "4 COMMAND Incident command Host's COMMAND",
+    "Emergency: 3 MAYDAY (crew only)",
+  ]
+}
 
 test "every step fits a phone" {
   tab = open_tab("/")
